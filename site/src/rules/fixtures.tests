@@ -1,0 +1,19 @@
+// Short ways to write items and places in tests.
+import ./geometry { Block, Dimensions, Offset, Side }
+import ./item { Grams, Item }
+
+pub fn box(
+  length: Side,
+  width: Side,
+  height: Side,
+  grams: Grams = 100,
+  is_upright: Bool = false,
+  is_fragile: Bool = false,
+) -> Item {
+  size = Dimensions(length, width, height)
+  Item { name: "{length} by {width} by {height}", size, grams, is_upright, is_fragile }
+}
+
+pub fn at(x: Offset, y: Offset, z: Offset, item: Item) -> Block {
+  Block { x, y, z, size: item.size }
+}

@@ -1,0 +1,83 @@
+// The rules that every packing keeps. Only `Packing.checked` can make a Packing, so whatever the
+// search proposes, the page can't show one that breaks them.
+import ./geometry { Block, Dimensions }
+import ./item { Item }
+
+// How much of an item's base has to lie on other items, unless it's on the floor. With more than
+// half, the middle of the base is always between its supports.
+pub const min_support_percent = 75
+
+// The rules, for `blocks[i]` as the place of `items[i]`.
+pub spec fn keeps_rules(items: [Item], room: Dimensions, blocks: [Block]) -> Bool {
+  is_arrangement(items, room, blocks)
+    and (every block in blocks {
+      block.z == 0
+        or 4 * blocks.sum(other => block.contact_area(other))
+          >= 3 * block.size.length * block.size.width
+    })
+    and (every i in 0..items.size {
+      if items[i].is_fragile {
+        every other in blocks { not other.rests_on(blocks[i]) }
+      }
+    })
+}
+
+// The part of the rules that's only about room: each item has one place inside the carton, is
+// turned as its marks allow, and overlaps no other.
+pub spec fn is_arrangement(items: [Item], room: Dimensions, blocks: [Block]) -> Bool {
+  blocks.size == items.size
+    and (every i in 0..items.size {
+      items[i].may_lie_as(blocks[i].size) and blocks[i].is_inside(room)
+    })
+    and (every i in 0..blocks.size {
+      every j in 0..i { not blocks[i].overlaps(blocks[j]) }
+    })
+}
+
+pub type Packing {
+  pub readonly items: List<Item>,
+  pub readonly room: Dimensions,
+  pub readonly blocks: List<Block>,
+}
+  claim keeps_rules(@items, @room, @blocks)
+
+pub fn Packing.checked(items: [Item], room: Dimensions, blocks: [Block]) -> Packing? {
+  claim (result is not none) == keeps_rules(items, room, blocks)
+  claim if result is some(packing) {
+    packing.items == items and packing.room == room and packing.blocks == blocks
+  }
+
+  if blocks.size != items.size { return none }
+  for i, block in blocks {
+    if not items[i].may_lie_as(block.size) or not block.is_inside(room) { return none }
+    if blocks[..i].any(other => block.overlaps(other)) { return none }
+    if not is_supported(block, blocks) { return none }
+    if items[i].is_fragile and blocks.any(other => other.rests_on(block)) { return none }
+  }
+
+  Packing { items, room, blocks }
+}
+
+pub fn is_supported(block: Block, others: [Block]) -> Bool {
+  if block.z == 0 { return true }
+  100 * others.sum(other => block.contact_area(other))
+    >= min_support_percent * block.size.base_area()
+}
+
+// What a customer would complain of, said without the words of the rules above.
+pub proof fn nothing_arrives_spoiled(packing: Packing, i: Int) {
+  require 0 <= i < packing.items.size
+
+  spec item = packing.items[i]
+  spec block = packing.blocks[i]
+
+  // Nothing is squeezed to fit, nothing that might spill is tipped over, and nothing floats.
+  claim block.size.volume() == item.size.volume()
+  claim if item.is_upright { block.size.height == item.size.height }
+  claim block.z == 0 or any other in packing.blocks { block.rests_on(other) }
+
+  // A fragile item bears no weight.
+  claim if item.is_fragile {
+    every other in packing.blocks { other.contact_area(block) == 0 }
+  }
+}

@@ -1,0 +1,70 @@
+import ./fixtures { at, box }
+
+const room = Dimensions(200, 100, 100)
+const brick = box(100, 50, 40)
+
+fn is_accepted(items: [Item], blocks: [Block]) -> Bool {
+  Packing.checked(items, room, blocks) is not none
+}
+
+test "items may touch each other and the walls, but not pass through them" {
+  expect is_accepted([brick, brick], [at(0, 50, 0, brick), at(100, 50, 0, brick)])
+  expect not is_accepted([brick, brick], [at(0, 50, 0, brick), at(99, 50, 0, brick)])
+  expect not is_accepted([brick], [at(101, 0, 0, brick)])
+  expect not is_accepted([brick], [at(0, 51, 0, brick)])
+  tower = [at(0, 0, 0, brick), at(0, 0, 40, brick), at(0, 0, 80, brick)]
+  expect not is_accepted([brick, brick, brick], tower)
+}
+
+test "each item is placed once, at its own size" {
+  expect not is_accepted([brick, brick], [at(0, 0, 0, brick)])
+  expect not is_accepted([brick], [at(0, 0, 0, brick), at(100, 0, 0, brick)])
+  expect not is_accepted([brick], [at(0, 0, 0, box(100, 50, 39))])
+}
+
+test "an upright item may be turned round, but not tipped over" {
+  bottle = box(30, 40, 90, is_upright: true)
+  expect is_accepted([bottle], [at(0, 0, 0, box(40, 30, 90))])
+  expect not is_accepted([bottle], [at(0, 0, 0, box(90, 40, 30))])
+  expect is_accepted([box(30, 40, 90)], [at(0, 0, 0, box(90, 40, 30))])
+}
+
+test "three quarters of an item's base has to be held up" {
+  expect is_accepted([brick, brick], [at(0, 0, 0, brick), at(25, 0, 40, brick)])
+  expect not is_accepted([brick, brick], [at(0, 0, 0, brick), at(26, 0, 40, brick)])
+  expect not is_accepted([brick, brick], [at(0, 0, 0, brick), at(0, 0, 41, brick)])
+}
+
+test "an item may bridge two others, if they're level" {
+  lower = box(100, 50, 39)
+  bridge = at(50, 0, 40, brick)
+  expect is_accepted([brick, brick, brick], [at(0, 0, 0, brick), at(100, 0, 0, brick), bridge])
+  expect not is_accepted([brick, lower, brick], [at(0, 0, 0, brick), at(100, 0, 0, lower), bridge])
+}
+
+test "not even an edge may rest on a fragile item" {
+  eggs = box(100, 50, 40, is_fragile: true)
+  floor = [at(0, 0, 0, brick), at(100, 0, 0, eggs)]
+  expect is_accepted([brick, eggs, brick], floor + [at(0, 0, 40, brick)])
+  expect not is_accepted([brick, eggs, brick], floor + [at(1, 0, 40, brick)])
+  expect is_accepted([brick, eggs], [at(0, 0, 0, brick), at(0, 0, 40, eggs)])
+}
+
+type Small = Int where 1 <= it <= 4
+
+test "the area of contact is the number of squares that touch" (
+  x: Small,
+  y: Small,
+  l: Small,
+  w: Small,
+) {
+  (under, over) = (at(3, 2, 0, box(3, 2, 5)), at(x, y, 5, box(l, w, 1)))
+  var squares = 0
+  for column in x..x + l {
+    for row in y..y + w {
+      if 3 <= column < 6 and 2 <= row < 4 { squares += 1 }
+    }
+  }
+
+  expect over.contact_area(under) == squares
+}
