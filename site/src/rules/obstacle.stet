@@ -1,0 +1,98 @@
+// Reasons why a carton is certainly too small. Each is proved to leave no packing at all, which is
+// what sets them apart from a search that came up empty.
+import ./geometry { Block, Dimensions }
+import ./item { Item, total_volume }
+import ./packing { is_arrangement }
+import ./volume
+
+pub type Obstacle =
+  | too_long(Item)     // It doesn't go in, whichever way it's turned.
+  | too_tall(Item)     // It would go in if it were tipped over, but it has to stay upright.
+  | too_much           // The items have more volume than the carton.
+  | clash(Item, Item)  // Each goes in alone, but there's no room for both.
+
+// Whether the obstacle is really there.
+pub spec fn blocks_the_way(obstacle: Obstacle, items: [Item], room: Dimensions) -> Bool {
+  match obstacle {
+    :too_long(long) =>
+      items.has(long) and not goes_in(long, room) and not goes_in_tipped(long, room)
+    :too_tall(tall) => items.has(tall) and not goes_in(tall, room) and goes_in_tipped(tall, room)
+    :too_much => total_volume(items) > room.volume()
+    :clash(a, b) => not go_in_together(a, b, room)
+      and (any i in 0..items.size {
+        any j in 0..i { items[j] == a and items[i] == b }
+      })
+  }
+}
+
+pub fn find_obstacle(items: [Item], room: Dimensions) -> Obstacle? {
+  claim if result is some(obstacle) { blocks_the_way(obstacle, items, room) }
+  claim if result is none {
+    total_volume(items) <= room.volume() and items.all(each => goes_in(each, room))
+  }
+
+  if items.first_where(each => not goes_in(each, room)) is some(large) {
+    return if goes_in_tipped(large, room) { :too_tall(large) } else { :too_long(large) }
+  }
+
+  if total_volume(items) > room.volume() { return :too_much }
+
+  for i, later in items {
+    for j in 0..i {
+      if not go_in_together(items[j], later, room) { return :clash(items[j], later) }
+    }
+  }
+
+  none
+}
+
+fn goes_in(single: Item, room: Dimensions) -> Bool {
+  single.turns().any(turned => turned.fits_in(room))
+}
+
+fn goes_in_tipped(single: Item, room: Dimensions) -> Bool {
+  goes_in(Item { ..single, is_upright: false }, room)
+}
+
+fn go_in_together(a: Item, b: Item, room: Dimensions) -> Bool {
+  a.turns().any(first => b.turns().any(second => share_room(first, second, room)))
+}
+
+// Two boxes that don't overlap are side by side, one behind the other, or one above the other.
+fn share_room(a: Dimensions, b: Dimensions, room: Dimensions) -> Bool {
+  are_in_line = a.length + b.length <= room.length
+    or a.width + b.width <= room.width
+    or a.height + b.height <= room.height
+  a.fits_in(room) and b.fits_in(room) and are_in_line
+}
+
+// With an obstacle, the items can't be arranged at all, even if they could float or be crushed.
+pub proof fn obstacle_leaves_no_packing(
+  obstacle: Obstacle,
+  items: [Item],
+  room: Dimensions,
+  blocks: [Block],
+) {
+  require blocks_the_way(obstacle, items, room)
+  claim not is_arrangement(items, room, blocks)
+
+  if is_arrangement(items, room, blocks) {
+    volumes_agree(items, blocks)
+    volume.room_is_not_overfilled(blocks, room)
+    prove every i in 0..items.size { items[i].turns().has(blocks[i].size) }
+    prove every i in 0..items.size { goes_in(items[i], room) }
+    prove every i in 0..items.size {
+      every j in 0..i { go_in_together(items[j], items[i], room) }
+    }
+  }
+}
+
+proof fn volumes_agree(items: [Item], blocks: [Block]) {
+  require items.size == blocks.size
+  require every i in 0..items.size { items[i].may_lie_as(blocks[i].size) }
+  claim total_volume(items) == blocks.sum(block => block.size.volume())
+
+  if items.size > 0 {
+    volumes_agree(items[..items.size - 1], blocks[..items.size - 1])
+  }
+}
