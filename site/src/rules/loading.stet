@@ -1,0 +1,116 @@
+// A carton that's being filled, one item at a time. Each item goes to the best place that's left
+// and stays there. Nothing here is trusted: `Packing.checked` has the last word.
+import ./geometry { Block, Dimensions, Offset, Side }
+import ./item { Item }
+import ./packing { is_supported }
+
+// What makes one place better than another.
+pub type Style =
+  | flat     // It keeps the load as low as it can.
+  | compact  // It takes the lowest spot, and covers as little of that as it can.
+  | wall     // It builds from the left wall toward the right.
+  | snug     // It leaves the narrowest gaps.
+
+pub type Loading {
+  placed: List<Block>,
+  // The largest empty boxes that are left. They all reach the lid, and may overlap each other.
+  spaces: List<Block>,
+}
+
+pub fn Loading.new(room: Dimensions) -> Loading {
+  Loading { placed: [], spaces: [Block { x: 0, y: 0, z: 0, size: room }] }
+}
+
+// Returns where the item went, or none if there's no place for it.
+pub fn Loading.add(edit self, next: Item, turns: [Dimensions], style: Style) -> Block? {
+  block = try @best_place(turns, style)
+  @placed.push(block)
+
+  // All the way up to the lid is kept clear over a fragile item. The rules would allow a gap of a
+  // millimeter, but no real load is that stiff.
+  height = if next.is_fragile { geometry.max_side } else { block.size.height }
+  @take_up(Block { ..block, size: Dimensions { ..block.size, height } })
+  block
+}
+
+fn Loading.best_place(self, turns: [Dimensions], style: Style) -> Block? {
+  var best: Block? = none
+  var best_cost = (Int.max_value(), 0, 0, 0)
+  for space in @spaces {
+    if not turns.any(size => size.fits_in(space.size)) { continue }
+    supports = @placed.filter(other => space.rests_on(other))
+    for size in turns {
+      if not size.fits_in(space.size) { continue }
+      for block in places_in(space, size, supports) {
+        cost = cost_of(block, space, style)
+        if cost < best_cost and is_supported(block, supports) { (best, best_cost) = (block, cost) }
+      }
+    }
+  }
+
+  best
+}
+
+// On the floor, an item goes in the corner of the space. Higher up, it goes as near as it can to
+// the corner of something that might hold it.
+fn places_in(space: Block, size: Dimensions, supports: [Block]) -> List<Block> {
+  if space.z == 0 { return [Block { ..space, size }] }
+  supports.map(support => Block {
+    x: Offset(support.x.clamp(space.x, space.right() - size.length)),
+    y: Offset(support.y.clamp(space.y, space.front() - size.width)),
+    z: space.z,
+    size,
+  })
+}
+
+fn cost_of(block: Block, space: Block, style: Style) -> (Int, Int, Int, Int) {
+  match style {
+    :flat => (block.top(), block.z, block.front(), block.x)
+    :compact => (block.z, block.size.base_area(), block.front(), block.x)
+    :wall => (block.right(), block.z, block.front(), block.top())
+    :snug => {
+      gap_along = space.size.length - block.size.length
+      gap_across = space.size.width - block.size.width
+      (block.z, min(gap_along, gap_across), max(gap_along, gap_across), block.x + block.y)
+    }
+  }
+}
+
+// Each space that the block cuts into is replaced by what's left of it on each side.
+fn Loading.take_up(edit self, block: Block) {
+  var remains =
+    @spaces.filter(space => space.overlaps(block)).flat_map(space => around(block, space))
+  @spaces.retain(space => not space.overlaps(block))
+  remains.sort_by(space => -space.size.volume())
+  for space in remains {
+    if not @spaces.any(other => holds(other, space)) { @spaces.push(space) }
+  }
+}
+
+// The space under an overhang is left out, since an item couldn't be lowered into it.
+fn around(block: Block, space: Block) -> List<Block> {
+  (x, y, z) = (space.x, space.y, space.z)
+  (right, front, top) = (space.right(), space.front(), space.top())
+  [
+    between((x, block.x), (y, front), (z, top)),
+    between((block.right(), right), (y, front), (z, top)),
+    between((x, right), (y, block.y), (z, top)),
+    between((x, right), (block.front(), front), (z, top)),
+    between((x, right), (y, front), (block.top(), top)),
+  ].filter_map(part => part)
+}
+
+// The box that runs between each pair of ends, or none if it has no thickness.
+fn between(x: (Int, Int), y: (Int, Int), z: (Int, Int)) -> Block? {
+  size = Dimensions(try Side.of(x.1 - x.0), try Side.of(y.1 - y.0), try Side.of(z.1 - z.0))
+  Block { x: Offset(x.0), y: Offset(y.0), z: Offset(z.0), size }
+}
+
+// Only a space on the same level can stand in for another, since items go on a space's floor.
+fn holds(outer: Block, inner: Block) -> Bool {
+  outer.z == inner.z
+    and outer.x <= inner.x
+    and inner.right() <= outer.right()
+    and outer.y <= inner.y
+    and inner.front() <= outer.front()
+}

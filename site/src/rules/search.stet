@@ -1,0 +1,88 @@
+// Looks for a packing by trying one packing order after another. The tries are numbered, and a
+// number always means the same try, so an order gets the same answer on every device.
+import random
+import ./geometry { Block, Dimensions }
+import ./item { Item }
+import ./loading { Loading, Style }
+import ./packing { Packing }
+
+// Which items go in first.
+type Priority = heaviest | bulkiest | widest | tallest | longest
+
+// The first tries are each priority in each style. The rest are shuffled.
+pub const planned_tries = Priority.all.size * Style.all.size
+
+// One item's turn to go in, and the ways to lay it that will be tried first.
+data Step { index: Size, preferred: List<Dimensions> }
+data Plan { steps: List<Step>, style: Style }
+
+// Makes the tries numbered from `from` up to `to`, and returns the first packing that's found.
+pub fn find_packing(items: [Item], room: Dimensions, from: Size, to: Size) -> Packing? {
+  claim if result is some(found) { found.items == items and found.room == room }
+
+  for number in from..to {
+    if propose(items, room, number) is some(blocks)
+        and Packing.checked(items, room, blocks) is some(found) {
+      return found
+    }
+  }
+
+  none
+}
+
+// A place for each item, or none if this try leaves one out.
+fn propose(items: [Item], room: Dimensions, number: Size) -> List<Block>? {
+  plan = if number < planned_tries { planned(items, number) } else { shuffled(items, number) }
+  var carton = Loading(room)
+  var places = List<(Size, Block)>()
+  for step in plan.steps {
+    next = items[step.index]
+    block = carton.add(next, step.preferred, plan.style)
+      else carton.add(next, next.turns(), plan.style)
+      else return none
+    places.push((step.index, block))
+  }
+
+  places.sorted_by(place => place.0).map(place => place.1)
+}
+
+// Fragile items go last, so that they end up on top.
+fn planned(items: [Item], number: Size) -> Plan {
+  priority = Priority.all[number / Style.all.size]
+  var steps = List.filled_by(items.size, index => Step { index, preferred: items[index].turns() })
+  steps.sort_by(step => (items[step.index].is_fragile, -urgency(items[step.index], priority)))
+  Plan { steps, style: Style.all[number % Style.all.size] }
+}
+
+fn urgency(next: Item, priority: Priority) -> Int {
+  sides = [next.size.length, next.size.width, next.size.height].sorted()
+  match priority {
+    :heaviest => next.grams
+    :bulkiest => next.size.volume()
+    :widest => if next.is_upright { next.size.base_area() } else { sides[1] * sides[2] }
+    :tallest => if next.is_upright { next.size.height } else { sides[0] }
+    :longest => sides[2]
+  }
+}
+
+// Larger items still tend to go first. Items of one kind go in together and lie the same way,
+// which makes level surfaces for the rest to stand on.
+fn shuffled(items: [Item], number: Size) -> Plan {
+  var rng = random.new(number)
+  var ranked = List<(Int, Step)>()
+  var rank = 0
+  var preferred = List<Dimensions>()
+  for index, next in items {
+    if index == 0 or next != items[index - 1] {
+      boost = if next.is_fragile and rng.chance(0.7) { 1 } else { rng.between(10, 100) }
+      rank = -urgency(next, :widest) * boost
+      turns = next.turns()
+      preferred = if rng.chance(0.5) { turns } else { [turns[rng.below(turns.size)]] }
+    }
+
+    ranked.push((rank, Step { index, preferred }))
+  }
+
+  steps = ranked.sorted_by(entry => entry.0).map(entry => entry.1)
+  Plan { steps, style: Style.all[number % Style.all.size] }
+}
