@@ -1,0 +1,128 @@
+// What is known about each stocked carton for one order, and the ranking of those that take it.
+import ./carton { Carton }
+import ./geometry { Block }
+import ./item { Item, total_grams, total_volume }
+import ./obstacle { Obstacle, blocks_the_way, find_obstacle }
+import ./packing { Packing, keeps_rules }
+import ./search
+import ./tariff { Quote, Tariff }
+
+pub type Verdict =
+  | packed(Packing)
+  | not_found(tries: Size)  // A packing may exist, but none of these tries found it.
+  | too_small(Obstacle)
+  | too_heavy
+
+pub data Finding { carton: Carton, verdict: Verdict }
+
+pub spec fn is_true_of(finding: Finding, items: [Item]) -> Bool {
+  carton = finding.carton
+  is_light_enough = items.sum(each => each.grams) <= carton.max_load
+  match finding.verdict {
+    :packed(found) => found.items == items and found.room == carton.inside and is_light_enough
+    :not_found(_) => is_light_enough
+    :too_small(reason) => blocks_the_way(reason, items, carton.inside)
+    :too_heavy => not is_light_enough
+  }
+}
+
+pub type Survey { pub readonly items: List<Item>, pub readonly findings: List<Finding> }
+  claim every finding in @findings { finding.carton.is_stocked and is_true_of(finding, @items) }
+
+pub fn Survey.new(items: [Item], cartons: [Carton]) -> Survey {
+  claim result.items == items
+  claim result.cartons() == cartons.filter(each => each.is_stocked)
+
+  stocked = cartons.filter(each => each.is_stocked)
+  Survey {
+    items,
+    findings: stocked.map(each => Finding { carton: each, verdict: judge(items, each) }),
+  }
+}
+
+pub fn Survey.cartons(self) -> List<Carton> { @findings.map(finding => finding.carton) }
+
+fn judge(items: [Item], candidate: Carton) -> Verdict {
+  claim is_true_of(Finding { carton: candidate, verdict: result }, items)
+
+  if find_obstacle(items, candidate.inside) is some(reason) { return :too_small(reason) }
+  if total_grams(items) > candidate.max_load { return :too_heavy }
+  search_in(items, candidate, 0, search.planned_tries)
+}
+
+fn search_in(items: [Item], candidate: Carton, from: Size, to: Size) -> Verdict {
+  found = search.find_packing(items, candidate.inside, from, to) else return :not_found(to)
+  :packed(found)
+}
+
+// Makes more tries in one carton, if it's still in doubt.
+pub fn Survey.search_further(edit self, position: Size, more_tries: Size) {
+  require position < @findings.size
+  claim @items == old @items and @cartons() == old @cartons()
+  claim every i, before in old @findings {
+    if i != position or before.verdict is not :not_found(_) { @findings[i] == before }
+  }
+
+  :not_found(tries) = @findings[position].verdict else return
+  verdict = search_in(@items, @findings[position].carton, tries, tries + more_tries)
+  @findings[position].verdict = verdict
+}
+
+// The charge doesn't depend on the packing, so it's known for any carton.
+pub fn quote_for(items: [Item], candidate: Carton, rates: Tariff) -> Quote {
+  rates.quote(total_grams(items) + candidate.grams, candidate.outside_volume())
+}
+
+// In cubic millimeters.
+pub fn empty_space(items: [Item], candidate: Carton) -> Int {
+  candidate.inside.volume() - total_volume(items)
+}
+
+pub data Offer { carton: Carton, packing: Packing, quote: Quote, empty: Int }
+
+// The cartons that take the order: the cheapest first, and at the same charge the fullest.
+pub fn Survey.offers(self, rates: Tariff) -> List<Offer> {
+  claim is_permutation(
+    result.map(offer => offer.carton),
+    @findings.filter(finding => finding.verdict is :packed(_)).map(finding => finding.carton),
+  )
+  claim every offer in result {
+    keeps_rules(@items, offer.carton.inside, offer.packing.blocks)
+      and offer.packing.items == @items
+      and offer.carton.is_stocked
+      and @items.sum(each => each.grams) <= offer.carton.max_load
+      and offer.quote == quote_for(@items, offer.carton, rates)
+      and offer.empty == empty_space(@items, offer.carton)
+  }
+
+  claim every later in 0..result.size {
+    every earlier in 0..later {
+      (a, b) = (result[earlier], result[later])
+      a.quote.cents < b.quote.cents or (a.quote.cents == b.quote.cents and a.empty <= b.empty)
+    }
+  }
+
+  var offers = List<Offer>()
+  for finding in @findings {
+    :packed(found) = finding.verdict else continue
+    offers.push(Offer {
+      carton: finding.carton,
+      packing: found,
+      quote: quote_for(@items, finding.carton, rates),
+      empty: empty_space(@items, finding.carton),
+    })
+  }
+
+  offers.sort_by(offer => (offer.quote.cents, offer.empty))
+  offers
+}
+
+// A packer is never told that a carton is too small when the order could be packed in it.
+pub proof fn too_small_is_certain(survey: Survey, finding: Finding, blocks: [Block]) {
+  require survey.findings.has(finding) and finding.verdict is :too_small(_)
+  claim not keeps_rules(survey.items, finding.carton.inside, blocks)
+
+  if finding.verdict is :too_small(reason) {
+    obstacle.obstacle_leaves_no_packing(reason, survey.items, finding.carton.inside, blocks)
+  }
+}
