@@ -10,6 +10,7 @@ pub type Style =
   | compact  // It takes the lowest spot, and covers as little of that as it can.
   | wall     // It builds from the left wall toward the right.
   | snug     // It leaves the narrowest gaps.
+  | tower    // It stacks whatever it can, to keep the floor free.
 
 pub type Loading {
   placed: List<Block>,
@@ -68,6 +69,7 @@ fn cost_of(block: Block, space: Block, style: Style) -> (Int, Int, Int, Int) {
     :flat => (block.top(), block.z, block.front(), block.x)
     :compact => (block.z, block.size.base_area(), block.front(), block.x)
     :wall => (block.right(), block.z, block.front(), block.top())
+    :tower => (-block.z, block.top(), block.front(), block.x)
     :snug => {
       gap_along = space.size.length - block.size.length
       gap_across = space.size.width - block.size.width

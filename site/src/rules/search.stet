@@ -12,6 +12,8 @@ type Priority = heaviest | bulkiest | widest | tallest | longest
 // The first tries are each priority in each style. The rest are shuffled.
 pub const planned_tries = Priority.all.size * Style.all.size
 
+const starts_per_try = 3
+
 // One item's turn to go in, and the ways to lay it that will be tried first.
 data Step { index: Size, preferred: List<Dimensions> }
 data Plan { steps: List<Step>, style: Style }
@@ -30,20 +32,36 @@ pub fn find_packing(items: [Item], room: Dimensions, from: Size, to: Size) -> Pa
   none
 }
 
-// A place for each item, or none if this try leaves one out.
+// A place for each item, or none if this try leaves one out. An item that finds no place is moved
+// to the front, as a packer would start again with the awkward thing first.
 fn propose(items: [Item], room: Dimensions, number: Size) -> List<Block>? {
-  plan = if number < planned_tries { planned(items, number) } else { shuffled(items, number) }
+  var plan = if number < planned_tries { planned(items, number) } else { shuffled(items, number) }
+  for _ in 0..starts_per_try {
+    places = follow(plan, items, room)
+    if places.size == items.size {
+      return places.sorted_by(place => place.0).map(place => place.1)
+    }
+
+    awkward = plan.steps.remove(places.size)
+    plan.steps.insert(0, awkward)
+  }
+
+  none
+}
+
+// Returns each item's index and place, for as many steps as work out.
+fn follow(plan: Plan, items: [Item], room: Dimensions) -> List<(Size, Block)> {
   var carton = Loading(room)
   var places = List<(Size, Block)>()
   for step in plan.steps {
     next = items[step.index]
     block = carton.add(next, step.preferred, plan.style)
       else carton.add(next, next.turns(), plan.style)
-      else return none
+      else break
     places.push((step.index, block))
   }
 
-  places.sorted_by(place => place.0).map(place => place.1)
+  places
 }
 
 // Fragile items go last, so that they end up on top.

@@ -1,4 +1,5 @@
 import ./fixtures { Sketch, box }
+import ./samples
 
 fn is_packed(items: [Item], room: Dimensions) -> Bool {
   find_packing(items, room, 0, planned_tries) is not none
@@ -26,12 +27,20 @@ test "two fragile items that could only be stacked aren't packed" {
   expect find_packing([eggs, eggs], Dimensions(100, 100, 100), 0, 200) is none
 }
 
-test "a later packing order succeeds where the first fails" {
+test "a try starts again with the item that found no place" {
   // The heavy bar goes in first, and then the tray has nothing level to lie on.
   items = [box(100, 20, 20, grams: 900), box(100, 100, 20, is_upright: true)]
   room = Dimensions(100, 100, 40)
-  expect find_packing(items, room, 0, 1) is none
-  expect is_packed(items, room)
+  expect follow(planned(items, 0), items, room).size == 1
+  found = find_packing(items, room, 0, 1) else panic("no packing")
+  expect found.blocks.map(block => block.z) == [20, 0]
+}
+
+test "shuffled tries find a packing that the planned ones miss" {
+  items = samples.Sample.top_up.order().items()
+  room = Dimensions(200, 150, 100)
+  expect not is_packed(items, room)
+  expect find_packing(items, room, planned_tries, 1000) is not none
 }
 
 type TryNumber = Int where 0 <= it <= 60

@@ -41,7 +41,8 @@ test "a carton that only the search gave up on isn't called too small" {
   var survey = Survey([eggs, eggs], [carton_of("A", 100, 100, 100), carton_of("B", 100, 100, 99)])
   survey.search_further(0, 30)
   survey.search_further(1, 30)
-  expect survey.findings.map(finding => finding.verdict) == [:not_found(50), :too_small(:too_much)]
+  expect survey.findings.map(finding => finding.verdict)
+    == [:not_found(search.planned_tries + 30), :too_small(:too_much)]
 }
 
 test "the standard cartons have different names, and go from small to large" {
