@@ -1,4 +1,5 @@
 // Boxes and where they are. Every length is a whole number of millimeters, so nothing is rounded.
+import fields
 import json { Json }
 
 pub const max_side = 2000
@@ -8,6 +9,7 @@ pub type Offset = Int where 0 <= it <= max_side
 
 pub data Dimensions { length: Side, width: Side, height: Side }
 pub Dimensions is Json
+pub Dimensions is fields.Fields
 
 pub fn Dimensions.new(length: Side, width: Side, height: Side) -> Dimensions {
   Dimensions { length, width, height }

@@ -1,0 +1,24 @@
+// Opens the page with an order of the test's own choosing.
+import json
+import test_tabs { BrowserTab, open_blank_tab }
+import ./rules/fixtures { box }
+import ./rules/item { Item }
+import ./rules/order { Line, Order, Quantity }
+
+pub fn line(name: Str, quantity: Quantity, item: Item) -> Line {
+  Line { item: Item { ..item, name }, quantity }
+}
+
+pub fn open_with(lines: [Line]) -> BrowserTab {
+  var made = Order()
+  for each in lines { made.add(each) }
+  tab = open_blank_tab()
+  tab.store(:local, "order", json.encode(made))
+  tab.visit("/")
+  tab
+}
+
+// Two trays of 8.4 L and 1 kg each, which can't be stacked or tipped.
+pub fn trays() -> Line {
+  line("Tray", 2, box(280, 200, 150, grams: 1000, is_upright: true, is_fragile: true))
+}

@@ -1,0 +1,38 @@
+.order { display: flex; flex-direction: column; gap: 0.8rem; }
+header { display: flex; align-items: center; gap: 0.25rem; }
+h2 { margin-inline-end: auto; }
+
+.samples { display: flex; flex-wrap: wrap; gap: 0.35rem; }
+.samples button { border-radius: 1rem; }
+
+.samples button[aria-pressed="true"] {
+  border-color: var(--primary);
+  background: var(--primary);
+  color: var(--primary-foreground);
+}
+
+.lines { margin: 0; padding: 0; list-style: none; outline: none; }
+
+.line {
+  display: flex;
+  align-items: center;
+  gap: 0.6rem;
+  margin: 0;
+  padding-block: 0.45rem;
+  border-top: 1px solid var(--border);
+}
+
+.about { display: grid; flex: 1; min-width: 0; text-align: start; }
+.title { display: flex; flex-wrap: wrap; align-items: center; gap: 0 0.45rem; }
+.name { font-weight: 600; overflow-wrap: anywhere; }
+.about small { color: var(--muted-foreground); font-size: 0.8rem; }
+.quantity { min-width: 1.3rem; font-weight: 600; text-align: center; }
+
+.totals {
+  display: flex;
+  justify-content: space-between;
+  margin: -0.8rem 0 0;
+  padding-top: 0.7rem;
+  border-top: 2px solid var(--foreground);
+  font-weight: 600;
+}

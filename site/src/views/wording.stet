@@ -1,0 +1,55 @@
+// What the page says about a carton, and why.
+import ../rules/item { Item, total_grams, total_volume }
+import ../rules/obstacle { Obstacle }
+import ../rules/survey { Finding, Verdict }
+import ./units
+
+pub table Outcome | label: Str            | tone: Literal {
+  fits            | "Fits"                | "success"
+  not_found       | "No packing found"    | "warning"
+  too_heavy       | "Too heavy for it"    | "danger"
+  too_small       | "Certainly too small" | "danger"
+}
+
+pub fn outcome_of(verdict: Verdict) -> Outcome {
+  match verdict {
+    :packed(_) => :fits
+    :not_found(_) => :not_found
+    :too_heavy => :too_heavy
+    :too_small(_) => :too_small
+  }
+}
+
+pub fn reason_for(finding: Finding, items: [Item]) -> Text {
+  match finding.verdict {
+    :packed(_) => "Everything goes in."
+    :not_found(tries) => "None of {tries.with_commas()} tries worked, but it may still fit."
+    :too_heavy => {
+      (load, limit) = (units.weight(total_grams(items)), units.weight(finding.carton.max_load))
+      "The items weigh {load}, and it carries {limit}."
+    }
+    :too_small(reason) => describe(reason, items, finding.carton.inside.volume())
+  }
+}
+
+fn describe(reason: Obstacle, items: [Item], capacity: Int) -> Text {
+  match reason {
+    :too_long(long) => "{long.name} won't go in, whichever way it's turned."
+    :too_tall(tall) => "{tall.name} won't go in without being tipped over."
+    :clash(a, b) if a == b => "There's no room for two of {a.name}."
+    :clash(a, b) => "There's no room for both {a.name} and {b.name}."
+    // The figures are rounded away from each other, so that they never look the same.
+    :too_much => {
+      (needed, held) = (units.liters_at_most(total_volume(items)), units.liters_at_least(capacity))
+      "The items need {needed}, and it holds {held}."
+    }
+  }
+}
+
+// The letter that stands for an order's line in the pictures: A to Z, and then AA.
+pub fn letter(position: Size) -> Text {
+  last = "{Char(u8('A' + position % 26))}"
+  if position < 26 { last } else { letter(position / 26 - 1) + last }
+}
+
+expect [0, 25, 26, 59].map(n => letter(Size(n))) == ["A", "Z", "AA", "BH"]
