@@ -7,6 +7,7 @@
   --font-size: 15px;
   --paper: light-dark(#f5efe3, #171512);
   --sheet: light-dark(#fffdf9, #211e1a);
+  --background: var(--sheet);
   --ink: #2a2118;
   --kraft-light: #e2bd88;
   --kraft: #cda064;

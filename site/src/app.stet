@@ -1,5 +1,6 @@
 import icons { Icon }
 import ./views/catalog { Catalog }
+import ./views/finalists { Finalists }
 import ./views/order_panel { OrderPanel }
 
 view Page() {
@@ -13,7 +14,7 @@ view Page() {
     </header>
     <main class="workspace">
       <OrderPanel/>
-      <div class="results"><Catalog/></div>
+      <div class="results"><Finalists/><Catalog/></div>
     </main>
   </div>
 }

@@ -1,4 +1,4 @@
-import test_tabs { css, open_tab }
+import test_tabs { css, in_row, open_tab }
 import ./pages { line, open_with, trays }
 import ./rules/fixtures { box }
 import ./rules/order { Line }
@@ -34,7 +34,7 @@ test "the catalog tells cartons that are too small from those where nothing was 
 
 fn reason_shown(lines: [Line], carton: Str) -> Text {
   tab = open_with(lines)
-  tab.texts(css(".reason"))[tab.texts(css(".carton b")).find(carton) else panic("no such row")]
+  tab.texts(in_row(carton, css(".reason"))).join("")
 }
 
 test "each carton that isn't offered says why" {

@@ -22,3 +22,11 @@ pub fn open_with(lines: [Line]) -> BrowserTab {
 pub fn trays() -> Line {
   line("Tray", 2, box(280, 200, 150, grams: 1000, is_upright: true, is_fragile: true))
 }
+
+// These fill the Mini's floor, so the only way to pack it is to put the cake on top.
+pub fn cake_on_books() -> List<Line> {
+  [
+    line("Cake", 1, box(200, 140, 50, grams: 600, is_upright: true, is_fragile: true)),
+    line("Book", 2, box(150, 40, 100, grams: 700)),
+  ]
+}

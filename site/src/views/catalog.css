@@ -4,3 +4,4 @@
 .two-lines { display: grid; justify-items: start; }
 .two-lines small { color: var(--muted-foreground); font-size: 0.8rem; font-weight: 400; }
 .outcome { font-weight: 600; }
+.two-lines .link { font-size: 0.8rem; }

@@ -25,6 +25,14 @@ fn row_for(finding: Finding) -> Row {
   }
 }
 
+// Until a header is clicked, the offers come first, in their ranking.
+live rows = results.survey.findings.map(row_for).sorted_by(
+  row => (
+    Int(row.outcome),
+    results.offers.find_where(offer => offer.carton.name == row.name) else row.cents,
+  )
+)
+
 pub view Catalog() {
   live columns = [
     data_table.column("name", "Carton"),
@@ -32,9 +40,7 @@ pub view Catalog() {
     data_table.column("cents", "Charge"),
     data_table.column("empty", "Empty space"),
   ]
-  live rows = results.survey.findings.map(row_for)
-  live table =
-    data_table.table(@rows, row => row.name, @columns, default_sort: "outcome,cents,empty")
+  live table = data_table.table(@rows, row => row.name, @columns)
 
   <section class="catalog panel">
     <h2>"Every stocked carton"</h2>
@@ -42,6 +48,11 @@ pub view Catalog() {
       view cell(row, field) { <Cell row={row} field={field}/> }
     </data_table.Table>
   </section>
+}
+
+fn show(carton_name: Text) {
+  results.open(carton_name)
+  Window.scroll_to("finalists")
 }
 
 view Cell(row: Row, field: Text) {
@@ -55,7 +66,17 @@ view Cell(row: Row, field: Text) {
     "outcome" => {
       <div class="two-lines">
         <span class="outcome status {row.outcome.tone}">{row.outcome.label}</span>
-        <small class="reason">{row.reason}</small>
+        if row.outcome == :fits {
+          <button
+            class="link"
+            aria-label="Show the packing in {row.name}"
+            on.click={show(row.name)}
+          >
+            "Show the packing"
+          </button>
+        } else {
+          <small class="reason">{row.reason}</small>
+        }
       </div>
     }
     "cents" => match row.outcome {

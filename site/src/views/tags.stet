@@ -14,7 +14,9 @@ pub view Marks(item: Item) {
   if item.is_upright {
     <span class="mark upright"><Icon name={icons.arrow_up_from_line}/>"Upright"</span>
   }
-  if item.is_fragile {
-    <span class="mark fragile"><Icon name={icons.wine}/>"Fragile"</span>
-  }
+  if item.is_fragile { <FragileMark/> }
+}
+
+pub view FragileMark() {
+  <span class="mark fragile"><Icon name={icons.wine}/>"Fragile"</span>
 }

@@ -20,9 +20,10 @@ pub fn outcome_of(verdict: Verdict) -> Outcome {
   }
 }
 
+// Why a carton isn't offered.
 pub fn reason_for(finding: Finding, items: [Item]) -> Text {
   match finding.verdict {
-    :packed(_) => "Everything goes in."
+    :packed(_) => ""
     :not_found(tries) => "None of {tries.with_commas()} tries worked, but it may still fit."
     :too_heavy => {
       (load, limit) = (units.weight(total_grams(items)), units.weight(finding.carton.max_load))

@@ -1,0 +1,75 @@
+import test_tabs { BrowserTab, css, open_tab, role }
+import ./pages { cake_on_books, line, open_with, trays }
+import ./rules/fixtures { box }
+
+with test_tabs
+
+test "the three cheapest cartons are the finalists, with their charges and empty space" {
+  tab = open_with([trays()])
+  expect tab.is_visible("Use the Long carton")
+  expect tab.texts(css(".saving"))
+    == ["It costs $13.95 less and ships 75.2 L less air than the Jumbo, the largest that fits."]
+  expect tab.texts(css(".identity b")) == ["Long", "Grocer", "Family"]
+  expect tab.texts(css(".price b")) == ["$8.00", "$9.80", "$13.85"]
+  expect tab.texts(css(".price small")) == ["Cheapest", "+$1.80", "+$5.85"]
+  expect tab.texts(css(".emptiness")) == ["19% empty", "48% empty", "68% empty"]
+}
+
+test "of two cartons with one charge, the fuller comes first" {
+  // With the carton, this is between 3.5 and 4 kg in each of the five smallest.
+  tab = open_with([line("Salt", 1, box(100, 100, 100, grams: 3600))])
+  expect tab.texts(css(".identity b")) == ["Mini", "Shoebox", "Small cube"]
+  expect tab.texts(css(".price small")) == ["Cheapest", "Same charge", "Same charge"]
+}
+
+test "the bill says whether weight or bulk set the charge" {
+  tab = open_with(cake_on_books())
+  expect tab.texts(css(".gauge b")) == ["2.09 kg", "710 g"]
+  expect tab.texts(css(".bill p")) == ["Billed by weight as 2.5 kg, for $5.75."]
+  tab.click("Show the packing in Jumbo")
+  expect tab.texts(css(".gauge b")) == ["2.83 kg", "20.243 kg"]
+  expect tab.texts(css(".gauge.counts b")) == ["20.243 kg"]
+  expect tab.texts(css(".bill p")) == ["Billed by bulk as 20.5 kg, for $21.95."]
+}
+
+// The left, back, length and width of each rectangle of one class in a layer's picture.
+fn drawn(tab: BrowserTab, layer: Int, class: Str) -> List<Text> {
+  plan = ".layer:nth-child({layer}) .plan"
+  List.filled_by(tab.count(css("{plan} .{class}")), i => {
+    rect = css("{plan} :nth-child({i + 1} of .{class})")
+    ["x", "y", "width", "height"].map(name => tab.attribute(rect, name) else "").join(" ")
+  })
+}
+
+test "each layer is drawn over the ones below it, with its instructions" {
+  tab = open_with(cake_on_books())
+  expect tab.is_visible("Packing the Mini carton")
+  expect drawn(tab, 1, "piece") == ["0 0 100 150", "100 0 100 150"]
+  expect drawn(tab, 1, "earlier").is_empty()
+  expect drawn(tab, 2, "piece") == ["0 0 200 140"]
+  expect drawn(tab, 2, "earlier") == drawn(tab, 1, "piece")
+  expect tab.texts(css(".layer text")) == ["B", "B", "A"]
+  expect tab.texts(css(".instructions b")) == ["2 × Book", "Cake"]
+  expect tab.texts(css(".instructions small")) == ["Tipped to 4 cm high", "Right way up, on B"]
+}
+
+test "every carton that's offered shows each item once" {
+  tab = open_tab("/")
+  tab.click("Top-up")
+  for name in tab.texts(css("tr:has(.link) .carton b")) {
+    tab.click("Show the packing in {name}")
+    expect tab.is_visible("Packing the {name} carton")
+    expect tab.texts(css(".layer text")).sorted() == ["A", "B", "B", "B", "C", "D", "D"]
+  }
+}
+
+test "a carton further down joins the finalists while it's open, until the order changes" {
+  tab = open_with([trays()])
+  tab.click("Show the packing in Jumbo")
+  expect tab.texts(css(".rank")) == ["1", "2", "3", "4"]
+  expect tab.is_visible("Use the Long carton") and tab.is_visible("Packing the Jumbo carton")
+  tab.click(css(".identity b", text: "Grocer"))
+  expect tab.count(role(:tab)) == 3 and tab.is_visible("Packing the Grocer carton")
+  tab.click("Top-up")
+  expect tab.texts(css("[aria-selected=true] .rank")) == ["1"]
+}

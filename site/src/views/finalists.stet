@@ -1,0 +1,81 @@
+// The best cartons for the order, and the packing of whichever is open.
+import widgets/tabs
+import ../rules/survey { Offer }
+import ../state/desk
+import ../state/results
+import ./glyph { CartonGlyph }
+import ./guide { guide_to }
+import ./packing_sheet { PackingSheet }
+import ./plan { Plan }
+import ./units
+
+pub view Finalists() {
+  <section id="finalists" class="finalists panel" aria-label="Best cartons">
+    if results.offers.first() is some(best)
+        and results.offers.get(results.open_rank) is some(open) {
+      <hgroup aria-live="polite">
+        <h2>"Use the {best.carton.name} carton"</h2>
+        <p class="saving">{saving(results.offers)}</p>
+      </hgroup>
+      <tabs.Tabs
+        id="finalist"
+        class="cards"
+        aria-label="Finalists"
+        items={results.finalist_ranks}
+        selected={results.open_rank}
+        on.select={results.open(results.offers[value].carton.name)}
+      >
+        view label(rank) { <Card rank={rank}/> }
+      </tabs.Tabs>
+      <tabs.Panel id="finalist"><PackingSheet offer={open}/></tabs.Panel>
+    } else {
+      <h2>"No carton to offer"</h2>
+    }
+  </section>
+}
+
+// Sets the best carton against the one that a packer in a hurry would grab.
+fn saving(offers: [Offer]) -> Text {
+  best = offers.first() else return ""
+  if offers.size == 1 { return "It's the only one that this order was packed into." }
+  largest = offers.max_by(offer => offer.empty) else best
+  (cents, air) = (largest.quote.cents - best.quote.cents, largest.empty - best.empty)
+  if air == 0 { return "None of the others that fit is cheaper." }
+  against = "{units.liters(air)} less air than the {largest.carton.name}, the largest that fits."
+  if cents == 0 {
+    "It ships {against}"
+  } else {
+    "It costs {units.money(cents)} less and ships {against}"
+  }
+}
+
+view Card(rank: Size) {
+  offer = results.offers.get(rank) else return
+  extra = offer.quote.cents - results.offers[0].quote.cents
+  room = offer.carton.inside
+  layers = guide_to(offer.packing, desk.order)
+
+  <span class="finalist">
+    <span class="rank" class.first={rank == 0}>"{rank + 1}"</span>
+    <CartonGlyph size={room}/>
+    <span class="identity"><b>{offer.carton.name}</b><small>{units.sides(room)}</small></span>
+    <span class="price">
+      <b>{units.money(offer.quote.cents)}</b>
+      <small>
+        if rank == 0 {
+          "Cheapest"
+        } else if extra == 0 {
+          "Same charge"
+        } else {
+          "+{units.money(extra)}"
+        }
+      </small>
+    </span>
+    <span class="thumbnails" aria-hidden="true">
+      for number in 0..layers.size {
+        <Plan room={room} layers={layers} number={number} has_labels={false}/>
+      }
+    </span>
+    <span class="emptiness">"{units.percent(offer.empty, room.volume())}% empty"</span>
+  </span>
+}

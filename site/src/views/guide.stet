@@ -1,0 +1,56 @@
+// A packing as a packer reads it: layers of lettered pieces, and a line of instructions for each.
+import ../rules/geometry { Block }
+import ../rules/item { Item }
+import ../rules/layers { layers_of }
+import ../rules/order { Order }
+import ../rules/packing { Packing }
+import ./units
+import ./wording
+
+// `line` is the position of the item's line in the order, which gives it its letter and color.
+pub data Piece { key index: Int, line: Size, item: Item, block: Block }
+
+// Pieces that would get the same words are counted together.
+pub data Instruction { line: Size, item: Item, how: Text, count: Int }
+
+pub data Layer { pieces: List<Piece>, instructions: List<Instruction> }
+
+pub fn guide_to(packing: Packing, order: Order) -> List<Layer> {
+  pieces = List.filled_by(packing.items.size, index => {
+    item = packing.items[index]
+    line = order.position_of(item.name) else panic("the packing is of another order")
+    Piece { index, line, item, block: packing.blocks[index] }
+  })
+
+  layers_of(packing.blocks).map(indexes => {
+    layer = indexes.map(index => pieces[index])
+    Layer { pieces: layer, instructions: instructions_for(layer, pieces) }
+  })
+}
+
+fn instructions_for(layer: [Piece], all: [Piece]) -> List<Instruction> {
+  var instructions = List<Instruction>()
+  for piece in layer {
+    how = pose_of(piece) + support_of(piece, all)
+    if instructions.find_where(other => other.line == piece.line and other.how == how) is some(at) {
+      instructions[at].count += 1
+    } else {
+      instructions.push(Instruction { line: piece.line, item: piece.item, how, count: 1 })
+    }
+  }
+
+  instructions
+}
+
+fn pose_of(piece: Piece) -> Text {
+  if piece.item.stands_as(piece.block.size) { return "Right way up" }
+  "Tipped to {units.length(piece.block.size.height)} high"
+}
+
+fn support_of(piece: Piece, all: [Piece]) -> Text {
+  if piece.block.z == 0 { return "" }
+  lines = Set.of(all.filter(other => piece.block.rests_on(other.block)).map(other => other.line))
+  var letters = List<Text>()
+  for line in lines { letters.push(wording.letter(line)) }
+  ", on " + letters.join(" + ")
+}
