@@ -2,6 +2,7 @@
 import ../rules/survey { Offer }
 import ../state/desk
 import ./guide { Layer, guide_to }
+import ./model { Model }
 import ./plan { Plan }
 import ./tags { FragileMark, Tag }
 import ./units
@@ -12,6 +13,7 @@ pub view PackingSheet(offer: Offer) {
   <div class="sheet">
     <div class="overview">
       <h3>"Packing the {offer.carton.name} carton"</h3>
+      <Model key={offer.carton.name} room={offer.carton.inside} layers={@layers}/>
       <Bill offer={offer}/>
     </div>
     <ol class="layers">
