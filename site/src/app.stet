@@ -1,6 +1,9 @@
 import icons { Icon }
+import widgets/toasts
+import ./state/desk
 import ./views/catalog { Catalog }
 import ./views/finalists { Finalists }
+import ./views/notice { Notice }
 import ./views/order_panel { OrderPanel }
 
 view Page() {
@@ -14,7 +17,17 @@ view Page() {
     </header>
     <main class="workspace">
       <OrderPanel/>
-      <div class="results"><Finalists/><Catalog/></div>
+      <div class="results">
+        if desk.order.lines.is_empty() {
+          <Notice title="Nothing to pack yet">
+            "Pick a made-up order, or add items to your own."
+          </Notice>
+        } else {
+          <Finalists/>
+          <Catalog/>
+        }
+      </div>
     </main>
+    <toasts.ToastList/>
   </div>
 }

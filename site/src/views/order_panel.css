@@ -11,6 +11,9 @@ h2 { margin-inline-end: auto; }
   color: var(--primary-foreground);
 }
 
+.adding { display: flex; gap: 0.4rem; }
+.adding :global(input) { flex: 1; min-width: 0; }
+
 .lines { margin: 0; padding: 0; list-style: none; outline: none; }
 
 .line {
@@ -26,6 +29,8 @@ h2 { margin-inline-end: auto; }
 .title { display: flex; flex-wrap: wrap; align-items: center; gap: 0 0.45rem; }
 .name { font-weight: 600; overflow-wrap: anywhere; }
 .about small { color: var(--muted-foreground); font-size: 0.8rem; }
+.stepper { display: flex; align-items: center; margin-inline-end: -0.4rem; }
+.remove { color: var(--muted-foreground); }
 .quantity { min-width: 1.3rem; font-weight: 600; text-align: center; }
 
 .totals {

@@ -1,18 +1,34 @@
 // The order: made-up ones to pick from, and the lines of the one that's on the desk.
 import icons { Icon }
+import widgets/toasts
 import ../rules/item { total_grams, total_volume }
-import ../rules/order { Line }
+import ../rules/order { Line, Order, Quantity, Refusal }
 import ../rules/samples { Sample }
 import ../state/desk
+import ./product_picker { ProductPicker }
 import ./tags { Marks, Tag }
 import ./units
+import ./wording
 
 pub view OrderPanel() {
   live items = desk.order.items()
 
   <section class="order panel" aria-label="Order">
-    <header><h2>"The order"</h2></header>
+    <header>
+      <h2>"The order"</h2>
+      <button class="ghost small" disabled={not desk.can_undo} on.click={desk.undo_change()}>
+        <Icon name={icons.undo_2}/>"Undo"
+      </button>
+      <button
+        class="ghost small"
+        disabled={@items.is_empty()}
+        on.click={desk.replace_order(Order())}
+      >
+        <Icon name={icons.eraser}/>"Clear"
+      </button>
+    </header>
     <Samples/>
+    <div class="adding"><ProductPicker/></div>
     <ul class="lines" tabindex="-1">
       for position, line in desk.order.lines key line.item.name {
         <OrderLine position={position} line={line}/>
@@ -46,12 +62,43 @@ view Samples() {
 }
 
 view OrderLine(position: Size, line: Line) {
+  live name = line.item.name
+
+  fn step(by: Int) {
+    {
+      quantity = Quantity.of(line.quantity + by) else fail Refusal.too_many
+      desk.revise(@name, Line { ..line, quantity })
+    } catch refusal {
+      toasts.show(wording.explain(refusal), kind: :warning)
+    }
+  }
+
   <li class="line">
     <Tag position={position}/>
     <div class="about">
       <span class="title"><span class="name">{line.item.name}</span><Marks item={line.item}/></span>
       <small>"{units.sides(line.item.size)} · {units.weight(line.item.grams)}"</small>
     </div>
-    <span class="quantity">"{line.quantity}"</span>
+    <div class="stepper">
+      <button
+        class="icon ghost small"
+        aria-label="One less {@name}"
+        disabled={line.quantity == 1}
+        on.click={step(-1)}
+      >
+        <Icon name={icons.minus}/>
+      </button>
+      <span class="quantity">"{line.quantity}"</span>
+      <button class="icon ghost small" aria-label="One more {@name}" on.click={step(1)}>
+        <Icon name={icons.plus}/>
+      </button>
+      <button
+        class="icon ghost small remove"
+        aria-label="Remove {@name}"
+        on.click={desk.remove(@name)}
+      >
+        <Icon name={icons.x}/>
+      </button>
+    </div>
   </li>
 }

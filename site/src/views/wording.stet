@@ -1,6 +1,7 @@
-// What the page says about a carton, and why.
+// What the page says about a carton or a change, and why.
 import ../rules/item { Item, total_grams, total_volume }
 import ../rules/obstacle { Obstacle }
+import ../rules/order { Refusal, max_items }
 import ../rules/survey { Finding, Verdict }
 import ./units
 
@@ -44,6 +45,14 @@ fn describe(reason: Obstacle, items: [Item], capacity: Int) -> Text {
       (needed, held) = (units.liters_at_most(total_volume(items)), units.liters_at_least(capacity))
       "The items need {needed}, and it holds {held}."
     }
+  }
+}
+
+pub fn explain(refusal: Refusal) -> Text {
+  match refusal {
+    :too_many => "An order can have {max_items} items at most."
+    :name_taken => "The order already has a different item with that name."
+    :no_such_line => "That item has been taken out of the order."
   }
 }
 

@@ -1,0 +1,78 @@
+import test_tabs { BrowserTab, css, open_tab }
+import ./pages { cake_on_books, line, open_with }
+import ./rules/fixtures { box }
+
+with test_tabs
+
+fn add_grocery(tab: BrowserTab, typed: Str) {
+  tab.type("Add a grocery", typed)
+  tab.press("enter")
+}
+
+test "an order is built from nothing, and the carton follows it" {
+  tab = open_tab("/")
+  tab.click("Clear")
+  expect tab.is_visible("Nothing to pack yet") and tab.is_disabled("Clear")
+  add_grocery(tab, "BUTT")
+  expect tab.is_visible("Use the Mini carton") and tab.value("Add a grocery") == ""
+  add_grocery(tab, "baguette")
+  add_grocery(tab, "butter")
+  expect tab.texts(css(".line .name")) == ["Butter", "Baguette"]
+  expect tab.texts(css(".quantity")) == ["2", "1"]
+  expect tab.is_visible("Use the Long carton")
+  tab.type("Add a grocery", "unicorn")
+  expect tab.is_visible("Nothing on the shelves has that name.")
+  tab.press("enter")
+  expect tab.count(css(".line")) == 2
+}
+
+test "quantities go up and down, but not to zero" {
+  tab = open_with(cake_on_books())
+  tab.click("One more Cake")
+  tab.click("One less Book")
+  expect tab.texts(css(".quantity")) == ["2", "1"] and tab.is_disabled("One less Book")
+  expect tab.texts(css(".totals span")) == ["3 items", "1.9 kg", "3.4 L"]
+}
+
+test "the sixty-first item is refused, with the reason" {
+  tab = open_with([line("Die", 60, box(10, 10, 10))])
+  tab.click("One more Die")
+  expect tab.is_visible("An order can have 60 items at most.")
+  add_grocery(tab, "butter")
+  expect tab.texts(css(".quantity")) == ["60"] and tab.is_disabled("Undo")
+}
+
+test "Undo takes back one change at a time, even a whole new order" {
+  tab = open_with(cake_on_books())
+  tab.click("One more Book")
+  tab.click("Remove Cake")
+  tab.double_click("Party")
+  tab.click("Undo")
+  expect tab.texts(css(".line .name")) == ["Book"]
+  tab.click("Undo")
+  expect tab.texts(css(".quantity")) == ["1", "3"]
+  tab.click("Undo")
+  expect tab.texts(css(".quantity")) == ["1", "2"] and tab.is_disabled("Undo")
+}
+
+test "a double click on Remove takes out one line" {
+  tab = open_with(cake_on_books())
+  tab.double_click("Remove Cake")
+  expect tab.texts(css(".line .name")) == ["Book"]
+}
+
+test "two tabs share the order, and neither undoes the other's work" {
+  first = open_with(cake_on_books())
+  second = open_tab("/")
+  first.click("One more Book")
+  second.click("One more Book")
+  expect first.texts(css(".quantity")) == ["1", "4"] and first.is_disabled("Undo")
+}
+
+test "a saved order that breaks the rules is set aside" {
+  tab = open_with(cake_on_books())
+  saved = tab.stored(:local, "order") else panic("nothing was saved")
+  tab.store(:local, "order", saved.replace("Cake", "Book"))
+  tab.reload()
+  expect tab.texts(css(".samples [aria-pressed=true]")) == ["Breakfast"]
+}

@@ -1,0 +1,10 @@
+// Takes the place of the results when there are none to show.
+import icons { Icon }
+
+pub view Notice(title: Str, children: view()) {
+  <section class="notice panel" role="status">
+    <Icon name={icons.package_open}/>
+    <h2>{title}</h2>
+    <p>children()</p>
+  </section>
+}
