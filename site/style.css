@@ -54,6 +54,10 @@ h2 { font-size: 1.15rem; }
   background: var(--sheet);
 }
 
+/* Fields that share a row. */
+.fields { display: grid; grid-auto-columns: minmax(0, 1fr); grid-auto-flow: column; align-items: start; gap: 0.6rem; }
+.fields input { width: 100%; min-width: 0; }
+
 @media (width < 62rem) {
   .workspace { grid-template-columns: minmax(0, 1fr); }
 }

@@ -4,7 +4,7 @@ import ./geometry { Dimensions }
 
 pub const max_grams = 50_000
 
-pub type Grams = Int where 1 <= it <= max_grams
+pub type Grams = Int where 1 <= it <= max_grams, "Enter a whole number of grams, from 1 to 50000."
 
 pub data Item {
   name: Text,

@@ -5,7 +5,7 @@ import ./item { Item }
 // The search runs at every change, and has to keep up.
 pub const max_items = 60
 
-pub type Quantity = Int where 1 <= it <= max_items
+pub type Quantity = Int where 1 <= it <= max_items, "Enter a whole number from 1 to 60."
 
 pub data Line { item: Item, quantity: Quantity }
 pub Line is Json

@@ -28,6 +28,8 @@ h2 { margin-inline-end: auto; }
 .about { display: grid; flex: 1; min-width: 0; text-align: start; }
 .title { display: flex; flex-wrap: wrap; align-items: center; gap: 0 0.45rem; }
 .name { font-weight: 600; overflow-wrap: anywhere; }
+.pencil { width: 0.8rem; height: 0.8rem; color: var(--muted-foreground); opacity: 0.45; }
+.about:hover .pencil { color: var(--primary-text); opacity: 1; }
 .about small { color: var(--muted-foreground); font-size: 0.8rem; }
 .stepper { display: flex; align-items: center; margin-inline-end: -0.4rem; }
 .remove { color: var(--muted-foreground); }

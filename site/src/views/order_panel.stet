@@ -5,12 +5,16 @@ import ../rules/item { total_grams, total_volume }
 import ../rules/order { Line, Order, Quantity, Refusal }
 import ../rules/samples { Sample }
 import ../state/desk
+import ./item_form { ItemForm }
 import ./product_picker { ProductPicker }
 import ./tags { Marks, Tag }
 import ./units
 import ./wording
 
+type Form = closed | adding | changing(Line)
+
 pub view OrderPanel() {
+  var form = Form.closed
   live items = desk.order.items()
 
   <section class="order panel" aria-label="Order">
@@ -28,10 +32,13 @@ pub view OrderPanel() {
       </button>
     </header>
     <Samples/>
-    <div class="adding"><ProductPicker/></div>
+    <div class="adding">
+      <ProductPicker/>
+      <button on.click={@form = :adding}><Icon name={icons.ruler}/>"Enter an item"</button>
+    </div>
     <ul class="lines" tabindex="-1">
       for position, line in desk.order.lines key line.item.name {
-        <OrderLine position={position} line={line}/>
+        <OrderLine position={position} line={line} on.open={@form = :changing(line)}/>
       }
     </ul>
     if not @items.is_empty() {
@@ -40,6 +47,11 @@ pub view OrderPanel() {
         <span>{units.weight(total_grams(@items))}</span>
         <span>{units.liters(total_volume(@items))}</span>
       </p>
+    }
+    match @form {
+      :closed => {}
+      :adding => <ItemForm original={none} on.close={@form = :closed}/>
+      :changing(line) => <ItemForm original={line} on.close={@form = :closed}/>
     }
   </section>
 }
@@ -61,7 +73,7 @@ view Samples() {
   </div>
 }
 
-view OrderLine(position: Size, line: Line) {
+view OrderLine(position: Size, line: Line, on.open) {
   live name = line.item.name
 
   fn step(by: Int) {
@@ -75,10 +87,14 @@ view OrderLine(position: Size, line: Line) {
 
   <li class="line">
     <Tag position={position}/>
-    <div class="about">
-      <span class="title"><span class="name">{line.item.name}</span><Marks item={line.item}/></span>
+    <button class="about plain" aria-label="Change {@name}" on.click={on.open()}>
+      <span class="title">
+        <span class="name">{line.item.name}</span>
+        <Marks item={line.item}/>
+        <Icon name={icons.pencil} class="pencil"/>
+      </span>
       <small>"{units.sides(line.item.size)} · {units.weight(line.item.grams)}"</small>
-    </div>
+    </button>
     <div class="stepper">
       <button
         class="icon ghost small"

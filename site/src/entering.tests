@@ -1,0 +1,85 @@
+import test_tabs { BrowserTab, css, open_tab, role }
+import ./pages { cake_on_books, open_with }
+
+with test_tabs
+
+fn enter_vase(tab: BrowserTab) {
+  tab.click("Enter an item")
+  tab.type("Name", " Vase ")
+  tab.type("Length (cm)", "12.5")
+  tab.type("Width (cm)", "10")
+  tab.type("Height (cm)", "31.2")
+  tab.type("Weight of one (g)", "850")
+}
+
+test "an item is entered with its size, weight and marks, and is packed by them" {
+  tab = open_with([])
+  enter_vase(tab)
+  tab.type("Quantity", "2")
+  tab.click("Upright")
+  tab.click("Add to the order")
+  expect tab.count(role(:dialog)) == 0
+  expect tab.texts(css(".line .name")) == ["Vase"] and tab.texts(css(".line .mark")) == ["Upright"]
+  expect tab.texts(css(".line small")) == ["12.5 × 10 × 31.2 cm · 850 g"]
+  expect tab.is_visible("Use the Bottle carton")
+
+  // Once they may lie down, they go into the Shoebox.
+  tab.click("Change Vase")
+  expect tab.value("Height (cm)") == "31.2" and tab.value("Quantity") == "2"
+  tab.click("Upright")
+  tab.click("Fragile")
+  tab.type("Width (cm)", "9")
+  tab.type("Length (cm)", "12")
+  tab.click("Save")
+  expect tab.texts(css(".line .mark")) == ["Fragile"] and tab.is_visible("Use the Shoebox carton")
+}
+
+test "a field that's blank or makes no sense keeps the item out of the order" {
+  tab = open_with([])
+  mistakes = [
+    ("Name", "   "), ("Length (cm)", ""), ("Length (cm)", "0"), ("Width (cm)", "-3"),
+    ("Width (cm)", "1.25"), ("Height (cm)", "200.1"), ("Height (cm)", "tall"),
+    ("Weight of one (g)", "0.5"), ("Weight of one (g)", "50001"), ("Quantity", "0"),
+    ("Quantity", "61"),
+  ]
+  for (field, text) in mistakes {
+    enter_vase(tab)
+    tab.type(field, text)
+    tab.click("Add to the order")
+    expect tab.count(role(:dialog)) == 1 and tab.count(css(".line")) == 0
+    tab.click("Cancel")
+  }
+}
+
+test "a form that's left half filled changes nothing, and the next one starts afresh" {
+  tab = open_with(cake_on_books())
+  tab.click("Change Book")
+  tab.type("Weight of one (g)", "1")
+  tab.press("escape")
+  expect tab.texts(css(".line small"))[1] == "15 × 4 × 10 cm · 700 g" and tab.is_disabled("Undo")
+  tab.click("Enter an item")
+  expect tab.value("Name") == "" and tab.value("Weight of one (g)") == ""
+}
+
+test "a name that's taken or too many items is explained, and can be put right" {
+  tab = open_with(cake_on_books())
+  enter_vase(tab)
+  tab.type("Name", "Book")
+  tab.click("Add to the order")
+  expect tab.is_visible("The order already has a different item with that name.")
+  tab.type("Name", "Vase")
+  tab.type("Quantity", "58")
+  tab.click("Add to the order")
+  expect tab.is_visible("An order can have 60 items at most.")
+  tab.type("Quantity", "1")
+  tab.click("Add to the order")
+  expect tab.texts(css(".line .name")) == ["Cake", "Book", "Vase"]
+}
+
+test "an item that another tab removes while it's being changed isn't brought back" {
+  tab = open_with(cake_on_books())
+  tab.click("Change Book")
+  open_tab("/").click("Remove Book")
+  tab.click("Save")
+  expect tab.is_visible("That item has been taken out of the order.")
+}
