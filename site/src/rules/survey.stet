@@ -117,6 +117,26 @@ pub fn Survey.offers(self, rates: Tariff) -> List<Offer> {
   offers
 }
 
+// A carton that may fit, and what it would come to if it did.
+pub data Prospect { position: Size, carton: Carton, tries: Size, cents: Int, empty: Int }
+
+// The cartons where no packing was found, in the order that they would rank.
+pub fn Survey.prospects(self, rates: Tariff) -> List<Prospect> {
+  var prospects = List<Prospect>()
+  for position, finding in @findings {
+    :not_found(tries) = finding.verdict else continue
+    cents = quote_for(@items, finding.carton, rates).cents
+    empty = empty_space(@items, finding.carton)
+    prospects.push(Prospect { position, carton: finding.carton, tries, cents, empty })
+  }
+
+  prospects.sorted_by(prospect => (prospect.cents, prospect.empty))
+}
+
+pub fn Prospect.would_beat(self, offer: Offer) -> Bool {
+  (@cents, @empty) < (offer.quote.cents, offer.empty)
+}
+
 // A packer is never told that a carton is too small when the order could be packed in it.
 pub proof fn too_small_is_certain(survey: Survey, finding: Finding, blocks: [Block]) {
   require survey.findings.has(finding) and finding.verdict is :too_small(_)

@@ -6,8 +6,53 @@ import ./desk
 
 const finalist_count = 3
 
-pub live survey = Survey(desk.order.items(), standard_cartons)
+// A harder search gives each carton this many more tries. It makes them a few at a time, so that
+// the page can be used meanwhile.
+const rounds = 100
+const tries_per_round = 5
+
+live first_look = Survey(desk.order.items(), standard_cartons)
+
+// What a harder search has found. It counts only while the items and cartons are the same.
+var closer_look: Survey? = none
+
+pub live survey = if @closer_look is some(closer) and is_current(closer) {
+  closer
+} else {
+  @first_look
+}
+
 pub live offers = @survey.offers(Tariff {})
+pub live prospects = @survey.prospects(Tariff {})
+
+// The best of the cartons that would rank first, if only a packing were found.
+pub live contender =
+  @prospects.first_where(prospect => @offers.all(offer => prospect.would_beat(offer)))
+
+// How far the harder search has got, from 0 to 1.
+pub var progress = 0.0
+
+fn is_current(other: Survey) -> Bool {
+  other.items == @first_look.items and other.cartons() == @first_look.cartons()
+}
+
+pub action search_harder() {
+  skip if running
+
+  var closer = copy @survey
+  for round in 0..rounds {
+    @progress = F64(round) / F64(rounds)
+    for position in @prospects.map(prospect => prospect.position) {
+      await sleep(1ms)
+      if not is_current(closer) { return }
+      closer.search_further(position, tries_per_round)
+    }
+
+    @closer_look = closer
+  }
+}
+
+pub fn stop_search() { search_harder.stop() }
 
 // The carton that the packer has opened in place of the best one.
 var picked: Text? = none

@@ -5,6 +5,7 @@ import ../rules/geometry { Dimensions }
 import ../rules/survey { Finding, empty_space, quote_for }
 import ../rules/tariff { Tariff }
 import ../state/results
+import ./doubts { Doubts }
 import ./glyph { CartonGlyph }
 import ./units
 import ./wording { Outcome }
@@ -44,6 +45,7 @@ pub view Catalog() {
 
   <section class="catalog panel">
     <h2>"Every stocked carton"</h2>
+    if results.contender is none { <Doubts/> }
     <data_table.Table table={@table} label="Every stocked carton">
       view cell(row, field) { <Cell row={row} field={field}/> }
     </data_table.Table>

@@ -3,6 +3,7 @@ import widgets/tabs
 import ../rules/survey { Offer }
 import ../state/desk
 import ../state/results
+import ./doubts { Doubts }
 import ./glyph { CartonGlyph }
 import ./guide { guide_to }
 import ./packing_sheet { PackingSheet }
@@ -17,6 +18,7 @@ pub view Finalists() {
         <h2>"Use the {best.carton.name} carton"</h2>
         <p class="saving">{saving(results.offers)}</p>
       </hgroup>
+      if results.contender is not none { <Doubts/> }
       <tabs.Tabs
         id="finalist"
         class="cards"
@@ -29,9 +31,21 @@ pub view Finalists() {
       </tabs.Tabs>
       <tabs.Panel id="finalist"><PackingSheet offer={open}/></tabs.Panel>
     } else {
-      <h2>"No carton to offer"</h2>
+      <hgroup aria-live="polite">
+        <h2>"No carton to offer"</h2>
+        <p class="saving">{advice()}</p>
+      </hgroup>
+      <Doubts/>
     }
   </section>
+}
+
+fn advice() -> Str {
+  if results.prospects.is_empty() {
+    "Every stocked carton is too small or too weak for this order. Split it, or stock a bigger one."
+  } else {
+    "No packing was found in any stocked carton. Search harder, or split the order."
+  }
 }
 
 // Sets the best carton against the one that a packer in a hurry would grab.
