@@ -1,12 +1,17 @@
 import icons { Icon }
+import widgets/dialog
 import widgets/toasts
+import ./state/depot
 import ./state/desk
 import ./views/catalog { Catalog }
 import ./views/finalists { Finalists }
 import ./views/notice { Notice }
 import ./views/order_panel { OrderPanel }
+import ./views/stockroom { Stockroom }
 
 view Page() {
+  var is_in_stockroom = false
+
   <div class="page">
     <header class="masthead">
       <span class="logo"><Icon name={icons.package_open}/></span>
@@ -14,6 +19,9 @@ view Page() {
         <h1>"Right Carton Finder"</h1>
         <p>"It packs your order into every stocked carton, and shows the cheapest that works."</p>
       </hgroup>
+      <button aria-label="Cartons and rates" on.click={@is_in_stockroom = true}>
+        <Icon name={icons.boxes}/><span class="wide-only">"Cartons and rates"</span>
+      </button>
     </header>
     <main class="workspace">
       <OrderPanel/>
@@ -22,12 +30,18 @@ view Page() {
           <Notice title="Nothing to pack yet">
             "Pick a made-up order, or add items to your own."
           </Notice>
+        } else if not depot.cartons.any(carton => carton.is_stocked) {
+          <Notice title="No cartons are in stock">
+            "Switch some on under “Cartons and rates”."
+          </Notice>
         } else {
           <Finalists/>
           <Catalog/>
         }
       </div>
     </main>
+    if @is_in_stockroom { <Stockroom on.close={@is_in_stockroom = false}/> }
+    <dialog.ConfirmDialog/>
     <toasts.ToastList/>
   </div>
 }

@@ -1,7 +1,6 @@
 // What the search has found for the order on the desk.
-import ../rules/carton { standard_cartons }
 import ../rules/survey { Survey }
-import ../rules/tariff { Tariff }
+import ./depot
 import ./desk
 
 const finalist_count = 3
@@ -11,7 +10,7 @@ const finalist_count = 3
 const rounds = 100
 const tries_per_round = 5
 
-live first_look = Survey(desk.order.items(), standard_cartons)
+live first_look = Survey(desk.order.items(), depot.cartons)
 
 // What a harder search has found. It counts only while the items and cartons are the same.
 var closer_look: Survey? = none
@@ -22,8 +21,8 @@ pub live survey = if @closer_look is some(closer) and is_current(closer) {
   @first_look
 }
 
-pub live offers = @survey.offers(Tariff {})
-pub live prospects = @survey.prospects(Tariff {})
+pub live offers = @survey.offers(depot.rates)
+pub live prospects = @survey.prospects(depot.rates)
 
 // The best of the cartons that would rank first, if only a packing were found.
 pub live contender =

@@ -3,7 +3,7 @@ import fields
 import extra/data_table
 import ../rules/geometry { Dimensions }
 import ../rules/survey { Finding, empty_space, quote_for }
-import ../rules/tariff { Tariff }
+import ../state/depot
 import ../state/results
 import ./doubts { Doubts }
 import ./glyph { CartonGlyph }
@@ -21,7 +21,7 @@ fn row_for(finding: Finding) -> Row {
     inside: finding.carton.inside,
     outcome,
     reason: wording.reason_for(finding, items),
-    cents: quote_for(items, finding.carton, Tariff {}).cents,
+    cents: quote_for(items, finding.carton, depot.rates).cents,
     empty: if outcome == :fits { empty_space(items, finding.carton) } else { none },
   }
 }

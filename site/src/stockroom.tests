@@ -1,0 +1,88 @@
+import test_tabs { BrowserTab, css }
+import ./pages { open_with, trays }
+import ./rules/carton { standard_cartons }
+
+with test_tabs
+
+fn open_stockroom() -> BrowserTab {
+  tab = open_with([trays()])
+  tab.click("Cartons and rates")
+  tab
+}
+
+fn add_carton(tab: BrowserTab, name: Str) {
+  tab.click("Add a carton")
+  tab.type("Name", name)
+  tab.type("Length (cm)", "40")
+  tab.type("Width (cm)", "28")
+  tab.type("Height (cm)", "15")
+  tab.type("Weight when empty (g)", "2100")
+  tab.type("Most it carries (g)", "9000")
+  tab.click("Add to the catalog")
+}
+
+test "a carton that's out of stock isn't offered, even if it was open" {
+  tab = open_stockroom()
+  tab.click("Long is in stock")
+  tab.click("Done")
+  tab.reload()
+  expect tab.is_visible("Use the Grocer carton") and tab.count(css(".outcome")) == 11
+  tab.click("Show the packing in Jumbo")
+  tab.click("Cartons and rates")
+  tab.click("Jumbo is in stock")
+  tab.click("Done")
+  expect tab.is_visible("Packing the Grocer carton")
+}
+
+test "with nothing in stock, the page says so" {
+  tab = open_stockroom()
+  for each in standard_cartons { tab.click("{each.name} is in stock") }
+  tab.click("Done")
+  expect tab.is_visible("No cartons are in stock")
+}
+
+test "new rates change the charges, and a rate that makes no sense doesn't" {
+  tab = open_stockroom()
+  for (field, text) in [
+    ("Per parcel ($)", "2"), ("Per 0.5 kg ($)", "1.10"), ("cm³ per kg", "10000"),
+    ("cm³ per kg", "0"),
+  ] {
+    tab.type(field, text)
+    tab.press("enter")
+  }
+
+  tab.reload()
+
+  // The Long is billed by its weight of 2.33 kg, and the others by their bulk of 3.494 and 5.602.
+  expect tab.texts(css(".price b")) == ["$7.50", "$9.70", "$15.20"]
+  expect tab.texts(css(".charge"))[..3] == ["$7.50", "$9.70", "$15.20"]
+}
+
+test "a carton of one's own is ranked with the rest, and can be removed" {
+  tab = open_stockroom()
+  add_carton(tab, "Long")
+  expect tab.is_visible("There's already a carton with that name.")
+  tab.click("Cancel")
+  add_carton(tab, "Tray box")
+  tab.click("Done")
+  expect tab.is_visible("Use the Tray box carton")
+  expect tab.texts(css(".price b"))[0] == "$7.55" and tab.texts(css(".emptiness"))[0] == "0% empty"
+
+  tab.click("Cartons and rates")
+  tab.click("Remove the Tray box carton")
+  tab.click("Remove")
+  tab.click("Done")
+  expect tab.is_visible("Use the Long carton")
+}
+
+test "Reset asks first" {
+  tab = open_stockroom()
+  expect tab.is_disabled("Reset")
+  tab.click("Long is in stock")
+  tab.click("Reset")
+  tab.click("Cancel")
+  expect not tab.is_checked("Long is in stock")
+  tab.click("Reset")
+  tab.click("Go back")
+  expect tab.is_checked("Long is in stock")
+}

@@ -1,0 +1,117 @@
+// The drawer in which the carrier's rates are set, and cartons are stocked, added and removed.
+import icons { Icon }
+import widgets/dialog
+import ../rules/carton { Carton }
+import ../rules/tariff { Tariff }
+import ../state/depot
+import ./carton_form { CartonForm }
+import ./glyph { CartonGlyph }
+import ./units
+
+pub view Stockroom(on.close) {
+  var is_adding = false
+
+  <dialog.Sheet
+    side={:right}
+    class="stockroom"
+    aria-label="Cartons and rates"
+    on.close={on.close()}
+  >
+    <header>
+      <h2>"Cartons and rates"</h2>
+      <button class="primary small" on.click={on.close()}>"Done"</button>
+    </header>
+    <Rates/>
+    <section>
+      <h3>"Cartons in stock"</h3>
+      <ul tabindex="-1">
+        for each in depot.cartons { <StockLine carton={each}/> }
+      </ul>
+      <div class="row">
+        <button on.click={@is_adding = true}><Icon name={icons.plus}/>"Add a carton"</button>
+        <button class="ghost" disabled={depot.is_standard} on.click={reset()}>"Reset"</button>
+      </div>
+    </section>
+    if @is_adding { <CartonForm on.close={@is_adding = false}/> }
+  </dialog.Sheet>
+}
+
+action reset() {
+  skip if running
+
+  question = "Go back to the standard cartons and rates?"
+  detail = "Your own cartons and rates will be lost."
+  if await dialog.confirm(question, detail, accept: "Go back", is_destructive: true) {
+    depot.reset()
+  }
+}
+
+action remove(name: Text) {
+  skip if running
+
+  if await dialog.confirm("Remove the {name} carton?", accept: "Remove", is_destructive: true) {
+    depot.remove(name)
+  }
+}
+
+view Rates() {
+  <section>
+    <h3>"The carrier's rates"</h3>
+    <div class="fields">
+      <label>
+        "Per parcel ($)"
+        <input
+          inputmode="decimal"
+          value={depot.rates.per_parcel}
+          on.change={depot.set_rates(Tariff { ..depot.rates, per_parcel: value })}
+        />
+      </label>
+      <label>
+        "Per 0.5 kg ($)"
+        <input
+          inputmode="decimal"
+          value={depot.rates.per_step}
+          on.change={depot.set_rates(Tariff { ..depot.rates, per_step: value })}
+        />
+      </label>
+      <label>
+        "cm³ per kg"
+        <input
+          inputmode="numeric"
+          value={depot.rates.divisor}
+          on.change={depot.set_rates(Tariff { ..depot.rates, divisor: value })}
+        />
+      </label>
+    </div>
+    <p class="muted">
+      "A parcel is billed for its weight or its bulk, whichever is more. Every "
+      "{depot.rates.divisor.with_commas()} cm³ of the carton's outside counts as a kilogram."
+    </p>
+  </section>
+}
+
+view StockLine(carton: Carton) {
+  <li class.unstocked={not carton.is_stocked}>
+    <CartonGlyph size={carton.inside}/>
+    <div>
+      <b>{carton.name}</b>
+      <small>
+        "{units.sides(carton.inside)} · {units.weight(carton.grams)} · carries {units.weight(carton.max_load)}"
+      </small>
+    </div>
+    <input
+      type="checkbox"
+      role="switch"
+      aria-label="{carton.name} is in stock"
+      checked={carton.is_stocked}
+      on.change={depot.set_stocked(carton.name, checked)}
+    />
+    <button
+      class="icon ghost small"
+      aria-label="Remove the {carton.name} carton"
+      on.click={remove(carton.name)}
+    >
+      <Icon name={icons.trash_2}/>
+    </button>
+  </li>
+}
