@@ -108,9 +108,8 @@ fn between(x: (Int, Int), y: (Int, Int), z: (Int, Int)) -> Block? {
   Block { x: Offset(x.0), y: Offset(y.0), z: Offset(z.0), size }
 }
 
-// Only a space on the same level can stand in for another, since items go on a space's floor.
 fn holds(outer: Block, inner: Block) -> Bool {
-  outer.z == inner.z
+  outer.z <= inner.z
     and outer.x <= inner.x
     and inner.right() <= outer.right()
     and outer.y <= inner.y
