@@ -34,7 +34,7 @@ test "the slider takes layers off, and another carton or order starts whole" {
   expect tab.count(css(".solid")) == 3
   tab.type("Layers shown", "0")
   tab.click("Big shop")
-  expect tab.count(css(".solid")) == 29
+  expect tab.count(css(".solid")) == 25
 }
 
 test "the carton turns by buttons and by dragging, and stops when it's let go" {

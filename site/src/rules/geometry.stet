@@ -16,6 +16,7 @@ pub fn Dimensions.new(length: Side, width: Side, height: Side) -> Dimensions {
 }
 
 pub fn Dimensions.base_area(self) -> Int { @length * @width }
+pub fn Dimensions.shortest_side(self) -> Side { min(@length, min(@width, @height)) }
 pub fn Dimensions.volume(self) -> Int { @length * @width * @height }
 
 // Whether this goes into `room` as it stands, without being turned.

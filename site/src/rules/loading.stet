@@ -16,10 +16,12 @@ pub type Loading {
   placed: List<Block>,
   // The largest empty boxes that are left. They all reach the lid, and may overlap each other.
   spaces: List<Block>,
+  // The shortest side of any item. A narrower space isn't worth keeping.
+  thinnest: Side,
 }
 
-pub fn Loading.new(room: Dimensions) -> Loading {
-  Loading { placed: [], spaces: [Block { x: 0, y: 0, z: 0, size: room }] }
+pub fn Loading.new(room: Dimensions, thinnest: Side = 1) -> Loading {
+  Loading { placed: [], spaces: [Block { x: 0, y: 0, z: 0, size: room }], thinnest }
 }
 
 // Returns where the item went, or none if there's no place for it.
@@ -83,6 +85,7 @@ fn Loading.take_up(edit self, block: Block) {
   var remains =
     @spaces.filter(space => space.overlaps(block)).flat_map(space => around(block, space))
   @spaces.retain(space => not space.overlaps(block))
+  remains.retain(space => space.size.shortest_side() >= @thinnest)
   remains.sort_by(space => -space.size.volume())
   for space in remains {
     if not @spaces.any(other => holds(other, space)) { @spaces.push(space) }

@@ -67,21 +67,21 @@ pub table Sample | label: Str {
 fn Sample.contents(self) -> List<(Product, Quantity)> {
   match self {
     :breakfast => [
-      (:cereal, 1), (:milk, 2), (:eggs, 1), (:coffee, 1), (:jam, 2), (:butter, 2), (:tea, 1),
+      (:cereal, 2), (:juice, 2), (:eggs, 1), (:coffee, 1), (:jam, 2), (:butter, 2), (:tea, 2),
       (:berries, 1),
     ]
     :top_up => [(:toothpaste, 1), (:chocolate, 3), (:tea, 1), (:tuna, 2)]
     :pasta_night => [
       (:spaghetti, 3), (:tomatoes, 4), (:olive_oil, 1), (:wine, 1), (:cheese, 2), (:crackers, 1),
     ]
-    :party => [(:cake, 1), (:cola, 2), (:chips, 2), (:pizza, 2), (:candles, 1), (:juice, 2)]
+    :party => [(:cake, 1), (:cola, 2), (:chips, 1), (:pizza, 2), (:candles, 1), (:crackers, 2)]
     :cleaning => [
-      (:detergent, 1), (:dish_soap, 2), (:paper_towels, 1), (:sponges, 3), (:foil, 1),
+      (:detergent, 1), (:dish_soap, 2), (:paper_towels, 1), (:sponges, 3), (:toothpaste, 2),
       (:light_bulbs, 2),
     ]
     :big_shop => [
-      (:cereal, 2), (:rice, 2), (:flour, 1), (:beans, 6), (:tuna, 4), (:spaghetti, 2), (:milk, 3),
-      (:pizza, 2), (:cheese, 2), (:tea, 2), (:eggs, 1), (:bread, 1), (:bananas, 1),
+      (:cereal, 2), (:rice, 2), (:flour, 1), (:beans, 6), (:tuna, 4), (:spaghetti, 2), (:milk, 2),
+      (:cheese, 2), (:tea, 2), (:eggs, 1), (:bananas, 1),
     ]
   }
 }

@@ -13,23 +13,25 @@ type Priority = heaviest | bulkiest | widest | tallest | longest
 pub const planned_tries = Priority.all.size * Style.all.size
 
 const starts_per_try = 3
+const enough_to_choose_from = 10
 
 // One item's turn to go in, and the ways to lay it that will be tried first.
 data Step { index: Size, preferred: List<Dimensions> }
 data Plan { steps: List<Step>, style: Style }
 
-// Makes the tries numbered from `from` up to `to`, and returns the first packing that's found.
+// Makes the tries numbered from `from` up to `to`. Of the first packings that they find, it returns
+// the one whose items lie lowest, so that nothing is stacked or stood on end without need.
 pub fn find_packing(items: [Item], room: Dimensions, from: Size, to: Size) -> Packing? {
   claim if result is some(found) { found.items == items and found.room == room }
 
+  var proposals = List<List<Block>>()
   for number in from..to {
-    if propose(items, room, number) is some(blocks)
-        and Packing.checked(items, room, blocks) is some(found) {
-      return found
-    }
+    if propose(items, room, number) is some(blocks) { proposals.push(blocks) }
+    if proposals.size == enough_to_choose_from { break }
   }
 
-  none
+  lowest = try proposals.min_by(blocks => blocks.sum(block => block.top()))
+  Packing.checked(items, room, lowest)
 }
 
 // A place for each item, or none if this try leaves one out. An item that finds no place is moved
@@ -51,7 +53,7 @@ fn propose(items: [Item], room: Dimensions, number: Size) -> List<Block>? {
 
 // Returns each item's index and place, for as many steps as work out.
 fn follow(plan: Plan, items: [Item], room: Dimensions) -> List<(Size, Block)> {
-  var carton = Loading(room)
+  var carton = Loading(room, thinnest: items.map(each => each.size.shortest_side()).min() else 1)
   var places = List<(Size, Block)>()
   for step in plan.steps {
     next = items[step.index]

@@ -15,6 +15,12 @@ test "an item is turned if that's the only way in" {
   expect found.blocks == [Block { x: 0, y: 0, z: 0, size: Dimensions(300, 50, 100) }]
 }
 
+test "where there's room, things lie flat on the floor" {
+  items = samples.Sample.top_up.order().items()
+  found = find_packing(items, Dimensions(600, 400, 400), 0, planned_tries) else panic("no packing")
+  expect found.blocks.map(block => block.top()) == [35, 10, 10, 10, 70, 40, 40]
+}
+
 test "eggs go on top, even though they're heavier and listed first" {
   eggs = box(100, 100, 50, grams: 700, is_upright: true, is_fragile: true)
   found =
