@@ -14,7 +14,7 @@
   --kraft-dark: #b08147;
 }
 
-body { background: var(--paper); }
+html, body { background: var(--paper); }
 h2, h3, p { margin: 0; }
 h2 { font-size: 1.15rem; }
 
@@ -40,7 +40,7 @@ h2 { font-size: 1.15rem; }
 
 .workspace {
   display: grid;
-  grid-template-columns: 24rem minmax(0, 1fr);
+  grid-template-columns: 25.5rem minmax(0, 1fr);
   align-items: start;
   gap: 1rem;
 }
@@ -67,4 +67,11 @@ h2 { font-size: 1.15rem; }
   .panel { padding-inline: 0.8rem; }
   .masthead p { display: none; }
   .masthead h1 { font-size: 1.1rem; }
+}
+
+@media print {
+  :root { --paper: white; print-color-adjust: exact; }
+  .masthead, .workspace > .order { display: none; }
+  .workspace { display: block; }
+  .page, .panel { padding: 0; border: 0; }
 }

@@ -51,3 +51,25 @@ test "each carton that isn't offered says why" {
     "Mini",
   ) == "There's no room for both Pie and Flan."
 }
+
+test "the page fits a phone, even with the longest name" {
+  tab = open_with([line("W".repeat(40), 2, box(100, 100, 100)), trays()])
+  tab.resize(360, 740)
+  expect not tab.overflows_horizontally(css("html"))
+}
+
+test "a printout has the open carton's layers, and none of the controls" {
+  tab = open_with([trays()])
+  tab.click("Show the packing in Jumbo")
+  tab.set_printing(true)
+  expect tab.is_visible("Packing the Jumbo carton")
+    and tab.texts(css(".instructions b")) == ["2 × Tray"]
+  expect not tab.is_visible("Use the Long carton") and not tab.is_visible("Print")
+  tab.set_printing(false)
+  expect tab.is_visible("Use the Long carton") and tab.is_visible("Print")
+}
+
+test "random clicking and typing never breaks the page" {
+  set_time_limit(120s)
+  open_with([trays()]).run_random_steps(150)
+}

@@ -2,6 +2,7 @@
 import fields
 import extra/data_table
 import ../rules/geometry { Dimensions }
+import ../rules/packing
 import ../rules/survey { Finding, empty_space, quote_for }
 import ../state/depot
 import ../state/results
@@ -46,9 +47,15 @@ pub view Catalog() {
   <section class="catalog panel">
     <h2>"Every stocked carton"</h2>
     if results.contender is none { <Doubts/> }
-    <data_table.Table table={@table} label="Every stocked carton">
+    <data_table.Table table={@table} cards={false} label="Every stocked carton">
       view cell(row, field) { <Cell row={row} field={field}/> }
     </data_table.Table>
+    <p class="footnote">
+      "Items are packed as boxes, square to the walls. "<b>"Certainly too small"</b>
+      " means that no such packing exists. "<b>"No packing found"</b>
+      " means only that the search hasn't met one. In every packing shown, an item is on the floor "
+      "or has {packing.min_support_percent}% of its base on others, and nothing is on a fragile one."
+    </p>
   </section>
 }
 

@@ -8,7 +8,7 @@ pub view Doubts() {
   if results.prospects.is_empty() { return }
 
   <div class="doubts" class.promising={results.contender is not none}>
-    <p role="status">{message(results.prospects)}</p>
+    <p role="status" aria-busy={results.search_harder.running}>{message(results.prospects)}</p>
     if results.search_harder.running {
       <progress aria-label="Searching" value={results.progress}></progress>
     }

@@ -5,7 +5,7 @@ h2 { font-size: 1.6rem; line-height: 1.2; }
 
 .cards {
   display: grid;
-  grid-template-columns: repeat(auto-fill, minmax(min(16rem, 100%), 1fr));
+  grid-template-columns: repeat(auto-fill, minmax(min(15.5rem, 100%), 1fr));
   gap: 0.6rem;
   padding: 0;
   border: 0;
@@ -66,3 +66,8 @@ small, .emptiness { color: var(--muted-foreground); font-size: 0.8rem; font-weig
 .thumbnails { display: flex; grid-column: 1 / 3; gap: 0.2rem; height: 2.3rem; }
 .thumbnails :global(.plan) { min-width: 0; height: 100%; }
 .emptiness { align-self: end; }
+
+/* A printout is of the open carton alone. */
+@media print {
+  hgroup, .cards, .finalists > :global(.doubts) { display: none; }
+}

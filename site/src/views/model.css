@@ -14,6 +14,7 @@
 }
 
 .stage.dragging { cursor: grabbing; }
+.hint { position: absolute; inset: auto 0.6rem 0.4rem auto; color: var(--muted-foreground); font-size: 0.75rem; }
 
 /* The carton's diagonal nearly spans the stage, so that it stays in view however it's turned. */
 .carton {
@@ -59,6 +60,7 @@
 /* The walls face inward, so those in front vanish and leave only their outlines. */
 .wall {
   --push: calc(var(--depth) * var(--mm) / -2 - 1px);
+  width: calc(var(--across) * var(--mm) + 3px);
   border: 1px solid var(--kraft-dark);
   border-top-width: 3px;
   background: oklch(calc(var(--shade) + 0.04) 0.085 73);
@@ -107,7 +109,8 @@
 }
 
 @keyframes drop {
-  from { visibility: hidden; translate: 0 0 9rem; }
+  from { scale: 0 0 0; translate: 0 0 9rem; }
+  20% { scale: 1 1 1; }
 }
 
 .controls { display: flex; align-items: center; gap: 0.2rem; }
@@ -117,4 +120,8 @@
 @media (prefers-reduced-motion) {
   .solid { animation: none; }
   .carton { transition: none; }
+}
+
+@media print {
+  .stage, .controls { display: none; }
 }

@@ -40,6 +40,7 @@ pub view Model(room: Dimensions, layers: List<Layer>) {
     on.pointerup={@is_dragging = false}
     on.pointercancel={@is_dragging = false}
   >
+    <span class="hint" aria-hidden="true">"Drag to turn"</span>
     <OpenCarton
       room={room}
       layers={layers[..@shown]}

@@ -25,12 +25,12 @@ h2 { margin-inline-end: auto; }
   border-top: 1px solid var(--border);
 }
 
-.about { display: grid; flex: 1; min-width: 0; text-align: start; }
-.title { display: flex; flex-wrap: wrap; align-items: center; gap: 0 0.45rem; }
+.about { display: grid; justify-content: stretch; gap: 0; flex: 1; min-width: 0; text-align: start; }
+.title { display: flex; flex-wrap: wrap; align-items: center; gap: 0 0.35rem; }
 .name { font-weight: 600; overflow-wrap: anywhere; }
 .pencil { width: 0.8rem; height: 0.8rem; color: var(--muted-foreground); opacity: 0.45; }
 .about:hover .pencil { color: var(--primary-text); opacity: 1; }
-.about small { color: var(--muted-foreground); font-size: 0.8rem; }
+.about small { display: flex; align-items: center; gap: 0.4rem; color: var(--muted-foreground); font-size: 0.8rem; }
 .stepper { display: flex; align-items: center; margin-inline-end: -0.4rem; }
 .remove { color: var(--muted-foreground); }
 .quantity { min-width: 1.3rem; font-weight: 600; text-align: center; }

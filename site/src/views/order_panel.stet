@@ -91,9 +91,11 @@ view OrderLine(position: Size, line: Line, on.open) {
       <span class="title">
         <span class="name">{line.item.name}</span>
         <Marks item={line.item}/>
-        <Icon name={icons.pencil} class="pencil"/>
       </span>
-      <small>"{units.sides(line.item.size)} · {units.weight(line.item.grams)}"</small>
+      <small>
+        "{units.sides(line.item.size)} · {units.weight(line.item.grams)}"
+        <Icon name={icons.pencil} class="pencil"/>
+      </small>
     </button>
     <div class="stepper">
       <button

@@ -6,6 +6,7 @@
 }
 
 .overview { position: sticky; top: 1rem; display: grid; gap: 0.6rem; }
+header { display: flex; align-items: center; justify-content: space-between; }
 h3 { font-size: 1.05rem; }
 
 .layers, .instructions { margin: 0; padding: 0; list-style: none; }
@@ -41,6 +42,12 @@ h4 small { color: var(--muted-foreground); font-weight: 400; }
 .counts .bar { background: var(--primary); }
 
 @container (width < 46rem) {
+  .sheet { grid-template-columns: minmax(0, 1fr); }
+  .overview { position: static; }
+}
+
+@media print {
+  header button { display: none; }
   .sheet { grid-template-columns: minmax(0, 1fr); }
   .overview { position: static; }
 }

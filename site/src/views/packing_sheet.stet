@@ -1,4 +1,5 @@
 // How to pack one carton, and how its charge comes about.
+import icons { Icon }
 import ../rules/survey { Offer }
 import ../state/desk
 import ./guide { Layer, guide_to }
@@ -12,7 +13,12 @@ pub view PackingSheet(offer: Offer) {
 
   <div class="sheet">
     <div class="overview">
-      <h3>"Packing the {offer.carton.name} carton"</h3>
+      <header>
+        <h3>"Packing the {offer.carton.name} carton"</h3>
+        <button class="ghost small" on.click={Window.print()}>
+          <Icon name={icons.printer}/>"Print"
+        </button>
+      </header>
       <Model key={offer.carton.name} room={offer.carton.inside} layers={@layers}/>
       <Bill offer={offer}/>
     </div>

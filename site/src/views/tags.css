@@ -18,6 +18,7 @@
   gap: 0.15em;
   font-size: 0.75rem;
   font-weight: 600;
+  vertical-align: -0.15em;
   white-space: nowrap;
 }
 
