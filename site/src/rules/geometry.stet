@@ -72,6 +72,10 @@ pub proof fn helpers_mean_what_they_say(
   z: Int,
 ) {
   claim if fills(a, x, y, z) and fills(b, x, y, z) { a.overlaps(b) }
+  claim if a.overlaps(b) {
+    [a, b].all(block => fills(block, max(a.x, b.x), max(a.y, b.y), max(a.z, b.z)))
+  }
+
   claim if fills(a, x, y, z) and fills(b, x, y, z - 1) and not a.overlaps(b) { a.rests_on(b) }
   claim if fills(a, x, y, z) and a.is_inside(room) {
     0 <= x < room.length and 0 <= y < room.width and 0 <= z < room.height

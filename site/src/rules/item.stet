@@ -43,5 +43,18 @@ pub fn Item.turns(self) -> List<Dimensions> {
   standing + [Dimensions(a, c, b), Dimensions(c, a, b), Dimensions(b, c, a), Dimensions(c, b, a)]
 }
 
+// The turns are exactly those that keep the three sides, and an upright item's height.
+pub proof fn turning_keeps_the_sides(item: Item, turned: Dimensions) {
+  claim item.may_lie_as(turned)
+    == (ranked_sides(turned) == ranked_sides(item.size)
+      and (not item.is_upright or turned.height == item.size.height))
+}
+
+spec fn ranked_sides(size: Dimensions) -> (Int, Int, Int) {
+  shortest = min(size.length, min(size.width, size.height))
+  longest = max(size.length, max(size.width, size.height))
+  (shortest, size.length + size.width + size.height - shortest - longest, longest)
+}
+
 pub fn total_grams(items: [Item]) -> Int { items.sum(item => item.grams) }
 pub fn total_volume(items: [Item]) -> Int { items.sum(item => item.size.volume()) }
