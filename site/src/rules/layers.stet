@@ -20,7 +20,6 @@ pub fn layers_of(blocks: [Block]) -> List<List<Int>> {
   var layers = List<List<Int>>()
   var waiting = List.filled_by(blocks.size, i => i)
   while not waiting.is_empty() {
-    invariant every i in waiting { 0 <= i < blocks.size }
     invariant every layer in layers {
       every i in layer { 0 <= i < blocks.size }
     }
@@ -30,9 +29,6 @@ pub fn layers_of(blocks: [Block]) -> List<List<Int>> {
     }
 
     invariant every layer in layers { is_clear_of(blocks, layer, waiting) }
-    invariant every later in 0..layers.size {
-      every earlier in 0..=later { is_clear_of(blocks, layers[earlier], layers[later]) }
-    }
 
     layers.push(waiting.filter(i => not has_to_wait(blocks, i, waiting)))
     waiting = waiting.filter(i => has_to_wait(blocks, i, waiting))

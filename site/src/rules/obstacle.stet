@@ -80,9 +80,10 @@ pub proof fn obstacle_leaves_no_packing(
     volumes_agree(items, blocks)
     volume.room_is_not_overfilled(blocks, room)
     prove every i in 0..items.size { items[i].turns().has(blocks[i].size) }
-    prove every i in 0..items.size { goes_in(items[i], room) }
+
+    // The arrangement itself shows a way for each item to go in, and for each two.
     prove every i in 0..items.size {
-      every j in 0..i { go_in_together(items[j], items[i], room) }
+      goes_in(items[i], room) and (every j in 0..i { go_in_together(items[j], items[i], room) })
     }
   }
 }

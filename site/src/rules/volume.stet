@@ -36,12 +36,7 @@ proof fn cube_is_filled_once(blocks: [Block], cube: Region) {
     or (filled(blocks, cube) == 1
       and (any block in blocks { geometry.fills(block, cube.x0, cube.y0, cube.z0) }))
 
-  if blocks.size > 0 {
-    spec last = blocks[blocks.size - 1]
-    cube_is_filled_once(blocks[..blocks.size - 1], cube)
-    prove volume_in(last, cube)
-      == if geometry.fills(last, cube.x0, cube.y0, cube.z0) { 1 } else { 0 }
-  }
+  if blocks.size > 0 { cube_is_filled_once(blocks[..blocks.size - 1], cube) }
 }
 
 proof fn parts_add_up(blocks: [Block], whole: Region, first: Region, second: Region) {
@@ -91,5 +86,4 @@ pub proof fn room_is_not_overfilled(blocks: [Block], room: Dimensions) {
 
   spec whole = Region { x0: 0, x1: room.length, y0: 0, y1: room.width, z0: 0, z1: room.height }
   region_is_not_overfilled(blocks, whole)
-  sum_same(blocks, block => block.size.volume(), block => volume_in(block, whole))
 }
