@@ -1,5 +1,5 @@
 import test_tabs { BrowserTab, css, open_tab, role }
-import ./pages { cake_on_books, line, open_with, trays }
+import ./pages { cake_on_books, line, open_with, three_layers, trays }
 import ./rules/fixtures { box }
 
 with test_tabs
@@ -26,6 +26,7 @@ test "the bill says whether weight or bulk set the charge" {
   tab = open_with(cake_on_books())
   expect tab.texts(css(".gauge b")) == ["2.09 kg", "710 g"]
   expect tab.texts(css(".bill p")) == ["Billed by weight as 2.5 kg, for $5.75."]
+  expect (tab.attribute(css(".counts .bar"), "style") else "").contains("84%")
   tab.click("Show the packing in Jumbo")
   expect tab.texts(css(".gauge b")) == ["2.83 kg", "20.243 kg"]
   expect tab.texts(css(".gauge.counts b")) == ["20.243 kg"]
@@ -51,6 +52,20 @@ test "each layer is drawn over the ones below it, with its instructions" {
   expect tab.texts(css(".layer text")) == ["B", "B", "A"]
   expect tab.texts(css(".instructions b")) == ["2 × Book", "Cake"]
   expect tab.texts(css(".instructions small")) == ["Tipped to 4 cm high", "Right way up, on B"]
+}
+
+test "letters are drawn on their items, and each item names only what it lies on" {
+  tab = open_with(three_layers())
+  expect drawn(tab, 1, "piece") == ["0 0 200 75", "0 75 200 75"]
+  front_letter = css(".layer:nth-child(1) text:nth-of-type(2)")
+  expect ["x", "y"].map(name => tab.attribute(front_letter, name) else "") == ["100", "112.5"]
+  expect tab.texts(css(".instructions .tag")) == ["C", "B", "A"]
+  expect tab.texts(css(".instructions small"))
+    == ["Right way up", "Right way up, on C", "Right way up, on B"]
+
+  // The finalist's own card has the same three layers, in small.
+  pieces = [1, 2, 3].map(n => tab.count(css("[aria-selected=true] .plan:nth-child({n}) .piece")))
+  expect pieces == [2, 1, 1]
 }
 
 test "every carton that's offered shows each item once" {

@@ -1,5 +1,5 @@
 import test_tabs { BrowserTab, css }
-import ./pages { cake_on_books, open_with }
+import ./pages { cake_on_books, open_with, three_layers }
 
 with test_tabs
 
@@ -21,6 +21,8 @@ test "the model has each item at its place and size" {
   expect variables(tab, ":nth-child(1 of .solid)", place) == "0 0 0 100 150 40"
   expect variables(tab, ":nth-child(2 of .solid)", place) == "100 0 0 100 150 40"
   expect variables(tab, ".solid.fragile", place) == "0 0 40 200 140 50"
+  expect variables(open_with(three_layers()), ":nth-child(2 of .solid)", place)
+    == "0 75 0 200 75 30"
 }
 
 test "the slider takes layers off, and another carton or order starts whole" {

@@ -30,3 +30,12 @@ pub fn cake_on_books() -> List<Line> {
     line("Book", 2, box(150, 40, 100, grams: 700)),
   ]
 }
+
+// These fill the Mini. The heavy planks go on the floor, one in front of the other.
+pub fn three_layers() -> List<Line> {
+  [
+    line("Cake", 1, box(200, 140, 50, is_upright: true, is_fragile: true)),
+    line("Board", 1, box(200, 150, 20, is_upright: true)),
+    line("Plank", 2, box(200, 75, 30, grams: 400, is_upright: true)),
+  ]
+}

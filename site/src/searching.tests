@@ -48,6 +48,28 @@ test "a search that's overtaken by a change leaves no trace on the new order" {
   expect tab.texts(doubt) == ["The Mini would cost $0.45 less, but 25 tries found no packing."]
 }
 
+test "a carton that goes out of stock after a search isn't offered" {
+  tab = open_tab("/")
+  tab.click("Top-up")
+  tab.click("Search harder")
+  expect becomes_true(10s, () => tab.is_visible("Use the Mini carton"))
+  tab.click("Cartons and rates")
+  tab.click("Mini is in stock")
+  tab.click("Done")
+  expect tab.is_visible("Use the Shoebox carton")
+}
+
+test "of the cartons in doubt, the page names the one that would rank highest" {
+  // These can't be stacked. Only the Jumbo has floor enough, but three others are tall enough.
+  tab = open_with([line("Cake", 2, box(260, 260, 140, is_upright: true, is_fragile: true))])
+  expect tab.is_visible("Use the Jumbo carton")
+  expect tab.texts(doubt) == ["The Big cube would cost $13.05 less, but 25 tries found no packing."]
+
+  // By weight, the Big cube and the Grocer both come to $10.25.
+  tab.click("Breakfast")
+  expect tab.texts(doubt) == ["The Big cube would be a closer fit, but 25 tries found no packing."]
+}
+
 test "with nothing to offer, the page says whether that's certain" {
   tab = open_with([line("Broom", 1, box(1200, 50, 50))])
   expect tab.is_visible("No carton to offer") and tab.texts(doubt).is_empty()
