@@ -1,6 +1,10 @@
-import test_tabs { becomes_true, css, open_tab, wait }
+import json
+import test_tabs { BrowserTab, becomes_true, css, in_row, open_tab, wait }
 import ./pages { line, open_with, trays }
+import ./rules/carton { Carton, standard_cartons }
 import ./rules/fixtures { box }
+import ./rules/geometry { Dimensions }
+import ./rules/stock { Stock }
 
 with test_tabs
 
@@ -48,11 +52,74 @@ test "a search that's overtaken by a change leaves no trace on the new order" {
   expect tab.texts(doubt) == ["The Mini would cost $0.45 less, but 25 tries found no packing."]
 }
 
-test "a carton that goes out of stock after a search isn't offered" {
+// Only a harder search gets the Top-up order into the Mini.
+fn open_with_mini_found() -> BrowserTab {
   tab = open_tab("/")
   tab.click("Top-up")
   tab.click("Search harder")
   expect becomes_true(10s, () => tab.is_visible("Use the Mini carton"))
+  tab
+}
+
+fn mini_outcome(tab: BrowserTab) -> Text { tab.texts(in_row("Mini", css(".outcome"))).join("") }
+
+test "an item that's made larger or heavier after a search loses its packing" {
+  for (field, text, outcome) in [
+    ("Length (cm)", "20.1", "Certainly too small"),
+    ("Width (cm)", "15.1", "Certainly too small"),
+    ("Height (cm)", "15.1", "Certainly too small"),
+    ("Weight of one (g)", "5000", "Too heavy for it"),
+    ("Quantity", "5", "Certainly too small"),
+  ] {
+    tab = open_with_mini_found()
+    tab.click("Change Toothpaste")
+    tab.type(field, text)
+    tab.click("Save")
+    expect mini_outcome(tab) == outcome and not tab.is_visible("Use the Mini carton")
+    tab.close()
+  }
+}
+
+test "items that are marked upright or fragile after a search lose their packing" {
+  for mark in ["Upright", "Fragile"] {
+    tab = open_with_mini_found()
+    for name in ["Toothpaste", "Chocolate bar", "Tea bags", "Canned tuna"] {
+      tab.click("Change {name}")
+      tab.click(mark)
+      tab.click("Save")
+      expect mini_outcome(tab) == "No packing found"
+    }
+
+    tab.close()
+  }
+}
+
+test "a carton that's replaced by a smaller one of the same name loses its packing" {
+  tab = open_with_mini_found()
+  var smaller = Stock.standard()
+  smaller.remove("Mini")
+  smaller.add(Carton { ..standard_cartons[0], inside: Dimensions(180, 150, 100) })
+  tab.store(:local, "stock", json.encode(smaller))
+  expect becomes_true(1s, () => mini_outcome(tab) == "Certainly too small")
+}
+
+test "two tabs search at once, and a change in one overtakes both searches" {
+  (first, second) = (open_with([trays()]), open_tab("/"))
+  first.click("Search harder")
+  second.click("Search harder")
+  wait(20ms)
+  second.click("Change Tray")
+  second.type("Height (cm)", "14.9")
+  second.click("Save")
+  wait(5s)
+  for tab in [first, second] {
+    expect tab.texts(in_row("Big cube", css(".reason")))
+      == ["None of 25 tries worked, but it may still fit."]
+  }
+}
+
+test "a carton that goes out of stock after a search isn't offered" {
+  tab = open_with_mini_found()
   tab.click("Cartons and rates")
   tab.click("Mini is in stock")
   tab.click("Done")

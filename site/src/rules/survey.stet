@@ -68,6 +68,32 @@ pub fn Survey.search_further(edit self, position: Size, more_tries: Size) {
   @findings[position].verdict = verdict
 }
 
+// Whether the two are about the very same items and cartons, down to each size, weight and mark.
+pub fn Survey.has_subject_of(self, other: Survey) -> Bool {
+  @items == other.items and @cartons() == other.cartons()
+}
+
+// What a harder search has found counts only while the items and cartons are the same.
+pub fn best_known(first_look: Survey, closer_look: Survey?) -> Survey {
+  claim result.items == first_look.items and result.cartons() == first_look.cartons()
+  claim result == first_look or closer_look == result
+  claim if closer_look is some(closer) {
+    if closer.items == first_look.items and closer.cartons() == first_look.cartons() {
+      result == closer
+    }
+  }
+
+  // A packing that was found for an earlier order is never shown, unless it suits this one too.
+  claim every finding in result.findings {
+    if finding.verdict is :packed(found) {
+      keeps_rules(first_look.items, finding.carton.inside, found.blocks)
+    }
+  }
+
+  if closer_look is some(closer) and closer.has_subject_of(first_look) { return closer }
+  first_look
+}
+
 // The charge doesn't depend on the packing, so it's known for any carton.
 pub fn quote_for(items: [Item], candidate: Carton, rates: Tariff) -> Quote {
   rates.quote(total_grams(items) + candidate.grams, candidate.outside_volume())

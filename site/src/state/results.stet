@@ -1,5 +1,5 @@
 // What the search has found for the order on the desk.
-import ../rules/survey { Survey }
+import ../rules/survey { Survey, best_known }
 import ./depot
 import ./desk
 
@@ -12,14 +12,14 @@ const tries_per_round = 5
 
 live first_look = Survey(desk.order.items(), depot.cartons)
 
-// What a harder search has found. It counts only while the items and cartons are the same.
+// What a harder search has found, perhaps for an earlier order.
 var closer_look: Survey? = none
 
-pub live survey = if @closer_look is some(closer) and is_current(closer) {
-  closer
-} else {
-  @first_look
-}
+pub live survey = best_known(@first_look, @closer_look)
+
+// After every event, the page's verdicts are about the order and the stock as they now are.
+tested claim @survey.items == desk.order.items()
+tested claim @survey.cartons() == depot.cartons.filter(carton => carton.is_stocked)
 
 pub live offers = @survey.offers(depot.rates)
 pub live prospects = @survey.prospects(depot.rates)
@@ -31,10 +31,6 @@ pub live contender =
 // How far the harder search has got, from 0 to 1.
 pub var progress = 0.0
 
-fn is_current(other: Survey) -> Bool {
-  other.items == @first_look.items and other.cartons() == @first_look.cartons()
-}
-
 pub action search_harder() {
   skip if running
 
@@ -43,7 +39,7 @@ pub action search_harder() {
     @progress = F64(round) / F64(rounds)
     for position in @prospects.map(prospect => prospect.position) {
       await sleep(1ms)
-      if not is_current(closer) { return }
+      if not closer.has_subject_of(@first_look) { return }
       closer.search_further(position, tries_per_round)
     }
 
