@@ -23,15 +23,28 @@ data Plan { steps: List<Step>, style: Style }
 // the one whose items lie lowest, so that nothing is stacked or stood on end without need.
 pub fn find_packing(items: [Item], room: Dimensions, from: Size, to: Size) -> Packing? {
   claim if result is some(found) { found.items == items and found.room == room }
+  claim (result is none) == all_miss(items, room, from, to)
 
-  var proposals = List<List<Block>>()
+  var packings = List<Packing>()
   for number in from..to {
-    if propose(items, room, number) is some(blocks) { proposals.push(blocks) }
-    if proposals.size == enough_to_choose_from { break }
+    invariant packings.is_empty() == all_miss(items, room, from, number)
+
+    if make_try(items, room, number) is some(found) { packings.push(found) }
+    if packings.size == enough_to_choose_from { break }
   }
 
-  lowest = try proposals.min_by(blocks => blocks.sum(block => block.top()))
-  Packing.checked(items, room, lowest)
+  packings.min_by(found => found.blocks.sum(block => block.top()))
+}
+
+// Whether each of these tries comes up empty.
+pub spec fn all_miss(items: [Item], room: Dimensions, from: Int, to: Int) -> Bool {
+  every number: Size {
+    if from <= number < to { make_try(items, room, number) is none }
+  }
+}
+
+fn make_try(items: [Item], room: Dimensions, number: Size) -> Packing? {
+  Packing.checked(items, room, try propose(items, room, number))
 }
 
 // A place for each item, or none if this try leaves one out. An item that finds no place is moved

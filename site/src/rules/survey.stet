@@ -20,7 +20,9 @@ pub spec fn is_true_of(finding: Finding, items: [Item]) -> Bool {
   is_light_enough = items.sum(each => each.grams) <= carton.max_load
   match finding.verdict {
     :packed(found) => found.items == items and found.room == carton.inside and is_light_enough
-    :not_found(_) => is_light_enough
+    :not_found(tries) => is_light_enough
+      and tries >= search.planned_tries
+      and search.all_miss(items, carton.inside, 0, tries)
     :too_small(reason) => blocks_the_way(reason, items, carton.inside)
     :too_heavy => not is_light_enough
   }
@@ -61,6 +63,16 @@ pub fn Survey.search_further(edit self, position: Size, more_tries: Size) {
   claim @items == old @items and @cartons() == old @cartons()
   claim every i, before in old @findings {
     if i != position or before.verdict is not :not_found(_) { @findings[i] == before }
+  }
+
+  // The carton is packed if any of the next tries works, and otherwise they're all counted.
+  claim if old @findings[position].verdict is :not_found(made) {
+    after = @findings[position]
+    if search.all_miss(@items, after.carton.inside, made, made + more_tries) {
+      after.verdict is :not_found(counted) and counted == made + more_tries
+    } else {
+      after.verdict is :packed(_)
+    }
   }
 
   :not_found(tries) = @findings[position].verdict else return

@@ -1,5 +1,6 @@
 import ./fixtures { box }
 import ./geometry { Dimensions, Side }
+import ./samples
 
 fn carton_of(name: Str, length: Side, width: Side, height: Side) -> Carton {
   Carton { name, inside: Dimensions(length, width, height), grams: 100, max_load: 5000 }
@@ -43,6 +44,25 @@ test "a carton that only the search gave up on isn't called too small" {
   survey.search_further(1, 30)
   expect survey.findings.map(finding => finding.verdict)
     == [:not_found(search.planned_tries + 30), :too_small(:too_much)]
+}
+
+test "a search that's made a few tries at a time skips none of them" {
+  step = each(1, 2, 5)
+  items = samples.Sample.top_up.order().items()
+  mini = carton.standard_cartons[0]
+  var first_hit = 0
+  while search.find_packing(items, mini.inside, first_hit, first_hit + 1) is none { first_hit += 1 }
+  expect first_hit >= search.planned_tries
+
+  var survey = Survey(items, [mini])
+  var made = search.planned_tries
+  while made <= first_hit {
+    expect survey.findings[0].verdict == :not_found(made)
+    survey.search_further(0, step)
+    made += step
+  }
+
+  expect survey.findings[0].verdict is :packed(_)
 }
 
 test "the standard cartons have different names, and go from small to large" {
