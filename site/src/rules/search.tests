@@ -1,4 +1,5 @@
 import ./fixtures { Sketch, box }
+import ./puzzles { puzzle }
 import ./samples
 
 fn is_packed(items: [Item], room: Dimensions) -> Bool {
@@ -63,4 +64,66 @@ test "whatever a try proposes passes the check" (sketches: List<Sketch>, number:
       }
     }
   }
+}
+
+test "the planned tries are five different packing orders, each in every style" {
+  items = [
+    box(60, 60, 60, grams: 5000, is_fragile: true),
+    box(20, 20, 20, grams: 900),                     // The heaviest that isn't fragile.
+    box(100, 100, 90, grams: 400),                   // The bulkiest.
+    box(10, 150, 150, grams: 300),                   // The widest, once it lies flat.
+    box(30, 30, 120, grams: 200, is_upright: true),  // The tallest, since it can't lie flat.
+    box(15, 300, 15, grams: 100),                    // The longest.
+  ]
+  orders: List<List<Int>> = [
+    [1, 2, 3, 4, 5, 0],
+    [2, 3, 4, 5, 1, 0],
+    [3, 2, 5, 4, 1, 0],
+    [4, 2, 1, 5, 3, 0],
+    [5, 3, 4, 2, 1, 0],
+  ]
+  plans = List.filled_by(planned_tries, number => planned(items, number))
+  expect plans.map(plan => (plan.steps.map(step => Int(step.index)), plan.style))
+    == orders.flat_map(order => Style.all.map(style => (order, style)))
+}
+
+// Of 100 orders that are known to fit, how many are packed within this many tries.
+fn solved(count: Size, slack: Size, tries: Size) -> Int {
+  List
+    .filled_by(100, seed => puzzle(seed, count, slack))
+    .count(known => find_packing(known.items, known.room, 0, tries) is not none)
+}
+
+// Each floor is a little under what was measured, which README.md gives. Raise it if the search
+// gets better.
+test "the first look finds most of the packings that are known to exist, unless they're tight" {
+  expect solved(4, 0, planned_tries) >= 94
+  expect solved(6, 0, planned_tries) >= 55
+  expect solved(6, 30, planned_tries) >= 80
+  expect solved(8, 30, planned_tries) >= 46
+  expect solved(12, 30, planned_tries) >= 17
+  expect solved(20, 60, planned_tries) >= 97
+}
+
+test "a harder search finds many of the tight ones" {
+  expect solved(6, 0, planned_tries + 500) >= 97
+  expect solved(8, 30, planned_tries + 500) >= 92
+  expect solved(12, 30, planned_tries + 500) >= 50
+}
+
+// A priority or a style that had become a copy of another would never be the only one to work.
+test "each priority, and each style, packs some order that the others all miss" {
+  var lone_priorities = Set<Int>(), lone_styles = Set<Int>()
+  for seed in 0..200 {
+    known = puzzle(seed, 8, 30)
+    hits = List
+      .filled_by(planned_tries, number => number)
+      .filter(number => make_try(known.items, known.room, number) is not none)
+    first = hits.first() else continue
+    styles = Style.all.size
+    if hits.all(hit => hit / styles == first / styles) { lone_priorities.add(first / styles) }
+    if hits.all(hit => hit % styles == first % styles) { lone_styles.add(first % styles) }
+  }
+
+  expect lone_priorities.size == Priority.all.size and lone_styles.size == Style.all.size
 }
