@@ -24,6 +24,7 @@ data Plan { steps: List<Step>, style: Style }
 pub fn find_packing(items: [Item], room: Dimensions, from: Size, to: Size) -> Packing? {
   claim if result is some(found) { found.items == items and found.room == room }
   claim (result is none) == all_miss(items, room, from, to)
+  claim terminates
 
   var packings = List<Packing>()
   for number in from..to {

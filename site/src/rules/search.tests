@@ -54,8 +54,32 @@ type TryNumber = Int where 0 <= it <= 60
 
 // A proposal that broke a rule would be thrown away, and the carton would be lost unnoticed.
 test "whatever a try proposes passes the check" (sketches: List<Sketch>, number: TryNumber) {
-  items = sketches.map(sketch => sketch.item())
-  room = Dimensions(90, 70, 140)
+  expect_sound_proposal(sketches.map(sketch => sketch.item()), Dimensions(90, 70, 140), number)
+}
+
+test "proposals pass the check for items and cartons of any size" (
+  items: List<Item>,
+  room: Dimensions,
+  number: TryNumber,
+) {
+  expect_sound_proposal(items.filter(each => each.size.fits_in(room)), room, number)
+}
+
+test "proposals pass the check in full cartons, and at the limits of size" {
+  number = each(0..40)
+  for seed in 0..5 {
+    known = puzzle(seed, 20, 60)
+    expect_sound_proposal(known.items, known.room, number)
+  }
+
+  largest = Dimensions(2000, 2000, 2000)
+  extremes = [box(2000, 1999, 1999), box(1, 1, 2000, is_fragile: true), box(1, 1, 1)]
+  expect make_try(extremes, largest, number) is not none
+  expect_sound_proposal(extremes, largest, number)
+  expect_sound_proposal(List.filled(60, box(1, 1, 1)), Dimensions(3, 4, 5), number)
+}
+
+fn expect_sound_proposal(items: [Item], room: Dimensions, number: Size) {
   if propose(items, room, number) is some(blocks) {
     expect Packing.checked(items, room, blocks) is not none
     for i, under in blocks {
