@@ -25,11 +25,17 @@ pub spec fn blocks_the_way(obstacle: Obstacle, items: [Item], room: Dimensions) 
   }
 }
 
+pub spec fn is_unobstructed(items: [Item], room: Dimensions) -> Bool {
+  every obstacle: Obstacle { not blocks_the_way(obstacle, items, room) }
+}
+
 pub fn find_obstacle(items: [Item], room: Dimensions) -> Obstacle? {
   claim if result is some(obstacle) { blocks_the_way(obstacle, items, room) }
   claim if result is none {
     total_volume(items) <= room.volume() and items.all(each => goes_in(each, room))
   }
+
+  claim (result is none) == is_unobstructed(items, room)
 
   if items.first_where(each => not goes_in(each, room)) is some(large) {
     return if goes_in_tipped(large, room) { :too_tall(large) } else { :too_long(large) }
@@ -86,6 +92,36 @@ pub proof fn obstacle_leaves_no_packing(
       goes_in(items[i], room) and (every j in 0..i { go_in_together(items[j], items[i], room) })
     }
   }
+}
+
+// No clash is overlooked: any two items that aren't said to clash can really be placed together.
+pub proof fn any_two_have_room(items: [Item], room: Dimensions, i: Int, j: Int) {
+  require is_unobstructed(items, room) and 0 <= j < i < items.size
+  claim any a in items[j].turns() {
+    any b in items[i].turns() {
+      is_arrangement([items[j], items[i]], room, in_line(a, b, room))
+    }
+  }
+
+  prove not blocks_the_way(:clash(items[j], items[i]), items, room)
+  prove every a in items[j].turns() {
+    every b in items[i].turns() {
+      if share_room(a, b, room) {
+        is_arrangement([items[j], items[i]], room, in_line(a, b, room))
+      }
+    }
+  }
+}
+
+// `a` in the corner, and `b` beside it, in front of it or on top of it.
+spec fn in_line(a: Dimensions, b: Dimensions, room: Dimensions) -> [Block] {
+  corner = Block { x: 0, y: 0, z: 0, size: a }
+  if a.length + b.length <= room.length {
+    return [corner, Block { x: a.length, y: 0, z: 0, size: b }]
+  }
+
+  if a.width + b.width <= room.width { return [corner, Block { x: 0, y: a.width, z: 0, size: b }] }
+  [corner, Block { x: 0, y: 0, z: a.height, size: b }]
 }
 
 proof fn volumes_agree(items: [Item], blocks: [Block]) {

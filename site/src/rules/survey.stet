@@ -2,7 +2,7 @@
 import ./carton { Carton }
 import ./geometry { Block }
 import ./item { Item, total_grams, total_volume }
-import ./obstacle { Obstacle, blocks_the_way, find_obstacle }
+import ./obstacle { Obstacle, blocks_the_way, find_obstacle, is_unobstructed }
 import ./packing { Packing, keeps_rules }
 import ./search
 import ./tariff { Quote, Tariff }
@@ -18,13 +18,15 @@ pub data Finding { carton: Carton, verdict: Verdict }
 pub spec fn is_true_of(finding: Finding, items: [Item]) -> Bool {
   carton = finding.carton
   is_light_enough = items.sum(each => each.grams) <= carton.max_load
+  may_have_room = is_unobstructed(items, carton.inside)
   match finding.verdict {
     :packed(found) => found.items == items and found.room == carton.inside and is_light_enough
     :not_found(tries) => is_light_enough
+      and may_have_room
       and tries >= search.planned_tries
       and search.all_miss(items, carton.inside, 0, tries)
     :too_small(reason) => blocks_the_way(reason, items, carton.inside)
-    :too_heavy => not is_light_enough
+    :too_heavy => may_have_room and not is_light_enough
   }
 }
 
