@@ -124,7 +124,7 @@ spec fn in_line(a: Dimensions, b: Dimensions, room: Dimensions) -> [Block] {
   [corner, Block { x: 0, y: 0, z: a.height, size: b }]
 }
 
-proof fn volumes_agree(items: [Item], blocks: [Block]) {
+pub proof fn volumes_agree(items: [Item], blocks: [Block]) {
   require items.size == blocks.size
   require every i in 0..items.size { items[i].may_lie_as(blocks[i].size) }
   claim total_volume(items) == blocks.sum(block => block.size.volume())

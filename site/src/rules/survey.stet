@@ -5,7 +5,8 @@ import ./item { Item, total_grams, total_volume }
 import ./obstacle { Obstacle, blocks_the_way, find_obstacle, is_unobstructed }
 import ./packing { Packing, keeps_rules }
 import ./search
-import ./tariff { Quote, Tariff }
+import ./tariff { Quote, Tariff, covers }
+import ./volume
 
 pub type Verdict =
   | packed(Packing)
@@ -110,11 +111,24 @@ pub fn best_known(first_look: Survey, closer_look: Survey?) -> Survey {
 
 // The charge doesn't depend on the packing, so it's known for any carton.
 pub fn quote_for(items: [Item], candidate: Carton, rates: Tariff) -> Quote {
+  // The carrier weighs the carton too, and measures it outside its two 4 mm walls.
+  spec grams = candidate.grams + items.sum(each => each.grams)
+  spec inside = candidate.inside
+  spec bulk = (inside.length + 8) * (inside.width + 8) * (inside.height + 8)
+  claim result.actual_grams == grams
+  claim (result.bulk_grams - 1) * rates.divisor < bulk <= result.bulk_grams * rates.divisor
+  claim covers(rates, result.steps, grams, bulk)
+    and not covers(rates, result.steps - 1, grams, bulk)
+  claim result.cents == rates.per_parcel.units + result.steps * rates.per_step.units
+
   rates.quote(total_grams(items) + candidate.grams, candidate.outside_volume())
 }
 
 // In cubic millimeters.
 pub fn empty_space(items: [Item], candidate: Carton) -> Int {
+  claim result == candidate.inside.length * candidate.inside.width * candidate.inside.height
+    - items.sum(each => each.size.length * each.size.width * each.size.height)
+
   candidate.inside.volume() - total_volume(items)
 }
 
@@ -185,4 +199,21 @@ pub proof fn too_small_is_certain(survey: Survey, finding: Finding, blocks: [Blo
   if finding.verdict is :too_small(reason) {
     obstacle.obstacle_leaves_no_packing(reason, survey.items, finding.carton.inside, blocks)
   }
+}
+
+// The empty space that's reported is what the packing itself leaves, and is never negative.
+pub proof fn empty_space_is_what_is_left(found: Packing, candidate: Carton) {
+  require found.room == candidate.inside
+  claim empty_space(found.items, candidate)
+    == found.room.volume() - found.blocks.sum(block => block.size.volume())
+  claim 0 <= empty_space(found.items, candidate) <= found.room.volume()
+
+  obstacle.volumes_agree(found.items, found.blocks)
+  volume.room_is_not_overfilled(found.blocks, found.room)
+}
+
+// A carton that's no larger along any side, and no heavier, never costs more to send.
+pub proof fn smaller_never_costs_more(items: [Item], small: Carton, large: Carton, rates: Tariff) {
+  require small.inside.fits_in(large.inside) and small.grams <= large.grams
+  claim quote_for(items, small, rates).cents <= quote_for(items, large, rates).cents
 }

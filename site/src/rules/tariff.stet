@@ -43,7 +43,7 @@ pub fn Tariff.quote(self, grams: Int, volume: Int) -> Quote {
 }
 
 // Whether this many half kilograms pay for both the weight and the bulk.
-spec fn covers(tariff: Tariff, steps: Int, grams: Int, volume: Int) -> Bool {
+pub spec fn covers(tariff: Tariff, steps: Int, grams: Int, volume: Int) -> Bool {
   grams <= steps * 500 and volume <= steps * 500 * tariff.divisor
 }
 

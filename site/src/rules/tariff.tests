@@ -13,6 +13,11 @@ test "a light parcel is billed by bulk" {
   expect quote.billed_grams() == 6500 and quote.is_for_bulk()
 }
 
+test "a parcel whose bulk and weight are the same is billed by weight" {
+  expect not Tariff {}.quote(1000, 5 * liter).is_for_bulk()
+  expect Tariff {}.quote(999, 5 * liter).is_for_bulk()
+}
+
 test "the carrier's rates can be changed" {
   tariff = Tariff { per_parcel: 1.00, per_step: 0.10, divisor: 6000 }
   expect tariff.quote(300, 30 * liter).cents == 200
