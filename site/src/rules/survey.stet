@@ -109,25 +109,44 @@ pub fn best_known(first_look: Survey, closer_look: Survey?) -> Survey {
   first_look
 }
 
+// The carrier weighs the carton too, and measures it outside its two 4 mm walls.
+spec fn parcel_grams(items: [Item], candidate: Carton) -> Int {
+  candidate.grams + items.sum(each => each.grams)
+}
+
+spec fn parcel_bulk(candidate: Carton) -> Int {
+  (candidate.inside.length + 8) * (candidate.inside.width + 8) * (candidate.inside.height + 8)
+}
+
+// In cents. The half kilograms are counted by weight and by bulk, and the greater count is billed.
+spec fn charge(items: [Item], candidate: Carton, rates: Tariff) -> Int {
+  by_weight = (parcel_grams(items, candidate) + 499) / 500
+  by_bulk = (parcel_bulk(candidate) + 500 * rates.divisor - 1) / (500 * rates.divisor)
+  rates.per_parcel.units + max(by_weight, by_bulk) * rates.per_step.units
+}
+
 // The charge doesn't depend on the packing, so it's known for any carton.
 pub fn quote_for(items: [Item], candidate: Carton, rates: Tariff) -> Quote {
-  // The carrier weighs the carton too, and measures it outside its two 4 mm walls.
-  spec grams = candidate.grams + items.sum(each => each.grams)
-  spec inside = candidate.inside
-  spec bulk = (inside.length + 8) * (inside.width + 8) * (inside.height + 8)
+  spec grams = parcel_grams(items, candidate)
+  spec bulk = parcel_bulk(candidate)
   claim result.actual_grams == grams
   claim (result.bulk_grams - 1) * rates.divisor < bulk <= result.bulk_grams * rates.divisor
   claim covers(rates, result.steps, grams, bulk)
     and not covers(rates, result.steps - 1, grams, bulk)
   claim result.cents == rates.per_parcel.units + result.steps * rates.per_step.units
+  claim result.cents == charge(items, candidate, rates)
 
   rates.quote(total_grams(items) + candidate.grams, candidate.outside_volume())
 }
 
+spec fn air_left(items: [Item], candidate: Carton) -> Int {
+  candidate.inside.length * candidate.inside.width * candidate.inside.height
+    - items.sum(each => each.size.length * each.size.width * each.size.height)
+}
+
 // In cubic millimeters.
 pub fn empty_space(items: [Item], candidate: Carton) -> Int {
-  claim result == candidate.inside.length * candidate.inside.width * candidate.inside.height
-    - items.sum(each => each.size.length * each.size.width * each.size.height)
+  claim result == air_left(items, candidate)
 
   candidate.inside.volume() - total_volume(items)
 }
@@ -147,6 +166,11 @@ pub fn Survey.offers(self, rates: Tariff) -> List<Offer> {
       and @items.sum(each => each.grams) <= offer.carton.max_load
       and offer.quote == quote_for(@items, offer.carton, rates)
       and offer.empty == empty_space(@items, offer.carton)
+  }
+
+  claim every offer in result {
+    offer.quote.cents == charge(@items, offer.carton, rates)
+      and offer.empty == air_left(@items, offer.carton)
   }
 
   claim every later in 0..result.size {
@@ -176,8 +200,28 @@ pub data Prospect { position: Size, carton: Carton, tries: Size, cents: Int, emp
 
 // The cartons where no packing was found, in the order that they would rank.
 pub fn Survey.prospects(self, rates: Tariff) -> List<Prospect> {
+  claim result.size == @findings.count(finding => finding.verdict is :not_found(_))
+  claim every position, finding in @findings {
+    if finding.verdict is :not_found(_) {
+      any prospect in result { prospect.position == position }
+    }
+  }
+
+  claim every prospect in result { describes(prospect, self, rates) }
+  claim every later in 0..result.size {
+    every earlier in 0..later {
+      not is_better(result[later].carton, result[earlier].carton, @items, rates)
+    }
+  }
+
   var prospects = List<Prospect>()
   for position, finding in @findings {
+    invariant every done in 0..position {
+      if @findings[done].verdict is :not_found(_) {
+        any prospect in prospects { prospect.position == done }
+      }
+    }
+
     :not_found(tries) = finding.verdict else continue
     cents = quote_for(@items, finding.carton, rates).cents
     empty = empty_space(@items, finding.carton)
@@ -187,7 +231,49 @@ pub fn Survey.prospects(self, rates: Tariff) -> List<Prospect> {
   prospects.sorted_by(prospect => (prospect.cents, prospect.empty))
 }
 
-pub fn Prospect.would_beat(self, offer: Offer) -> Bool {
+spec fn describes(prospect: Prospect, survey: Survey, rates: Tariff) -> Bool {
+  prospect.position < survey.findings.size
+    and survey.findings[prospect.position].carton == prospect.carton
+    and survey.findings[prospect.position].verdict == :not_found(prospect.tries)
+    and prospect.cents == charge(survey.items, prospect.carton, rates)
+    and prospect.empty == air_left(survey.items, prospect.carton)
+}
+
+// Whether `a` is cheaper than `b`, or costs the same and is fuller.
+spec fn is_better(a: Carton, b: Carton, items: [Item], rates: Tariff) -> Bool {
+  saving = charge(items, b, rates) - charge(items, a, rates)
+  saving > 0 or (saving == 0 and air_left(items, a) < air_left(items, b))
+}
+
+spec fn beats_every_offer(candidate: Carton, survey: Survey, rates: Tariff) -> Bool {
+  every other in survey.findings {
+    if other.verdict is :packed(_) { is_better(candidate, other.carton, survey.items, rates) }
+  }
+}
+
+// The best of the cartons that would rank first, if only a packing were found.
+pub fn Survey.contender(self, rates: Tariff) -> Prospect? {
+  claim if result is some(named) {
+    describes(named, self, rates) and beats_every_offer(named.carton, self, rates)
+  }
+
+  claim every finding in @findings {
+    if finding.verdict is :not_found(_) and beats_every_offer(finding.carton, self, rates) {
+      result is some(named) and not is_better(finding.carton, named.carton, @items, rates)
+    }
+  }
+
+  offers = @offers(rates)
+  prove every offer in offers {
+    any finding in @findings {
+      finding.verdict is :packed(_) and finding.carton == offer.carton
+    }
+  }
+
+  @prospects(rates).first_where(prospect => offers.all(offer => prospect.would_beat(offer)))
+}
+
+fn Prospect.would_beat(self, offer: Offer) -> Bool {
   (@cents, @empty) < (offer.quote.cents, offer.empty)
 }
 
@@ -216,4 +302,26 @@ pub proof fn empty_space_is_what_is_left(found: Packing, candidate: Carton) {
 pub proof fn smaller_never_costs_more(items: [Item], small: Carton, large: Carton, rates: Tariff) {
   require small.inside.fits_in(large.inside) and small.grams <= large.grams
   claim quote_for(items, small, rates).cents <= quote_for(items, large, rates).cents
+
+  prove parcel_bulk(small) <= parcel_bulk(large)
+  prove quote_for(items, small, rates).steps <= quote_for(items, large, rates).steps
+}
+
+// A packer never overpays unawares. If the order could be packed in a stocked carton that can carry
+// it, then an offer is at least as good, or the page names a carton in doubt that's at least as
+// good.
+pub proof fn no_better_carton_goes_unmentioned(
+  survey: Survey,
+  rates: Tariff,
+  finding: Finding,
+  blocks: [Block],
+) {
+  require survey.findings.has(finding) and keeps_rules(survey.items, finding.carton.inside, blocks)
+  require survey.items.sum(each => each.grams) <= finding.carton.max_load
+  claim (survey.offers(rates).first() is some(best)
+      and not is_better(finding.carton, best.carton, survey.items, rates))
+    or (survey.contender(rates) is some(named)
+      and not is_better(finding.carton, named.carton, survey.items, rates))
+
+  if finding.verdict is :too_small(_) { too_small_is_certain(survey, finding, blocks) }
 }

@@ -46,6 +46,19 @@ test "a carton that only the search gave up on isn't called too small" {
     == [:not_found(search.planned_tries + 30), :too_small(:too_much)]
 }
 
+test "of two cartons in doubt at one charge the fuller is named, unless an offer is as good" {
+  eggs = box(100, 100, 50, is_upright: true, is_fragile: true)
+  doubtful = [carton_of("roomy", 110, 110, 110), carton_of("snug", 100, 100, 100)]
+  survey = Survey([eggs, eggs], doubtful + [carton_of("wide", 200, 100, 51)])
+  expect survey.prospects(Tariff {}).map(each => (each.carton.name, each.cents))
+    == [("snug", 395), ("roomy", 395)]
+  expect survey.contender(Tariff {})?.carton.name == "snug"
+
+  // This one has just the charge and the volume of the snug one.
+  tied = Survey([eggs, eggs], doubtful + [carton_of("wide", 200, 100, 50)])
+  expect tied.contender(Tariff {}) is none
+}
+
 test "a search that's made a few tries at a time skips none of them" {
   step = each(1, 2, 5)
   items = samples.Sample.top_up.order().items()

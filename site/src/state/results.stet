@@ -23,10 +23,7 @@ tested claim @survey.cartons() == depot.cartons.filter(carton => carton.is_stock
 
 pub live offers = @survey.offers(depot.rates)
 pub live prospects = @survey.prospects(depot.rates)
-
-// The best of the cartons that would rank first, if only a packing were found.
-pub live contender =
-  @prospects.first_where(prospect => @offers.all(offer => prospect.would_beat(offer)))
+pub live contender = @survey.contender(depot.rates)
 
 // How far the harder search has got, from 0 to 1.
 pub var progress = 0.0
