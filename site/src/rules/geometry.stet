@@ -80,4 +80,13 @@ pub proof fn helpers_mean_what_they_say(
   claim if fills(a, x, y, z) and a.is_inside(room) {
     0 <= x < room.length and 0 <= y < room.width and 0 <= z < room.height
   }
+
+  claim a.is_inside(room)
+    or (fills(a, a.right() - 1, a.front() - 1, a.top() - 1)
+      and not fills(
+        Block { x: 0, y: 0, z: 0, size: room },
+        a.right() - 1,
+        a.front() - 1,
+        a.top() - 1,
+      ))
 }

@@ -35,6 +35,15 @@ test "three quarters of an item's base has to be held up" {
   expect not is_accepted([brick, brick], [at(0, 0, 0, brick), at(0, 0, 41, brick)])
 }
 
+test "a support that's narrower than the item counts only for its own top" {
+  rail = box(100, 37, 40)
+  expect not is_accepted([rail, brick], [at(0, 5, 0, rail), at(0, 0, 40, brick)])
+  post = box(74, 50, 40)
+  expect not is_accepted([post, brick], [at(13, 0, 0, post), at(0, 0, 40, brick)])
+  wider = box(75, 50, 40)
+  expect is_accepted([wider, brick], [at(13, 0, 0, wider), at(0, 0, 40, brick)])
+}
+
 test "an item may bridge two others, if they're level" {
   lower = box(100, 50, 39)
   bridge = at(50, 0, 40, brick)
