@@ -75,6 +75,20 @@ test "a carton of one's own is ranked with the rest, and can be removed" {
   expect tab.is_visible("Use the Long carton")
 }
 
+test "a saved catalog that breaks the rules is set aside" {
+  tab = open_stockroom()
+  tab.click("Long is in stock")
+  saved = tab.stored(:local, "stock") else panic("nothing was saved")
+  for (sound, broken) in [("Jumbo", "Mini"), ("650", "0"), (`"divisor":5000`, `"divisor":0`)] {
+    tab.store(:local, "stock", saved)
+    tab.reload()
+    expect tab.is_visible("Use the Grocer carton")
+    tab.store(:local, "stock", saved.replace(sound, broken))
+    tab.reload()
+    expect tab.is_visible("Use the Long carton")
+  }
+}
+
 test "Reset asks first" {
   tab = open_stockroom()
   expect tab.is_disabled("Reset")

@@ -51,6 +51,25 @@ pub fn Order.items(self) -> List<Item> {
 // More of an item that's already in the order goes on its line.
 pub fn Order.add(edit self, line: Line) {
   claim if succeeds { @count() == old @count() + line.quantity } else { identical(self, old self) }
+  claim succeeds
+    == (old @count() + line.quantity <= max_items
+      and (every other in old @lines {
+        other.item.name != line.item.name or other.item == line.item
+      }))
+
+  // The other lines stay as they were, and where they were, so that they keep their letters.
+  claim if succeeds {
+    if (old @lines).all(other => other.item.name != line.item.name) {
+      @lines == old @lines + [line]
+    } else {
+      @lines.size == old @lines.size
+        and (every i, before in old @lines {
+          @lines[i].item == before.item
+            and @lines[i].quantity
+              == before.quantity + if before.item == line.item { line.quantity } else { 0 }
+        })
+    }
+  }
 
   if @count() + line.quantity > max_items { fail Refusal.too_many }
   if @position_of(line.item.name) is some(position) {
@@ -64,6 +83,18 @@ pub fn Order.add(edit self, line: Line) {
 pub fn Order.revise(edit self, name: Str, line: Line) {
   claim if succeeds { @lines.has(line) } else { identical(self, old self) }
   claim every other in old @lines { other.item.name == name or @lines.has(other) }
+  claim if succeeds {
+    @lines.size == old @lines.size
+      and (every i, before in old @lines {
+        @lines[i] == if before.item.name == name { line } else { before }
+      })
+  }
+
+  claim succeeds == any before in old @lines {
+    before.item.name == name
+      and old @count() - before.quantity + line.quantity <= max_items
+      and (line.item.name == name or (old @lines).all(other => other.item.name != line.item.name))
+  }
 
   position = @position_of(name) else fail Refusal.no_such_line
   if @count() - @lines[position].quantity + line.quantity > max_items { fail Refusal.too_many }

@@ -32,6 +32,16 @@ pub fn Stock.standard() -> Stock {
 // The catalog goes from small to large.
 pub fn Stock.add(edit self, added: Carton) {
   claim if succeeds { @cartons.has(added) } else { identical(self, old self) }
+  claim succeeds
+    == (old @cartons.size < max_cartons and (old @cartons).all(other => other.name != added.name))
+
+  // The other cartons stay as they were, in their order, and so do the rates.
+  claim if succeeds {
+    @cartons.filter(other => other.name != added.name) == old @cartons
+  }
+
+  claim @rates == old @rates
+  claim if goes_from_small_to_large(old @cartons) { goes_from_small_to_large(@cartons) }
 
   if @cartons.any(other => other.name == added.name) { fail Refusal.name_taken }
   if @cartons.size == max_cartons { fail Refusal.too_many }
@@ -39,9 +49,22 @@ pub fn Stock.add(edit self, added: Carton) {
   @cartons.insert(larger else @cartons.size, added)
 }
 
-pub fn Stock.remove(edit self, name: Str) { @cartons.retain(each => each.name != name) }
+spec fn goes_from_small_to_large(cartons: [Carton]) -> Bool {
+  every i in 1..cartons.size { cartons[i - 1].inside.volume() <= cartons[i].inside.volume() }
+}
+
+pub fn Stock.remove(edit self, name: Str) {
+  claim @cartons == old @cartons.filter(each => each.name != name) and @rates == old @rates
+
+  @cartons.retain(each => each.name != name)
+}
 
 pub fn Stock.set_stocked(edit self, name: Str, is_stocked: Bool) {
+  claim @cartons.size == old @cartons.size and @rates == old @rates
+  claim every i, before in old @cartons {
+    @cartons[i] == if before.name == name { Carton { ..before, is_stocked } } else { before }
+  }
+
   position = @cartons.find_where(each => each.name == name) else return
   @cartons[position].is_stocked = is_stocked
 }
