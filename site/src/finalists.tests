@@ -68,6 +68,17 @@ test "letters are drawn on their items, and each item names only what it lies on
   expect pieces == [2, 1, 1]
 }
 
+test "an item that bridges several names each kind under it, once" {
+  tab = open_with([
+    line("Cake", 1, box(200, 150, 70, is_upright: true, is_fragile: true)),
+    line("Plank", 2, box(200, 40, 30, is_upright: true)),
+    line("Board", 1, box(200, 70, 30, is_upright: true)),
+  ])
+  expect tab.is_visible("Packing the Mini carton")
+  expect tab.texts(css(".instructions b")) == ["2 × Plank", "Board", "Cake"]
+  expect tab.texts(css(".instructions small"))[2] == "Right way up, on B + C"
+}
+
 test "every carton that's offered shows each item once" {
   tab = open_tab("/")
   tab.click("Top-up")

@@ -1,6 +1,7 @@
 // Splits a packing into layers that a packer can put in one after another. Items of different
 // heights rarely make level stories, so a layer is whatever has nothing left to go under it.
 import ./geometry { Block }
+import ./packing { Packing, nothing_arrives_spoiled }
 
 // Each layer is a list of indexes into `blocks`, and the bottom one comes first.
 pub fn layers_of(blocks: [Block]) -> List<List<Int>> {
@@ -17,6 +18,12 @@ pub fn layers_of(blocks: [Block]) -> List<List<Int>> {
     every earlier in 0..=later { is_clear_of(blocks, result[earlier], result[later]) }
   }
 
+  // No layer is empty, and the first has all that's over nothing else.
+  claim every layer in result { not layer.is_empty() }
+  claim every i, block in blocks { result[0].has(i) == is_over_nothing(block, blocks) }
+
+  claim terminates
+
   var layers = List<List<Int>>()
   var waiting = List.filled_by(blocks.size, i => i)
   while not waiting.is_empty() {
@@ -29,7 +36,18 @@ pub fn layers_of(blocks: [Block]) -> List<List<Int>> {
     }
 
     invariant every layer in layers { is_clear_of(blocks, layer, waiting) }
+    invariant every i, block in blocks {
+      if layers.is_empty() {
+        waiting.has(i)
+      } else {
+        layers[0].has(i) == is_over_nothing(block, blocks)
+      }
+    }
 
+    decreases waiting.size
+
+    proof one_is_lowest(blocks, waiting)
+    prove any i in waiting { not has_to_wait(blocks, i, waiting) }
     layers.push(waiting.filter(i => not has_to_wait(blocks, i, waiting)))
     waiting = waiting.filter(i => has_to_wait(blocks, i, waiting))
   }
@@ -48,4 +66,25 @@ spec fn is_clear_of(blocks: [Block], first: [Int], second: [Int]) -> Bool {
       blocks[i].z <= blocks[j].z or not blocks[i].crosses(blocks[j])
     }
   }
+}
+
+spec fn is_over_nothing(block: Block, blocks: [Block]) -> Bool {
+  every other in blocks { block.z <= other.z or not block.crosses(other) }
+}
+
+proof fn one_is_lowest(blocks: [Block], waiting: [Int]) {
+  require waiting.size > 0 and (every i in waiting { 0 <= i < blocks.size })
+  claim any i in waiting {
+    every j in waiting { blocks[i].z <= blocks[j].z }
+  }
+
+  if waiting.size > 1 { one_is_lowest(blocks, waiting[1..]) }
+}
+
+// The page says that the first layer goes on the floor, and that the others go on top.
+pub proof fn first_layer_is_the_floor(packing: Packing, i: Int) {
+  require 0 <= i < packing.blocks.size
+  claim layers_of(packing.blocks)[0].has(i) == (packing.blocks[i].z == 0)
+
+  nothing_arrives_spoiled(packing, i)
 }

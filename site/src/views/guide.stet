@@ -16,6 +16,24 @@ pub data Instruction { line: Size, item: Item, how: Text, count: Int }
 pub data Layer { pieces: List<Piece>, instructions: List<Instruction> }
 
 pub fn guide_to(packing: Packing, order: Order) -> List<Layer> {
+  // The layers are the packing's own, so each item is one piece.
+  spec indexes_by_layer = layers_of(packing.blocks)
+  claim result.size == indexes_by_layer.size
+  claim every number, layer in result {
+    layer.pieces.map(piece => piece.index) == indexes_by_layer[number]
+  }
+
+  // A piece is at its item's place, and is lettered for its item's line of the order.
+  claim every layer in result {
+    every piece in layer.pieces {
+      0 <= piece.index < packing.items.size
+        and piece.item == packing.items[piece.index]
+        and piece.block == packing.blocks[piece.index]
+        and piece.line < order.lines.size
+        and order.lines[piece.line].item.name == piece.item.name
+    }
+  }
+
   pieces = List.filled_by(packing.items.size, index => {
     item = packing.items[index]
     line = order.position_of(item.name) else panic("the packing is of another order")
@@ -49,8 +67,17 @@ fn pose_of(piece: Piece) -> Text {
 
 fn support_of(piece: Piece, all: [Piece]) -> Text {
   if piece.block.z == 0 { return "" }
-  lines = Set.of(all.filter(other => piece.block.rests_on(other.block)).map(other => other.line))
   var letters = List<Text>()
-  for line in lines { letters.push(wording.letter(line)) }
+  for line in lines_under(piece, all) { letters.push(wording.letter(line)) }
   ", on " + letters.join(" + ")
+}
+
+fn lines_under(piece: Piece, all: [Piece]) -> Set<Size> {
+  claim every line: Size {
+    result.has(line) == any other in all {
+      other.line == line and piece.block.contact_area(other.block) > 0
+    }
+  }
+
+  Set.of(all.filter(other => piece.block.rests_on(other.block)).map(other => other.line))
 }
