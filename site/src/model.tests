@@ -1,18 +1,7 @@
-import test_tabs { BrowserTab, css }
-import ./pages { cake_on_books, open_with, three_layers }
+import test_tabs { css }
+import ./pages { cake_on_books, open_with, three_layers, variables }
 
 with test_tabs
-
-// The values of some of an element's CSS variables.
-fn variables(tab: BrowserTab, selector: Str, names: [Str]) -> Text {
-  style = tab.attribute(css(selector), "style") else panic("it has no style")
-  names
-    .map(name => {
-      (_, some(rest)) = style.cut_text("--{name}:") else panic("a variable is missing")
-      copy rest.cut(';').0.trim()
-    })
-    .join(" ")
-}
 
 test "the model has each item at its place and size" {
   tab = open_with(cake_on_books())

@@ -1,6 +1,6 @@
-// Opens the page with an order of the test's own choosing.
+// Opens the page with an order of the test's own choosing, and reads it back.
 import json
-import test_tabs { BrowserTab, open_blank_tab }
+import test_tabs { BrowserTab, css, open_blank_tab }
 import ./rules/fixtures { box }
 import ./rules/item { Item }
 import ./rules/order { Line, Order, Quantity }
@@ -16,6 +16,17 @@ pub fn open_with(lines: [Line]) -> BrowserTab {
   tab.store(:local, "order", json.encode(made))
   tab.visit("/")
   tab
+}
+
+// The values of some of an element's CSS variables.
+pub fn variables(tab: BrowserTab, selector: Str, names: [Str]) -> Text {
+  style = tab.attribute(css(selector), "style") else panic("it has no style")
+  names
+    .map(name => {
+      (_, some(rest)) = style.cut_text("--{name}:") else panic("a variable is missing")
+      copy rest.cut(';').0.trim()
+    })
+    .join(" ")
 }
 
 // Two trays of 8.4 L and 1 kg each, which can't be stacked or tipped.

@@ -1,0 +1,217 @@
+// The brief's rules are about the packing that's shown. These tests read it off the page, and judge
+// it with arithmetic of their own, so that they share no mistake with the rules or the views.
+import test_tabs { BrowserTab, becomes_true, css }
+import ./pages { line, open_with, variables }
+import ./rules/carton { standard_cartons }
+import ./rules/fixtures { box }
+import ./rules/geometry { Dimensions, Side }
+import ./rules/item { Item }
+import ./rules/order { Line }
+import ./rules/puzzles { puzzle }
+import ./rules/samples { Sample, surprise }
+
+with test_tabs
+
+// One item of the model. `at` and `sides` go along the length, the width and the height.
+data Solid { letter: Text, at: List<Int>, sides: List<Int> }
+
+fn Solid.end(self, axis: Size) -> Int { @at[axis] + @sides[axis] }
+fn Solid.footprint(self) -> List<Int> { [@at[0], @at[1], @sides[0], @sides[1]] }
+
+fn shared(a: Solid, b: Solid, axis: Size) -> Int {
+  max(0, min(a.end(axis), b.end(axis)) - max(a.at[axis], b.at[axis]))
+}
+
+fn shadow(a: Solid, b: Solid) -> Int { shared(a, b, 0) * shared(a, b, 1) }
+
+fn under(solid: Solid, solids: [Solid]) -> List<Solid> {
+  solids.filter(other => other.end(2) == solid.at[2] and shadow(solid, other) > 0)
+}
+
+fn numbers(text: Str) -> List<Int> {
+  text.words().list().map(word => word.to_int() else panic("not a whole number"))
+}
+
+fn sides_of(size: Dimensions) -> List<Int> { [size.length, size.width, size.height] }
+
+fn read_model(tab: BrowserTab) -> List<Solid> {
+  letters = tab.texts(css(".solid .lid"))
+  List.filled_by(letters.size, i => {
+    names = ["x", "y", "z", "length", "width", "height"]
+    place = numbers(variables(tab, ".solid:nth-child({i + 1} of .solid)", names))
+    Solid { letter: letters[i], at: place[..3], sides: place[3..] }
+  })
+}
+
+// The left, back, length and width of each rectangle of one class in a picture.
+fn read_rectangles(tab: BrowserTab, plan: Str, class: Str) -> List<List<Int>> {
+  List.filled_by(tab.count(css("{plan} .{class}")), i => {
+    rect = css("{plan} .{class}:nth-child({i + 1} of .{class})")
+    numbers(["x", "y", "width", "height"].map(name => tab.attribute(rect, name) else "0").join(" "))
+  })
+}
+
+// The order's lines, by the letters that the page lists them under.
+type Legend = Map<Text, Line>
+
+fn read_legend(tab: BrowserTab, lines: [Line]) -> Legend {
+  expect tab.texts(css(".line .name")) == lines.map(each => each.item.name)
+  var legend = Legend()
+  for i, letter in tab.texts(css(".line .tag")) { legend[letter] = lines[i] }
+  expect legend.size == lines.size
+  legend
+}
+
+fn expect_rules_kept(solids: [Solid], legend: Legend, room: [Int]) {
+  for letter, each in legend {
+    expect solids.count(solid => solid.letter == letter) == each.quantity
+  }
+
+  for i, solid in solids {
+    item = legend[solid.letter].item
+    expect solid.sides.sorted() == sides_of(item.size).sorted()
+    if item.is_upright { expect solid.sides[2] == item.size.height }
+    for axis in 0..3 { expect solid.at[axis] >= 0 and solid.end(axis) <= room[axis] }
+    for other in solids[..i] { expect shadow(solid, other) * shared(solid, other, 2) == 0 }
+
+    held = under(solid, solids).sum(other => shadow(solid, other))
+    expect solid.at[2] == 0 or 4 * held >= 3 * solid.sides[0] * solid.sides[1]
+    if item.is_fragile {
+      expect solids.all(other => other.at[2] <= solid.at[2] or shadow(solid, other) == 0)
+    }
+  }
+}
+
+// The layers' pictures, in the sheet and on the finalist's card, have to show the model's items.
+fn expect_layers_match(tab: BrowserTab, solids: [Solid], legend: Legend, room: [Int]) {
+  var done = 0
+  layer_count = tab.count(css(".layer"))
+  expect tab.count(css("[aria-selected=true] .plan")) == layer_count
+  for number in 1..=layer_count {
+    card = ".layer:nth-child({number})"
+    layer = solids[done..done + tab.count(css("{card} .piece"))]
+    for plan in ["{card} .plan", "[aria-selected=true] .plan:nth-child({number})"] {
+      expect read_rectangles(tab, plan, "piece") == layer.map(solid => solid.footprint())
+      expect tab.count(css("{plan} .earlier")) == done
+    }
+
+    // Reading the page is slow, so what's under the pieces is read only where there's most of it.
+    if number == layer_count {
+      expect read_rectangles(tab, card, "floor") == [[0, 0, room[0], room[1]]]
+      expect read_rectangles(tab, card, "earlier") == solids[..done].map(solid => solid.footprint())
+    }
+
+    // Each item can be lowered straight into its place, and no other is drawn over it.
+    for i, solid in layer {
+      expect (solid.at[2] == 0) == (number == 1)
+      expect layer[..i].all(other => shadow(solid, other) == 0)
+      expect solids[..done].all(other => other.end(2) <= solid.at[2] or shadow(solid, other) == 0)
+    }
+
+    expect_letters_on_items(tab, card, layer)
+    expect_instructions(tab, card, layer, solids, legend)
+    done += layer.size
+  }
+
+  expect done == solids.size
+}
+
+fn expect_letters_on_items(tab: BrowserTab, card: Str, layer: [Solid]) {
+  expect tab.texts(css("{card} text")) == layer.map(solid => solid.letter)
+  for i, solid in layer {
+    for axis, name in ["x", "y"] {
+      written = tab.attribute(css("{card} text:nth-of-type({i + 1})"), name) else ""
+      middle = written.to_float() else panic("a letter has no place")
+      expect F64(solid.at[axis]) < middle < F64(solid.end(axis))
+    }
+  }
+}
+
+fn expect_instructions(tab: BrowserTab, card: Str, layer: [Solid], all: [Solid], legend: Legend) {
+  var counts = Map<(Text, Text), Int>()
+  for solid in layer {
+    height = solid.sides[2]
+    tenths = if height % 10 == 0 { "" } else { ".{height % 10}" }
+    is_tipped = height != legend[solid.letter].item.size.height
+    pose = if is_tipped { "Tipped to {height / 10}{tenths} cm high" } else { "Right way up" }
+    below = legend.keys().filter(letter => under(solid, all).any(other => other.letter == letter))
+    how = if below.is_empty() { pose } else { "{pose}, on {below.join(" + ")}" }
+    counts.get_or_insert((solid.letter, how), 0) += 1
+  }
+
+  var expected = List<List<Text>>()
+  for (letter, how), count in counts {
+    name = legend[letter].item.name
+    expected.push([letter, if count == 1 { name } else { "{count} × {name}" }, how])
+  }
+
+  for column, part in [".tag", "b", "small"] {
+    expect tab.texts(css("{card} .instructions {part}")) == expected.map(row => row[column])
+  }
+
+  expect tab.texts(css("{card} .instructions li:has(.fragile) .tag"))
+    == expected.map(row => row[0]).filter(letter => legend[letter].item.is_fragile)
+}
+
+fn offered(tab: BrowserTab) -> List<Text> { tab.texts(css("tr:has(.link) .carton b")) }
+
+fn inspect(tab: BrowserTab, lines: [Line], name: Str) {
+  tab.click("Show the packing in {name}")
+  expect tab.is_visible("Packing the {name} carton")
+  chosen = standard_cartons.first_where(each => each.name == name) else panic("no such carton")
+  room = sides_of(chosen.inside)
+  expect numbers(variables(tab, ".stage .carton", ["length", "width", "height"])) == room
+
+  (solids, legend) = (read_model(tab), read_legend(tab, lines))
+  expect_rules_kept(solids, legend, room)
+  expect_layers_match(tab, solids, legend, room)
+}
+
+fn inspect_best(lines: [Line]) {
+  tab = open_with(lines)
+  inspect(tab, lines, offered(tab).first() else panic("nothing is offered"))
+}
+
+test "every carton that's offered for a made-up order shows a sound packing" {
+  set_time_limit(120s)
+  lines = each(Sample.all).order().lines
+  tab = open_with(lines)
+  expect not offered(tab).is_empty()
+  for name in offered(tab) { inspect(tab, lines, name) }
+}
+
+test "a packing that only a harder search found is sound" {
+  lines = Sample.top_up.order().lines
+  tab = open_with(lines)
+  tab.click("Search harder")
+  expect becomes_true(10s, () => tab.is_visible("Use the Mini carton"))
+  inspect(tab, lines, "Mini")
+}
+
+test "the best carton for a random order of groceries shows a sound packing" {
+  set_time_limit(120s)
+  seed = each(0..12)
+  if seed == 7 {
+    // This one has three cakes, and even the Jumbo has floor for only two.
+    expect open_with(surprise(seed).lines).is_visible("No carton to offer")
+  } else {
+    inspect_best(surprise(seed).lines)
+  }
+}
+
+test "the best carton for a tight order of odd sizes shows a sound packing" {
+  set_time_limit(120s)
+  items = puzzle(each(0..6), 14, 0).items
+  inspect_best(List.filled_by(items.size, i => line("Part {i}", 1, Item {
+    ..items[i],
+    grams: 500,
+  })))
+}
+
+test "the best carton for sixty different items shows a sound packing" {
+  set_time_limit(120s)
+  inspect_best(List.filled_by(60, i => {
+    (length, width, height) = (Side(40 + i * 7 % 50), Side(30 + i * 13 % 70), Side(20 + i % 3 * 20))
+    line("Item {i}", 1, box(length, width, height, is_upright: i % 4 == 0, is_fragile: i % 15 == 7))
+  }))
+}
