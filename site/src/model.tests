@@ -39,3 +39,31 @@ test "the carton turns by buttons and by dragging, and stops when it's let go" {
   tab.point_at(css(".stage"), 10.0, 10.0)
   expect variables(tab, ".stage .carton", ["turn", "tilt"]) == "42deg 46deg"
 }
+
+test "the style sheet puts each item where its numbers say" {
+  tab = open_with(three_layers())
+  tab.set_reduced_motion(true)
+
+  // This turns the carton square, and looks straight down into it.
+  tab.point_at(css(".stage"), 100.0, 50.0)
+  tab.pointer_down()
+  tab.point_at(css(".stage"), 44.0, 162.0)
+  tab.pointer_up()
+  expect variables(tab, ".stage .carton", ["turn", "tilt"]) == "0deg 0deg"
+
+  // The planks are on the floor, so they're drawn to its scale.
+  floor = tab.bounding_box(css(".stage .carton"))
+  solids = tab.bounding_boxes(css(".solid"))
+  planks = solids[..2].map(
+    plank => [plank.x - floor.x, plank.y - floor.y, plank.width, plank.height].map(
+      pixels => (pixels * 200.0 / floor.width).round()
+    )
+  )
+  expect planks == [[0.0, 0.0, 200.0, 75.0], [0.0, 75.0, 200.0, 75.0]]
+
+  // All four are 200 mm long, so the higher a face is, the longer it looks.
+  lids = tab.bounding_boxes(css(".solid .lid"))
+  expect solids[0].width < lids[0].width < lids[2].width < lids[3].width
+  expect (lids[0].width - solids[2].width).abs() < 0.1
+  expect (lids[2].width - solids[3].width).abs() < 0.1
+}

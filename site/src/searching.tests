@@ -146,3 +146,12 @@ test "with nothing to offer, the page says whether that's certain" {
   expect other.has_text(css(".saving"), "No packing was found in any stocked carton.")
   expect other.texts(doubt) == ["The Jumbo may be big enough, but 25 tries found no packing."]
 }
+
+test "the carton in doubt is weighed against the offers at the center's own rates" {
+  tab = open_tab("/")
+  tab.click("Top-up")
+  tab.click("Cartons and rates")
+  tab.type("Per 0.5 kg ($)", "2")
+  tab.press("enter")
+  expect tab.texts(doubt) == ["The Mini would cost $2.00 less, but 25 tries found no packing."]
+}

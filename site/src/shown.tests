@@ -98,6 +98,11 @@ fn expect_layers_match(tab: BrowserTab, solids: [Solid], legend: Legend, room: [
     // Reading the page is slow, so what's under the pieces is read only where there's most of it.
     if number == layer_count {
       expect read_rectangles(tab, card, "floor") == [[0, 0, room[0], room[1]]]
+      seen = numbers(tab.attribute(css("{card} .plan"), "viewBox") else "")
+      for axis in 0..2 {
+        expect seen[axis] < 0 and seen[axis] + seen[axis + 2] > room[axis]
+      }
+
       expect read_rectangles(tab, card, "earlier") == solids[..done].map(solid => solid.footprint())
     }
 
