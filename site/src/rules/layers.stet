@@ -1,7 +1,7 @@
 // Splits a packing into layers that a packer can put in one after another. Items of different
 // heights rarely make level stories, so a layer is whatever has nothing left to go under it.
 import ./geometry { Block }
-import ./packing { Packing, nothing_arrives_spoiled }
+import ./packing { Packing }
 
 // Each layer is a list of indexes into `blocks`, and the bottom one comes first.
 pub fn layers_of(blocks: [Block]) -> List<List<Int>> {
@@ -46,8 +46,8 @@ pub fn layers_of(blocks: [Block]) -> List<List<Int>> {
 
     decreases waiting.size
 
+    // The lowest item that's left never has to wait.
     proof one_is_lowest(blocks, waiting)
-    prove any i in waiting { not has_to_wait(blocks, i, waiting) }
     layers.push(waiting.filter(i => not has_to_wait(blocks, i, waiting)))
     waiting = waiting.filter(i => has_to_wait(blocks, i, waiting))
   }
@@ -85,6 +85,4 @@ proof fn one_is_lowest(blocks: [Block], waiting: [Int]) {
 pub proof fn first_layer_is_the_floor(packing: Packing, i: Int) {
   require 0 <= i < packing.blocks.size
   claim layers_of(packing.blocks)[0].has(i) == (packing.blocks[i].z == 0)
-
-  nothing_arrives_spoiled(packing, i)
 }

@@ -85,7 +85,6 @@ pub proof fn obstacle_leaves_no_packing(
   if is_arrangement(items, room, blocks) {
     volumes_agree(items, blocks)
     volume.room_is_not_overfilled(blocks, room)
-    prove every i in 0..items.size { items[i].turns().has(blocks[i].size) }
 
     // The arrangement itself shows a way for each item to go in, and for each two.
     prove every i in 0..items.size {
@@ -124,7 +123,7 @@ spec fn in_line(a: Dimensions, b: Dimensions, room: Dimensions) -> [Block] {
   [corner, Block { x: 0, y: 0, z: a.height, size: b }]
 }
 
-pub proof fn volumes_agree(items: [Item], blocks: [Block]) {
+proof fn volumes_agree(items: [Item], blocks: [Block]) {
   require items.size == blocks.size
   require every i in 0..items.size { items[i].may_lie_as(blocks[i].size) }
   claim total_volume(items) == blocks.sum(block => block.size.volume())

@@ -57,8 +57,6 @@ pub proof fn contacts_add_up(block: Block, others: [Block]) {
     contacts_add_up(block, others[..others.size - 1])
     rows_split(block, others, block.right())
     contact_is_the_squares_that_touch(block, others[others.size - 1])
-  } else {
-    rows_on_nothing(block, others, block.right())
   }
 }
 
@@ -67,13 +65,6 @@ pub proof fn contact_is_the_squares_that_touch(block: Block, other: Block) {
   claim block.rests_on(other) == (held_squares(block, [other]) > 0)
 
   rows_on_one(block, other, block.right())
-}
-
-proof fn rows_on_nothing(block: Block, others: [Block], to_x: Int) {
-  require others.is_empty()
-  claim held_in_rows(block, others, to_x) == 0
-
-  prove every x in block.x..to_x { held_in_row(block, others, x, block.front()) == 0 }
 }
 
 // How much of the stretch from `start` to `end` is between `from` and `to`.
@@ -156,9 +147,6 @@ proof fn half_is_too_little(packing: Packing, block: Block, patch: Patch) {
 
   three_quarters_are_held(packing, block)
   rows_within(block, packing.blocks, patch, block.right())
-  spec along = shared(patch.x0, patch.x1, block.x, block.right())
-  spec across = shared(patch.y0, patch.y1, block.y, block.front())
-  prove 2 * along * across <= block.size.length * block.size.width
 }
 
 proof fn row_within(block: Block, others: [Block], patch: Patch, x: Int, to_y: Int) {

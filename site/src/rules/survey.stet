@@ -294,7 +294,6 @@ pub proof fn empty_space_is_what_is_left(found: Packing, candidate: Carton) {
     == found.room.volume() - found.blocks.sum(block => block.size.volume())
   claim 0 <= empty_space(found.items, candidate) <= found.room.volume()
 
-  obstacle.volumes_agree(found.items, found.blocks)
   volume.room_is_not_overfilled(found.blocks, found.room)
 }
 
