@@ -41,29 +41,66 @@ at the top. Nothing goes in on a slant, and "certainly too small" is certain und
 
 ## What's proved
 
-The claims are in site/src/rules, and hold for every input on which the code returns.
+The claims are in site/src/rules and site/src/views/guide.stet. They hold for every input on which
+the code returns, so they don't rule out a panic. They stop at the values that the views are given.
 
 - **Every offered carton has a packing that keeps the first three rules above,** apart from the extra
   space over fragile items. The search itself isn't proved. Its answer is checked on every call, by
   a check that's proved to accept exactly the packings that keep those rules.
+- **Support is real.** The three quarters are millimeter squares of the base that lie on another
+  item's top, with none counted twice. So an item rests on something in each half of its base.
 - **A carton that's called certainly too small has no packing at all,** for each of the three reasons.
+  A carton that one of them rules out is never left in doubt, or called too heavy.
 - Every stocked carton gets a verdict, and no other does. None is offered for more than it can
-  carry, or called too heavy for less. Searching harder changes only a "no packing found".
+  carry, or called too heavy for less.
+- "None of 525 tries worked" means that each of those tries was made, and gave no packing. Searching
+  harder changes only a "no packing found", and packs the carton if any of its tries works. What it
+  finds is used only while every size, weight and mark of the items and stocked cartons is the same.
+- The charge is for the fewest half kilograms that cover both the items' weight, with the carton, and
+  the carton's outside volume. A carton that's no larger and no heavier never costs more. The empty
+  space is what the packing leaves.
 - The offers are exactly the cartons that were packed, in order of charge and then of empty space.
-- Given a parcel's weight and volume, the charge is for the fewest half kilograms that cover both,
-  so a heavier or bulkier parcel never costs less.
-- Each item is in exactly one layer, and is never over an item of the same layer or a later one.
-- The items that are packed are the order's lines, each as many times as its quantity. A change to
-  the order that's refused leaves it as it was.
+  The cartons in doubt are ranked in the same way.
+- **A better carton never goes unmentioned.** If the order could be packed in a stocked carton that
+  can carry it, then the first offer is at least as good, or else the carton in doubt that's picked
+  to be named is. That one is cheaper than each offer, or as cheap and fuller.
+- Each item is in exactly one layer, at its place in the packing and under its own line's letter. It's
+  never over an item of the same layer or a later one, and the first layer is what's on the floor.
+  The lines that it's said to be on are exactly those of the items that it rests on.
+- The items that are packed are the order's lines, each as many times as its quantity. Adding,
+  changing or removing a line or a carton leaves the others as they were, and in their order. A
+  change is refused only for a name that's taken, a limit or a line that's gone, and then does nothing.
+- The search and the splitting into layers always end.
 
 ## What's only tested
 
-- That the search finds packings. It can miss one that exists, so a cheaper carton may be left in
-  doubt, and the page says when that's so. That two items which clash are noticed is only tested too.
-- The area where two items touch, which the rule about support uses.
-- Adding up a parcel's weight, outside volume and empty space, which the charge and the ranking use.
-- All that the page shows and does: the pictures, the wording, the forms, Undo and saving. Page tests
-  read back its figures and the coordinates of its drawings. How the model looks was checked by eye.
+- **That the search finds packings.** It can miss one that exists, so a cheaper carton may be left in
+  doubt. The tests cut a carton of 40 × 30 × 27 cm into items at random, so that a packing is known,
+  and fail if the search does more than a little worse than this, out of 100 orders:
+
+  | Items | Room to spare along each side | Packed at first | After Search harder |
+  |-:|-:|-:|-:|
+  | 4 | none | 96 | |
+  | 6 | none | 58 | 99 |
+  | 6 | 3 cm | 82 | |
+  | 8 | 3 cm | 49 | 95 |
+  | 12 | 3 cm | 20 | 53 |
+  | 20 | 6 cm | 99 | |
+
+  With a dozen or more items of odd sizes and a centimeter or less to spare, the first 25 tries
+  found none.
+- That the first 25 tries are five packing orders in five styles, that the space over a fragile item
+  is left empty, that the lowest packing is preferred, and that the search doesn't panic.
+- That the page hands the rules its current order, cartons and rates. After every event of every page
+  test, the verdicts are compared with the order and the stock.
+- **The packing as it's drawn.** site/src/shown.tests reads the model, the layers and the instructions
+  off the page, and judges them by the rules with arithmetic of its own. It does so for every carton
+  that's offered for the six made-up orders, and for the best one for random, tight and 60-item orders.
+- All else that the page shows and does: the figures, the wording, the forms, Undo and saving. One
+  test measures the model from above in Chromium. How it looks from the side was checked by eye.
+
+What's saved in the browser is checked as it's read, and set aside if it breaks a limit or repeats a
+name.
 
 ## The code
 
