@@ -87,8 +87,7 @@ the code returns, so they don't rule out a panic. They stop at the values that t
   | 12 | 3 cm | 20 | 53 |
   | 20 | 6 cm | 99 | |
 
-  With a dozen or more items of odd sizes and a centimeter or less to spare, the first 25 tries
-  found none.
+  With 12 or 20 items and a centimeter or less to spare, the first 25 tries packed none.
 - That the first 25 tries are five packing orders in five styles, that the space over a fragile item
   is left empty, that the lowest packing is preferred, and that the search doesn't panic.
 - That the page hands the rules its current order, cartons and rates. After every event of every page

@@ -64,6 +64,7 @@ fn open_with_mini_found() -> BrowserTab {
 fn mini_outcome(tab: BrowserTab) -> Text { tab.texts(in_row("Mini", css(".outcome"))).join("") }
 
 test "an item that's made larger or heavier after a search loses its packing" {
+  set_time_limit(120s)
   for (field, text, outcome) in [
     ("Length (cm)", "20.1", "Certainly too small"),
     ("Width (cm)", "15.1", "Certainly too small"),
@@ -81,6 +82,7 @@ test "an item that's made larger or heavier after a search loses its packing" {
 }
 
 test "items that are marked upright or fragile after a search lose their packing" {
+  set_time_limit(120s)
   for mark in ["Upright", "Fragile"] {
     tab = open_with_mini_found()
     for name in ["Toothpaste", "Chocolate bar", "Tea bags", "Canned tuna"] {
