@@ -32,3 +32,31 @@ pub data Sketch {
 pub fn Sketch.item(self) -> Item {
   box(10 * @length, 10 * @width, 10 * @height, is_upright: @is_upright, is_fragile: @is_fragile)
 }
+
+// Whether some item is levered off its supports by the weight of those that it carries alone.
+pub fn tips_over(items: [Item], blocks: [Block]) -> Bool {
+  blocks.any(lever => {
+    supports = blocks.filter(other => lever.rests_on(other))
+    if supports.is_empty() { return false }
+
+    var load: List<Block> = [lever]
+    for block in blocks.sorted_by(each => each.z) {
+      under = blocks.filter(other => block.rests_on(other))
+      if not under.is_empty() and under.all(other => load.has(other)) { load.push(block) }
+    }
+
+    // The load's center of gravity is at (x, y) / (2 * grams).
+    var grams = 0, x = 0, y = 0
+    for i, block in blocks {
+      if not load.has(block) { continue }
+      grams += items[i].grams
+      x += items[i].grams * (block.x + block.right())
+      y += items[i].grams * (block.y + block.front())
+    }
+
+    supports.all(other => x < 2 * grams * other.x)
+      or supports.all(other => x > 2 * grams * other.right())
+      or supports.all(other => y < 2 * grams * other.y)
+      or supports.all(other => y > 2 * grams * other.front())
+  })
+}

@@ -1,4 +1,4 @@
-import ./fixtures { at, box }
+import ./fixtures { at, box, tips_over }
 
 const room = Dimensions(200, 100, 100)
 const brick = box(100, 50, 40)
@@ -49,6 +49,15 @@ test "an item may bridge two others, if they're level" {
   bridge = at(50, 0, 40, brick)
   expect is_accepted([brick, brick, brick], [at(0, 0, 0, brick), at(100, 0, 0, brick), bridge])
   expect not is_accepted([brick, lower, brick], [at(0, 0, 0, brick), at(100, 0, 0, lower), bridge])
+}
+
+test "a stack that would tip over isn't accepted, though each item is on the one below" {
+  (post, board, weight) = (box(75, 50, 40), box(100, 50, 10), box(20, 50, 20, grams: 2000))
+  items = [post, board, weight]
+  on_overhang = [at(0, 0, 0, post), at(0, 0, 40, board), at(80, 0, 50, weight)]
+  expect tips_over(items, on_overhang) and not is_accepted(items, on_overhang)
+  over_post = [at(0, 0, 0, post), at(0, 0, 40, board), at(64, 0, 50, weight)]
+  expect not tips_over(items, over_post) and is_accepted(items, over_post)
 }
 
 test "not even an edge may rest on a fragile item" {

@@ -1,4 +1,4 @@
-import ./fixtures { Sketch, box }
+import ./fixtures { Sketch, box, tips_over }
 import ./puzzles { puzzle }
 import ./samples
 
@@ -32,6 +32,18 @@ test "eggs go on top, even though they're heavier and listed first" {
 test "two fragile items that could only be stacked aren't packed" {
   eggs = box(100, 100, 50, is_upright: true, is_fragile: true)
   expect find_packing([eggs, eggs], Dimensions(100, 100, 100), 0, 200) is none
+}
+
+test "a heavy item isn't put on the overhang of a light one" {
+  items = [
+    box(180, 90, 50, grams: 50, is_upright: true),
+    box(160, 110, 30, grams: 50, is_upright: true),
+    box(60, 130, 30, grams: 800, is_upright: true),
+    box(190, 30, 10, grams: 1000, is_upright: true),
+  ]
+  mini = Dimensions(200, 150, 100)
+  found = find_packing(items, mini, 0, planned_tries + 500) else panic("no packing")
+  expect not tips_over(items, found.blocks)
 }
 
 test "a try starts again with the item that found no place" {
