@@ -1,5 +1,6 @@
 // The rules that every packing keeps. Only `Packing.checked` can make a Packing, so whatever the
 // search proposes, the page can't show one that breaks them.
+import ./balance { is_balanced }
 import ./geometry { Block, Dimensions }
 import ./item { Item }
 
@@ -15,6 +16,7 @@ pub spec fn keeps_rules(items: [Item], room: Dimensions, blocks: [Block]) -> Boo
         or 4 * blocks.sum(other => block.contact_area(other))
           >= 3 * block.size.length * block.size.width
     })
+    and (every block in blocks { is_balanced(block, blocks) })
     and (every i in 0..items.size {
       if items[i].is_fragile {
         every other in blocks { not other.rests_on(blocks[i]) }

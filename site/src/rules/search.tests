@@ -1,4 +1,6 @@
 import ./fixtures { Sketch, box, tips_over }
+import ./geometry { Side }
+import ./item { Grams }
 import ./puzzles { puzzle }
 import ./samples
 
@@ -91,9 +93,27 @@ test "proposals pass the check in full cartons, and at the limits of size" {
   expect_sound_proposal(List.filled(60, box(1, 1, 1)), Dimensions(3, 4, 5), number)
 }
 
+// Overhangs are common among flat items in a small carton, and so are heavy ones on light ones.
+test "no try builds a stack that tips over" {
+  for seed in 0..600 {
+    var rng = random.new(seed)
+    var items = List<Item>()
+    for _ in 0..6 {
+      (length, width) = (Side(10 * rng.between(3, 19)), Side(10 * rng.between(3, 14)))
+      grams = Grams(if rng.chance(0.5) { 50 } else { 1000 })
+      items.push(box(length, width, Side(10 * rng.between(1, 4)), grams: grams, is_upright: true))
+    }
+
+    for number in 0..40 {
+      expect_sound_proposal(items, Dimensions(200, 150, 100), number)
+    }
+  }
+}
+
 fn expect_sound_proposal(items: [Item], room: Dimensions, number: Size) {
   if propose(items, room, number) is some(blocks) {
     expect Packing.checked(items, room, blocks) is not none
+    expect not tips_over(items, blocks)
     for i, under in blocks {
       if items[i].is_fragile {
         expect not blocks.any(over => over.z > under.z and over.crosses(under))

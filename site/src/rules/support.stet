@@ -30,7 +30,7 @@ pub proof fn three_quarters_are_held(packing: Packing, block: Block) {
   contacts_add_up(block, packing.blocks)
 }
 
-// Nothing topples. Whichever way its base is halved, an item rests on something in each half.
+// Whichever way its base is halved, an item rests on something in each half.
 pub proof fn each_half_is_held(packing: Packing, block: Block) {
   require packing.blocks.has(block) and block.z > 0
 
