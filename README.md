@@ -28,7 +28,9 @@ Items are boxes, measured to the millimeter and packed square to the walls of a 
 at the top. Nothing goes in on a slant, and "certainly too small" is certain under that rule.
 
 - Each item is placed once, inside the carton, and overlaps no other.
-- An item is on the floor, or has at least three quarters of its base on the tops of others.
+- An item is on the floor, or has at least three quarters of its base on the tops of others. It's
+  also balanced: it stands on two spots that are solid down to the floor, with its middle halfway
+  between them. So no item levers another off its supports, if each weighs evenly about its middle.
 - An upright item may be turned round, but not tipped. Nothing rests on a fragile one. The search
   goes further, and leaves the space over a fragile item empty. Other items bear any weight.
 - A carton is certainly too small if an item goes in no way that its marks allow, if the items have
@@ -49,6 +51,7 @@ the code returns, so they don't rule out a panic. They stop at the values that t
   a check that's proved to accept exactly the packings that keep those rules.
 - **Support is real.** The three quarters are millimeter squares of the base that lie on another
   item's top, with none counted twice. So an item rests on something in each half of its base.
+  That balanced items make a stack that can't tip is physics, and is only tested, by weighing stacks.
 - **A carton that's called certainly too small has no packing at all,** for each of the three reasons.
   A carton that one of them rules out is never left in doubt, or called too heavy.
 - Every stocked carton gets a verdict, and no other does. None is offered for more than it can

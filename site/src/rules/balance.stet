@@ -1,6 +1,6 @@
 // Why a stack stays standing. An item that's well supported can still lever the one under it off
 // its own supports, so each item's weight needs a way straight down to the floor.
-import ./geometry { Block }
+import ./geometry { Block, Dimensions, Side }
 
 // Whether the millimeter square at (x, y, z) is on the floor, or on a pile that reaches the floor
 // with no gap in it.
@@ -19,15 +19,120 @@ spec fn covers(block: Block, x: Int, y: Int) -> Bool {
 // Whether the block stands on two firm squares with its middle halfway between them. Each can then
 // take half of its weight to the floor, without tilting anything on the way.
 pub spec fn is_balanced(block: Block, blocks: [Block]) -> Bool {
-  any x in block.x..block.right() {
-    any y in block.y..block.front() {
-      is_firm(blocks, x, y, block.z)
-        and is_firm(
-          blocks,
-          block.x + block.right() - 1 - x,
-          block.y + block.front() - 1 - y,
-          block.z,
-        )
+  any x: Int {
+    any y: Int { is_balanced_on(block, blocks, x, y) }
+  }
+}
+
+spec fn is_balanced_on(block: Block, blocks: [Block], x: Int, y: Int) -> Bool {
+  (far_x, far_y) = (block.x + block.right() - 1 - x, block.y + block.front() - 1 - y)
+  stands_firm_at(block, blocks, x, y) and stands_firm_at(block, blocks, far_x, far_y)
+}
+
+spec fn stands_firm_at(block: Block, blocks: [Block], x: Int, y: Int) -> Bool {
+  covers(block, x, y) and is_firm(blocks, x, y, block.z)
+}
+
+pub fn keeps_balance(block: Block, blocks: [Block]) -> Bool {
+  claim result == is_balanced(block, blocks)
+
+  feet = footings(block, blocks)
+  prove every a in feet {
+    every b in feet { not are_opposite(a, b, block) or is_balanced(block, blocks) }
+  } by {
+    opposite_feet_give_squares(block, blocks, feet, a, b)
+  }
+
+  prove every x: Int {
+    every y: Int {
+      not is_balanced_on(block, blocks, x, y) or has_opposite_pair(feet, block)
     }
+  } by {
+    squares_give_opposite_feet(block, blocks, feet, x, y)
+  }
+
+  has_opposite_pair(feet, block)
+}
+
+fn has_opposite_pair(feet: [Block], block: Block) -> Bool {
+  feet.any(a => feet.any(b => are_opposite(a, b, block)))
+}
+
+// Whether `a` would cross `b`, if that were turned halfway round the block's middle.
+fn are_opposite(a: Block, b: Block, block: Block) -> Bool {
+  a.x + b.x < block.x + block.right() < a.right() + b.right()
+    and a.y + b.y < block.y + block.front() < a.front() + b.front()
+}
+
+// The patches of the floor from which there's no gap all the way up to the block's base.
+fn footings(block: Block, blocks: [Block]) -> List<Block> {
+  decreases block.z
+  claim are_footings(result, block, blocks)
+
+  if block.z == 0 { return [block] }
+  var feet = List<Block>()
+  for at, other in blocks {
+    invariant every x: Int {
+      every y: Int {
+        feet.any(foot => covers(foot, x, y)) == any done in blocks[..at] {
+          done.top() == block.z and covers(block, x, y) and stands_firm_at(done, blocks, x, y)
+        }
+      }
+    }
+
+    if block.rests_on(other) { feet.extend(footings(part_under(block, other), blocks)) }
+  }
+
+  feet
+}
+
+// The part of `support` that's directly under the block.
+fn part_under(block: Block, support: Block) -> Block {
+  require block.crosses(support)
+
+  (x, y) = (max(block.x, support.x), max(block.y, support.y))
+  length = Side(min(block.right(), support.right()) - x)
+  width = Side(min(block.front(), support.front()) - y)
+  Block { x, y, z: support.z, size: Dimensions(length, width, support.size.height) }
+}
+
+spec fn are_footings(feet: [Block], block: Block, blocks: [Block]) -> Bool {
+  every x: Int {
+    every y: Int {
+      feet.any(foot => covers(foot, x, y)) == stands_firm_at(block, blocks, x, y)
+    }
+  }
+}
+
+proof fn opposite_feet_give_squares(
+  block: Block,
+  blocks: [Block],
+  feet: [Block],
+  a: Block,
+  b: Block,
+) {
+  require are_footings(feet, block, blocks) and feet.has(a) and feet.has(b)
+  claim not are_opposite(a, b, block) or is_balanced(block, blocks)
+
+  if are_opposite(a, b, block) {
+    spec x = max(a.x, block.x + block.right() - b.right())
+    spec y = max(a.y, block.y + block.front() - b.front())
+    spec far_x = block.x + block.right() - 1 - x
+    spec far_y = block.y + block.front() - 1 - y
+    prove feet.any(foot => covers(foot, x, y))
+    prove feet.any(foot => covers(foot, far_x, far_y))
+    prove is_balanced_on(block, blocks, x, y)
+  }
+}
+
+proof fn squares_give_opposite_feet(block: Block, blocks: [Block], feet: [Block], x: Int, y: Int) {
+  require are_footings(feet, block, blocks)
+  claim not is_balanced_on(block, blocks, x, y) or has_opposite_pair(feet, block)
+
+  if is_balanced_on(block, blocks, x, y) {
+    spec far_x = block.x + block.right() - 1 - x
+    spec far_y = block.y + block.front() - 1 - y
+    prove feet.any(foot => covers(foot, x, y))
+    prove feet.any(foot => covers(foot, far_x, far_y))
   }
 }

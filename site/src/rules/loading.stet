@@ -1,5 +1,6 @@
 // A carton that's being filled, one item at a time. Each item goes to the best place that's left
 // and stays there. Nothing here is trusted: `Packing.checked` has the last word.
+import ./balance { keeps_balance }
 import ./geometry { Block, Dimensions, Offset, Side }
 import ./item { Item }
 import ./packing { is_supported }
@@ -46,7 +47,9 @@ fn Loading.best_place(self, turns: [Dimensions], style: Style) -> Block? {
       if not size.fits_in(space.size) { continue }
       for block in places_in(space, size, supports) {
         cost = cost_of(block, space, style)
-        if cost < best_cost and is_supported(block, supports) { (best, best_cost) = (block, cost) }
+        if cost < best_cost and is_supported(block, supports) and keeps_balance(block, @placed) {
+          (best, best_cost) = (block, cost)
+        }
       }
     }
   }

@@ -1,6 +1,6 @@
 // The rules that every packing keeps. Only `Packing.checked` can make a Packing, so whatever the
 // search proposes, the page can't show one that breaks them.
-import ./balance { is_balanced }
+import ./balance { is_balanced, keeps_balance }
 import ./geometry { Block, Dimensions }
 import ./item { Item }
 
@@ -57,6 +57,7 @@ pub fn Packing.checked(items: [Item], room: Dimensions, blocks: [Block]) -> Pack
     if items[i].is_fragile and blocks.any(other => other.rests_on(block)) { return none }
   }
 
+  if not blocks.all(block => keeps_balance(block, blocks)) { return none }
   Packing { items, room, blocks }
 }
 

@@ -3,7 +3,7 @@ import ./carton { Carton }
 import ./geometry { Block }
 import ./item { Item, total_grams, total_volume }
 import ./obstacle { Obstacle, blocks_the_way, find_obstacle, is_unobstructed }
-import ./packing { Packing, keeps_rules }
+import ./packing { Packing, is_arrangement, keeps_rules }
 import ./search
 import ./tariff { Quote, Tariff, covers }
 import ./volume
@@ -280,7 +280,7 @@ fn Prospect.would_beat(self, offer: Offer) -> Bool {
 // A packer is never told that a carton is too small when the order could be packed in it.
 pub proof fn too_small_is_certain(survey: Survey, finding: Finding, blocks: [Block]) {
   require survey.findings.has(finding) and finding.verdict is :too_small(_)
-  claim not keeps_rules(survey.items, finding.carton.inside, blocks)
+  claim not is_arrangement(survey.items, finding.carton.inside, blocks)
 
   if finding.verdict is :too_small(reason) {
     obstacle.obstacle_leaves_no_packing(reason, survey.items, finding.carton.inside, blocks)
@@ -315,7 +315,8 @@ pub proof fn no_better_carton_goes_unmentioned(
   finding: Finding,
   blocks: [Block],
 ) {
-  require survey.findings.has(finding) and keeps_rules(survey.items, finding.carton.inside, blocks)
+  require survey.findings.has(finding)
+  require is_arrangement(survey.items, finding.carton.inside, blocks)
   require survey.items.sum(each => each.grams) <= finding.carton.max_load
   claim (survey.offers(rates).first() is some(best)
       and not is_better(finding.carton, best.carton, survey.items, rates))
