@@ -31,8 +31,8 @@ at the top. Nothing goes in on a slant, and "certainly too small" is certain und
 - An item is on the floor, or has at least three quarters of its base on the tops of others. It's
   also balanced: it stands on two spots that are solid down to the floor, with its middle halfway
   between them. So no item levers another off its supports, if each weighs evenly about its middle.
-- An upright item may be turned round, but not tipped. Nothing rests on a fragile one. The search
-  goes further, and leaves the space over a fragile item empty. Other items bear any weight.
+- An upright item may be turned round, but not tipped. Nothing rests on a fragile one, or hangs
+  over it. Other items bear any weight.
 - A carton is certainly too small if an item goes in no way that its marks allow, if the items have
   more volume than it does, or if some two of them can't be in it together.
 - The charge is a price per parcel, plus a price for each half kilogram, rounded up. The weight that's
@@ -46,9 +46,9 @@ at the top. Nothing goes in on a slant, and "certainly too small" is certain und
 The claims are in site/src/rules and site/src/views/guide.stet. They hold for every input on which
 the code returns, so they don't rule out a panic. They stop at the values that the views are given.
 
-- **Every offered carton has a packing that keeps the first three rules above,** apart from the extra
-  space over fragile items. The search itself isn't proved. Its answer is checked on every call, by
-  a check that's proved to accept exactly the packings that keep those rules.
+- **Every offered carton has a packing that keeps the first three rules above.** The search itself
+  isn't proved. Its answer is checked on every call, by a check that's proved to accept exactly the
+  packings that keep those rules.
 - **Support is real.** The three quarters are millimeter squares of the base that lie on another
   item's top, with none counted twice. So an item rests on something in each half of its base.
   That balanced items make a stack that can't tip is physics, and is only tested, by weighing stacks.
@@ -91,8 +91,8 @@ the code returns, so they don't rule out a panic. They stop at the values that t
   | 20 | 6 cm | 99 | |
 
   With 12 or 20 items and a centimeter or less to spare, the first 25 tries packed none.
-- That the first 25 tries are five packing orders in five styles, that the space over a fragile item
-  is left empty, that the lowest packing is preferred, and that the search doesn't panic.
+- That the first 25 tries are five packing orders in five styles, that the lowest packing is
+  preferred, and that the search doesn't panic.
 - That the page hands the rules its current order, cartons and rates. After every event of every page
   test, the verdicts are compared with the order and the stock.
 - **The packing as it's drawn.** site/src/shown.tests reads the model, the layers and the instructions

@@ -47,6 +47,9 @@ pub fn Block.overlaps(self, other: Block) -> Bool {
 
 pub fn Block.rests_on(self, other: Block) -> Bool { @z == other.top() and @crosses(other) }
 
+// Whether some of this block is above the other, with or without a gap between them.
+pub fn Block.is_over(self, other: Block) -> Bool { @z >= other.top() and @crosses(other) }
+
 // How much of this block's base lies on the other's top, in square millimeters.
 pub fn Block.contact_area(self, other: Block) -> Int {
   if not @rests_on(other) { return 0 }

@@ -30,8 +30,7 @@ pub fn Loading.add(edit self, next: Item, turns: [Dimensions], style: Style) -> 
   block = try @best_place(turns, style)
   @placed.push(block)
 
-  // All the way up to the lid is kept clear over a fragile item. The rules would allow a gap of a
-  // millimeter, but no real load is that stiff.
+  // All the way up to the lid is kept clear over a fragile item.
   height = if next.is_fragile { geometry.max_side } else { block.size.height }
   @take_up(Block { ..block, size: Dimensions { ..block.size, height } })
   block

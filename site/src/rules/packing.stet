@@ -1,7 +1,7 @@
 // The rules that every packing keeps. Only `Packing.checked` can make a Packing, so whatever the
 // search proposes, the page can't show one that breaks them.
 import ./balance { is_balanced, keeps_balance }
-import ./geometry { Block, Dimensions }
+import ./geometry { Block, Dimensions, fills }
 import ./item { Item }
 
 // How much of an item's base has to lie on other items, unless it's on the floor. With more than
@@ -19,7 +19,7 @@ pub spec fn keeps_rules(items: [Item], room: Dimensions, blocks: [Block]) -> Boo
     and (every block in blocks { is_balanced(block, blocks) })
     and (every i in 0..items.size {
       if items[i].is_fragile {
-        every other in blocks { not other.rests_on(blocks[i]) }
+        every other in blocks { not other.is_over(blocks[i]) }
       }
     })
 }
@@ -54,7 +54,7 @@ pub fn Packing.checked(items: [Item], room: Dimensions, blocks: [Block]) -> Pack
     if not items[i].may_lie_as(block.size) or not block.is_inside(room) { return none }
     if blocks[..i].any(other => block.overlaps(other)) { return none }
     if not is_supported(block, blocks) { return none }
-    if items[i].is_fragile and blocks.any(other => other.rests_on(block)) { return none }
+    if items[i].is_fragile and blocks.any(other => other.is_over(block)) { return none }
   }
 
   if not blocks.all(block => keeps_balance(block, blocks)) { return none }
@@ -82,5 +82,15 @@ pub proof fn nothing_arrives_spoiled(packing: Packing, i: Int) {
   // A fragile item bears no weight.
   claim if item.is_fragile {
     every other in packing.blocks { other.contact_area(block) == 0 }
+  }
+}
+
+// Nor would it if the load sagged, since there's only air between it and the lid.
+pub proof fn nothing_can_sink_onto_fragile(packing: Packing, i: Int, x: Int, y: Int, z: Int) {
+  require 0 <= i < packing.items.size and packing.items[i].is_fragile
+
+  spec block = packing.blocks[i]
+  claim if fills(block, x, y, block.z) and z >= block.z + block.size.height {
+    every other in packing.blocks { not fills(other, x, y, z) }
   }
 }

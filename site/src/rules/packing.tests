@@ -68,6 +68,13 @@ test "not even an edge may rest on a fragile item" {
   expect is_accepted([brick, eggs], [at(0, 0, 0, brick), at(0, 0, 40, eggs)])
 }
 
+test "nothing may hang over a fragile item, however wide the gap" {
+  eggs = box(100, 50, each(39, 1), is_fragile: true)
+  floor = [at(0, 0, 0, brick), at(100, 0, 0, eggs)]
+  expect is_accepted([brick, eggs, brick], floor + [at(0, 0, 40, brick)])
+  expect not is_accepted([brick, eggs, brick], floor + [at(1, 0, 40, brick)])
+}
+
 type Small = Int where 1 <= it <= 4
 
 test "the area of contact is the number of squares that touch" (
