@@ -83,3 +83,15 @@ test "an item that another tab removes while it's being changed isn't brought ba
   tab.click("Save")
   expect tab.is_visible("That item has been taken out of the order.")
 }
+
+test "saving an item keeps the mark that another tab gave it meanwhile" {
+  tab = open_with(cake_on_books())
+  tab.click("Change Book")
+  other = open_tab("/")
+  other.click("Change Book")
+  other.click("Fragile")
+  other.click("Save")
+  tab.type("Weight of one (g)", "650")
+  tab.click("Save")
+  expect tab.texts(css(".line .about"))[1] == "Book Fragile 15 × 4 × 10 cm · 650 g"
+}
