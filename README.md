@@ -20,7 +20,8 @@ in Chromium.
 - **See why the rest aren't offered.** A carton is *certainly too small*, or the order is *too heavy
   for it*, or there was *no packing found*. Only the last may still fit, and **Search harder** gives
   each of those 500 more tries on top of the first 25.
-- **Set up your own center** under **Cartons and rates**. That and the order are saved in the browser.
+- **Set up your own center** under **Cartons and rates**. That and the order are saved in the browser,
+  and shared by its tabs. A form saves only the fields that were changed in it.
 
 ## The rules
 

@@ -1,7 +1,9 @@
 // Tabs share the order and the catalog. A tab can be behind, because a form was opened before
 // another tab's change, or because it was frozen and never heard of it.
-import test_tabs { BrowserTab, css }
+import json
+import test_tabs { BrowserTab, css, open_blank_tab, role }
 import ./pages { cake_on_books, open_with }
+import ./rules/stock { Stock }
 
 with test_tabs
 
@@ -52,8 +54,7 @@ fn make(tab: BrowserTab, change: Change, meanwhile: fn()) {
 }
 
 // The two changes have to come out as they do when one tab makes them in turn.
-fn expect_both_kept(key: Str, theirs: Change, mine: Change, is_heard: Bool) {
-  tab = open_with(cake_on_books())
+fn expect_both_kept(tab: BrowserTab, key: Str, theirs: Change, mine: Change, is_heard: Bool) {
   at_first = tab.stored(:local, key)
   make(tab, theirs, () => {})
   after_theirs = tab.stored(:local, key)
@@ -69,12 +70,18 @@ fn expect_both_kept(key: Str, theirs: Change, mine: Change, is_heard: Bool) {
 test "no change to the order wipes out another tab's" {
   set_time_limit(120s)
   (theirs, mine) = (each(order_changes), each(order_changes))
-  if theirs != mine { expect_both_kept("order", theirs, mine, each(true, false)) }
+  if theirs == mine { return }
+
+  // With no cartons there's no packing to draw, which is much quicker.
+  open_blank_tab().store(:local, "stock", json.encode(Stock.empty()))
+  expect_both_kept(open_with(cake_on_books()), "order", theirs, mine, each(true, false))
 }
 
 test "no change to the cartons or rates wipes out another tab's" {
   (theirs, mine) = (each(stock_changes), each(stock_changes))
-  if theirs != mine { expect_both_kept("stock", theirs, mine, each(true, false)) }
+  if theirs != mine {
+    expect_both_kept(open_with([]), "stock", theirs, mine, each(true, false))
+  }
 }
 
 // As another tab would, without this one hearing of it.
@@ -97,4 +104,20 @@ test "Undo doesn't take back a later change that this tab hadn't heard of" {
   make_cake_heavier(tab)
   tab.click("Undo")
   expect tab.texts(css(".line small"))[0] == "20 × 14 × 5 cm · 999 g"
+}
+
+test "One less leaves the last of an item, if another tab has taken the rest" {
+  tab = open_with(cake_on_books())
+  saved = tab.stored(:local, "order") else panic("nothing was saved")
+  tab.store(:local, "order", saved.replace(`"quantity":2`, `"quantity":1`), is_heard: false)
+  tab.click("One less Book")
+  expect tab.texts(css(".quantity")) == ["1", "1"] and tab.texts(role(:alert)).is_empty()
+}
+
+test "changes that couldn't be saved aren't dropped when the saved order is read again" {
+  tab = open_with(cake_on_books())
+  tab.set_storage_full(true)
+  for control in ["One more Book", "One more Cake", "One more Book", "Undo"] { tab.click(control) }
+  expect tab.texts(css(".quantity")) == ["2", "3"]
+  expect tab.is_visible("Your changes couldn't be saved on this device.")
 }

@@ -1,5 +1,6 @@
 // An order, as the packer enters it: one line for each kind of item.
 import json { Json }
+import ./geometry { Dimensions }
 import ./item { Item }
 
 // The search runs at every change, and has to keep up.
@@ -80,7 +81,7 @@ pub fn Order.add(edit self, line: Line) {
   }
 }
 
-pub fn Order.revise(edit self, name: Str, line: Line) {
+fn Order.revise(edit self, name: Str, line: Line) {
   claim if succeeds { @lines.has(line) } else { identical(self, old self) }
   claim every other in old @lines { other.item.name == name or @lines.has(other) }
   claim if succeeds {
@@ -91,15 +92,84 @@ pub fn Order.revise(edit self, name: Str, line: Line) {
   }
 
   claim succeeds == any before in old @lines {
-    before.item.name == name
-      and old @count() - before.quantity + line.quantity <= max_items
-      and (line.item.name == name or (old @lines).all(other => other.item.name != line.item.name))
+    before.item.name == name and may_replace(old self, before, line)
   }
 
   position = @position_of(name) else fail Refusal.no_such_line
   if @count() - @lines[position].quantity + line.quantity > max_items { fail Refusal.too_many }
   if line.item.name != name and @position_of(line.item.name) is not none { fail Refusal.name_taken }
   @lines[position] = line
+}
+
+spec fn may_replace(order: Order, before: Line, after: Line) -> Bool {
+  order.count() - before.quantity + after.quantity <= max_items
+    and (after.item.name == before.item.name
+      or order.lines.all(other => other.item.name != after.item.name))
+}
+
+// Makes the edit that turned `before` into `after`, in a line that may have changed since.
+pub fn Order.amend(edit self, before: Line, after: Line) {
+  claim if fails { identical(self, old self) }
+  claim if succeeds {
+    @lines.size == old @lines.size
+      and (every i, line in old @lines {
+        @lines[i]
+          == if line.item.name == before.item.name { line.amended(before, after) } else { line }
+      })
+  }
+
+  claim succeeds == any line in old @lines {
+    line.item.name == before.item.name and may_replace(old self, line, line.amended(before, after))
+  }
+
+  position = @position_of(before.item.name) else fail Refusal.no_such_line
+  @revise(before.item.name, @lines[position].amended(before, after))
+}
+
+fn Line.amended(self, before: Line, after: Line) -> Line {
+  claim if self == before { result == after }
+  claim if after == before { result == self }
+
+  (now, from, to) = (@item, before.item, after.item)
+  Line {
+    item: Item {
+      name: latest(now.name, from.name, to.name),
+      size: Dimensions {
+        length: latest(now.size.length, from.size.length, to.size.length),
+        width: latest(now.size.width, from.size.width, to.size.width),
+        height: latest(now.size.height, from.size.height, to.size.height),
+      },
+      grams: latest(now.grams, from.grams, to.grams),
+      is_upright: latest(now.is_upright, from.is_upright, to.is_upright),
+      is_fragile: latest(now.is_fragile, from.is_fragile, to.is_fragile),
+    },
+    quantity: latest(@quantity, before.quantity, after.quantity),
+  }
+}
+
+// A field that the edit didn't touch keeps the value that it has now.
+fn latest<T: Equal + Copy>(now: T, before: T, after: T) -> T {
+  if after == before { now } else { after }
+}
+
+// A line's last item isn't taken this way, but by removing the line.
+pub fn Order.step(edit self, name: Str, by: Int) {
+  claim if fails { identical(self, old self) }
+  claim if succeeds {
+    @lines.size == old @lines.size
+      and (every i, line in old @lines {
+        @lines[i].item == line.item
+          and @lines[i].quantity
+            == if line.item.name == name { max(1, line.quantity + by) } else { line.quantity }
+      })
+  }
+
+  claim succeeds
+    == (old @count() + by <= max_items and (old @lines).any(line => line.item.name == name))
+
+  line = @lines[@position_of(name) else fail Refusal.no_such_line]
+  quantity = Quantity.of(max(1, line.quantity + by)) else fail Refusal.too_many
+  @revise(name, Line { ..line, quantity })
 }
 
 pub fn Order.remove(edit self, name: Str) {

@@ -2,7 +2,7 @@
 import storage
 import ../rules/carton { Carton }
 import ../rules/stock { Stock }
-import ../rules/tariff { Tariff }
+import ../rules/tariff { Divisor, Price }
 
 live store = storage.slot("stock", Stock.standard())
 
@@ -17,5 +17,9 @@ pub fn set_stocked(name: Str, is_stocked: Bool) {
   @store.change(it => it.set_stocked(name, is_stocked))
 }
 
-pub fn set_rates(next: Tariff) { @store.change(it => it.rates = next) }
+// Each rate is saved by itself, since another tab may have changed the others.
+pub fn set_per_parcel(price: Price) { @store.change(it => it.rates.per_parcel = price) }
+pub fn set_per_step(price: Price) { @store.change(it => it.rates.per_step = price) }
+pub fn set_divisor(divisor: Divisor) { @store.change(it => it.rates.divisor = divisor) }
+
 pub fn reset() { @store.set(Stock.standard()) }

@@ -38,7 +38,7 @@ pub view ItemForm(original: Line?, on.close) {
     }
 
     {
-      if original is some(before) { desk.revise(before.item.name, line) } else { desk.add(line) }
+      if original is some(before) { desk.amend(before, line) } else { desk.add(line) }
       on.close()
     } catch refusal {
       @problem = wording.explain(refusal)

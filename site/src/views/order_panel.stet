@@ -2,7 +2,7 @@
 import icons { Icon }
 import widgets/toasts
 import ../rules/item { total_grams, total_volume }
-import ../rules/order { Line, Order, Quantity, Refusal }
+import ../rules/order { Line, Order }
 import ../rules/samples { Sample }
 import ../state/desk
 import ./item_form { ItemForm }
@@ -77,12 +77,7 @@ view OrderLine(position: Size, line: Line, on.open) {
   live name = line.item.name
 
   fn step(by: Int) {
-    {
-      quantity = Quantity.of(line.quantity + by) else fail Refusal.too_many
-      desk.revise(@name, Line { ..line, quantity })
-    } catch refusal {
-      toasts.show(wording.explain(refusal), kind: :warning)
-    }
+    desk.step(@name, by) catch refusal { toasts.show(wording.explain(refusal), kind: :warning) }
   }
 
   <li class="line">

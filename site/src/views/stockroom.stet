@@ -2,7 +2,6 @@
 import icons { Icon }
 import widgets/dialog
 import ../rules/carton { Carton }
-import ../rules/tariff { Tariff }
 import ../state/depot
 import ./carton_form { CartonForm }
 import ./glyph { CartonGlyph }
@@ -63,7 +62,7 @@ view Rates() {
         <input
           inputmode="decimal"
           value={depot.rates.per_parcel}
-          on.change={depot.set_rates(Tariff { ..depot.rates, per_parcel: value })}
+          on.change={depot.set_per_parcel(value)}
         />
       </label>
       <label>
@@ -71,7 +70,7 @@ view Rates() {
         <input
           inputmode="decimal"
           value={depot.rates.per_step}
-          on.change={depot.set_rates(Tariff { ..depot.rates, per_step: value })}
+          on.change={depot.set_per_step(value)}
         />
       </label>
       <label>
@@ -79,7 +78,7 @@ view Rates() {
         <input
           inputmode="numeric"
           value={depot.rates.divisor}
-          on.change={depot.set_rates(Tariff { ..depot.rates, divisor: value })}
+          on.change={depot.set_divisor(value)}
         />
       </label>
     </div>
