@@ -1,5 +1,5 @@
 import test_tabs { BrowserTab, css, open_tab, role }
-import ./pages { cake_on_books, open_with }
+import ./pages { cake_on_books, click_outside_dialog, open_with }
 
 with test_tabs
 
@@ -94,4 +94,13 @@ test "saving an item keeps the mark that another tab gave it meanwhile" {
   tab.type("Weight of one (g)", "650")
   tab.click("Save")
   expect tab.texts(css(".line .about"))[1] == "Book Fragile 15 × 4 × 10 cm · 650 g"
+}
+
+test "a stray click outside the form doesn't throw away what's been typed" {
+  tab = open_with([])
+  enter_vase(tab)
+  click_outside_dialog(tab)
+  expect tab.count(css("dialog form")) == 1
+  tab.click("Add to the order")
+  expect tab.texts(css(".line small")) == ["12.5 × 10 × 31.2 cm · 850 g"]
 }

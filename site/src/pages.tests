@@ -18,6 +18,12 @@ pub fn open_with(lines: [Line]) -> BrowserTab {
   tab
 }
 
+pub fn click_outside_dialog(tab: BrowserTab) {
+  tab.point_at(css("dialog:has(> form)"), -40.0, 20.0)
+  tab.pointer_down()
+  tab.pointer_up()
+}
+
 // The values of some of an element's CSS variables.
 pub fn variables(tab: BrowserTab, selector: Str, names: [Str]) -> Text {
   style = tab.attribute(css(selector), "style") else panic("it has no style")

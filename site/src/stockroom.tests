@@ -1,5 +1,5 @@
 import test_tabs { BrowserTab, css }
-import ./pages { open_with, trays }
+import ./pages { click_outside_dialog, open_with, trays }
 import ./rules/carton { standard_cartons }
 
 with test_tabs
@@ -99,4 +99,14 @@ test "Reset asks first" {
   tab.click("Reset")
   tab.click("Go back")
   expect tab.is_checked("Long is in stock")
+}
+
+test "a stray click outside the form for a carton doesn't throw away what's been typed" {
+  tab = open_stockroom()
+  tab.click("Add a carton")
+  tab.type("Name", "Tray box")
+  click_outside_dialog(tab)
+  expect tab.count(css("dialog form")) == 1 and tab.value("Name") == "Tray box"
+  tab.press("escape")
+  expect tab.count(css("dialog form")) == 0
 }
