@@ -42,7 +42,7 @@ pub view CartonForm(on.close) {
     on.close()
   }
 
-  <dialog.Dialog aria-label="A new carton" on.close={on.close()}>
+  <dialog.AlertDialog role="dialog" aria-label="A new carton" on.close={on.close()}>
     <form on.submit={save()} on.input={@problem = none}>
       <h2>"A new carton"</h2>
       <label>
@@ -64,5 +64,5 @@ pub view CartonForm(on.close) {
         <button class="primary">"Add to the catalog"</button>
       </footer>
     </form>
-  </dialog.Dialog>
+  </dialog.AlertDialog>
 }

@@ -45,7 +45,7 @@ pub view ItemForm(original: Line?, on.close) {
     }
   }
 
-  <dialog.Dialog aria-label={@title} on.close={on.close()}>
+  <dialog.AlertDialog role="dialog" aria-label={@title} on.close={on.close()}>
     <form on.submit={save()} on.input={@problem = none}>
       <h2>{@title}</h2>
       <label>
@@ -72,5 +72,5 @@ pub view ItemForm(original: Line?, on.close) {
         </button>
       </footer>
     </form>
-  </dialog.Dialog>
+  </dialog.AlertDialog>
 }
