@@ -52,6 +52,12 @@ test "each carton that isn't offered says why" {
   ) == "There's no room for both Pie and Flan."
 }
 
+test "a carton that would take an item on a slant isn't said to refuse it every way" {
+  // Across the Big cube's floor from corner to corner, this needs only 25.1 cm each way.
+  expect reason_shown([line("Foil", 1, box(310, 45, 45))], "Big cube")
+    == "Foil won't go in square to the walls."
+}
+
 test "the page fits a phone, even with the longest name" {
   tab = open_with([line("W".repeat(40), 2, box(100, 100, 100)), trays()])
   tab.resize(360, 740)
