@@ -39,9 +39,10 @@ fn reason_shown(lines: [Line], carton: Str) -> Text {
 
 test "each carton that isn't offered says why" {
   expect reason_shown([trays()], "Big cube") == "None of 25 tries worked, but it may still fit."
-  expect reason_shown([trays()], "Pantry") == "There's no room for two of Tray."
-  expect reason_shown([trays()], "Mini") == "Tray won't go in, whichever way it's turned."
-  expect reason_shown([trays()], "Bottle") == "Tray won't go in without being tipped over."
+  expect reason_shown([trays()], "Pantry")
+    == "There's no room for two of Tray, square to the walls."
+  expect reason_shown([trays()], "Mini") == "Tray won't go in square to the walls."
+  expect reason_shown([trays()], "Bottle") == "Tray won't go in upright and square to the walls."
   expect reason_shown([line("Can", 7, box(75, 75, 80))], "Mini")
     == "The items need 3.2 L, and it holds 3 L."
   expect reason_shown([line("Can", 2, box(75, 75, 80, grams: 2501))], "Mini")
@@ -49,7 +50,7 @@ test "each carton that isn't offered says why" {
   expect reason_shown(
     [line("Pie", 1, box(140, 140, 60)), line("Flan", 1, box(130, 130, 70))],
     "Mini",
-  ) == "There's no room for both Pie and Flan."
+  ) == "There's no room for both Pie and Flan, square to the walls."
 }
 
 test "a carton that would take an item on a slant isn't said to refuse it every way" {

@@ -36,10 +36,10 @@ pub fn reason_for(finding: Finding, items: [Item]) -> Text {
 
 fn describe(reason: Obstacle, items: [Item], capacity: Int) -> Text {
   match reason {
-    :too_long(long) => "{long.name} won't go in, whichever way it's turned."
-    :too_tall(tall) => "{tall.name} won't go in without being tipped over."
-    :clash(a, b) if a == b => "There's no room for two of {a.name}."
-    :clash(a, b) => "There's no room for both {a.name} and {b.name}."
+    :too_long(long) => "{long.name} won't go in square to the walls."
+    :too_tall(tall) => "{tall.name} won't go in upright and square to the walls."
+    :clash(a, b) if a == b => "There's no room for two of {a.name}, square to the walls."
+    :clash(a, b) => "There's no room for both {a.name} and {b.name}, square to the walls."
     // The figures are rounded away from each other, so that they never look the same.
     :too_much => {
       (needed, held) = (units.liters_at_most(total_volume(items)), units.liters_at_least(capacity))
