@@ -59,6 +59,13 @@ test "a carton that would take an item on a slant isn't said to refuse it every 
     == "Foil won't go in square to the walls."
 }
 
+test "the first screen gives one volume for the order" {
+  tab = open_tab("/")
+  expect tab.texts(css(".totals span"))[2] == "17.7 L"
+  expect tab.texts(in_row("Pantry", css(".reason")))
+    == ["The items need 17.7 L, and it holds 17.5 L."]
+}
+
 test "the page fits a phone, even with the longest name" {
   tab = open_with([line("W".repeat(40), 2, box(100, 100, 100)), trays()])
   tab.resize(360, 740)
