@@ -45,6 +45,8 @@ test "each carton that isn't offered says why" {
   expect reason_shown([trays()], "Bottle") == "Tray won't go in upright and square to the walls."
   expect reason_shown([line("Can", 7, box(75, 75, 80))], "Mini")
     == "The items need 3.2 L, and it holds 3 L."
+  expect reason_shown([line("Can", 7, box(75, 75, 77))], "Mini")
+    == "The items need a little more than the 3 L that it holds."
   expect reason_shown([line("Can", 2, box(75, 75, 80, grams: 2501))], "Mini")
     == "The items weigh 5.002 kg, and it carries 5 kg."
   expect reason_shown(

@@ -22,9 +22,7 @@ pub fn weight(grams: Int) -> Text {
 }
 
 // Volumes are in cubic millimeters, and are written to a tenth of a liter.
-pub fn liters(volume: Int) -> Text { liters_at_least(volume + liter / 20) }
-pub fn liters_at_least(volume: Int) -> Text { "{decimal(volume / (liter / 10), 1)} L" }
-pub fn liters_at_most(volume: Int) -> Text { liters_at_least(volume + liter / 10 - 1) }
+pub fn liters(volume: Int) -> Text { "{decimal((volume + liter / 20) / (liter / 10), 1)} L" }
 
 pub fn money(cents: Int) -> Text { "${(cents / 100).with_commas()}.{(cents % 100).zero_pad(2)}" }
 
@@ -33,6 +31,5 @@ pub fn percent(part: Int, whole: Int) -> Int { (200 * part + whole) / (2 * whole
 expect sides(Dimensions(300, 105, 7)) == "30 × 10.5 × 0.7 cm"
 expect [999, 1000, 1050, 2001].map(weight) == ["999 g", "1 kg", "1.05 kg", "2.001 kg"]
 expect [0, 1_249_999, 1_250_000].map(liters) == ["0 L", "1.2 L", "1.3 L"]
-expect liters_at_least(6_099_999) == "6 L" and liters_at_most(6_000_001) == "6.1 L"
 expect [5, 350, 123_400].map(money) == ["$0.05", "$3.50", "$1,234.00"]
 expect percent(1, 3) == 33 and percent(2, 3) == 67

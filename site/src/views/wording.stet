@@ -40,9 +40,12 @@ fn describe(reason: Obstacle, items: [Item], capacity: Int) -> Text {
     :too_tall(tall) => "{tall.name} won't go in upright and square to the walls."
     :clash(a, b) if a == b => "There's no room for two of {a.name}, square to the walls."
     :clash(a, b) => "There's no room for both {a.name} and {b.name}, square to the walls."
-    // The figures are rounded away from each other, so that they never look the same.
     :too_much => {
-      (needed, held) = (units.liters_at_most(total_volume(items)), units.liters_at_least(capacity))
+      (needed, held) = (units.liters(total_volume(items)), units.liters(capacity))
+      if needed == held {
+        return "The items need a little more than the {held} that it holds."
+      }
+
       "The items need {needed}, and it holds {held}."
     }
   }
