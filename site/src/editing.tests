@@ -76,3 +76,9 @@ test "a saved order that breaks the rules is set aside" {
   tab.reload()
   expect tab.texts(css(".samples [aria-pressed=true]")) == ["Breakfast"]
 }
+
+test "typing cola adds the cola" {
+  tab = open_with([])
+  add_grocery(tab, "cola")
+  expect tab.texts(css(".line .name")) == ["Cola six-pack"]
+}
