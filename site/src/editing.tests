@@ -1,6 +1,7 @@
 import test_tabs { BrowserTab, css, open_tab }
 import ./pages { cake_on_books, line, open_with }
 import ./rules/fixtures { box }
+import ./rules/samples { Product }
 
 with test_tabs
 
@@ -81,4 +82,15 @@ test "typing cola adds the cola" {
   tab = open_with([])
   add_grocery(tab, "cola")
   expect tab.texts(css(".line .name")) == ["Cola six-pack"]
+}
+
+fn words_of(name: Str) -> List<Text> { name.lower_ascii().words().list().map(word => copy word) }
+
+test "any word of a grocery's name brings up first one that has that word" {
+  set_time_limit(120s)
+  tab = open_with([])
+  for word in Product.all.flat_map(product => words_of(product.label)) {
+    tab.type("Add a grocery", word)
+    expect words_of(tab.texts(css(".product"))[0]).has(word)
+  }
 }
