@@ -12,7 +12,7 @@ pub view ProductPicker() {
   var typed = ""
   live matches = Product.all
     .filter(product => text_search.contains(product.label, @typed.trim()))
-    .sorted_by(product => product.label)
+    .sorted_by(product => (not begins_a_word(@typed.trim(), product.label), product.label))
 
   fn pick(product: Product) {
     @typed = ""
@@ -37,3 +37,6 @@ pub view ProductPicker() {
     }
   </combobox.Combobox>
 }
+
+// Such matches come first, since Enter picks the first and "cola" is also in "chocolate".
+fn begins_a_word(typed: Str, name: Str) -> Bool { text_search.contains(" {name}", " {typed}") }
