@@ -68,6 +68,12 @@ test "the first screen gives one volume for the order" {
     == ["The items need 17.7 L, and it holds 17.5 L."]
 }
 
+test "sorting by charge puts the cheapest carton first, and not one that's ruled out" {
+  tab = open_with([trays()])
+  tab.click("Charge")
+  expect tab.texts(css(".charge"))[..3] == ["$8.00", "$8.90 if it fits", "$9.80"]
+}
+
 test "the page fits a phone, even with the longest name" {
   tab = open_with([line("W".repeat(40), 2, box(100, 100, 100)), trays()])
   tab.resize(360, 740)
