@@ -2,6 +2,7 @@ import test_tabs { css, in_row, open_tab }
 import ./pages { line, open_with, trays }
 import ./rules/fixtures { box }
 import ./rules/order { Line }
+import ./rules/samples { Sample }
 
 with test_tabs
 
@@ -72,6 +73,17 @@ test "sorting by charge puts the cheapest carton first, and not one that's ruled
   tab = open_with([trays()])
   tab.click("Charge")
   expect tab.texts(css(".charge"))[..3] == ["$8.00", "$8.90 if it fits", "$9.80"]
+}
+
+test "a column of figures is sorted by those that show, with its dashes last" {
+  tab = open_with(each(Sample.all).order().lines)
+  for (header, cell) in [("Charge", ".charge"), ("Empty space", ".air")] {
+    tab.click(header)
+    figures = tab.texts(css(cell)).map(text => text.replace("$", "").cut(' ').0.to_float())
+    for i in 1..figures.size {
+      if figures[i] is some(later) { expect figures[i - 1] is some(earlier) and earlier <= later }
+    }
+  }
 }
 
 test "the page fits a phone, even with the longest name" {
