@@ -11,7 +11,8 @@ import ./glyph { CartonGlyph }
 import ./units
 import ./wording { Outcome }
 
-data Row { name: Text, inside: Dimensions, outcome: Outcome, reason: Text, cents: Int, empty: Int? }
+// A figure that isn't shown is none, so that the table doesn't sort by it.
+data Row { name: Text, inside: Dimensions, outcome: Outcome, reason: Text, cents: Int?, empty: Int? }
 Row is fields.Fields
 
 fn row_for(finding: Finding) -> Row {
@@ -22,7 +23,7 @@ fn row_for(finding: Finding) -> Row {
     inside: finding.carton.inside,
     outcome,
     reason: wording.reason_for(finding, items),
-    cents: quote_for(items, finding.carton, depot.rates).cents,
+    cents: if outcome is :fits | :not_found { quote_for(items, finding.carton, depot.rates).cents } else { none },
     empty: if outcome == :fits { empty_space(items, finding.carton) } else { none },
   }
 }
@@ -31,7 +32,7 @@ fn row_for(finding: Finding) -> Row {
 live rows = results.survey.findings.map(row_for).sorted_by(
   row => (
     Int(row.outcome),
-    results.offers.find_where(offer => offer.carton.name == row.name) else row.cents,
+    results.offers.find_where(offer => offer.carton.name == row.name) else row.cents else 0,
   )
 )
 
@@ -88,10 +89,10 @@ view Cell(row: Row, field: Text) {
         }
       </div>
     }
-    "cents" => match row.outcome {
-      :fits => <b class="charge">{units.money(row.cents)}</b>
-      :not_found => <span class="charge muted">"{units.money(row.cents)} if it fits"</span>
-      else => <span class="charge muted">"–"</span>
+    "cents" => match row.cents {
+      some(cents) if row.outcome == :fits => <b class="charge">{units.money(cents)}</b>
+      some(cents) => <span class="charge muted">"{units.money(cents)} if it fits"</span>
+      none => <span class="charge muted">"–"</span>
     }
     else => if row.empty is some(empty) {
       <span class="air">
