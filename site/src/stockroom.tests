@@ -1,4 +1,4 @@
-import test_tabs { BrowserTab, css }
+import test_tabs { BrowserTab, css, role }
 import ./pages { click_outside_dialog, open_with, trays }
 import ./rules/carton { standard_cartons }
 
@@ -109,4 +109,14 @@ test "a stray click outside the form for a carton doesn't throw away what's been
   expect tab.count(css("dialog form")) == 1 and tab.value("Name") == "Tray box"
   tab.press("escape")
   expect tab.count(css("dialog form")) == 0
+}
+
+test "the page says when made-up cartons and rates stand in for a catalog that can't be read" {
+  tab = open_stockroom()
+  tab.click("Long is in stock")
+  saved = tab.stored(:local, "stock") else panic("nothing was saved")
+  tab.store(:local, "stock", saved.replace("650", "0"))
+  tab.reload()
+  expect tab.texts(role(:alert))
+    == ["The saved cartons and rates couldn't be read, so these are the made-up ones."]
 }
