@@ -1,7 +1,7 @@
 // Tabs share the order and the catalog. A tab can be behind, because a form was opened before
 // another tab's change, or because it was frozen and never heard of it.
 import json
-import test_tabs { BrowserTab, css, open_blank_tab, role }
+import test_tabs { BrowserTab, becomes_true, css, open_blank_tab, role }
 import ./pages { cake_on_books, open_with }
 import ./rules/stock { Stock }
 
@@ -120,4 +120,23 @@ test "changes that couldn't be saved aren't dropped when the saved order is read
   for control in ["One more Book", "One more Cake", "One more Book", "Undo"] { tab.click(control) }
   expect tab.texts(css(".quantity")) == ["2", "3"]
   expect tab.is_visible("Your changes couldn't be saved on this device.")
+}
+
+test "there's a warning for as long as anything saved is set aside, and only then" {
+  tab = open_with(cake_on_books())
+  tab.store(:local, "stock", json.encode(Stock.standard()))
+  expect tab.count(role(:alert)) == 0
+
+  key = each(tab.stored_keys(:local))
+  saved = tab.stored(:local, key) else panic("nothing was saved")
+  damaged = each(saved[..saved.size / 2], "[]", saved.replace("150", "-150"))
+  tab.store(:local, key, damaged)
+  expect becomes_true(1s, () => tab.count(role(:alert)) == 1)
+  tab.reload()
+  expect tab.count(role(:alert)) == 1
+
+  // The next change saves what's on the page, and keeps the damaged text beside it.
+  tab.click("Top-up")
+  make(tab, stock_changes[0], () => {})
+  expect tab.count(role(:alert)) == 0 and tab.stored(:local, "{key}.unread") == damaged
 }
