@@ -103,7 +103,7 @@ the code returns, so they don't rule out a panic. They stop at the values that t
   test measures the model from above in Chromium. How it looks from the side was checked by eye.
 
 What's saved in the browser is checked as it's read, and set aside if it breaks a limit or repeats a
-name.
+name. The page then says that what it shows is made up.
 
 ## The code
 

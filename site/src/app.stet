@@ -26,6 +26,16 @@ view Page() {
     <main class="workspace">
       <OrderPanel/>
       <div class="results">
+        if desk.is_unreadable {
+          <p class="alert warning" role="alert">
+            "The saved order couldn't be read, so this is a made-up one."
+          </p>
+        }
+        if depot.is_unreadable {
+          <p class="alert warning" role="alert">
+            "The saved cartons and rates couldn't be read, so these are the made-up ones."
+          </p>
+        }
         if desk.order.lines.is_empty() {
           <Notice title="Nothing to pack yet">
             "Pick a made-up order, or add items to your own."

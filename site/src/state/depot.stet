@@ -8,6 +8,7 @@ live store = storage.slot("stock", Stock.standard())
 
 pub live cartons = @store.value.cartons
 pub live rates = @store.value.rates
+pub live is_unreadable = @store.is_unreadable
 pub live is_standard = @store.value == Stock.standard()
 
 pub fn add(added: Carton) { @store.change(it => it.add(added)) }

@@ -10,6 +10,7 @@ var history = undo.History<Order>.new(max_steps: 100)
 live store = storage.slot("order", Sample.breakfast.order(), on.outside_change: @history.clear())
 
 pub live order = @store.value
+pub live is_unreadable = @store.is_unreadable
 pub live can_undo = @history.can_undo()
 
 fn change<E>(make_change: pure fn(edit Order) fails E) fails E {
