@@ -40,6 +40,20 @@ test "the carton turns by buttons and by dragging, and stops when it's let go" {
   expect variables(tab, ".stage .carton", ["turn", "tilt"]) == "42deg 46deg"
 }
 
+test "the keyboard tilts the carton as far each way as dragging does" {
+  (control, dragged_to) = each(("Look more from above", 300.0), ("Look more from the side", 0.0))
+  dragged = open_with(cake_on_books())
+  dragged.point_at(css(".stage"), 100.0, 150.0)
+  dragged.pointer_down()
+  dragged.point_at(css(".stage"), 100.0, dragged_to)
+  dragged.pointer_up()
+
+  tab = open_with(cake_on_books())
+  for _ in 0..4 { tab.press_in(control, "enter") }
+  expect variables(tab, ".stage .carton", ["tilt"])
+    == variables(dragged, ".stage .carton", ["tilt"])
+}
+
 test "the style sheet puts each item where its numbers say" {
   tab = open_with(three_layers())
   tab.set_reduced_motion(true)
