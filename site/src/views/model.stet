@@ -7,6 +7,7 @@ import ./tags { hue_of }
 import ./wording
 
 const degrees_per_pixel = 0.5
+const tilt_per_press = 30.0
 
 // A layer's pieces begin to drop one after another, over this many milliseconds.
 const drop_time = 300
@@ -27,8 +28,10 @@ pub view Model(room: Dimensions, layers: List<Layer>) {
   fn drag(dx: F64, dy: F64) {
     if not @is_dragging { return }
     @turn -= dx * degrees_per_pixel
-    @tilt = (@tilt - dy * degrees_per_pixel).clamp(0.0, 85.0)
+    tilt_by(-dy * degrees_per_pixel)
   }
+
+  fn tilt_by(degrees: F64) { @tilt = (@tilt + degrees).clamp(0.0, 85.0) }
 
   <div
     class="stage"
@@ -55,6 +58,12 @@ pub view Model(room: Dimensions, layers: List<Layer>) {
     </button>
     <button class="icon ghost" aria-label="Turn right" on.click={@turn -= 90.0}>
       <Icon name={icons.rotate_ccw}/>
+    </button>
+    <button class="icon ghost" aria-label="Look more from above" on.click={tilt_by(-tilt_per_press)}>
+      <Icon name={icons.chevron_up}/>
+    </button>
+    <button class="icon ghost" aria-label="Look more from the side" on.click={tilt_by(tilt_per_press)}>
+      <Icon name={icons.chevron_down}/>
     </button>
     <input
       type="range"
