@@ -99,8 +99,8 @@ the code returns, so they don't rule out a panic. They stop at the values that t
 - **The packing as it's drawn.** site/src/shown.tests reads the model, the layers and the instructions
   off the page, and judges them by the rules with arithmetic of its own. It does so for every carton
   that's offered for the six made-up orders, and for the best one for random, tight and 60-item orders.
-- All else that the page shows and does: the figures, the wording, the forms, Undo and saving. One
-  test measures the model from above in Chromium. How it looks from the side was checked by eye.
+- All else that the page shows and does: the figures, the wording, the forms, Undo and saving. Two
+  tests measure the model in Chromium, from above and from the side.
 
 What's saved in the browser is checked as it's read, and set aside if it breaks a limit or repeats a
 name. The page then says that what it shows is made up.

@@ -1,4 +1,4 @@
-import test_tabs { css }
+import test_tabs { BoundingBox, css }
 import ./pages { cake_on_books, open_with, three_layers, variables }
 
 with test_tabs
@@ -80,4 +80,31 @@ test "the style sheet puts each item where its numbers say" {
   expect solids[0].width < lids[0].width < lids[2].width < lids[3].width
   expect (lids[0].width - solids[2].width).abs() < 0.1
   expect (lids[2].width - solids[3].width).abs() < 0.1
+}
+
+// The left, top, right and bottom of the part of the window that the boxes cover.
+fn outline(boxes: [BoundingBox]) -> List<F64> {
+  [
+    boxes.map(each => each.x).min(),
+    boxes.map(each => each.y).min(),
+    boxes.map(each => each.x + each.width).max(),
+    boxes.map(each => each.y + each.height).max(),
+  ].map(edge => edge else panic("there are no boxes"))
+}
+
+test "seen from the side, each item's four faces run from its base to its lid" {
+  tab = open_with(three_layers())
+  tab.set_reduced_motion(true)
+  tab.click("Look more from the side")
+  for _ in 0..4 {
+    (bases, lids) = (tab.bounding_boxes(css(".solid")), tab.bounding_boxes(css(".solid .lid")))
+    faces = tab.bounding_boxes(css(".solid .side"))
+    expect bases.size == 4 and faces.size == 16
+    for i, base in bases {
+      (ends, sides) = (outline([base, lids[i]]), outline(faces[4 * i..4 * i + 4]))
+      for edge in 0..4 { expect (ends[edge] - sides[edge]).abs() < 1.0 }
+    }
+
+    tab.click("Turn left")
+  }
 }
