@@ -113,8 +113,8 @@
   20% { scale: 1 1 1; }
 }
 
-.controls { display: flex; align-items: center; gap: 0.2rem; }
-.controls input { flex: 1; min-width: 0; margin-inline: 0.5rem; }
+.controls { display: flex; flex-wrap: wrap; align-items: center; gap: 0.2rem; }
+.controls input { flex: 1 1 5rem; width: 5rem; margin-inline: 0.5rem; }
 .shown { font-size: 0.85rem; font-variant-numeric: tabular-nums; white-space: nowrap; }
 
 @media (prefers-reduced-motion) {

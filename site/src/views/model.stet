@@ -59,10 +59,18 @@ pub view Model(room: Dimensions, layers: List<Layer>) {
     <button class="icon ghost" aria-label="Turn right" on.click={@turn -= 90.0}>
       <Icon name={icons.rotate_ccw}/>
     </button>
-    <button class="icon ghost" aria-label="Look more from above" on.click={tilt_by(-tilt_per_press)}>
+    <button
+      class="icon ghost"
+      aria-label="Look more from above"
+      on.click={tilt_by(-tilt_per_press)}
+    >
       <Icon name={icons.chevron_up}/>
     </button>
-    <button class="icon ghost" aria-label="Look more from the side" on.click={tilt_by(tilt_per_press)}>
+    <button
+      class="icon ghost"
+      aria-label="Look more from the side"
+      on.click={tilt_by(tilt_per_press)}
+    >
       <Icon name={icons.chevron_down}/>
     </button>
     <input
