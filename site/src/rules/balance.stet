@@ -4,7 +4,7 @@ import ./geometry { Block, Dimensions, Side }
 
 // Whether the millimeter square at (x, y, z) is on the floor, or on a pile that reaches the floor
 // with no gap in it.
-pub spec fn is_firm(blocks: [Block], x: Int, y: Int, z: Int) -> Bool {
+spec fn is_firm(blocks: [Block], x: Int, y: Int, z: Int) -> Bool {
   decreases max(0, z)
 
   z == 0 or any other in blocks {
@@ -96,6 +96,7 @@ fn part_under(block: Block, support: Block) -> Block {
   Block { x, y, z: support.z, size: Dimensions(length, width, support.size.height) }
 }
 
+// Whether the patches cover just the squares on which the block stands firm.
 spec fn are_footings(feet: [Block], block: Block, blocks: [Block]) -> Bool {
   every x: Int {
     every y: Int {

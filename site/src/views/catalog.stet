@@ -12,29 +12,37 @@ import ./units
 import ./wording { Outcome }
 
 // A figure that isn't shown is none, so that the table doesn't sort by it.
-data Row { name: Text, inside: Dimensions, outcome: Outcome, reason: Text, cents: Int?, empty: Int? }
+data Row {
+  name: Text,
+  inside: Dimensions,
+  outcome: Outcome,
+  reason: Text,
+  cents: Int?,
+  empty: Int?,
+}
+
 Row is fields.Fields
 
 fn row_for(finding: Finding) -> Row {
   items = results.survey.items
   outcome = wording.outcome_of(finding.verdict)
+  quote = quote_for(items, finding.carton, depot.rates)
   Row {
     name: finding.carton.name,
     inside: finding.carton.inside,
     outcome,
     reason: wording.reason_for(finding, items),
-    cents: if outcome is :fits | :not_found { quote_for(items, finding.carton, depot.rates).cents } else { none },
+    cents: if outcome is :fits | :not_found { quote.cents } else { none },
     empty: if outcome == :fits { empty_space(items, finding.carton) } else { none },
   }
 }
 
-// Until a header is clicked, the offers come first, in their ranking.
-live rows = results.survey.findings.map(row_for).sorted_by(
-  row => (
-    Int(row.outcome),
-    results.offers.find_where(offer => offer.carton.name == row.name) else row.cents else 0,
-  )
-)
+// Until a header is clicked, the offers and then the cartons in doubt come first, in their ranking.
+live ranking = results.offers.map(offer => offer.carton.name)
+  + results.prospects.map(prospect => prospect.carton.name)
+
+live rows = results.survey.findings.map(row_for)
+  .sorted_by(row => (Int(row.outcome), @ranking.find(row.name) else 0))
 
 pub view Catalog() {
   live columns = [
