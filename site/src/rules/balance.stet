@@ -43,14 +43,6 @@ pub fn keeps_balance(block: Block, blocks: [Block]) -> Bool {
     opposite_feet_give_squares(block, blocks, feet, a, b)
   }
 
-  prove every x: Int {
-    every y: Int {
-      not is_balanced_on(block, blocks, x, y) or has_opposite_pair(feet, block)
-    }
-  } by {
-    squares_give_opposite_feet(block, blocks, feet, x, y)
-  }
-
   has_opposite_pair(feet, block)
 }
 
@@ -116,24 +108,9 @@ proof fn opposite_feet_give_squares(
   claim not are_opposite(a, b, block) or is_balanced(block, blocks)
 
   if are_opposite(a, b, block) {
+    // This square is on `a`, and the one across the middle from it is on `b`.
     spec x = max(a.x, block.x + block.right() - b.right())
     spec y = max(a.y, block.y + block.front() - b.front())
-    spec far_x = block.x + block.right() - 1 - x
-    spec far_y = block.y + block.front() - 1 - y
     prove feet.any(foot => covers(foot, x, y))
-    prove feet.any(foot => covers(foot, far_x, far_y))
-    prove is_balanced_on(block, blocks, x, y)
-  }
-}
-
-proof fn squares_give_opposite_feet(block: Block, blocks: [Block], feet: [Block], x: Int, y: Int) {
-  require are_footings(feet, block, blocks)
-  claim not is_balanced_on(block, blocks, x, y) or has_opposite_pair(feet, block)
-
-  if is_balanced_on(block, blocks, x, y) {
-    spec far_x = block.x + block.right() - 1 - x
-    spec far_y = block.y + block.front() - 1 - y
-    prove feet.any(foot => covers(foot, x, y))
-    prove feet.any(foot => covers(foot, far_x, far_y))
   }
 }

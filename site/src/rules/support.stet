@@ -41,6 +41,7 @@ pub proof fn each_half_is_held(packing: Packing, block: Block) {
   claim any other in packing.blocks { block.rests_on(other) and 2 * other.y < twice_mid_y }
   claim any other in packing.blocks { block.rests_on(other) and 2 * other.front() > twice_mid_y }
 
+  // If one half rested on nothing, the other would have to hold three quarters of the base.
   spec whole = Patch { x0: block.x, x1: block.right(), y0: block.y, y1: block.front() }
   half_is_too_little(packing, block, Patch { ..whole, x0: (twice_mid_x + 1) / 2 })
   half_is_too_little(packing, block, Patch { ..whole, x1: twice_mid_x / 2 })
