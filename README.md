@@ -10,16 +10,31 @@ in Chromium.
     stet test           # runs the tests, some of them in Chromium
     stet release        # writes the site to site/dist
 
+## Open questions for the owner
+
+- **Should an item be allowed in on a slant?** None is, so the kitchen foil makes the Big cube
+  "certainly too small", though it would lie in it from corner to corner. The reason says "square to
+  the walls". The alternative is to call such a carton "no packing found".
+- **Should the page search harder by itself?** It waits to be asked, and names the carton that might
+  be cheaper. For 83 of 1,000 "Surprise me" orders, asking finds a cheaper one, by $3.45 on average.
+- **Should a lack of floor for fragile items count as certain?** It doesn't, so two cakes that can't
+  be side by side leave a tall carton in doubt however hard it's searched. Of those 1,000 orders, 60
+  still get no carton, and 38 of them have three cakes. The page doesn't split an order.
+- **Is it enough that a packing stands still?** Any item that isn't fragile bears any weight, and a
+  thin one may stand on its edge beside empty space. Limits on those would need more marks.
+- **Are "Milk" and "milk" one name?** They're two, for lines and for cartons.
+
 ## Using it
 
 - **Make an order.** Pick a made-up one, add groceries by name, or enter an item with its size,
-  weight and marks. Click a line to change it. Undo takes back any change to the order.
+  weight and marks. Click a line to change it. Undo takes back any change to the order, until the
+  page is reloaded or another tab changes the order.
 - **Read the packing.** The three best cartons are the finalists. Each has a picture of every layer
   to follow or print, and a model to turn and unpack. Any other carton that fits opens from the
   table below them.
 - **See why the rest aren't offered.** A carton is *certainly too small*, or the order is *too heavy
   for it*, or there was *no packing found*. Only the last may still fit, and **Search harder** gives
-  each of those 500 more tries on top of the first 25.
+  each of those 500 more tries on top of the first 25. What it finds isn't saved.
 - **Set up your own center** under **Cartons and rates**. That and the order are saved in the browser,
   and shared by its tabs. A form saves only the fields that were changed in it.
 
@@ -40,7 +55,8 @@ at the top. Nothing goes in on a slant, and "certainly too small" is certain und
   billed is the greater of the real one, with the carton, and the carton's outside volume over the
   carrier's divisor. Walls are 4 mm thick. The cartons, groceries and rates are made up.
 - An order has 60 items at most, and a catalog 24 cartons, so that the search keeps up with each
-  change. A side is 0.1 to 200 cm, and a weight 1 g to 50 kg. No two lines, or cartons, share a name.
+  change. With 60 different items a change took up to 0.4 s, and with 24 tight cartons too, 1.3 s.
+  A side is 0.1 to 200 cm, and a weight 1 g to 50 kg. No two lines, or cartons, share a name.
 
 ## What's proved
 
@@ -96,9 +112,12 @@ the code returns, so they don't rule out a panic. They stop at the values that t
   preferred, and that the search doesn't panic.
 - That the page hands the rules its current order, cartons and rates. After every event of every page
   test, the verdicts are compared with the order and the stock.
+- That a change in one tab keeps what another has done. Two saves within a few milliseconds of each
+  other can still lose one, since a browser has no lock on its storage.
 - **The packing as it's drawn.** site/src/shown.tests reads the model, the layers and the instructions
-  off the page, and judges them by the rules with arithmetic of its own. It does so for every carton
-  that's offered for the six made-up orders, and for the best one for random, tight and 60-item orders.
+  off the page, and judges them by the rules, apart from balance, with arithmetic of its own. It does
+  so for every carton that's offered for the six made-up orders, and for the best one for random,
+  tight and 60-item orders.
 - All else that the page shows and does: the figures, the wording, the forms, Undo and saving. Two
   tests measure the model in Chromium, from above and from the side.
 
