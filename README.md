@@ -10,20 +10,6 @@ in Chromium.
     stet test           # runs the tests, some of them in Chromium
     stet release        # writes the site to site/dist
 
-## Open questions for the owner
-
-- **Should an item be allowed in on a slant?** None is, so the kitchen foil makes the Big cube
-  "certainly too small", though it would lie in it from corner to corner. The reason says "square to
-  the walls". The alternative is to call such a carton "no packing found".
-- **Should the page search harder by itself?** It waits to be asked, and names the carton that might
-  be cheaper. For 83 of 1,000 "Surprise me" orders, asking finds a cheaper one, by $3.45 on average.
-- **Should a lack of floor for fragile items count as certain?** It doesn't, so two cakes that can't
-  be side by side leave a tall carton in doubt however hard it's searched. Of those 1,000 orders, 60
-  still get no carton, and 38 of them have three cakes. The page doesn't split an order.
-- **Is it enough that a packing stands still?** Any item that isn't fragile bears any weight, and a
-  thin one may stand on its edge beside empty space. Limits on those would need more marks.
-- **Are "Milk" and "milk" one name?** They're two, for lines and for cartons.
-
 ## Using it
 
 - **Make an order.** Pick a made-up one, add groceries by name, or enter an item with its size,
@@ -57,6 +43,35 @@ at the top. Nothing goes in on a slant, and "certainly too small" is certain und
 - An order has 60 items at most, and a catalog 24 cartons, so that the search keeps up with each
   change. With 60 different items a change took up to 0.4 s, and with 24 tight cartons too, 1.3 s.
   A side is 0.1 to 200 cm, and a weight 1 g to 50 kg. No two lines, or cartons, share a name.
+  "Milk" and "milk" are two names.
+- It's enough that a packing stands still, so a thin item may stand on its edge beside empty space.
+- A lack of floor for fragile items leaves a carton in doubt, however hard it's searched.
+- Search harder waits to be asked.
+
+### Splits
+
+A split shares the order among two or more parcels, each in a stocked carton. A size may repeat, and
+a line may be divided. Every item is in exactly one parcel. Each parcel keeps the rules above and its
+carton's weight limit, and is charged as an order by itself. The total is the sum of those charges.
+
+- **Two settings** are saved with the rates. *Most parcels* is 1 to 6, by default 4, and at 1 nothing
+  is split. *Cost of an extra parcel* is $0 to $99.99, by default $1.00. It stands for the packer's
+  time, so it counts in choosing, but is in no charge or saving that's shown.
+- **The recommendation** is the single carton or split with the lowest total charge, plus that cost
+  for each parcel after the first. Ties go to fewer parcels, and then to less empty space.
+- With six items or fewer, no way of sharing them does better, taking for each part the carton that
+  the page would first offer for it alone. A larger order nearly always does at least as well as
+  moving any one line to a second parcel.
+- Search harder also looks harder for a split, and never makes the recommendation worse. The notice
+  names a carton in doubt only if, once packed, it would be recommended.
+- Single cartons appear at once. A split may follow, and meanwhile the page says that it's still
+  looking. A split for an earlier order, catalog or rates is never shown, and nor is a partial one.
+- Parcels are numbered dearest first. Each starts a page of the printout, and every printout gives
+  the carton's size.
+- **"This order can't be sent"** is said in just three cases: no stocked carton can both hold and
+  carry some item by itself, the order weighs more than the allowed number of the strongest carton
+  can carry, or it has more volume than that many of the largest can hold. Otherwise, with nothing
+  to offer, the page says "No split found". With Most parcels at 1 it says "No carton to offer".
 
 ## What's proved
 
