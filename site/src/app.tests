@@ -92,12 +92,13 @@ test "the page fits a phone, even with the longest name" {
   expect not tab.overflows_horizontally(css("html"))
 }
 
-test "a printout has the open carton's layers, and none of the controls" {
+test "a printout has the open carton's size and layers, and none of the controls" {
   tab = open_with([trays()])
   tab.click("Show the packing in Jumbo")
   tab.set_printing(true)
   expect tab.is_visible("Packing the Jumbo carton")
     and tab.texts(css(".instructions b")) == ["2 × Tray"]
+  expect tab.texts(css(".sheet .size")) == ["60 × 40 × 40 cm"]
   expect not tab.is_visible("Use the Long carton") and not tab.is_visible("Print")
   tab.set_printing(false)
   expect tab.is_visible("Use the Long carton") and tab.is_visible("Print")

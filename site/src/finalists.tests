@@ -1,6 +1,9 @@
 import test_tabs { BrowserTab, css, open_tab, role }
 import ./pages { cake_on_books, line, open_with, three_layers, trays }
+import ./rules/carton { Carton }
 import ./rules/fixtures { box }
+import ./rules/geometry { Dimensions }
+import ./rules/stock { Stock }
 
 with test_tabs
 
@@ -20,6 +23,22 @@ test "of two cartons with one charge, the fuller comes first" {
   tab = open_with([line("Salt", 1, box(100, 100, 100, grams: 3600))])
   expect tab.texts(css(".identity b")) == ["Mini", "Shoebox", "Small cube"]
   expect tab.texts(css(".price small")) == ["Cheapest", "Same charge", "Same charge"]
+}
+
+test "a saving of air that would show as 0 L isn't mentioned" {
+  // Each millimeter of height is 0.01 L.
+  (height, grams, expected) = each(
+    (100, 50, "None of the others that fit is cheaper."),
+    (104, 50, "None of the others that fit is cheaper."),
+    (105, 50, "It ships 0.1 L less air than the B, the largest that fits."),
+    (104, 500, "It costs $0.45 less than the B, the largest that fits."),
+    (105, 500, "It costs $0.45 less and ships 0.1 L less air than the B, the largest that fits."),
+  )
+  var stock = Stock.empty()
+  stock.add(Carton { name: "A", inside: Dimensions(100, 100, 100), grams: 50, max_load: 5000 })
+  stock.add(Carton { name: "B", inside: Dimensions(100, 100, height), grams, max_load: 5000 })
+  tab = open_with([line("Cube", 1, box(100, 100, 100))], stock: stock)
+  expect tab.texts(css(".saving")) == [expected]
 }
 
 test "the bill says whether weight or bulk set the charge" {

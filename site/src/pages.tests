@@ -4,16 +4,18 @@ import test_tabs { BrowserTab, css, open_blank_tab }
 import ./rules/fixtures { box }
 import ./rules/item { Item }
 import ./rules/order { Line, Order, Quantity }
+import ./rules/stock { Stock }
 
 pub fn line(name: Str, quantity: Quantity, item: Item) -> Line {
   Line { item: Item { ..item, name }, quantity }
 }
 
-pub fn open_with(lines: [Line]) -> BrowserTab {
+pub fn open_with(lines: [Line], stock: Stock? = none) -> BrowserTab {
   var made = Order()
   for each in lines { made.add(each) }
   tab = open_blank_tab()
   tab.store(:local, "order", json.encode(made))
+  if stock is some(own) { tab.store(:local, "stock", json.encode(own)) }
   tab.visit("/")
   tab
 }

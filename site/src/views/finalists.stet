@@ -54,12 +54,16 @@ fn saving(offers: [Offer]) -> Text {
   if offers.size == 1 { return "It's the only one that this order was packed into." }
   largest = offers.max_by(offer => offer.empty) else best
   (cents, air) = (largest.quote.cents - best.quote.cents, largest.empty - best.empty)
-  if air == 0 { return "None of the others that fit is cheaper." }
-  against = "{units.liters(air)} less air than the {largest.carton.name}, the largest that fits."
-  if cents == 0 {
-    "It ships {against}"
-  } else {
-    "It costs {units.money(cents)} less and ships {against}"
+  against = "than the {largest.carton.name}, the largest that fits."
+  ships = "ships {units.liters(air)} less air"
+
+  // Air that's too little to show in liters isn't mentioned.
+  has_less_air = units.liters(air) != units.liters(0)
+  match (cents > 0, has_less_air) {
+    (true, true) => "It costs {units.money(cents)} less and {ships} {against}"
+    (true, false) => "It costs {units.money(cents)} less {against}"
+    (false, true) => "It {ships} {against}"
+    (false, false) => "None of the others that fit is cheaper."
   }
 }
 

@@ -7,7 +7,9 @@
 
 .overview { position: sticky; top: 1rem; display: grid; gap: 0.6rem; }
 header { display: flex; align-items: center; justify-content: space-between; }
-h3 { font-size: 1.05rem; }
+hgroup { margin: 0; }
+h3 { font-size: 1.05rem; overflow-wrap: anywhere; }
+.size { margin: 0; color: var(--muted-foreground); font-size: 0.85rem; }
 
 .layers, .instructions { margin: 0; padding: 0; list-style: none; }
 .layers { display: grid; gap: 0.6rem; }

@@ -14,7 +14,10 @@ pub view PackingSheet(offer: Offer) {
   <div class="sheet">
     <div class="overview">
       <header>
-        <h3>"Packing the {offer.carton.name} carton"</h3>
+        <hgroup>
+          <h3>"Packing the {offer.carton.name} carton"</h3>
+          <p class="size">{units.sides(offer.carton.inside)}</p>
+        </hgroup>
         <button class="ghost small" on.click={Window.print()}>
           <Icon name={icons.printer}/>"Print"
         </button>
