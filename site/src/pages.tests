@@ -58,3 +58,11 @@ pub fn three_layers() -> List<Line> {
     line("Plank", 2, box(200, 75, 30, grams: 400, is_upright: true)),
   ]
 }
+
+// As the page saved it before it could split an order.
+pub const catalog_before_splits = `{"cartons":[`
+  + `{"name":"A","inside":{"length":100,"width":100,"height":100},`
+  + `"grams":50,"max_load":5000,"is_stocked":true},`
+  + `{"name":"B","inside":{"length":100,"width":100,"height":101},`
+  + `"grams":50,"max_load":5000,"is_stocked":true}],`
+  + `"rates":{"per_parcel":3.50,"per_step":0.45,"divisor":5000}}`

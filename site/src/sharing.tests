@@ -29,6 +29,8 @@ const stock_changes: List<Change> = [
   Change { place: :stockroom, control: "Per parcel ($)", typed: "2" },
   Change { place: :stockroom, control: "Per 0.5 kg ($)", typed: "1.10" },
   Change { place: :stockroom, control: "cm³ per kg", typed: "6000" },
+  Change { place: :stockroom, control: "Most parcels", typed: "2" },
+  Change { place: :stockroom, control: "Cost of an extra parcel ($)", typed: "0.25" },
   Change { place: :stockroom, control: "Long is in stock" },
 ]
 

@@ -1,6 +1,7 @@
 import test_tabs { BrowserTab, css, role }
-import ./pages { click_outside_dialog, open_with, trays }
+import ./pages { catalog_before_splits, click_outside_dialog, line, open_with, trays }
 import ./rules/carton { standard_cartons }
+import ./rules/fixtures { box }
 
 with test_tabs
 
@@ -58,6 +59,46 @@ test "new rates change the charges, and a rate that makes no sense doesn't" {
   expect tab.texts(css(".charge"))[..3] == ["$7.50", "$9.70", "$15.20"]
 }
 
+const most_parcels = "Most parcels"
+const extra_parcel = "Cost of an extra parcel ($)"
+
+test "a setting for splits is saved if it's within its limits, and Reset takes it back" {
+  (field, typed, kept) = each(
+    (most_parcels, "1", "1"),
+    (most_parcels, "6", "6"),
+    (most_parcels, "0", "4"),
+    (most_parcels, "7", "4"),
+    (most_parcels, "2.5", "4"),
+    (extra_parcel, "0", "0.00"),
+    (extra_parcel, "99.99", "99.99"),
+    (extra_parcel, "100", "1.00"),
+    (extra_parcel, "-0.01", "1.00"),
+  )
+  tab = open_stockroom()
+  at_first = tab.value(field)
+  tab.type(field, typed)
+  tab.press("enter")
+  tab.reload()
+  tab.click("Cartons and rates")
+  expect tab.value(field) == kept and tab.is_disabled("Reset") == (kept == at_first)
+  if kept != at_first {
+    tab.click("Reset")
+    tab.click("Go back")
+    expect tab.value(field) == at_first
+  }
+}
+
+test "a catalog that was saved before there were splits loads, with their defaults" {
+  tab = open_with([line("Cube", 1, box(100, 100, 100))])
+  tab.store(:local, "stock", catalog_before_splits)
+  tab.reload()
+  expect tab.count(role(:alert)) == 0 and tab.is_visible("Use the A carton")
+  expect tab.texts(css(".price b")) == ["$3.95", "$3.95"]
+  expect not tab.screen().contains("0 L less air")
+  tab.click("Cartons and rates")
+  expect tab.value(most_parcels) == "4" and tab.value(extra_parcel) == "1.00"
+}
+
 test "a carton of one's own is ranked with the rest, and can be removed" {
   tab = open_stockroom()
   add_carton(tab, "Long")
@@ -79,7 +120,12 @@ test "a saved catalog that breaks the rules is set aside" {
   tab = open_stockroom()
   tab.click("Long is in stock")
   saved = tab.stored(:local, "stock") else panic("nothing was saved")
-  for (sound, broken) in [("Jumbo", "Mini"), ("650", "0"), (`"divisor":5000`, `"divisor":0`)] {
+  for (sound, broken) in [
+    ("Jumbo", "Mini"),
+    ("650", "0"),
+    (`"divisor":5000`, `"divisor":0`),
+    (`"most_parcels":4`, `"most_parcels":7`),
+  ] {
     tab.store(:local, "stock", saved)
     tab.reload()
     expect tab.is_visible("Use the Grocer carton")

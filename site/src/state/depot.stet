@@ -2,7 +2,7 @@
 import storage
 import ../rules/carton { Carton }
 import ../rules/stock { Stock }
-import ../rules/tariff { Divisor, Price }
+import ../rules/tariff { Divisor, ParcelCost, ParcelLimit, Price }
 
 live store = storage.slot("stock", Stock.standard())
 
@@ -22,5 +22,7 @@ pub fn set_stocked(name: Str, is_stocked: Bool) {
 pub fn set_per_parcel(price: Price) { @store.change(it => it.rates.per_parcel = price) }
 pub fn set_per_step(price: Price) { @store.change(it => it.rates.per_step = price) }
 pub fn set_divisor(divisor: Divisor) { @store.change(it => it.rates.divisor = divisor) }
+pub fn set_most_parcels(limit: ParcelLimit) { @store.change(it => it.rates.most_parcels = limit) }
+pub fn set_extra_parcel(cost: ParcelCost) { @store.change(it => it.rates.extra_parcel = cost) }
 
 pub fn reset() { @store.set(Stock.standard()) }

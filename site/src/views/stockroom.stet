@@ -21,6 +21,7 @@ pub view Stockroom(on.close) {
       <button class="primary small" on.click={on.close()}>"Done"</button>
     </header>
     <Rates/>
+    <Splitting/>
     <section>
       <h3>"Cartons in stock"</h3>
       <ul tabindex="-1">
@@ -85,6 +86,33 @@ view Rates() {
     <p class="muted">
       "A parcel is billed for its weight or its bulk, whichever is more. Every "
       "{depot.rates.divisor.with_commas()} cm³ of the carton's outside counts as a kilogram."
+    </p>
+  </section>
+}
+
+view Splitting() {
+  <section>
+    <h3>"Splitting an order"</h3>
+    <div class="fields">
+      <label>
+        "Most parcels"
+        <input
+          inputmode="numeric"
+          value={depot.rates.most_parcels}
+          on.change={depot.set_most_parcels(value)}
+        />
+      </label>
+      <label>
+        "Cost of an extra parcel ($)"
+        <input
+          inputmode="decimal"
+          value={depot.rates.extra_parcel}
+          on.change={depot.set_extra_parcel(value)}
+        />
+      </label>
+    </div>
+    <p class="muted">
+      "The cost stands for the packer's time. It counts in choosing, but is in no charge or saving."
     </p>
   </section>
 }
