@@ -119,7 +119,7 @@ spec fn parcel_bulk(candidate: Carton) -> Int {
 }
 
 // In cents. The half kilograms are counted by weight and by bulk, and the greater count is billed.
-spec fn charge(items: [Item], candidate: Carton, rates: Tariff) -> Int {
+pub spec fn charge(items: [Item], candidate: Carton, rates: Tariff) -> Int {
   by_weight = (parcel_grams(items, candidate) + 499) / 500
   by_bulk = (parcel_bulk(candidate) + 500 * rates.divisor - 1) / (500 * rates.divisor)
   rates.per_parcel.units + max(by_weight, by_bulk) * rates.per_step.units
@@ -139,7 +139,7 @@ pub fn quote_for(items: [Item], candidate: Carton, rates: Tariff) -> Quote {
   rates.quote(total_grams(items) + candidate.grams, candidate.outside_volume())
 }
 
-spec fn air_left(items: [Item], candidate: Carton) -> Int {
+pub spec fn air_left(items: [Item], candidate: Carton) -> Int {
   candidate.inside.length * candidate.inside.width * candidate.inside.height
     - items.sum(each => each.size.length * each.size.width * each.size.height)
 }

@@ -1,0 +1,96 @@
+// An order that's shared among several parcels. Only `Split.checked` can make a Split, so whatever
+// the search proposes, the page can't show one that loses an item or overloads a carton.
+import ./carton { Carton }
+import ./item { Item, total_grams }
+import ./packing { Packing, keeps_rules }
+import ./survey { Offer, air_left, charge, empty_space, quote_for }
+import ./tariff { Tariff }
+
+// All that a split depends on. The cartons are the stocked ones.
+pub data Job { items: List<Item>, cartons: List<Carton>, rates: Tariff }
+
+// A parcel before it's priced.
+pub data Load { carton: Carton, packing: Packing }
+
+pub type Split { pub readonly job: Job, pub readonly parcels: List<Offer> }
+  claim 2 <= @parcels.size <= @job.rates.most_parcels
+
+  // Every item of the order is in exactly one parcel, and nothing else is in any.
+  claim every each: Item {
+    @parcels.sum(parcel => parcel.packing.items.count(other => other == each))
+      == @job.items.count(other => other == each)
+  }
+
+  claim every parcel in @parcels { is_sound(parcel.carton, parcel.packing, @job) }
+
+  // Each parcel is charged as an order by itself, and the dearest comes first.
+  claim every parcel in @parcels {
+    parcel.quote == quote_for(parcel.packing.items, parcel.carton, @job.rates)
+      and parcel.empty == air_left(parcel.packing.items, parcel.carton)
+  }
+
+  claim every i in 1..@parcels.size { @parcels[i - 1].quote.cents >= @parcels[i].quote.cents }
+
+spec fn is_sound(used: Carton, found: Packing, job: Job) -> Bool {
+  job.cartons.has(used)
+    and found.items.size > 0
+    and found.room == used.inside
+    and keeps_rules(found.items, used.inside, found.blocks)
+    and found.items.sum(each => each.grams) <= used.max_load
+}
+
+pub fn Split.checked(job: Job, loads: [Load]) -> Split? {
+  claim (result is not none)
+    == (2 <= loads.size <= job.rates.most_parcels
+      and (every load in loads { is_sound(load.carton, load.packing, job) })
+      and (every each: Item {
+        loads.sum(load => load.packing.items.count(other => other == each))
+          == job.items.count(other => other == each)
+      }))
+
+  claim if result is some(made) { made.job == job and made.parcels.size == loads.size }
+
+  if loads.size < 2 or loads.size > job.rates.most_parcels { return none }
+  if not loads.all(load => load.suits(job)) { return none }
+  if not have_same_items(loads.flat_map(load => load.packing.items), job.items) { return none }
+  parcels = loads.map(load => load.priced(job.rates))
+  Split { job, parcels: parcels.sorted_by(parcel => -parcel.quote.cents) }
+}
+
+fn Load.suits(self, job: Job) -> Bool {
+  job.cartons.has(@carton)
+    and not @packing.items.is_empty()
+    and @packing.room == @carton.inside
+    and total_grams(@packing.items) <= @carton.max_load
+}
+
+fn Load.priced(self, rates: Tariff) -> Offer {
+  Offer {
+    carton: @carton,
+    packing: @packing,
+    quote: quote_for(@packing.items, @carton, rates),
+    empty: empty_space(@packing.items, @carton),
+  }
+}
+
+fn have_same_items(a: [Item], b: [Item]) -> Bool {
+  (a + b).all(each => a.count(other => other == each) == b.count(other => other == each))
+}
+
+// The total charge. The cost of the extra parcels isn't in it.
+pub fn Split.cents(self) -> Int {
+  claim result == @parcels.sum(parcel => charge(parcel.packing.items, parcel.carton, @job.rates))
+
+  @parcels.sum(parcel => parcel.quote.cents)
+}
+
+pub fn Split.empty(self) -> Int { @parcels.sum(parcel => parcel.empty) }
+
+// What a way of sending an order is chosen by. The lower is the better.
+pub type Rank = (Int, Int, Int)
+
+pub fn rank_of(cents: Int, parcels: Int, empty: Int, rates: Tariff) -> Rank {
+  (cents + (parcels - 1) * rates.extra_parcel.units, parcels, empty)
+}
+
+pub fn Split.rank(self) -> Rank { rank_of(@cents(), @parcels.size, @empty(), @job.rates) }

@@ -1,0 +1,50 @@
+import ./carton { standard_cartons }
+import ./fixtures { box }
+import ./search
+
+const mini = standard_cartons[0]
+const shoebox = standard_cartons[1]
+const can = box(75, 75, 80, grams: 2500)
+const bar = box(300, 50, 50, grams: 3600)
+
+fn load(used: Carton, items: [Item]) -> Load {
+  found = search.find_packing(items, used.inside, 0, search.planned_tries)
+  Load { carton: used, packing: found else panic("it doesn't fit") }
+}
+
+fn job_of(items: [Item]) -> Job { Job { items, cartons: [mini, shoebox], rates: Tariff {} } }
+
+test "a split's parcels are charged one by one, and the dearest comes first" {
+  loads = [load(mini, [can]), load(shoebox, [bar]), load(mini, [can, can])]
+  made = Split.checked(job_of([can, can, can, bar]), loads) else panic("it's refused")
+  expect made.parcels.map(parcel => parcel.quote.cents) == [845, 710, 620]
+  expect made.cents() == 2175 and made.rank().0 == 2375
+}
+
+test "a split that leaves out, repeats or swaps an item is refused" {
+  loads = [load(mini, [can, can]), load(shoebox, [bar])]
+  expect Split.checked(job_of([can, bar, can]), loads) is not none
+  other_orders: List<List<Item>> = [
+    [can, can, can, bar],
+    [can, bar],
+    [can, bar, bar],
+    [can, can, bar, box(9, 9, 9)],
+  ]
+  for items in other_orders { expect Split.checked(job_of(items), loads) is none }
+}
+
+test "a parcel that's empty, overloaded, or in the wrong carton is refused" {
+  wrong = each(
+    load(mini, []),
+    load(mini, [can, can, box(9, 9, 9, grams: 1)]),
+    load(standard_cartons[2], [can]),
+    Load { ..load(shoebox, [can]), carton: mini },
+  )
+  expect Split.checked(job_of(wrong.packing.items + [bar]), [wrong, load(shoebox, [bar])]) is none
+}
+
+test "a split has from two parcels up to the most that are allowed" {
+  count = each(1..=5)
+  made = Split.checked(job_of(List.filled(count, can)), List.filled(count, load(mini, [can])))
+  expect (made is not none) == (2 <= count <= 4)
+}
