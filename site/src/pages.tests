@@ -4,10 +4,15 @@ import test_tabs { BrowserTab, css, open_blank_tab }
 import ./rules/fixtures { box }
 import ./rules/item { Item }
 import ./rules/order { Line, Order, Quantity }
+import ./rules/samples { Product }
 import ./rules/stock { Stock }
 
 pub fn line(name: Str, quantity: Quantity, item: Item) -> Line {
   Line { item: Item { ..item, name }, quantity }
+}
+
+pub fn grocery(product: Product, quantity: Quantity) -> Line {
+  Line { item: product.item(), quantity }
 }
 
 pub fn open_with(lines: [Line], stock: Stock? = none) -> BrowserTab {
@@ -18,6 +23,12 @@ pub fn open_with(lines: [Line], stock: Stock? = none) -> BrowserTab {
   if stock is some(own) { tab.store(:local, "stock", json.encode(own)) }
   tab.visit("/")
   tab
+}
+
+pub fn set_rate(tab: BrowserTab, field: Str, text: Str) {
+  tab.click("Cartons and rates")
+  tab.type(field, text)
+  tab.click("Done")
 }
 
 pub fn click_outside_dialog(tab: BrowserTab) {

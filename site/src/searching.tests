@@ -139,8 +139,14 @@ test "of the cartons in doubt, the page names the one that would rank highest" {
   expect tab.texts(doubt) == ["The Big cube would be a closer fit, but 25 tries found no packing."]
 }
 
-test "with nothing to offer, the page says whether that's certain" {
-  tab = open_with([line("Broom", 1, box(1200, 50, 50))])
+fn without_splits() -> Stock {
+  var stock = Stock.standard()
+  stock.rates.most_parcels = 1
+  stock
+}
+
+test "with nothing to offer and no splits allowed, the page says whether that's certain" {
+  tab = open_with([line("Broom", 1, box(1200, 50, 50))], stock: without_splits())
   expect tab.is_visible("No carton to offer") and tab.texts(doubt).is_empty()
   expect tab.has_text(css(".saving"), "Every stocked carton is too small or too weak")
 

@@ -52,7 +52,7 @@ pub fn find_obstacle(items: [Item], room: Dimensions) -> Obstacle? {
   none
 }
 
-fn goes_in(single: Item, room: Dimensions) -> Bool {
+pub fn goes_in(single: Item, room: Dimensions) -> Bool {
   single.turns().any(turned => turned.fits_in(room))
 }
 

@@ -1,4 +1,6 @@
 // What the search has found for the order on the desk.
+import ../rules/impasse { find_impasse }
+import ../rules/split { Job }
 import ../rules/survey { Survey, best_known }
 import ./depot
 import ./desk
@@ -24,6 +26,11 @@ tested claim @survey.cartons() == depot.cartons.filter(carton => carton.is_stock
 pub live offers = @survey.offers(depot.rates)
 pub live prospects = @survey.prospects(depot.rates)
 pub live contender = @survey.contender(depot.rates)
+
+pub live job = Job { items: @survey.items, cartons: @survey.cartons(), rates: depot.rates }
+
+// Where nothing may be split, the table's reasons say all that there is to say.
+pub live impasse = if depot.rates.most_parcels > 1 { find_impasse(@job) } else { none }
 
 // How far the harder search has got, from 0 to 1.
 pub var progress = 0.0

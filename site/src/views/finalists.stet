@@ -9,6 +9,7 @@ import ./guide { guide_to }
 import ./packing_sheet { PackingSheet }
 import ./plan { Plan }
 import ./units
+import ./wording
 
 pub view Finalists() {
   <section id="finalists" class="finalists panel" aria-label="Best cartons">
@@ -30,6 +31,11 @@ pub view Finalists() {
         view label(rank) { <Card rank={rank}/> }
       </tabs.Tabs>
       <tabs.Panel id="finalist"><PackingSheet offer={open}/></tabs.Panel>
+    } else if results.impasse is some(reason) {
+      <hgroup aria-live="polite">
+        <h2>"This order can't be sent"</h2>
+        <p class="saving">{wording.why_unsendable(reason, results.job)}</p>
+      </hgroup>
     } else {
       <hgroup aria-live="polite">
         <h2>"No carton to offer"</h2>

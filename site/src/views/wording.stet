@@ -1,7 +1,9 @@
 // What the page says about a carton or a change, and why.
+import ../rules/impasse { Impasse }
 import ../rules/item { Item, total_grams, total_volume }
 import ../rules/obstacle { Obstacle }
 import ../rules/order { Refusal, max_items }
+import ../rules/split { Job }
 import ../rules/survey { Finding, Verdict }
 import ./units
 
@@ -47,6 +49,30 @@ fn describe(reason: Obstacle, items: [Item], capacity: Int) -> Text {
       }
 
       "The items need {needed}, and it holds {held}."
+    }
+  }
+}
+
+pub fn why_unsendable(reason: Impasse, job: Job) -> Text {
+  parcels = job.rates.most_parcels
+  match reason {
+    :too_large(large) => {
+      how = if large.is_upright { "upright and square" } else { "square" }
+      "{large.name} won't go in any stocked carton, {how} to the walls."
+    }
+    :too_dense(heavy) =>
+      "{heavy.name} weighs {units.weight(heavy.grams)}, and no stocked carton that holds it can carry that."
+    :overweight(strongest) => {
+      load = units.weight(total_grams(job.items))
+      limit = units.weight(parcels * strongest.max_load)
+      "The items weigh {load}, and {parcels} of the {strongest.name}, the strongest carton, carry {limit}."
+    }
+    :oversize(largest) => {
+      needed = units.liters(total_volume(job.items))
+      held = units.liters(parcels * largest.inside.volume())
+      cartons = "{parcels} of the {largest.name}, the largest carton,"
+      if needed == held { return "The items need a little more than the {held} that {cartons} hold." }
+      "The items need {needed}, and {cartons} hold {held}."
     }
   }
 }

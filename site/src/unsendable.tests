@@ -1,0 +1,84 @@
+// What the page says when it has nothing to offer, and splits are allowed.
+import test_tabs { BrowserTab, css }
+import ./pages { grocery, line, open_with, set_rate }
+import ./rules/carton { Carton }
+import ./rules/fixtures { box }
+import ./rules/geometry { Dimensions }
+import ./rules/stock { Stock }
+
+with test_tabs
+
+fn expect_unsendable(tab: BrowserTab, reason: Str) {
+  expect tab.is_visible("This order can't be sent") and tab.texts(css(".saving")) == [reason]
+  expect tab.count(css(".sheet, [role=tab], .doubts")) == 0
+}
+
+test "an item that no carton takes is named, and nothing is offered for the rest" {
+  (name, item, reason) = each(
+    (
+      "Broom",
+      box(1200, 100, 50, grams: 600),
+      "Broom won't go in any stocked carton, square to the walls.",
+    ),
+    (
+      "Lamp",
+      box(100, 100, 401, is_upright: true),
+      "Lamp won't go in any stocked carton, upright and square to the walls.",
+    ),
+    (
+      "Anvil",
+      box(100, 100, 100, grams: 31_000),
+      "Anvil weighs 31 kg, and no stocked carton that holds it can carry that.",
+    ),
+    // Only the Long holds this, and only others can carry it.
+    (
+      "Crowbar",
+      box(620, 40, 40, grams: 10_001),
+      "Crowbar weighs 10.001 kg, and no stocked carton that holds it can carry that.",
+    ),
+  )
+  tab = open_with([grocery(:milk, 1), line(name, 1, item)])
+  expect_unsendable(tab, reason)
+
+  set_rate(tab, "Most parcels", "1")
+  expect tab.is_visible("No carton to offer")
+  expect tab.has_text(css(".saving"), "Every stocked carton is too small or too weak")
+}
+
+test "sixty six-packs weigh more than four of the strongest carton carry" {
+  expect_unsendable(
+    open_with([grocery(:cola, 60)]),
+    "The items weigh 129 kg, and 4 of the Jumbo, the strongest carton, carry 120 kg.",
+  )
+}
+
+// The strongest carton here isn't the largest.
+fn sack_and_safe() -> Stock {
+  var stock = Stock.empty()
+  stock.add(Carton { name: "Sack", inside: Dimensions(400, 200, 100), grams: 50, max_load: 1000 })
+  stock.add(Carton { name: "Safe", inside: Dimensions(100, 100, 100), grams: 50, max_load: 9000 })
+  stock.rates.most_parcels = 2
+  stock
+}
+
+test "an order can't be sent if it's over the weight or the volume by the least amount" {
+  (full, reason) = each(
+    (
+      line("Ingot", 2, box(50, 50, 50, grams: 9000)),
+      "The items weigh 18.001 kg, and 2 of the Safe, the strongest carton, carry 18 kg.",
+    ),
+    (
+      line("Foam", 2, box(400, 200, 100)),
+      "The items need a little more than the 16 L that 2 of the Sack, the largest carton, hold.",
+    ),
+  )
+  expect not open_with([full], stock: sack_and_safe()).is_visible("This order can't be sent")
+  expect_unsendable(open_with([full, line("Speck", 1, box(1, 1, 1, grams: 1))]), reason)
+}
+
+test "a shortage of volume is given in liters" {
+  expect_unsendable(
+    open_with([line("Foam", 3, box(400, 200, 100))], stock: sack_and_safe()),
+    "The items need 24 L, and 2 of the Sack, the largest carton, hold 16 L.",
+  )
+}
