@@ -1,0 +1,115 @@
+// Looks for the best split, a little at a time, so that the page can be used meanwhile. It counts
+// its work and doesn't time it, so an order gets the same answer on every device. Nothing here is
+// trusted: `Split.checked` has the last word.
+import ./item { total_grams, total_volume }
+import ./obstacle { find_obstacle }
+import ./packing { Packing }
+import ./search { planned_tries }
+import ./sharing { Part, Sharing, all_sharings, items_in, part_of }
+import ./split { Job, Load, Rank, Split, rank_of }
+
+// An order of up to this many items is shared in every way.
+const few_items = 6
+
+const tries_at_once = 5
+const work_per_step = 10_000
+
+// A carton that may take a part, and what that would come to. `carton` is its place in the job.
+data Chance { carton: Size, cents: Int, empty: Int, tries: Size = 0, packing: Packing? = none }
+
+pub type Hunt {
+  pub readonly job: Job,
+  pub readonly best: Split? = none,
+  // What a split has to beat: at first the best single carton, and then the best split.
+  bar: Rank?,
+  // The sharings that are still to be judged. The last is next.
+  agenda: List<Sharing>,
+  // For each part that has been met, the cartons that aren't ruled out, as the page ranks them.
+  chances: Map<Part, List<Chance>> = Map(),
+  work: Int = 0,
+}
+
+pub fn Hunt.new(job: Job, bar: Rank?) -> Hunt {
+  whole = part_of(job.items, job.items)
+  agenda = if whole.size <= few_items { all_sharings(whole, job.rates.most_parcels) } else { [] }
+  Hunt { job, bar, agenda }
+}
+
+pub fn Hunt.is_done(self) -> Bool { @agenda.is_empty() }
+
+pub fn Hunt.step(edit self) {
+  until = @work + work_per_step
+  while @work < until and @agenda.pop() is some(next) { @judge(next) }
+}
+
+// Each part is given the best carton that may still take it. If that would beat the bar, the first
+// part without a packing gets some tries, and the sharing is judged again.
+fn Hunt.judge(edit self, shared: Sharing) {
+  var hopes = List<Chance>()
+  for part in shared { hopes.push(@hope_for(part) else return) }
+  (cents, empty) = (hopes.sum(hope => hope.cents), hopes.sum(hope => hope.empty))
+  if not @is_beaten_by(rank_of(cents, hopes.size, empty, @job.rates)) { return }
+
+  var loads = List<Load>()
+  for i, hope in hopes {
+    found = hope.packing else {
+      @try_packing(shared[i], hope)
+      @agenda.push(shared)
+      return
+    }
+
+    loads.push(Load { carton: @job.cartons[hope.carton], packing: found })
+  }
+
+  @consider(loads)
+}
+
+fn Hunt.is_beaten_by(self, rank: Rank) -> Bool {
+  if @bar is some(bar) { rank < bar } else { true }
+}
+
+fn Hunt.consider(edit self, loads: [Load]) {
+  proposed = Split.checked(@job, loads) else return
+  if not @is_beaten_by(proposed.rank()) { return }
+  @bar = proposed.rank()
+  @best = proposed
+}
+
+fn Hunt.hope_for(edit self, part: Part) -> Chance? {
+  if not @chances.has(part) {
+    @chances[part] = chances_for(part, @job)
+    @work += part.size + @job.cartons.size
+  }
+
+  @work += 1
+  @chances[part].first_where(chance => chance.packing is not none or chance.tries < planned_tries)
+}
+
+fn chances_for(part: Part, job: Job) -> List<Chance> {
+  items = items_in(part, job.items)
+  (grams, volume) = (total_grams(items), total_volume(items))
+  var chances = List<Chance>()
+  for position, each in job.cartons {
+    if grams > each.max_load or volume > each.inside.volume() { continue }
+    cents = job.rates.quote(grams + each.grams, each.outside_volume()).cents
+    chances.push(Chance { carton: position, cents, empty: each.inside.volume() - volume })
+  }
+
+  chances.sorted_by(chance => (chance.cents, chance.empty))
+}
+
+// These are the tries that the part would get as an order by itself.
+fn Hunt.try_packing(edit self, part: Part, hope: Chance) {
+  (items, room) = (items_in(part, @job.items), @job.cartons[hope.carton].inside)
+  @work += tries_at_once * items.size * items.size
+  edit chances = @chances[part]
+  at = chances.find_where(chance => chance.carton == hope.carton)
+    else panic("it has no such chance")
+  if hope.tries == 0 and find_obstacle(items, room) is not none {
+    chances.remove(at)
+    return
+  }
+
+  chances[at].tries += tries_at_once
+  chances[at].packing = search.find_packing(items, room, hope.tries, chances[at].tries)
+}

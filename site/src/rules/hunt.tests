@@ -1,0 +1,108 @@
+import random
+import ./carton { Carton, standard_cartons }
+import ./fixtures { Centimeters, Sketch }
+import ./geometry { Dimensions }
+import ./item { Grams, Item }
+import ./samples { Product }
+import ./survey { Survey }
+import ./tariff { ParcelLimit, Tariff }
+
+// These three are a slow model, from the words of the rules.
+fn rank_alone(items: [Item], job: Job) -> Rank? {
+  offer = try Survey(items, job.cartons).offers(job.rates).first()
+  (offer.quote.cents, 1, offer.empty)
+}
+
+fn rank_together(a: Rank?, b: Rank?, job: Job) -> Rank? {
+  (first, second) = (try a, try b)
+  (first.0 + second.0 + job.rates.extra_parcel.units, first.1 + second.1, first.2 + second.2)
+}
+
+// The best of all the ways to send these items in so many parcels or fewer.
+fn best_of_all(items: [Item], parcels: Int, job: Job) -> Rank? {
+  var ranks: List<Rank?> = [rank_alone(items, job)]
+  if parcels == 1 { return ranks[0] }
+
+  // The first item stays, and each of the others stays with it or leaves.
+  for choice in 1..(1 << (items.size - 1)) {
+    var staying = List<Item>(), leaving = List<Item>()
+    for i, each in items {
+      if ((2 * choice) >> i) % 2 == 1 { leaving.push(each) } else { staying.push(each) }
+    }
+
+    ranks.push(rank_together(rank_alone(staying, job), best_of_all(leaving, parcels - 1, job), job))
+  }
+
+  ranks.filter_map(rank => rank).min()
+}
+
+fn finish(edit hunt: Hunt) {
+  while not hunt.is_done() { hunt.step() }
+}
+
+fn first_look(job: Job) -> Hunt {
+  var hunt = Hunt(job, rank_alone(job.items, job))
+  finish(edit hunt)
+  hunt
+}
+
+fn rank_found(job: Job) -> Rank? {
+  if first_look(job).best is some(best) { best.rank() } else { rank_alone(job.items, job) }
+}
+
+// Items of one kind come together, as they do in an order.
+fn some_groceries(seed: Int, count: Size) -> List<Item> {
+  var rng = random.new(seed)
+  kinds = rng.sample(Product.all, Size(rng.between(1, 4))) + [Product.cake, :baguette, :wine, :eggs]
+  List
+    .filled_by(count, _ => kinds[rng.below(kinds.size)])
+    .sorted_by(kind => Int(kind))
+    .map(kind => kind.item())
+}
+
+test "no way of sharing six groceries or fewer does better" {
+  set_time_limit(120s)
+  var splits = 0
+  for seed in 0..90 {
+    rates = Tariff {
+      per_parcel: if seed % 4 == 0 { 0.00 } else { 3.50 },
+      most_parcels: ParcelLimit(6 - seed / 6 % 5),
+      extra_parcel: if seed % 7 < 3 { 0.00 } else { 1.00 },
+    }
+
+    job = Job { items: some_groceries(seed, Size(seed % 5 + 2)), cartons: standard_cartons, rates }
+    found = rank_found(job)
+    expect found == best_of_all(job.items, rates.most_parcels, job)
+    if found is some(rank) and rank.1 > 1 { splits += 1 }
+  }
+
+  // The orders are awkward enough that many are split.
+  expect splits >= 30
+}
+
+type Few<T> = List<T> where 1 <= it.size <= 3
+type Hundreds = Int where 1 <= it <= 12
+data SmallCarton { length: Centimeters, width: Centimeters, height: Centimeters, load: Hundreds }
+
+test "nor of sharing any few items among any few cartons" (
+  kinds: Few<(Sketch, Hundreds, Bool)>,
+  sizes: Few<SmallCarton>,
+  most_parcels: ParcelLimit,
+  is_free: Bool,
+) {
+  var items = List<Item>(), cartons = List<Carton>()
+  for i, (sketch, hundreds, is_twice) in kinds {
+    each = Item { ..sketch.item(), name: "{i}", grams: Grams(50 * hundreds) }
+    items.extend(List.filled(if is_twice { 2 } else { 1 }, each))
+  }
+
+  for i, size in sizes {
+    inside = Dimensions(20 + 10 * size.length, 20 + 10 * size.width, 20 + 10 * size.height)
+    cartons.push(Carton { name: "{i}", inside, grams: 30, max_load: Grams(300 + 100 * size.load) })
+  }
+
+  // When parcels are free, there are many ties.
+  rates = if is_free { Tariff { per_parcel: 0.00, extra_parcel: 0.00 } } else { Tariff {} }
+  job = Job { items, cartons, rates: Tariff { ..rates, most_parcels } }
+  expect rank_found(job) == best_of_all(items, most_parcels, job)
+}
