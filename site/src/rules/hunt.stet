@@ -5,14 +5,17 @@ import ./item { total_grams, total_volume }
 import ./obstacle { find_obstacle }
 import ./packing { Packing }
 import ./search { planned_tries }
-import ./sharing { Part, Sharing, all_sharings, items_in, part_of }
+import ./sharing { Part, Sharing, all_sharings, items_in, line_moves, neighbors, part_of }
 import ./split { Job, Load, Rank, Split, rank_of }
 
 // An order of up to this many items is shared in every way.
 const few_items = 6
 
 const tries_at_once = 5
+
+// A try takes about as much work as the square of the number of items.
 const work_per_step = 10_000
+const most_work = 2_000_000
 
 // A carton that may take a part, and what that would come to. `carton` is its place in the job.
 data Chance { carton: Size, cents: Int, empty: Int, tries: Size = 0, packing: Packing? = none }
@@ -26,20 +29,43 @@ pub type Hunt {
   agenda: List<Sharing>,
   // For each part that has been met, the cartons that aren't ruled out, as the page ranks them.
   chances: Map<Part, List<Chance>> = Map(),
+  // The sharing whose neighbors were last put on the agenda.
+  explored: Sharing = [],
   work: Int = 0,
 }
 
 pub fn Hunt.new(job: Job, bar: Rank?) -> Hunt {
   whole = part_of(job.items, job.items)
-  agenda = if whole.size <= few_items { all_sharings(whole, job.rates.most_parcels) } else { [] }
+  agenda = if whole.size <= few_items {
+    all_sharings(whole, job.rates.most_parcels)
+  } else {
+    line_moves(whole)
+  }
+
   Hunt { job, bar, agenda }
 }
 
-pub fn Hunt.is_done(self) -> Bool { @agenda.is_empty() }
+pub fn Hunt.is_done(self) -> Bool {
+  if @job.items.size <= few_items { return @agenda.is_empty() }
+  @work >= most_work or (@agenda.is_empty() and @explored == @leader())
+}
+
+// How the best split shares the items. Until there is one, they're all in one part.
+fn Hunt.leader(self) -> Sharing {
+  best = @best else return [part_of(@job.items, @job.items)]
+  best.parcels.map(parcel => part_of(parcel.packing.items, @job.items))
+}
 
 pub fn Hunt.step(edit self) {
   until = @work + work_per_step
-  while @work < until and @agenda.pop() is some(next) { @judge(next) }
+  while @work < until and not @is_done() {
+    if @agenda.pop() is some(next) {
+      @judge(next)
+    } else {
+      @explored = @leader()
+      @agenda = neighbors(@explored, @job.rates.most_parcels)
+    }
+  }
 }
 
 // Each part is given the best carton that may still take it. If that would beat the bar, the first

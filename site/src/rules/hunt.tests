@@ -3,7 +3,7 @@ import ./carton { Carton, standard_cartons }
 import ./fixtures { Centimeters, Sketch }
 import ./geometry { Dimensions }
 import ./item { Grams, Item }
-import ./samples { Product }
+import ./samples { Product, surprise }
 import ./survey { Survey }
 import ./tariff { ParcelLimit, Tariff }
 
@@ -105,4 +105,45 @@ test "nor of sharing any few items among any few cartons" (
   rates = if is_free { Tariff { per_parcel: 0.00, extra_parcel: 0.00 } } else { Tariff {} }
   job = Job { items, cartons, rates: Tariff { ..rates, most_parcels } }
   expect rank_found(job) == best_of_all(items, most_parcels, job)
+}
+
+fn job_for(items: [Item], most_parcels: ParcelLimit = 4) -> Job {
+  Job { items, cartons: standard_cartons, rates: Tariff { most_parcels } }
+}
+
+// The best of the single cartons, and of moving any one line to a second parcel.
+fn best_line_move(job: Job) -> Rank? {
+  ranks = Set.of(job.items).map(moved => {
+    (line, rest) =
+      (job.items.filter(each => each == moved), job.items.filter(each => each != moved))
+    if rest.is_empty() {
+      none
+    } else {
+      rank_together(rank_alone(rest, job), rank_alone(line, job), job)
+    }
+  })
+
+  (ranks + [rank_alone(job.items, job)]).filter_map(rank => rank).min()
+}
+
+fn is_as_good(found: Rank?, other: Rank?) -> Bool {
+  bar = other else return true
+  found is some(rank) and rank <= bar
+}
+
+test "a larger order of groceries does at least as well as moving any one line" {
+  job = job_for(surprise(each(0..100)).items())
+  expect is_as_good(rank_found(job), best_line_move(job))
+}
+
+fn parcels_found(job: Job) -> List<(Text, Int, Int)> {
+  best = first_look(job).best else return []
+  best.parcels.map(
+    parcel => (parcel.carton.name, Int(parcel.packing.items.size), parcel.quote.cents)
+  )
+}
+
+test "a line is divided, and of the ways that cost the same the fullest is chosen" {
+  expect parcels_found(job_for(List.filled(15, Product.cola.item())))
+    == [("Grocer", 8, 1970), ("Grocer", 7, 1745)]
 }
