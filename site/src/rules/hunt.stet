@@ -1,6 +1,7 @@
 // Looks for the best split, a little at a time, so that the page can be used meanwhile. It counts
 // its work and doesn't time it, so an order gets the same answer on every device. Nothing here is
 // trusted: `Split.checked` has the last word.
+import ./dealing { deal }
 import ./item { total_grams, total_volume }
 import ./obstacle { find_obstacle }
 import ./packing { Packing }
@@ -11,6 +12,7 @@ import ./split { Job, Load, Rank, Split, rank_of }
 // An order of up to this many items is shared in every way.
 const few_items = 6
 
+const most_deals = 50
 const tries_at_once = 5
 
 // A try takes about as much work as the square of the number of items.
@@ -31,6 +33,7 @@ pub type Hunt {
   chances: Map<Part, List<Chance>> = Map(),
   // The sharing whose neighbors were last put on the agenda.
   explored: Sharing = [],
+  deals: Size = 0,
   work: Int = 0,
 }
 
@@ -47,7 +50,12 @@ pub fn Hunt.new(job: Job, bar: Rank?) -> Hunt {
 
 pub fn Hunt.is_done(self) -> Bool {
   if @job.items.size <= few_items { return @agenda.is_empty() }
-  @work >= most_work or (@agenda.is_empty() and @explored == @leader())
+  @work >= most_work or (not @is_dealing() and @agenda.is_empty() and @explored == @leader())
+}
+
+// A larger order begins with deals, which quickly raise the bar for all that follows.
+fn Hunt.is_dealing(self) -> Bool {
+  @job.items.size > few_items and @deals < most_deals and @work < most_work / 2
 }
 
 // How the best split shares the items. Until there is one, they're all in one part.
@@ -59,13 +67,21 @@ fn Hunt.leader(self) -> Sharing {
 pub fn Hunt.step(edit self) {
   until = @work + work_per_step
   while @work < until and not @is_done() {
-    if @agenda.pop() is some(next) {
+    if @is_dealing() {
+      @make_deal()
+    } else if @agenda.pop() is some(next) {
       @judge(next)
     } else {
       @explored = @leader()
       @agenda = neighbors(@explored, @job.rates.most_parcels)
     }
   }
+}
+
+fn Hunt.make_deal(edit self) {
+  for loads in deal(@job, @deals) { @consider(loads) }
+  @deals += 1
+  @work += @job.cartons.size * @job.items.size * @job.items.size / 4
 }
 
 // Each part is given the best carton that may still take it. If that would beat the bar, the first
@@ -97,16 +113,29 @@ fn Hunt.is_beaten_by(self, rank: Rank) -> Bool {
 fn Hunt.consider(edit self, loads: [Load]) {
   proposed = Split.checked(@job, loads) else return
   if not @is_beaten_by(proposed.rank()) { return }
+
+  // Its neighbors share some of its parcels, which the usual tries might not pack.
+  for load in loads { @remember(load) }
   @bar = proposed.rank()
   @best = proposed
 }
 
-fn Hunt.hope_for(edit self, part: Part) -> Chance? {
-  if not @chances.has(part) {
-    @chances[part] = chances_for(part, @job)
-    @work += part.size + @job.cartons.size
+fn Hunt.remember(edit self, load: Load) {
+  part = part_of(load.packing.items, @job.items)
+  @meet(part)
+  for edit chance in @chances[part] {
+    if @job.cartons[chance.carton] == load.carton { chance.packing = load.packing }
   }
+}
 
+fn Hunt.meet(edit self, part: Part) {
+  if @chances.has(part) { return }
+  @chances[part] = chances_for(part, @job)
+  @work += part.size + @job.cartons.size
+}
+
+fn Hunt.hope_for(edit self, part: Part) -> Chance? {
+  @meet(part)
   @work += 1
   @chances[part].first_where(chance => chance.packing is not none or chance.tries < planned_tries)
 }

@@ -147,3 +147,11 @@ test "a line is divided, and of the ways that cost the same the fullest is chose
   expect parcels_found(job_for(List.filled(15, Product.cola.item())))
     == [("Grocer", 8, 1970), ("Grocer", 7, 1745)]
 }
+
+test "an order that needs every parcel allowed gets them, and with one fewer gets nothing" {
+  cakes = List.filled(9, Product.cake.item())
+  expect parcels_found(job_for(cakes)).is_empty()
+  expect parcels_found(job_for(cakes, most_parcels: 5))
+    == List.filled(4, (Text("Family"), 2, 1385)) + [("Pantry", 1, 710)]
+  expect parcels_found(job_for(List.filled(60, Product.cola.item()), most_parcels: 5)).size == 5
+}

@@ -51,7 +51,7 @@ fn make_try(items: [Item], room: Dimensions, number: Size) -> Packing? {
 // A place for each item, or none if this try leaves one out. An item that finds no place is moved
 // to the front, as a packer would start again with the awkward thing first.
 fn propose(items: [Item], room: Dimensions, number: Size) -> List<Block>? {
-  var plan = if number < planned_tries { planned(items, number) } else { shuffled(items, number) }
+  var plan = plan_for(items, number)
   for _ in 0..starts_per_try {
     places = follow(plan, items, room)
     if places.size == items.size {
@@ -67,17 +67,49 @@ fn propose(items: [Item], room: Dimensions, number: Size) -> List<Block>? {
 
 // Returns each item's index and place, for as many steps as work out.
 fn follow(plan: Plan, items: [Item], room: Dimensions) -> List<(Size, Block)> {
-  var carton = Loading(room, thinnest: items.map(each => each.size.shortest_side()).min() else 1)
+  var carton = empty_carton(items, room)
   var places = List<(Size, Block)>()
   for step in plan.steps {
-    next = items[step.index]
-    block = carton.add(next, step.preferred, plan.style)
-      else carton.add(next, next.turns(), plan.style)
-      else break
+    block = put_in(edit carton, items[step.index], step, plan.style) else break
     places.push((step.index, block))
   }
 
   places
+}
+
+// Packs as much as one try can, passing over each item that finds no place or would weigh too much.
+// It returns those too, or none if nothing goes in.
+pub fn fill(items: [Item], room: Dimensions, max_load: Int, number: Size) -> (Packing, List<Item>)? {
+  plan = plan_for(items, number)
+  var carton = empty_carton(items, room)
+  var places = List<Block?>.filled(items.size, none)
+  var grams = 0
+  for step in plan.steps {
+    next = items[step.index]
+    if grams + next.grams > max_load { continue }
+    places[step.index] = put_in(edit carton, next, step, plan.style) else continue
+    grams += next.grams
+  }
+
+  var packed = List<Item>(), rest = List<Item>()
+  for i, each in items {
+    if places[i] is none { rest.push(each) } else { packed.push(each) }
+  }
+
+  if packed.is_empty() { return none }
+  (try Packing.checked(packed, room, places.filter_map(place => place)), rest)
+}
+
+fn empty_carton(items: [Item], room: Dimensions) -> Loading {
+  Loading(room, thinnest: items.map(each => each.size.shortest_side()).min() else 1)
+}
+
+fn put_in(edit carton: Loading, next: Item, step: Step, style: Style) -> Block? {
+  carton.add(next, step.preferred, style) else carton.add(next, next.turns(), style)
+}
+
+fn plan_for(items: [Item], number: Size) -> Plan {
+  if number < planned_tries { planned(items, number) } else { shuffled(items, number) }
 }
 
 // Fragile items go last, so that they end up on top.

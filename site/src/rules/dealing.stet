@@ -1,0 +1,55 @@
+// Splits an order as a packer would: fill a carton with all that will go in, and start another with
+// the rest. That reaches the splits that no small change would, such as one that needs five parcels.
+import random
+import ./item { Item }
+import ./search
+import ./split { Job, Load }
+import ./survey { quote_for }
+
+// A parcel, and the items that are still to be packed after it.
+data Filled { load: Load, rest: List<Item> }
+
+// Each split that this try comes to. As with packings, a number always means the same try.
+pub fn deal(job: Job, number: Size) -> List<List<Load>> {
+  var rng = random.new(number)
+  var splits = List<List<Load>>(), loads = List<Load>(), rest = copy job.items
+  for parcels_left in reverse 1..=job.rates.most_parcels {
+    fills = fill_each(rest, job, number)
+    for last in fills {
+      if last.rest.is_empty() { splits.push(loads + [last.load]) }
+    }
+
+    // A parcel that takes less than its share may leave too much for the others.
+    partial = fills.filter(each => not each.rest.is_empty())
+    ample = partial.filter(each => worth(each.load.packing.items, job) * parcels_left >= worth(rest, job))
+    thriftiest = ample.map(each => (thrift(each.load, job) * rng.between(70, 100), each)).max_by(entry => entry.0)
+    next = if number % 3 != 0 and thriftiest is some(entry) {
+      entry.1
+    } else {
+      partial.max_by(each => worth(each.load.packing.items, job)) else break
+    }
+
+    loads.push(next.load)
+    rest = next.rest
+  }
+
+  splits
+}
+
+fn fill_each(items: [Item], job: Job, number: Size) -> List<Filled> {
+  job.cartons.filter_map(each => {
+    (found, rest) = try search.fill(items, each.inside, each.max_load, number)
+    Filled { load: Load { carton: each, packing: found }, rest }
+  })
+}
+
+// The grams that the items would be billed as, each without a carton.
+fn worth(items: [Item], job: Job) -> Int {
+  items.sum(each => max(each.grams, each.size.volume() / job.rates.divisor))
+}
+
+// How much a parcel sends for its cost. A cent is added since it may be free.
+fn thrift(load: Load, job: Job) -> Int {
+  cents = quote_for(load.packing.items, load.carton, job.rates).cents
+  1000 * worth(load.packing.items, job) / (cents + job.rates.extra_parcel.units + 1)
+}
