@@ -1,0 +1,60 @@
+// Whether to recommend a split or a single carton.
+import ./item { total_grams }
+import ./split { Job, Rank, Split, rank_of }
+import ./survey { Survey, charge }
+import ./tariff { Tariff, step_grams }
+
+pub fn job_for(known: Survey, rates: Tariff) -> Job {
+  Job { items: known.items, cartons: known.cartons(), rates }
+}
+
+// That of the best single carton, if any is offered.
+pub fn rank_to_beat(known: Survey, rates: Tariff) -> Rank? {
+  best = try known.offers(rates).first()
+  rank_of(best.quote.cents, 1, best.empty, rates)
+}
+
+// What a split comes to in choosing: its parcels' charges, and the cost of each after the first.
+spec fn cost_of(found: Split) -> Int {
+  rates = found.job.rates
+  found.parcels.sum(parcel => charge(parcel.packing.items, parcel.carton, rates))
+    + (found.parcels.size - 1) * rates.extra_parcel.units
+}
+
+// A tie goes to the single carton, which is fewer parcels.
+spec fn deserves_first_place(found: Split, known: Survey, rates: Tariff) -> Bool {
+  found.job.items == known.items
+    and found.job.cartons == known.cartons()
+    and found.job.rates == rates
+    and (every finding in known.findings {
+      if finding.verdict is :packed(_) {
+        cost_of(found) < charge(known.items, finding.carton, rates)
+      }
+    })
+}
+
+// `found` may have been found for an earlier order, catalog or rates.
+pub fn recommended_split(known: Survey, rates: Tariff, found: Split?) -> Split? {
+  claim result is none or result == found
+  claim if found is some(candidate) {
+    (result is not none) == deserves_first_place(candidate, known, rates)
+  }
+
+  candidate = try found
+  if candidate.job != job_for(known, rates) { return none }
+  if rank_to_beat(known, rates) is some(bar) and candidate.rank() >= bar { return none }
+  candidate
+}
+
+// No split costs less than two parcels that are billed for the items' weight alone.
+fn least_cost(job: Job) -> Int {
+  steps = total_grams(job.items).ceil_div(step_grams)
+  2 * job.rates.per_parcel.units + steps * job.rates.per_step.units + job.rates.extra_parcel.units
+}
+
+// Most small orders go for less than any two parcels would, and then there's nothing to wait for.
+pub fn may_split(known: Survey, rates: Tariff) -> Bool {
+  if rates.most_parcels == 1 or known.items.size < 2 or known.findings.is_empty() { return false }
+  bar = rank_to_beat(known, rates) else return true
+  least_cost(job_for(known, rates)) < bar.0
+}
