@@ -1,6 +1,6 @@
 // Opens the page with an order of the test's own choosing, and reads it back.
 import json
-import test_tabs { BrowserTab, css, open_blank_tab }
+import test_tabs { BrowserTab, becomes_true, css, open_blank_tab }
 import ./rules/fixtures { box }
 import ./rules/item { Item }
 import ./rules/order { Line, Order, Quantity }
@@ -23,6 +23,12 @@ pub fn open_with(lines: [Line], stock: Stock? = none) -> BrowserTab {
   if stock is some(own) { tab.store(:local, "stock", json.encode(own)) }
   tab.visit("/")
   tab
+}
+
+// The heading, once the page has stopped looking for a split.
+pub fn verdict(tab: BrowserTab) -> Text {
+  expect becomes_true(5s, () => not tab.is_visible("Still looking for a split…"))
+  tab.texts(css("#finalists h2")).join("")
 }
 
 pub fn set_rate(tab: BrowserTab, field: Str, text: Str) {

@@ -198,7 +198,7 @@ test "the best carton for a random order of groceries shows a sound packing" {
   seed = each(0..12)
   if seed == 7 {
     // This one has three cakes, and even the Jumbo has floor for only two.
-    expect open_with(surprise(seed).lines).is_visible("No carton to offer")
+    expect offered(open_with(surprise(seed).lines)).is_empty()
   } else {
     inspect_best(surprise(seed).lines)
   }

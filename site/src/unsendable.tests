@@ -1,6 +1,6 @@
 // What the page says when it has nothing to offer, and splits are allowed.
 import test_tabs { BrowserTab, css }
-import ./pages { grocery, line, open_with, set_rate }
+import ./pages { grocery, line, open_with, set_rate, verdict }
 import ./rules/carton { Carton }
 import ./rules/fixtures { box }
 import ./rules/geometry { Dimensions }
@@ -72,7 +72,7 @@ test "an order can't be sent if it's over the weight or the volume by the least 
       "The items need a little more than the 16 L that 2 of the Sack, the largest carton, hold.",
     ),
   )
-  expect not open_with([full], stock: sack_and_safe()).is_visible("This order can't be sent")
+  expect verdict(open_with([full], stock: sack_and_safe())).starts_with("Use 2 cartons")
   expect_unsendable(open_with([full, line("Speck", 1, box(1, 1, 1, grams: 1))]), reason)
 }
 
@@ -81,4 +81,12 @@ test "a shortage of volume is given in liters" {
     open_with([line("Foam", 3, box(400, 200, 100))], stock: sack_and_safe()),
     "The items need 24 L, and 2 of the Sack, the largest carton, hold 16 L.",
   )
+}
+
+test "where a split may exist, the page doesn't say that the order can't be sent" {
+  tab = open_with([grocery(:cake, 9)])
+  expect verdict(tab) == "No split found"
+  expect tab.texts(css(".saving"))
+    == ["One may exist, but the search hasn't met one of 4 parcels or fewer."]
+  expect tab.count(css(".sheet, [role=tab]")) == 0
 }

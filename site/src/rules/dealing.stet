@@ -1,5 +1,6 @@
 // Splits an order as a packer would: fill a carton with all that will go in, and start another with
-// the rest. That reaches the splits that no small change would, such as one that needs five parcels.
+// the rest. That reaches the splits that no small change would, such as one that needs five
+// parcels.
 import random
 import ./item { Item }
 import ./search
@@ -19,14 +20,18 @@ pub fn deal(job: Job, number: Size) -> List<List<Load>> {
       if last.rest.is_empty() { splits.push(loads + [last.load]) }
     }
 
-    // A parcel that takes less than its share may leave too much for the others.
     partial = fills.filter(each => not each.rest.is_empty())
-    ample = partial.filter(each => worth(each.load.packing.items, job) * parcels_left >= worth(rest, job))
-    thriftiest = ample.map(each => (thrift(each.load, job) * rng.between(70, 100), each)).max_by(entry => entry.0)
-    next = if number % 3 != 0 and thriftiest is some(entry) {
-      entry.1
-    } else {
-      partial.max_by(each => worth(each.load.packing.items, job)) else break
+    var next = partial.max_by(each => worth(each.load.packing.items, job)) else break
+
+    // Two tries in three go by cost, but a parcel that takes less than its share may leave too
+    // much.
+    var best_thrift = 0
+    for each in partial {
+      is_ample = worth(each.load.packing.items, job) * parcels_left >= worth(rest, job)
+      guess = thrift(each.load, job) * rng.between(70, 100)
+      if number % 3 != 0 and is_ample and guess > best_thrift {
+        (next, best_thrift) = (each, guess)
+      }
     }
 
     loads.push(next.load)

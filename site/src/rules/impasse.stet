@@ -5,8 +5,8 @@ import ./obstacle { goes_in }
 import ./split { Job }
 
 pub type Impasse =
-  | too_large(Item)             // It goes in no stocked carton.
-  | too_dense(Item)             // Those that it goes in can't carry it.
+  | too_large(Item)  // It goes in no stocked carton.
+  | too_dense(Item)  // Those that it goes in can't carry it.
   | overweight(strongest: Carton)
   | oversize(largest: Carton)
 
@@ -15,7 +15,8 @@ pub fn find_impasse(job: Job) -> Impasse? {
   (cartons, parcels) = (job.cartons, job.rates.most_parcels)
   strongest = try cartons.max_by(each => each.max_load)
   largest = try cartons.max_by(each => each.inside.volume())
-  if job.items.first_where(single => not cartons.any(each => takes(each, single))) is some(awkward) {
+  if job.items.first_where(single => not cartons.any(each => takes(each, single)))
+      is some(awkward) {
     is_held = cartons.any(each => goes_in(awkward, each.inside))
     return if is_held { :too_dense(awkward) } else { :too_large(awkward) }
   }

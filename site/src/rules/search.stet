@@ -79,7 +79,12 @@ fn follow(plan: Plan, items: [Item], room: Dimensions) -> List<(Size, Block)> {
 
 // Packs as much as one try can, passing over each item that finds no place or would weigh too much.
 // It returns those too, or none if nothing goes in.
-pub fn fill(items: [Item], room: Dimensions, max_load: Int, number: Size) -> (Packing, List<Item>)? {
+pub fn fill(
+  items: [Item],
+  room: Dimensions,
+  max_load: Int,
+  number: Size,
+) -> (Packing, List<Item>)? {
   plan = plan_for(items, number)
   var carton = empty_carton(items, room)
   var places = List<Block?>.filled(items.size, none)

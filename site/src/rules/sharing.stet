@@ -78,7 +78,8 @@ fn divisions(whole: Part) -> List<(Part, Part)>? {
   for kind in Set.of(whole) {
     line = whole.filter(each => each == kind)
     if ways.size * (line.size + 1) > few_ways { return none }
-    ways = ways.flat_map(((a, b)) => List.filled_by(line.size + 1, n => (a + line[..n], b + line[n..])))
+    ways =
+      ways.flat_map(((a, b)) => List.filled_by(line.size + 1, n => (a + line[..n], b + line[n..])))
   }
 
   ways

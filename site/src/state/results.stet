@@ -1,6 +1,8 @@
 // What the search has found for the order on the desk.
+import ../rules/choice { job_for, may_split, rank_to_beat, recommended_split }
+import ../rules/hunt { Hunt }
 import ../rules/impasse { find_impasse }
-import ../rules/split { Job }
+import ../rules/split { Job, Split }
 import ../rules/survey { Survey, best_known }
 import ./depot
 import ./desk
@@ -27,10 +29,43 @@ pub live offers = @survey.offers(depot.rates)
 pub live prospects = @survey.prospects(depot.rates)
 pub live contender = @survey.contender(depot.rates)
 
-pub live job = Job { items: @survey.items, cartons: @survey.cartons(), rates: depot.rates }
+pub live job = job_for(@survey, depot.rates)
 
 // Where nothing may be split, the table's reasons say all that there is to say.
 pub live impasse = if depot.rates.most_parcels > 1 { find_impasse(@job) } else { none }
+
+live is_worth_hunting = @impasse is none and may_split(@survey, depot.rates)
+
+// The search for a split, and what it had found when it last came to an end. For a moment after a
+// change, both are still about the earlier job.
+var hunt: Hunt? = none
+data Outcome { job: Job, best: Split? }
+var outcome: Outcome? = none
+
+pub live is_looking = @is_worth_hunting and @outcome?.job != @job
+pub live split = recommended_split(@survey, depot.rates, @outcome?.best)
+
+task look_for_split {
+  run while @is_worth_hunting
+  restart on @job
+
+  @outcome = none
+  @hunt = Hunt(@job, rank_to_beat(@survey, depot.rates))
+  await finish_hunt()
+}
+
+fn finish_hunt() {
+  loop {
+    await sleep(1ms)
+    if edit @hunt is some(current) {
+      current.step()
+      if current.is_done() {
+        @outcome = Outcome { job: current.job, best: current.best }
+        return
+      }
+    }
+  }
+}
 
 // How far the harder search has got, from 0 to 1.
 pub var progress = 0.0
@@ -53,17 +88,30 @@ pub action search_harder() {
 
 pub fn stop_search() { search_harder.stop() }
 
-// The carton that the packer has opened in place of the best one.
+// The carton that the packer has opened in place of what's recommended.
 var picked: Text? = none
 
-pub live open_rank: Size = @offers.find_where(offer => offer.carton.name == @picked) else 0
+pub type Finalist = split | single(rank: Size)
 
-// The best few, and the open one if it's further down.
-pub live finalist_ranks = List
-  .filled_by(@offers.size, rank => Size(rank))
-  .filter(rank => rank < finalist_count or rank == @open_rank)
+live recommended: Finalist = if @split is none { :single(0) } else { :split }
+
+pub live open_finalist: Finalist = @offers
+    .find_where(offer => offer.carton.name == @picked)
+    .map(rank => Finalist.single(rank))
+  else @recommended
+
+// Any split, the best few cartons, and the open one if it's further down.
+pub live finalists = Set.of(
+  [@recommended]
+    + List.filled_by(min(finalist_count, @offers.size), rank => Finalist.single(rank))
+    + [@open_finalist]
+).keys()
 
 pub fn open(carton_name: Text) { @picked = carton_name }
+
+pub fn open_tab(finalist: Finalist) {
+  @picked = if finalist is :single(rank) { @offers[rank].carton.name } else { none }
+}
 
 // A choice that was made for one order mustn't hide the best carton for the next.
 task forget_choice {

@@ -1,7 +1,20 @@
 .finalists { container-type: inline-size; display: grid; gap: 0.9rem; scroll-margin: 1rem; }
+header { position: relative; }
 hgroup { margin: 0; }
-h2 { font-size: 1.6rem; line-height: 1.2; }
+h2 { font-size: 1.6rem; line-height: 1.2; overflow-wrap: anywhere; }
 .saving { margin: 0.15rem 0 0; color: var(--muted-foreground); }
+
+/* It floats, so that nothing moves when it goes. */
+.looking {
+  position: absolute;
+  inset: -1.75rem 0 auto auto;
+  display: flex;
+  align-items: center;
+  gap: 0.4rem;
+  font-size: 0.85rem;
+}
+
+.looking:has(.spinner) { padding: 0.1rem 0.7rem; border: 1px solid var(--border); border-radius: 1rem; background: var(--sheet); }
 
 .cards {
   display: grid;
@@ -32,6 +45,11 @@ h2 { font-size: 1.6rem; line-height: 1.2; }
   border-color: var(--primary);
   background: color-mix(in oklab, var(--primary) 7%, transparent);
 }
+
+.cards :global([role="tab"]):has(.shipment) { grid-column: 1 / -1; }
+.shipment { display: flex; flex-wrap: wrap; align-items: center; gap: 0.3rem 1.4rem; }
+.shipment .price { margin-inline-start: auto; }
+.member { display: flex; align-items: center; gap: 0.5rem; }
 
 .finalist {
   position: relative;
@@ -67,7 +85,8 @@ small, .emptiness { color: var(--muted-foreground); font-size: 0.8rem; font-weig
 .thumbnails :global(.plan) { min-width: 0; height: 100%; }
 .emptiness { align-self: end; }
 
-/* A printout is of the open carton alone. */
+/* A printout is of the open carton or split alone. */
 @media print {
-  hgroup, .cards, .finalists > :global(.doubts) { display: none; }
+  .finalists { display: block; }
+  header, .cards, .finalists > :global(.doubts) { display: none; }
 }

@@ -1,49 +1,88 @@
-// The best cartons for the order, and the packing of whichever is open.
+// The split or the carton that's recommended, the next best, and the packing of whichever is open.
 import widgets/tabs
+import ../rules/split { Split }
 import ../rules/survey { Offer }
+import ../state/depot
 import ../state/desk
 import ../state/results
 import ./doubts { Doubts }
 import ./glyph { CartonGlyph }
 import ./guide { guide_to }
 import ./packing_sheet { PackingSheet }
+import ./parcels { Parcels }
 import ./plan { Plan }
 import ./units
 import ./wording
 
 pub view Finalists() {
+  live has_offer = results.split is not none or not results.offers.is_empty()
+
   <section id="finalists" class="finalists panel" aria-label="Best cartons">
-    if results.offers.first() is some(best)
-        and results.offers.get(results.open_rank) is some(open) {
+    <header>
       <hgroup aria-live="polite">
-        <h2>"Use the {best.carton.name} carton"</h2>
-        <p class="saving">{saving(results.offers)}</p>
+        (title, detail) = headline()
+        <h2>{title}</h2>
+        <p class="saving">{detail}</p>
       </hgroup>
-      if results.contender is not none { <Doubts/> }
+      <p class="looking" role="status">
+        if results.is_looking { <span class="spinner"></span>"Still looking for a split…" }
+      </p>
+    </header>
+    if results.contender is not none { <Doubts/> }
+    if @has_offer {
       <tabs.Tabs
         id="finalist"
         class="cards"
         aria-label="Finalists"
-        items={results.finalist_ranks}
-        selected={results.open_rank}
-        on.select={results.open(results.offers[value].carton.name)}
+        items={results.finalists}
+        selected={results.open_finalist}
+        on.select={results.open_tab(value)}
       >
-        view label(rank) { <Card rank={rank}/> }
+        view label(finalist) {
+          if finalist is :single(rank) { <Card rank={rank}/> } else { <SplitCard/> }
+        }
       </tabs.Tabs>
-      <tabs.Panel id="finalist"><PackingSheet offer={open}/></tabs.Panel>
-    } else if results.impasse is some(reason) {
-      <hgroup aria-live="polite">
-        <h2>"This order can't be sent"</h2>
-        <p class="saving">{wording.why_unsendable(reason, results.job)}</p>
-      </hgroup>
-    } else {
-      <hgroup aria-live="polite">
-        <h2>"No carton to offer"</h2>
-        <p class="saving">{advice()}</p>
-      </hgroup>
-      <Doubts/>
+      <tabs.Panel id="finalist">
+        if results.open_finalist is :single(rank) {
+          if results.offers.get(rank) is some(open) { <PackingSheet offer={open}/> }
+        } else if results.split is some(split) {
+          <Parcels split={split}/>
+        }
+      </tabs.Panel>
     }
   </section>
+}
+
+// A heading, and the line under it.
+fn headline() -> (Text, Text) {
+  if results.split is some(split) {
+    title = "Use {split.parcels.size} cartons: {wording.cartons_of(split)}"
+    return (title, total_and_saving(split, results.offers))
+  }
+
+  if results.offers.first() is some(best) {
+    return ("Use the {best.carton.name} carton", saving(results.offers))
+  }
+
+  if results.impasse is some(reason) {
+    return ("This order can't be sent", wording.why_unsendable(reason, results.job))
+  }
+
+  if depot.rates.most_parcels == 1 { return ("No carton to offer", advice()) }
+  if results.is_looking {
+    return ("No single carton to offer", "A split may take this order.")
+  }
+
+  (
+    "No split found",
+    "One may exist, but the search hasn't met one of {depot.rates.most_parcels} parcels or fewer.",
+  )
+}
+
+fn total_and_saving(split: Split, offers: [Offer]) -> Text {
+  total = "It costs {units.money(split.cents())} in all"
+  best = offers.first() else return "{total}. No single carton is offered."
+  "{total}, which is {units.money(best.quote.cents - split.cents())} less than the {best.carton.name}."
 }
 
 fn advice() -> Str {
@@ -73,6 +112,23 @@ fn saving(offers: [Offer]) -> Text {
   }
 }
 
+view SplitCard() {
+  split = results.split else return
+
+  <span class="shipment">
+    for i, parcel in split.parcels key i {
+      <span class="member">
+        <CartonGlyph size={parcel.carton.inside}/>
+        <span class="identity">
+          <b>{parcel.carton.name}</b>
+          <small>"Parcel {i + 1} · {units.money(parcel.quote.cents)}"</small>
+        </span>
+      </span>
+    }
+    <span class="price"><b>{units.money(split.cents())}</b><small>"In all"</small></span>
+  </span>
+}
+
 view Card(rank: Size) {
   offer = results.offers.get(rank) else return
   extra = offer.quote.cents - results.offers[0].quote.cents
@@ -80,14 +136,14 @@ view Card(rank: Size) {
   layers = guide_to(offer.packing, desk.order)
 
   <span class="finalist">
-    <span class="rank" class.first={rank == 0}>"{rank + 1}"</span>
+    <span class="rank" class.first={rank == 0 and results.split is none}>"{rank + 1}"</span>
     <CartonGlyph size={room}/>
     <span class="identity"><b>{offer.carton.name}</b><small>{units.sides(room)}</small></span>
     <span class="price">
       <b>{units.money(offer.quote.cents)}</b>
       <small>
         if rank == 0 {
-          "Cheapest"
+          if results.split is none { "Cheapest" } else { "Best single" }
         } else if extra == 0 {
           "Same charge"
         } else {

@@ -46,6 +46,30 @@ pub fn guide_to(packing: Packing, order: Order) -> List<Layer> {
   })
 }
 
+pub data Pick { key line: Size, item: Item, count: Int }
+
+// How many of each line's items are in the packing.
+pub fn pick_list(packing: Packing, order: Order) -> List<Pick> {
+  claim every pick in result {
+    pick.line < order.lines.size
+      and pick.item == order.lines[pick.line].item
+      and pick.count == packing.items.count(each => each == pick.item)
+      and pick.count > 0
+  }
+
+  claim every position, line in order.lines {
+    result.count(pick => pick.line == position) == if packing.items.has(line.item) { 1 } else { 0 }
+  }
+
+  var picks = List<Pick>()
+  for position, line in order.lines {
+    count = packing.items.count(each => each == line.item)
+    if count > 0 { picks.push(Pick { line: position, item: line.item, count }) }
+  }
+
+  picks
+}
+
 fn instructions_for(layer: [Piece], all: [Piece]) -> List<Instruction> {
   var instructions = List<Instruction>()
   for piece in layer {

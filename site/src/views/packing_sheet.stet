@@ -8,7 +8,7 @@ import ./plan { Plan }
 import ./tags { FragileMark, Tag }
 import ./units
 
-pub view PackingSheet(offer: Offer) {
+pub view PackingSheet(offer: Offer, has_print_button: Bool = true) {
   live layers = guide_to(offer.packing, desk.order)
 
   <div class="sheet">
@@ -18,9 +18,11 @@ pub view PackingSheet(offer: Offer) {
           <h3>"Packing the {offer.carton.name} carton"</h3>
           <p class="size">{units.sides(offer.carton.inside)}</p>
         </hgroup>
-        <button class="ghost small" on.click={Window.print()}>
-          <Icon name={icons.printer}/>"Print"
-        </button>
+        if has_print_button {
+          <button class="ghost small" on.click={Window.print()}>
+            <Icon name={icons.printer}/>"Print"
+          </button>
+        }
       </header>
       <Model key={offer.carton.name} room={offer.carton.inside} layers={@layers}/>
       <Bill offer={offer}/>

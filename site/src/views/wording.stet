@@ -3,7 +3,7 @@ import ../rules/impasse { Impasse }
 import ../rules/item { Item, total_grams, total_volume }
 import ../rules/obstacle { Obstacle }
 import ../rules/order { Refusal, max_items }
-import ../rules/split { Job }
+import ../rules/split { Job, Split }
 import ../rules/survey { Finding, Verdict }
 import ./units
 
@@ -60,8 +60,7 @@ pub fn why_unsendable(reason: Impasse, job: Job) -> Text {
       how = if large.is_upright { "upright and square" } else { "square" }
       "{large.name} won't go in any stocked carton, {how} to the walls."
     }
-    :too_dense(heavy) =>
-      "{heavy.name} weighs {units.weight(heavy.grams)}, and no stocked carton that holds it can carry that."
+    :too_dense(heavy) => "{heavy.name} weighs {units.weight(heavy.grams)}, and no stocked carton that holds it can carry that."
     :overweight(strongest) => {
       load = units.weight(total_grams(job.items))
       limit = units.weight(parcels * strongest.max_load)
@@ -71,7 +70,10 @@ pub fn why_unsendable(reason: Impasse, job: Job) -> Text {
       needed = units.liters(total_volume(job.items))
       held = units.liters(parcels * largest.inside.volume())
       cartons = "{parcels} of the {largest.name}, the largest carton,"
-      if needed == held { return "The items need a little more than the {held} that {cartons} hold." }
+      if needed == held {
+        return "The items need a little more than the {held} that {cartons} hold."
+      }
+
       "The items need {needed}, and {cartons} hold {held}."
     }
   }
@@ -83,6 +85,12 @@ pub fn explain(refusal: Refusal) -> Text {
     :name_taken => "The order already has a different item with that name."
     :no_such_line => "That item has been taken out of the order."
   }
+}
+
+// As in "Family, Long and Pantry".
+pub fn cartons_of(split: Split) -> Text {
+  names = split.parcels.map(parcel => parcel.carton.name)
+  "{names[..names.size - 1].join(", ")} and {names[names.size - 1]}"
 }
 
 // The letter that stands for an order's line in the pictures: A to Z, and then AA.
