@@ -42,7 +42,7 @@ pub fn Hunt.new(job: Job, bar: Rank?) -> Hunt {
   agenda = if whole.size <= few_items {
     all_sharings(whole, job.rates.most_parcels)
   } else {
-    line_moves(whole)
+    line_moves(whole, job.items)
   }
 
   Hunt { job, bar, agenda }

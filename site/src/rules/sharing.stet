@@ -1,5 +1,5 @@
 // Ways to share an order's items among parcels, before any carton is chosen.
-import ./item { Item }
+import ./item { Item, total_volume }
 
 // Some of an order's items. Each is given by the position of the first of its kind, in rising
 // order, so two parts that hold the same things are equal.
@@ -39,15 +39,15 @@ expect [1, 2, 6].map(most => all_sharings([0, 1, 2, 3, 4, 5], most).size) == [0,
 // Two parts are shared out afresh in every way, if there are no more ways than this.
 const few_ways = 128
 
-// The ways to move one whole line to a second part.
-pub fn line_moves(whole: Part) -> List<Sharing> {
+// The ways to move one whole line to a second part. The last frees the most room.
+pub fn line_moves(whole: Part, all: [Item]) -> List<Sharing> {
   var sharings = List<Sharing>()
   for kind in Set.of(whole) {
     (line, others) = (whole.filter(each => each == kind), whole.filter(each => each != kind))
     if not others.is_empty() { sharings.push([line, others]) }
   }
 
-  sharings
+  sharings.sorted_by(moved => total_volume(items_in(moved[0], all)))
 }
 
 // The sharings that differ from this one in two parts. One of the two may be new, or be emptied.
