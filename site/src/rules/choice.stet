@@ -1,7 +1,7 @@
 // Whether to recommend a split or a single carton.
 import ./item { total_grams }
 import ./split { Job, Rank, Split, rank_of }
-import ./survey { Survey, charge }
+import ./survey { Prospect, Survey, charge }
 import ./tariff { Tariff, step_grams }
 
 pub fn job_for(known: Survey, rates: Tariff) -> Job {
@@ -57,4 +57,22 @@ pub fn may_split(known: Survey, rates: Tariff) -> Bool {
   if rates.most_parcels == 1 or known.items.size < 2 or known.findings.is_empty() { return false }
   bar = rank_to_beat(known, rates) else return true
   least_cost(job_for(known, rates)) < bar.0
+}
+
+// The carton in doubt that would be recommended, if only it were packed. While a split is still
+// being looked for, that's known only of a carton that no split could beat.
+pub fn doubt_to_name(known: Survey, rates: Tariff, found: Split?, is_looking: Bool) -> Prospect? {
+  claim result is none or result == known.contender(rates)
+  claim if not is_looking and known.contender(rates) is some(hope) {
+    (result is none)
+      == (recommended_split(known, rates, found) is some(best) and cost_of(best) < hope.cents)
+  }
+
+  hope = try known.contender(rates)
+  if is_looking and least_cost(job_for(known, rates)) < hope.cents { return none }
+  if recommended_split(known, rates, found) is some(best) and best.rank().0 < hope.cents {
+    return none
+  }
+
+  hope
 }

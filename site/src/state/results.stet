@@ -1,5 +1,5 @@
 // What the search has found for the order on the desk.
-import ../rules/choice { job_for, may_split, rank_to_beat, recommended_split }
+import ../rules/choice { doubt_to_name, job_for, may_split, rank_to_beat, recommended_split }
 import ../rules/hunt { Hunt }
 import ../rules/impasse { find_impasse }
 import ../rules/split { Job, Split }
@@ -27,7 +27,6 @@ tested claim @survey.cartons() == depot.cartons.filter(carton => carton.is_stock
 
 pub live offers = @survey.offers(depot.rates)
 pub live prospects = @survey.prospects(depot.rates)
-pub live contender = @survey.contender(depot.rates)
 
 pub live job = job_for(@survey, depot.rates)
 
@@ -44,6 +43,7 @@ var outcome: Outcome? = none
 
 pub live is_looking = @is_worth_hunting and @outcome?.job != @job
 pub live split = recommended_split(@survey, depot.rates, @outcome?.best)
+pub live contender = doubt_to_name(@survey, depot.rates, @split, @is_looking)
 
 task look_for_split {
   run while @is_worth_hunting

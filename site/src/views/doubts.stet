@@ -1,5 +1,6 @@
 // The cartons that are neither offered nor ruled out, and the way to look further into them.
 import icons { Icon }
+import ../rules/split { Split }
 import ../rules/survey { Prospect }
 import ../state/results
 import ./units
@@ -30,13 +31,26 @@ pub view Doubts() {
 fn message(prospects: [Prospect]) -> Text {
   hope = results.contender else {
     count = prospects.size.with_noun("carton", "cartons")
+    if results.is_looking { return "No packing was found for {count} that may fit." }
     return "No packing was found for {count} that may fit, but couldn't rank first."
   }
 
   failure = "{hope.tries.with_commas()} tries found no packing"
+  if results.split is some(split) {
+    return "The {hope.carton.name} would {gain_on(split, hope)}, but {failure}."
+  }
+
   best =
     results.offers.first() else return "The {hope.carton.name} may be big enough, but {failure}."
   saved = best.quote.cents - hope.cents
   gain = if saved > 0 { "cost {units.money(saved)} less" } else { "be a closer fit" }
   "The {hope.carton.name} would {gain}, but {failure}."
+}
+
+// One parcel may be recommended though it's dearer, since it saves the packer's time.
+fn gain_on(split: Split, hope: Prospect) -> Text {
+  saved = split.cents() - hope.cents
+  if saved > 0 { return "cost {units.money(saved)} less than the split" }
+  price = if saved == 0 { "the same charge as" } else { "{units.money(-saved)} more than" }
+  "take it all in one parcel, for {price} the split"
 }
