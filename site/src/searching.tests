@@ -197,3 +197,61 @@ test "a carton in doubt is named only if it would be recommended, with the cost 
     ]
   }
 }
+
+fn search_to_the_end(tab: BrowserTab) {
+  tab.click("Search harder")
+  expect becomes_true(30s, () => not tab.is_visible("Stop"))
+}
+
+fn total(tab: BrowserTab) -> Text { tab.texts(css(".shipment .price b")).join("") }
+
+test "a harder search finds a cheaper split, and another keeps it" {
+  tab = open_with([
+    grocery(:bananas, 2), grocery(:cake, 1), grocery(:eggs, 1), grocery(:flour, 1),
+    grocery(:wine, 1),
+  ])
+  expect verdict(tab).starts_with("Use 2 cartons") and total(tab) == "$17.80"
+  search_to_the_end(tab)
+  expect total(tab) == "$17.35"
+  always(() => total(tab) == "$17.35", () => search_to_the_end(tab))
+}
+
+test "a harder search for a split is offered though no single carton is in doubt" {
+  tab = open_with([grocery(:cola, 15)])
+  expect tab.texts(doubt).is_empty() and verdict(tab) == "Use 2 cartons: Grocer and Grocer"
+  expect tab.texts(doubt) == ["A harder search may find a better split."]
+  tab.click("Search harder")
+  wait(20ms)
+  tab.click("Stop")
+  expect tab.is_visible("Search harder") and total(tab) == "$37.15"
+
+  cakes = open_with([grocery(:cake, 9), grocery(:cola, 15)])
+  expect verdict(cakes) == "No split found"
+  expect cakes.texts(doubt) == ["A harder search may find a split."]
+
+  // Every way of sharing these two has been settled.
+  lunch = open_with([grocery(:baguette, 1), grocery(:milk, 1)])
+  expect verdict(lunch) == "Use 2 cartons: Long and Bottle" and lunch.texts(doubt).is_empty()
+}
+
+test "a harder search that's asked for at once still finds the split" {
+  tab = open_with([grocery(:eggs, 6)])
+  expect tab.is_visible("Still looking for a split…")
+  search_to_the_end(tab)
+  expect total(tab) == "$12.40"
+}
+
+test "two tabs search for a split at once, and new rates in one overtake both searches" {
+  (first, second) = (open_with([grocery(:cola, 15)]), open_tab("/"))
+  for tab in [first, second] {
+    _ = verdict(tab)
+    tab.click("Search harder")
+  }
+
+  wait(5ms)
+  set_rate(second, "Per parcel ($)", "4")
+  wait(1s)
+  for tab in [first, second] {
+    expect total(tab) == "$38.15" and tab.is_visible("Search harder")
+  }
+}

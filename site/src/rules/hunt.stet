@@ -12,15 +12,24 @@ import ./split { Job, Load, Rank, Split, rank_of }
 // An order of up to this many items is shared in every way.
 const few_items = 6
 
-const most_deals = 50
+const deals_per_round = 50
 const tries_at_once = 5
+expect planned_tries % tries_at_once == 0
 
 // A try takes about as much work as the square of the number of items.
 const work_per_step = 10_000
-const most_work = 2_000_000
+const work_per_round = 2_000_000
 
 // A carton that may take a part, and what that would come to. `carton` is its place in the job.
-data Chance { carton: Size, cents: Int, empty: Int, tries: Size = 0, packing: Packing? = none }
+data Chance {
+  carton: Size,
+  cents: Int,
+  empty: Int,
+  packing: Packing? = none,
+  tries: Size = 0,
+  // It has had its tries for the rounds before this one.
+  next_round: Size = 0,
+}
 
 pub type Hunt {
   pub readonly job: Job,
@@ -34,28 +43,47 @@ pub type Hunt {
   // The sharing whose neighbors were last put on the agenda.
   explored: Sharing = [],
   deals: Size = 0,
+  round: Size = 0,
+  // What has been done in this round.
   work: Int = 0,
 }
+  claim if @best is some(found) { found.job == @job and @bar == found.rank() }
 
-pub fn Hunt.new(job: Job, bar: Rank?) -> Hunt {
+pub fn Hunt.new(job: Job, bar: Rank?) -> Hunt { Hunt { job, bar, agenda: first_sharings(job) } }
+
+fn first_sharings(job: Job) -> List<Sharing> {
   whole = part_of(job.items, job.items)
-  agenda = if whole.size <= few_items {
-    all_sharings(whole, job.rates.most_parcels)
-  } else {
-    line_moves(whole, job.items)
-  }
+  if whole.size <= few_items { return all_sharings(whole, job.rates.most_parcels) }
+  line_moves(whole, job.items)
+}
 
-  Hunt { job, bar, agenda }
+// Once a round is done, this begins another, with new deals and new tries for what's in doubt.
+pub fn Hunt.go_further(edit self) {
+  claim @job == old @job and @best == old @best
+
+  if not @is_done() { return }
+  @round += 1
+  @agenda = first_sharings(@job)
+  @explored = []
+  @work = 0
+}
+
+// Whether another round could find more.
+pub fn Hunt.has_doubts(self) -> Bool {
+  @job.items.size > few_items
+    or @chances.any((_, chances) => chances.any(each => each.tries > 0 and each.packing is none))
 }
 
 pub fn Hunt.is_done(self) -> Bool {
   if @job.items.size <= few_items { return @agenda.is_empty() }
-  @work >= most_work or (not @is_dealing() and @agenda.is_empty() and @explored == @leader())
+  @work >= work_per_round or (not @is_dealing() and @agenda.is_empty() and @explored == @leader())
 }
 
 // A larger order begins with deals, which quickly raise the bar for all that follows.
 fn Hunt.is_dealing(self) -> Bool {
-  @job.items.size > few_items and @deals < most_deals and @work < most_work / 2
+  @job.items.size > few_items
+    and @deals < deals_per_round * (@round + 1)
+    and @work < work_per_round / 2
 }
 
 // How the best split shares the items. Until there is one, they're all in one part.
@@ -65,6 +93,9 @@ fn Hunt.leader(self) -> Sharing {
 }
 
 pub fn Hunt.step(edit self) {
+  claim @job == old @job
+  claim if old @best is some(before) { @best is some(after) and after.rank() <= before.rank() }
+
   until = @work + work_per_step
   while @work < until and not @is_done() {
     if @is_dealing() {
@@ -137,7 +168,7 @@ fn Hunt.meet(edit self, part: Part) {
 fn Hunt.hope_for(edit self, part: Part) -> Chance? {
   @meet(part)
   @work += 1
-  @chances[part].first_where(chance => chance.packing is not none or chance.tries < planned_tries)
+  @chances[part].first_where(chance => chance.packing is not none or chance.next_round <= @round)
 }
 
 fn chances_for(part: Part, job: Job) -> List<Chance> {
@@ -153,7 +184,7 @@ fn chances_for(part: Part, job: Job) -> List<Chance> {
   chances.sorted_by(chance => (chance.cents, chance.empty))
 }
 
-// These are the tries that the part would get as an order by itself.
+// The first round's are the tries that the part would get as an order by itself.
 fn Hunt.try_packing(edit self, part: Part, hope: Chance) {
   (items, room) = (items_in(part, @job.items), @job.cartons[hope.carton].inside)
   @work += tries_at_once * items.size * items.size
@@ -167,4 +198,5 @@ fn Hunt.try_packing(edit self, part: Part, hope: Chance) {
 
   chances[at].tries += tries_at_once
   chances[at].packing = search.find_packing(items, room, hope.tries, chances[at].tries)
+  if chances[at].tries % planned_tries == 0 { chances[at].next_round = @round + 1 }
 }

@@ -155,3 +155,27 @@ test "an order that needs every parcel allowed gets them, and with one fewer get
     == List.filled(4, (Text("Family"), 2, 1385)) + [("Pantry", 1, 710)]
   expect parcels_found(job_for(List.filled(60, Product.cola.item()), most_parcels: 5)).size == 5
 }
+
+fn ranks_by_round(job: Job, rounds: Size) -> List<Rank?> {
+  var hunt = first_look(job)
+  var ranks: List<Rank?> = [hunt.best?.rank()]
+  for _ in 0..rounds {
+    hunt.go_further()
+    finish(edit hunt)
+    ranks.push(hunt.best?.rank())
+  }
+
+  ranks
+}
+
+test "further rounds find better splits of some orders, and never a worse one" {
+  set_time_limit(120s)
+  var improved = 0
+  for seed in 15..35 {
+    ranks = ranks_by_round(job_for(surprise(seed).items()), 3)
+    for i in 1..ranks.size { expect is_as_good(ranks[i], ranks[i - 1]) }
+    if ranks[3] != ranks[0] { improved += 1 }
+  }
+
+  expect improved >= 3
+}

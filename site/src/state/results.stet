@@ -14,6 +14,9 @@ const finalist_count = 3
 const rounds = 100
 const tries_per_round = 5
 
+// Each of these is as much work as the first look for a split.
+const hunt_rounds = 20
+
 live first_look = Survey(desk.order.items(), depot.cartons)
 
 // What a harder search has found, perhaps for an earlier order.
@@ -38,12 +41,16 @@ live is_worth_hunting = @impasse is none and may_split(@survey, depot.rates)
 // The search for a split, and what it had found when it last came to an end. For a moment after a
 // change, both are still about the earlier job.
 var hunt: Hunt? = none
-data Outcome { job: Job, best: Split? }
+data Outcome { job: Job, best: Split?, has_doubts: Bool }
 var outcome: Outcome? = none
 
 pub live is_looking = @is_worth_hunting and @outcome?.job != @job
 pub live split = recommended_split(@survey, depot.rates, @outcome?.best)
+pub live is_split_in_doubt = @is_worth_hunting and not @is_looking and @outcome?.has_doubts == true
 pub live contender = doubt_to_name(@survey, depot.rates, @split, @is_looking)
+
+// The notice goes with the finalists, unless a single carton leads and none in doubt could beat it.
+pub live are_doubts_first = @contender is not none or @split is not none or @offers.is_empty()
 
 task look_for_split {
   run while @is_worth_hunting
@@ -51,31 +58,34 @@ task look_for_split {
 
   @outcome = none
   @hunt = Hunt(@job, rank_to_beat(@survey, depot.rates))
-  await finish_hunt()
+  await finish_round()
 }
 
-fn finish_hunt() {
+// Takes the hunt to the end of its round, unless the job changes.
+fn finish_round() {
   loop {
     await sleep(1ms)
-    if edit @hunt is some(current) {
+    if edit @hunt is some(current) and current.job == @job {
       current.step()
-      if current.is_done() {
-        @outcome = Outcome { job: current.job, best: current.best }
-        return
-      }
+      if not current.is_done() { continue }
+      @outcome = Outcome { job: current.job, best: current.best, has_doubts: current.has_doubts() }
     }
+
+    return
   }
 }
 
 // How far the harder search has got, from 0 to 1.
 pub var progress = 0.0
 
+// It looks at the single cartons first, and then for a split.
 pub action search_harder() {
   skip if running
 
+  singles_share = if @prospects.is_empty() { 0.0 } else if @is_worth_hunting { 0.5 } else { 1.0 }
   var closer = copy @survey
   for round in 0..rounds {
-    @progress = F64(round) / F64(rounds)
+    @progress = singles_share * F64(round) / F64(rounds)
     for position in @prospects.map(prospect => prospect.position) {
       await sleep(1ms)
       if not closer.has_subject_of(@first_look) { return }
@@ -83,6 +93,14 @@ pub action search_harder() {
     }
 
     @closer_look = closer
+  }
+
+  asked_for = copy @job
+  for round in 0..hunt_rounds {
+    if @job != asked_for or not (@is_looking or @is_split_in_doubt) { return }
+    @progress = singles_share + (1.0 - singles_share) * F64(round) / F64(hunt_rounds)
+    if edit @hunt is some(current) { current.go_further() }
+    await finish_round()
   }
 }
 

@@ -55,7 +55,7 @@ pub view Catalog() {
 
   <section class="catalog panel">
     <h2>"Every stocked carton"</h2>
-    if results.contender is none { <Doubts/> }
+    if not results.are_doubts_first { <Doubts/> }
     <data_table.Table table={@table} cards={false} label="Every stocked carton">
       view cell(row, field) { <Cell row={row} field={field}/> }
     </data_table.Table>

@@ -1,4 +1,4 @@
-// The cartons that are neither offered nor ruled out, and the way to look further into them.
+// The cartons that are neither offered nor ruled out, and the way to look further, for a split too.
 import icons { Icon }
 import ../rules/split { Split }
 import ../rules/survey { Prospect }
@@ -6,7 +6,7 @@ import ../state/results
 import ./units
 
 pub view Doubts() {
-  if results.prospects.is_empty() { return }
+  if results.prospects.is_empty() and not results.is_split_in_doubt { return }
 
   <div class="doubts" class.promising={results.contender is not none}>
     <p role="status" aria-busy={results.search_harder.running}>{message(results.prospects)}</p>
@@ -29,6 +29,10 @@ pub view Doubts() {
 }
 
 fn message(prospects: [Prospect]) -> Text {
+  if prospects.is_empty() {
+    return "A harder search may find a {if results.split is none { "" } else { "better " }}split."
+  }
+
   hope = results.contender else {
     count = prospects.size.with_noun("carton", "cartons")
     if results.is_looking { return "No packing was found for {count} that may fit." }

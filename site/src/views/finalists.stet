@@ -28,7 +28,7 @@ pub view Finalists() {
         if results.is_looking { <span class="spinner"></span>"Still looking for a split…" }
       </p>
     </header>
-    if results.contender is not none { <Doubts/> }
+    if results.are_doubts_first { <Doubts/> }
     if @has_offer {
       <tabs.Tabs
         id="finalist"
