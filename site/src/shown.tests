@@ -1,7 +1,7 @@
 // The brief's rules are about the packing that's shown. These tests read it off the page, and judge
 // it with arithmetic of their own, so that they share no mistake with the rules or the views.
 import test_tabs { BrowserTab, becomes_true, css }
-import ./pages { line, open_with, variables }
+import ./pages { grocery, line, open_with, variables, verdict }
 import ./rules/carton { standard_cartons }
 import ./rules/fixtures { box }
 import ./rules/geometry { Dimensions, Side }
@@ -34,11 +34,12 @@ fn numbers(text: Str) -> List<Int> {
 
 fn sides_of(size: Dimensions) -> List<Int> { [size.length, size.width, size.height] }
 
-fn read_model(tab: BrowserTab) -> List<Solid> {
-  letters = tab.texts(css(".solid .lid"))
+// `sheet` selects the part of the page that shows one carton.
+fn read_model(tab: BrowserTab, sheet: Str) -> List<Solid> {
+  letters = tab.texts(css("{sheet} .solid .lid"))
   List.filled_by(letters.size, i => {
     names = ["x", "y", "z", "length", "width", "height"]
-    place = numbers(variables(tab, ".solid:nth-child({i + 1} of .solid)", names))
+    place = numbers(variables(tab, "{sheet} .solid:nth-child({i + 1} of .solid)", names))
     Solid { letter: letters[i], at: place[..3], sides: place[3..] }
   })
 }
@@ -62,11 +63,13 @@ fn read_legend(tab: BrowserTab, lines: [Line]) -> Legend {
   legend
 }
 
-fn expect_rules_kept(solids: [Solid], legend: Legend, room: [Int]) {
+fn expect_each_item_once(solids: [Solid], legend: Legend) {
   for letter, each in legend {
     expect solids.count(solid => solid.letter == letter) == each.quantity
   }
+}
 
+fn expect_rules_kept(solids: [Solid], legend: Legend, room: [Int]) {
   for i, solid in solids {
     item = legend[solid.letter].item
     expect solid.sides.sorted() == sides_of(item.size).sorted()
@@ -82,15 +85,21 @@ fn expect_rules_kept(solids: [Solid], legend: Legend, room: [Int]) {
   }
 }
 
-// The layers' pictures, in the sheet and on the finalist's card, have to show the model's items.
-fn expect_layers_match(tab: BrowserTab, solids: [Solid], legend: Legend, room: [Int]) {
+// The layers' pictures, in the sheet and on a single carton's card, have to show the model's items.
+fn expect_layers_match(tab: BrowserTab, sheet: Str, solids: [Solid], legend: Legend, room: [Int]) {
   var done = 0
-  layer_count = tab.count(css(".layer"))
-  expect tab.count(css("[aria-selected=true] .plan")) == layer_count
+  layer_count = tab.count(css("{sheet} .layer"))
+  is_single = tab.count(css(".parcel")) == 0
+  if is_single {
+    expect tab.count(css("[aria-selected=true] .plan")) == layer_count
+  }
+
   for number in 1..=layer_count {
-    card = ".layer:nth-child({number})"
+    card = "{sheet} .layer:nth-child({number})"
     layer = solids[done..done + tab.count(css("{card} .piece"))]
-    for plan in ["{card} .plan", "[aria-selected=true] .plan:nth-child({number})"] {
+    var plans: List<Text> = ["{card} .plan"]
+    if is_single { plans.push("[aria-selected=true] .plan:nth-child({number})") }
+    for plan in plans {
       expect read_rectangles(tab, plan, "piece") == layer.map(solid => solid.footprint())
       expect tab.count(css("{plan} .earlier")) == done
     }
@@ -167,9 +176,51 @@ fn inspect(tab: BrowserTab, lines: [Line], name: Str) {
   room = sides_of(chosen.inside)
   expect numbers(variables(tab, ".stage .carton", ["length", "width", "height"])) == room
 
-  (solids, legend) = (read_model(tab), read_legend(tab, lines))
+  (solids, legend) = (read_model(tab, ".sheet"), read_legend(tab, lines))
+  expect_each_item_once(solids, legend)
   expect_rules_kept(solids, legend, room)
-  expect_layers_match(tab, solids, legend, room)
+  expect_layers_match(tab, ".sheet", solids, legend, room)
+}
+
+fn cents_shown(tab: BrowserTab, selector: Str) -> Int {
+  numbers(tab.texts(css(selector)).join("").replace("$", "").replace(".", ""))[0]
+}
+
+// The charges are worked out at the standard rates.
+fn inspect_split(lines: [Line]) {
+  tab = open_with(lines)
+  heading = verdict(tab)
+  (legend, names) = (read_legend(tab, lines), tab.texts(css(".shipment .identity b")))
+  expect heading.starts_with("Use {names.size} cartons") and tab.count(css(".parcel")) == names.size
+
+  var all = List<Solid>(), charges = List<Int>()
+  for i, name in names {
+    sheet = ".parcel:nth-child({i + 1})"
+    chosen = standard_cartons.first_where(each => each.name == name) else panic("no such carton")
+    (room, solids) = (sides_of(chosen.inside), read_model(tab, sheet))
+    expect numbers(variables(tab, "{sheet} .carton", ["length", "width", "height"])) == room
+    expect_rules_kept(solids, legend, room)
+    expect_layers_match(tab, sheet, solids, legend, room)
+
+    var picks = List<Text>()
+    for letter, each in legend {
+      count = solids.count(solid => solid.letter == letter)
+      if count > 0 { picks.push("{letter} {count} × {each.item.name}") }
+    }
+
+    expect tab.texts(css("{sheet} .picks li")) == picks
+
+    grams = solids.sum(solid => legend[solid.letter].item.grams)
+    expect grams <= chosen.max_load
+    bulk = (room[0] + 8) * (room[1] + 8) * (room[2] + 8)
+    charges.push(350 + 45 * max((grams + chosen.grams).ceil_div(500), bulk.ceil_div(2_500_000)))
+    expect cents_shown(tab, "{sheet} .figures b") == charges[i]
+    all.extend(solids)
+  }
+
+  expect_each_item_once(all, legend)
+  expect charges == charges.sorted().reversed()
+  expect cents_shown(tab, ".shipment .price b") == charges.sum()
 }
 
 fn inspect_best(lines: [Line]) {
@@ -199,6 +250,7 @@ test "the best carton for a random order of groceries shows a sound packing" {
   if seed == 7 {
     // This one has three cakes, and even the Jumbo has floor for only two.
     expect offered(open_with(surprise(seed).lines)).is_empty()
+    inspect_split(surprise(seed).lines)
   } else {
     inspect_best(surprise(seed).lines)
   }
@@ -219,4 +271,17 @@ test "the best carton for sixty different items shows a sound packing" {
     (length, width, height) = (Side(40 + i * 7 % 50), Side(30 + i * 13 % 70), Side(20 + i % 3 * 20))
     line("Item {i}", 1, box(length, width, height, is_upright: i % 4 == 0, is_fragile: i % 15 == 7))
   }))
+}
+
+test "a split of a random order of groceries shows each item once, in a sound packing" {
+  set_time_limit(120s)
+  inspect_split(surprise(each(18, 22, 34)).lines)
+}
+
+test "so does a split of sixty groceries" {
+  set_time_limit(120s)
+  inspect_split([
+    grocery(:cola, 14), grocery(:beans, 20), grocery(:wine, 6), grocery(:cereal, 8),
+    grocery(:eggs, 4), grocery(:flour, 7), grocery(:baguette, 1),
+  ])
 }

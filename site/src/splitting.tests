@@ -1,4 +1,4 @@
-import test_tabs { BrowserTab, css, role }
+import test_tabs { BrowserTab, css, role, wait }
 import ./pages { catalog_before_splits, grocery, line, open_with, set_rate, variables, verdict }
 import ./rules/fixtures { box }
 
@@ -132,4 +132,67 @@ test "a catalog that was saved before there were splits is used for them" {
   tab.reload()
   expect verdict(tab) == "Use 2 cartons: A and A"
   expect summary(tab).starts_with("It costs $7.90 in all")
+}
+
+const looking = "Still looking for a split…"
+
+test "single cartons come first, and one that's opened meanwhile stays open" {
+  tab = open_lunch()
+  expect tab.is_visible(looking) and tab.is_visible("Use the Jumbo carton")
+  tab.click("Show the packing in Jumbo")
+  expect verdict(tab) == "Use 2 cartons: Long and Bottle"
+  expect tab.is_visible("Packing the Jumbo carton")
+}
+
+test "the page doesn't say that no split was found while it's still looking" {
+  tab = open_with([grocery(:cola, 15)])
+  expect tab.is_visible(looking)
+    and tab.texts(css("#finalists h2")) == ["No single carton to offer"]
+}
+
+test "a split goes as soon as the order, the catalog or the rates change" {
+  tab = open_lunch()
+  tab.click("Cartons and rates")
+  tab.click("Mini is in stock")
+  tab.click("Done")
+  expect verdict(tab) == "Use 2 cartons: Long and Bottle"
+
+  (key, before, after, heading) = each(
+    ("order", "1060", "9000", "Use 2 cartons: Bottle and Long"),
+    ("order", "Milk", "Kefir", "Use 2 cartons: Long and Bottle"),
+    ("stock", `"height":350`, `"height":200`, "Use 2 cartons: Big cube and Long"),
+    ("stock", "3.50", "3.60", "Use 2 cartons: Long and Bottle"),
+  )
+  saved = tab.stored(:local, key) else panic("nothing was saved")
+  tab.store(:local, key, saved.replace(before, after))
+  expect tab.is_visible(looking) and tab.count(css(".parcel, .shipment")) == 0
+  expect verdict(tab) == heading
+}
+
+test "a look for a split that's overtaken by a change leaves no trace" {
+  tab = open_with([grocery(:cola, 15), grocery(:beans, 9), grocery(:wine, 3)])
+  wait(3ms)
+  expect tab.is_visible(looking)
+  tab.click("Top-up")
+  always(
+    () => tab.is_visible("Use the Shoebox carton") and not tab.is_visible(looking),
+    () => wait(1s),
+  )
+  tab.click("Undo")
+  expect verdict(tab).starts_with("Use 2 cartons")
+}
+
+test "a split of six parcels fits a phone, even with the longest name" {
+  tab = open_with([line("W".repeat(40), 6, box(500, 350, 350))])
+  set_rate(tab, "Most parcels", "6")
+  expect verdict(tab).starts_with("Use 6 cartons")
+  tab.resize(360, 740)
+  expect not tab.overflows_horizontally(css("html"))
+}
+
+test "random clicking and typing never breaks a page that has a split" {
+  set_time_limit(120s)
+  tab = open_lunch()
+  _ = verdict(tab)
+  tab.run_random_steps(100)
 }
