@@ -1,7 +1,9 @@
 // Whether to recommend a split or a single carton.
+import ./geometry { Block }
 import ./item { total_grams }
-import ./split { Job, Rank, Split, rank_of }
-import ./survey { Prospect, Survey, charge }
+import ./packing { is_arrangement }
+import ./split { Job, Load, Rank, Split, parcels_add_up, rank_of, sends }
+import ./survey { Finding, Prospect, Survey, charge, is_better, no_better_carton_goes_unmentioned }
 import ./tariff { Tariff, step_grams }
 
 pub fn job_for(known: Survey, rates: Tariff) -> Job {
@@ -75,4 +77,67 @@ pub fn doubt_to_name(known: Survey, rates: Tariff, found: Split?, is_looking: Bo
   }
 
   hope
+}
+
+spec fn cost_of_loads(loads: [Load], rates: Tariff) -> Int {
+  loads.sum(load => charge(load.packing.items, load.carton, rates))
+    + (loads.size - 1) * rates.extra_parcel.units
+}
+
+proof fn no_split_costs_less(loads: [Load], job: Job) {
+  require sends(loads, job) and loads.size >= 2
+  claim cost_of_loads(loads, job.rates) >= least_cost(job)
+
+  parcels_add_up(loads, job)
+  weight_is_paid_for(loads, job.rates)
+}
+
+proof fn weight_is_paid_for(loads: [Load], rates: Tariff) {
+  claim loads.sum(load => charge(load.packing.items, load.carton, rates))
+    >= loads.size * rates.per_parcel.units
+      + (loads.sum(load => load.grams()) + 499) / 500 * rates.per_step.units
+
+  if loads.size > 0 { weight_is_paid_for(loads[..loads.size - 1], rates) }
+}
+
+// Where the page doesn't look for a split, there's none that would be recommended. And a carton
+// that it names while it's looking would beat any split.
+pub proof fn haste_loses_nothing(known: Survey, rates: Tariff, loads: [Load]) {
+  require sends(loads, job_for(known, rates)) and loads.size >= 2
+  claim may_split(known, rates)
+    or (known.offers(rates).first() is some(best)
+      and best.quote.cents <= cost_of_loads(loads, rates))
+  claim if doubt_to_name(known, rates, none, true) is some(hope) {
+    hope.cents <= cost_of_loads(loads, rates)
+  }
+
+  no_split_costs_less(loads, job_for(known, rates))
+}
+
+// The carrier charges less for a recommended split than for any offer, so its saving is a real one.
+pub proof fn a_split_always_saves(known: Survey, rates: Tariff, found: Split?) {
+  claim if recommended_split(known, rates, found) is some(best) {
+    every offer in known.offers(rates) { best.cents() < offer.quote.cents }
+  }
+}
+
+// A split doesn't hide a better carton. If the order could be packed in one, then the first offer
+// or the carton that's named is at least as good, or the split beats it.
+pub proof fn no_split_hides_a_better_carton(
+  known: Survey,
+  rates: Tariff,
+  found: Split?,
+  finding: Finding,
+  blocks: [Block],
+) {
+  require known.findings.has(finding) and is_arrangement(known.items, finding.carton.inside, blocks)
+  require known.items.sum(each => each.grams) <= finding.carton.max_load
+  claim (known.offers(rates).first() is some(best)
+      and not is_better(finding.carton, best.carton, known.items, rates))
+    or (doubt_to_name(known, rates, found, false) is some(named)
+      and not is_better(finding.carton, named.carton, known.items, rates))
+    or (recommended_split(known, rates, found) is some(chosen)
+      and cost_of(chosen) < charge(known.items, finding.carton, rates))
+
+  no_better_carton_goes_unmentioned(known, rates, finding, blocks)
 }

@@ -59,7 +59,7 @@ fn first_sharings(job: Job) -> List<Sharing> {
 
 // Once a round is done, this begins another, with new deals and new tries for what's in doubt.
 pub fn Hunt.go_further(edit self) {
-  claim @job == old @job and @best == old @best
+  claim @is_no_worse_than(old self)
 
   if not @is_done() { return }
   @round += 1
@@ -92,12 +92,20 @@ fn Hunt.leader(self) -> Sharing {
   best.parcels.map(parcel => part_of(parcel.packing.items, @job.items))
 }
 
+// The best split is never lost, or replaced by a worse one.
+spec fn Hunt.is_no_worse_than(self, before: Hunt) -> Bool {
+  @job == before.job
+    and (before.best is none or @best is not none)
+    and (if before.bar is some(earlier) { @bar is some(later) and later <= earlier })
+}
+
 pub fn Hunt.step(edit self) {
-  claim @job == old @job
-  claim if old @best is some(before) { @best is some(after) and after.rank() <= before.rank() }
+  claim @is_no_worse_than(old self)
 
   until = @work + work_per_step
   while @work < until and not @is_done() {
+    invariant @is_no_worse_than(old self)
+
     if @is_dealing() {
       @make_deal()
     } else if @agenda.pop() is some(next) {
@@ -110,7 +118,14 @@ pub fn Hunt.step(edit self) {
 }
 
 fn Hunt.make_deal(edit self) {
-  for loads in deal(@job, @deals) { @consider(loads) }
+  claim @is_no_worse_than(old self)
+
+  for loads in deal(@job, @deals) {
+    invariant @is_no_worse_than(old self)
+
+    @consider(loads)
+  }
+
   @deals += 1
   @work += @job.cartons.size * @job.items.size * @job.items.size / 4
 }
@@ -118,6 +133,8 @@ fn Hunt.make_deal(edit self) {
 // Each part is given the best carton that may still take it. If that would beat the bar, the first
 // part without a packing gets some tries, and the sharing is judged again.
 fn Hunt.judge(edit self, shared: Sharing) {
+  claim @is_no_worse_than(old self)
+
   var hopes = List<Chance>()
   for part in shared { hopes.push(@hope_for(part) else return) }
   (cents, empty) = (hopes.sum(hope => hope.cents), hopes.sum(hope => hope.empty))
@@ -142,6 +159,8 @@ fn Hunt.is_beaten_by(self, rank: Rank) -> Bool {
 }
 
 fn Hunt.consider(edit self, loads: [Load]) {
+  claim @is_no_worse_than(old self)
+
   proposed = Split.checked(@job, loads) else return
   if not @is_beaten_by(proposed.rank()) { return }
 

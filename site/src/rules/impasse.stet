@@ -2,7 +2,8 @@
 import ./carton { Carton }
 import ./item { Item, total_grams, total_volume }
 import ./obstacle { goes_in }
-import ./split { Job }
+import ./split { Job, Load, parcels_add_up, sends }
+import ./volume
 
 pub type Impasse =
   | too_large(Item)  // It goes in no stocked carton.
@@ -10,8 +11,31 @@ pub type Impasse =
   | overweight(strongest: Carton)
   | oversize(largest: Carton)
 
+// Whether the reason is true.
+spec fn stands(reason: Impasse, job: Job) -> Bool {
+  (cartons, parcels) = (job.cartons, job.rates.most_parcels)
+  match reason {
+    :too_large(large) =>
+      job.items.has(large) and cartons.all(each => not goes_in(large, each.inside))
+    :too_dense(heavy) => job.items.has(heavy)
+      and cartons.any(each => goes_in(heavy, each.inside))
+      and cartons.all(each => not goes_in(heavy, each.inside) or heavy.grams > each.max_load)
+    :overweight(strongest) => cartons.has(strongest)
+      and cartons.all(each => each.max_load <= strongest.max_load)
+      and job.items.sum(each => each.grams) > parcels * strongest.max_load
+    :oversize(largest) => cartons.has(largest)
+      and cartons.all(each => each.inside.volume() <= largest.inside.volume())
+      and job.items.sum(each => each.size.volume()) > parcels * largest.inside.volume()
+  }
+}
+
 // With nothing stocked there's no impasse to tell of, since the page says that instead.
 pub fn find_impasse(job: Job) -> Impasse? {
+  claim if result is some(reason) { stands(reason, job) }
+  claim if result is none and job.cartons.size > 0 {
+    every reason: Impasse { not stands(reason, job) }
+  }
+
   (cartons, parcels) = (job.cartons, job.rates.most_parcels)
   strongest = try cartons.max_by(each => each.max_load)
   largest = try cartons.max_by(each => each.inside.volume())
@@ -28,4 +52,29 @@ pub fn find_impasse(job: Job) -> Impasse? {
 
 fn takes(candidate: Carton, single: Item) -> Bool {
   goes_in(single, candidate.inside) and single.grams <= candidate.max_load
+}
+
+// A packer is never told that an order can't be sent when it could be, whole or split.
+pub proof fn impasse_is_certain(job: Job, loads: [Load]) {
+  require sends(loads, job)
+  claim find_impasse(job) is none
+
+  parcels_add_up(loads, job)
+  prove every load in loads { load.volume() <= load.carton.inside.volume() } by {
+    volume.room_is_not_overfilled(load.packing.blocks, load.carton.inside)
+    prove load.volume() == load.packing.blocks.sum(block => block.size.volume())
+  }
+
+  prove every load in loads {
+    every single in load.packing.items { takes(load.carton, single) }
+  }
+
+  prove every single in job.items { job.cartons.any(each => takes(each, single)) }
+  if find_impasse(job) is :overweight(strongest) {
+    prove loads.sum(load => load.grams()) <= loads.size * strongest.max_load
+  }
+
+  if find_impasse(job) is :oversize(largest) {
+    prove loads.sum(load => load.volume()) <= loads.size * largest.inside.volume()
+  }
 }

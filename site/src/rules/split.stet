@@ -26,6 +26,7 @@ pub type Split { pub readonly job: Job, pub readonly parcels: List<Offer> }
   // Each parcel is charged as an order by itself, and the dearest comes first.
   claim every parcel in @parcels {
     parcel.quote == quote_for(parcel.packing.items, parcel.carton, @job.rates)
+      and parcel.quote.cents == charge(parcel.packing.items, parcel.carton, @job.rates)
       and parcel.empty == air_left(parcel.packing.items, parcel.carton)
   }
 
@@ -39,21 +40,31 @@ spec fn is_sound(used: Carton, found: Packing, job: Job) -> Bool {
     and found.items.sum(each => each.grams) <= used.max_load
 }
 
-pub fn Split.checked(job: Job, loads: [Load]) -> Split? {
-  claim (result is not none)
-    == (2 <= loads.size <= job.rates.most_parcels
-      and (every load in loads { is_sound(load.carton, load.packing, job) })
-      and (every each: Item {
-        loads.sum(load => load.packing.items.count(other => other == each))
-          == job.items.count(other => other == each)
-      }))
+// Whether these parcels are a way to send the order. There may be just one.
+pub spec fn sends(loads: [Load], job: Job) -> Bool {
+  loads.size <= job.rates.most_parcels
+    and (every load in loads { is_sound(load.carton, load.packing, job) })
+    and is_permutation(loads.flat_map(load => load.packing.items), job.items)
+}
 
-  claim if result is some(made) { made.job == job and made.parcels.size == loads.size }
+pub fn Split.checked(job: Job, loads: [Load]) -> Split? {
+  claim (result is not none) == (loads.size >= 2 and sends(loads, job))
+  claim if result is some(made) {
+    made.job == job and is_permutation(made.parcels, loads.map(load => load.priced(job.rates)))
+  }
 
   if loads.size < 2 or loads.size > job.rates.most_parcels { return none }
   if not loads.all(load => load.suits(job)) { return none }
   if not have_same_items(loads.flat_map(load => load.packing.items), job.items) { return none }
   parcels = loads.map(load => load.priced(job.rates))
+  prove every each: Item {
+    parcels.sum(parcel => parcel.packing.items.count(other => other == each))
+      == job.items.count(other => other == each)
+  } by {
+    counts_add_up(loads, each)
+    permutation_count_of(loads.flat_map(load => load.packing.items), job.items, each)
+  }
+
   Split { job, parcels: parcels.sorted_by(parcel => -parcel.quote.cents) }
 }
 
@@ -74,6 +85,8 @@ fn Load.priced(self, rates: Tariff) -> Offer {
 }
 
 fn have_same_items(a: [Item], b: [Item]) -> Bool {
+  claim result == is_permutation(a, b)
+
   (a + b).all(each => a.count(other => other == each) == b.count(other => other == each))
 }
 
@@ -94,3 +107,33 @@ pub fn rank_of(cents: Int, parcels: Int, empty: Int, rates: Tariff) -> Rank {
 }
 
 pub fn Split.rank(self) -> Rank { rank_of(@cents(), @parcels.size, @empty(), @job.rates) }
+
+pub spec fn Load.grams(self) -> Int { @packing.items.sum(each => each.grams) }
+pub spec fn Load.volume(self) -> Int { @packing.items.sum(each => each.size.volume()) }
+
+// Nothing is gained or lost by sharing.
+pub proof fn parcels_add_up(loads: [Load], job: Job) {
+  require sends(loads, job)
+  claim loads.sum(load => load.grams()) == job.items.sum(each => each.grams)
+  claim loads.sum(load => load.volume()) == job.items.sum(each => each.size.volume())
+
+  spec all = loads.flat_map(load => load.packing.items)
+  totals_add_up(loads)
+  permutation_sum(all, job.items, each => each.grams)
+  permutation_sum(all, job.items, each => each.size.volume())
+}
+
+proof fn totals_add_up(loads: [Load]) {
+  spec all = loads.flat_map(load => load.packing.items)
+  claim loads.sum(load => load.grams()) == all.sum(each => each.grams)
+  claim loads.sum(load => load.volume()) == all.sum(each => each.size.volume())
+
+  if loads.size > 0 { totals_add_up(loads[..loads.size - 1]) }
+}
+
+proof fn counts_add_up(loads: [Load], each: Item) {
+  claim loads.sum(load => load.packing.items.count(other => other == each))
+    == loads.flat_map(load => load.packing.items).count_of(each)
+
+  if loads.size > 0 { counts_add_up(loads[..loads.size - 1], each) }
+}

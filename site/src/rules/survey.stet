@@ -240,7 +240,7 @@ spec fn describes(prospect: Prospect, survey: Survey, rates: Tariff) -> Bool {
 }
 
 // Whether `a` is cheaper than `b`, or costs the same and is fuller.
-spec fn is_better(a: Carton, b: Carton, items: [Item], rates: Tariff) -> Bool {
+pub spec fn is_better(a: Carton, b: Carton, items: [Item], rates: Tariff) -> Bool {
   saving = charge(items, b, rates) - charge(items, a, rates)
   saving > 0 or (saving == 0 and air_left(items, a) < air_left(items, b))
 }
