@@ -1,6 +1,5 @@
-// Splits an order as a packer would: fill a carton with all that will go in, and start another with
-// the rest. That reaches the splits that no small change would, such as one that needs five
-// parcels.
+// A deal splits an order as a packer would: fill a carton with all that will go in, and start
+// another with the rest. That reaches splits which no small change would.
 import random
 import ./item { Item }
 import ./search
@@ -10,7 +9,7 @@ import ./survey { quote_for }
 // A parcel, and the items that are still to be packed after it.
 data Filled { load: Load, rest: List<Item> }
 
-// Each split that this try comes to. As with packings, a number always means the same try.
+// Each split that this deal comes to. As with tries, a number always means the same one.
 pub fn deal(job: Job, number: Size) -> List<List<Load>> {
   var rng = random.new(number)
   var splits = List<List<Load>>(), loads = List<Load>(), rest = copy job.items
@@ -23,8 +22,8 @@ pub fn deal(job: Job, number: Size) -> List<List<Load>> {
     partial = fills.filter(each => not each.rest.is_empty())
     var next = partial.max_by(each => worth(each.load.packing.items, job)) else break
 
-    // Two tries in three go by cost, but a parcel that takes less than its share may leave too
-    // much.
+    // One deal in three takes the most that it can each time. The others go by cost, among the
+    // parcels that take their share of what's left.
     var best_thrift = 0
     for each in partial {
       is_ample = worth(each.load.packing.items, job) * parcels_left >= worth(rest, job)

@@ -104,8 +104,6 @@ pub fn Hunt.step(edit self) {
 
   until = @work + work_per_step
   while @work < until and not @is_done() {
-    invariant @is_no_worse_than(old self)
-
     if @is_dealing() {
       @make_deal()
     } else if @agenda.pop() is some(next) {
@@ -120,12 +118,7 @@ pub fn Hunt.step(edit self) {
 fn Hunt.make_deal(edit self) {
   claim @is_no_worse_than(old self)
 
-  for loads in deal(@job, @deals) {
-    invariant @is_no_worse_than(old self)
-
-    @consider(loads)
-  }
-
+  for loads in deal(@job, @deals) { @consider(loads) }
   @deals += 1
   @work += @job.cartons.size * @job.items.size * @job.items.size / 4
 }

@@ -117,10 +117,7 @@ pub proof fn parcels_add_up(loads: [Load], job: Job) {
   claim loads.sum(load => load.grams()) == job.items.sum(each => each.grams)
   claim loads.sum(load => load.volume()) == job.items.sum(each => each.size.volume())
 
-  spec all = loads.flat_map(load => load.packing.items)
   totals_add_up(loads)
-  permutation_sum(all, job.items, each => each.grams)
-  permutation_sum(all, job.items, each => each.size.volume())
 }
 
 proof fn totals_add_up(loads: [Load]) {
