@@ -113,6 +113,22 @@ pub fn Hunt.step(edit self) {
       @agenda = neighbors(@explored, @job.rates.most_parcels)
     }
   }
+
+  if @is_done() { @tidy() }
+}
+
+// The first packing that turns up may stack things without need. So each parcel is packed as it
+// would be by itself, if the usual tries can do that.
+fn Hunt.tidy(edit self) {
+  claim @is_no_worse_than(old self)
+
+  best = @best else return
+  loads = best.parcels.map(parcel => {
+    alone = search.find_packing(parcel.packing.items, parcel.carton.inside, 0, planned_tries)
+    Load { carton: parcel.carton, packing: alone else parcel.packing }
+  })
+
+  if Split.checked(@job, loads) is some(tidied) and tidied.rank() == best.rank() { @best = tidied }
 }
 
 fn Hunt.make_deal(edit self) {

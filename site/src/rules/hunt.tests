@@ -179,3 +179,29 @@ test "further rounds find better splits of some orders, and never a worse one" {
 
   expect improved >= 3
 }
+
+test "a parcel is packed as it would be by itself, and not as the search first packed it" {
+  lines: List<(Product, Size)> = [(:baguette, 1), (:cake, 3), (:milk, 2), (:beans, 5)]
+  items = lines.flat_map(((product, count)) => List.filled(count, product.item()))
+  job = Job { items, cartons: standard_cartons, rates: Tariff { extra_parcel: 0.00 } }
+  best = first_look(job).best else panic("it isn't split")
+  for parcel in best.parcels {
+    expect Survey(parcel.packing.items, [parcel.carton]).offers(job.rates) == [parcel]
+  }
+}
+
+// Two to four "Surprise me" orders are put together, each of which goes in one carton.
+test "an order that's known to go in the parcels allowed is sent" {
+  set_time_limit(120s)
+  seed = each(0..12)
+  var items = List<Item>(), parcels = 0
+  for next in 10 * seed..10 * seed + 10 {
+    part = surprise(next).items().map(each => Item { ..each, name: "{each.name} {next}" })
+    if parcels == 2 + seed % 3 or items.size + part.size > 60 { break }
+    if rank_alone(part, job_for(part)) is none { continue }
+    items.extend(part)
+    parcels += 1
+  }
+
+  expect rank_found(job_for(items, most_parcels: ParcelLimit(parcels))) is not none
+}
