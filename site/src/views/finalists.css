@@ -14,7 +14,7 @@ h2 { font-size: 1.6rem; line-height: 1.2; overflow-wrap: anywhere; }
   font-size: 0.85rem;
 }
 
-.looking:has(.spinner) { padding: 0.1rem 0.7rem; border: 1px solid var(--border); border-radius: 1rem; background: var(--sheet); }
+.looking.shown { padding: 0.1rem 0.7rem; border: 1px solid var(--border); border-radius: 1rem; background: var(--sheet); }
 
 .cards {
   display: grid;
@@ -46,7 +46,7 @@ h2 { font-size: 1.6rem; line-height: 1.2; overflow-wrap: anywhere; }
   background: color-mix(in oklab, var(--primary) 7%, transparent);
 }
 
-.cards :global([role="tab"]):has(.shipment) { grid-column: 1 / -1; }
+.has-split .cards :global([role="tab"]:first-child) { grid-column: 1 / -1; }
 .shipment { display: flex; flex-wrap: wrap; align-items: center; gap: 0.3rem 1.4rem; }
 .shipment .price { margin-inline-start: auto; }
 .member { display: flex; align-items: center; gap: 0.5rem; }

@@ -17,14 +17,19 @@ import ./wording
 pub view Finalists() {
   live has_offer = results.split is not none or not results.offers.is_empty()
 
-  <section id="finalists" class="finalists panel" aria-label="Best cartons">
+  <section
+    id="finalists"
+    class="finalists panel"
+    class.has-split={results.split is not none}
+    aria-label="Best cartons"
+  >
     <header>
       <hgroup aria-live="polite">
         (title, detail) = headline()
         <h2>{title}</h2>
         <p class="saving">{detail}</p>
       </hgroup>
-      <p class="looking" role="status">
+      <p class="looking" class.shown={results.is_looking} role="status">
         if results.is_looking { <span class="spinner"></span>"Still looking for a split…" }
       </p>
     </header>
