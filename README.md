@@ -2,8 +2,8 @@
 
 A web page for packers at a supermarket distribution center. It packs an order into every stocked
 carton, keeps those where everything goes in, and ranks them by shipping charge and then by empty
-space. It has no server. It's written in Stet, whose pages are experimental, and has been tried only
-in Chromium.
+space. Where several cartons would cost less, or no one carton will do, it splits the order. It has no
+server. It's written in Stet, whose pages are experimental, and has been tried only in Chromium.
 
     stet run --watch    # serves it at http://127.0.0.1:8080, and needs Node 22.15 or later
     stet prove          # proves the claims
@@ -17,10 +17,12 @@ in Chromium.
   page is reloaded or another tab changes the order.
 - **Read the packing.** The three best cartons are the finalists. Each has a picture of every layer
   to follow or print, and a model to turn and unpack. Any other carton that fits opens from the
-  table below them.
+  table below them. A recommended split comes before them, with a sheet for each parcel. Print gives
+  whichever is open.
 - **See why the rest aren't offered.** A carton is *certainly too small*, or the order is *too heavy
   for it*, or there was *no packing found*. Only the last may still fit, and **Search harder** gives
-  each of those 500 more tries on top of the first 25. What it finds isn't saved.
+  each of those 500 more tries on top of the first 25. It then looks for a split 20 times over, which
+  took 15 s for 60 items. What it finds isn't saved, and a split that it finds goes if a rate changes.
 - **Set up your own center** under **Cartons and rates**. That and the order are saved in the browser,
   and shared by its tabs. A form saves only the fields that were changed in it.
 
@@ -63,7 +65,8 @@ carton's weight limit, and is charged as an order by itself. The total is the su
   the page would first offer for it alone. A larger order nearly always does at least as well as
   moving any one line to a second parcel.
 - Search harder also looks harder for a split, and never makes the recommendation worse. The notice
-  names a carton in doubt only if, once packed, it would be recommended.
+  names a carton in doubt only if, once packed, it would be recommended. So while a split is still
+  being looked for, it names only one that no split could beat.
 - Single cartons appear at once. A split may follow, and meanwhile the page says that it's still
   looking. A split for an earlier order, catalog or rates is never shown, and nor is a partial one.
 - Parcels are numbered dearest first. Each starts a page of the printout, and every printout gives
@@ -98,14 +101,26 @@ the code returns, so they don't rule out a panic. They stop at the values that t
   The cartons in doubt are ranked in the same way.
 - **A better carton never goes unmentioned.** If the order could be packed in a stocked carton that
   can carry it, then the first offer is at least as good, or else the carton in doubt that's picked
-  to be named is. That one is cheaper than each offer, or as cheap and fuller.
+  to be named is, or the recommended split beats it. The one that's named is cheaper than each offer,
+  or as cheap and fuller, and would beat the split.
+- **In a split, every item is in exactly one parcel.** Each parcel is in a stocked carton, keeps the
+  packing rules and the weight limit, and is charged as an order by itself. The total is the sum, the
+  dearest comes first, and there are no more than allowed. The search for splits isn't proved. Its
+  answer is checked on every call, by a check that's proved to accept exactly such splits.
+- **A split that was found is recommended exactly when it beats every offered carton,** with the cost
+  of its extra parcels, and is for the very same items, stocked cartons and rates. So its saving is
+  always more than nothing. Where it isn't thought worth looking for one, none could be recommended.
+  No step of the search loses its best split, or takes a worse one.
+- **An order that's said to be impossible to send has no way to be sent,** whole or in the parcels
+  allowed. The reason that's picked is true, and one is picked whenever any of the three holds.
+- A parcel's list of what to pick has each line that's in it once, with the number that's in it.
 - Each item is in exactly one layer, at its place in the packing and under its own line's letter. It's
   never over an item of the same layer or a later one, and the first layer is what's on the floor.
   The lines that it's said to be on are exactly those of the items that it rests on.
 - The items that are packed are the order's lines, each as many times as its quantity. Adding,
   changing or removing a line or a carton leaves the others as they were, and in their order. A
   change is refused only for a name that's taken, a limit or a line that's gone, and then does nothing.
-- The search and the splitting into layers always end.
+- The search for a packing, and the splitting into layers, always end.
 
 ## What's only tested
 
@@ -123,18 +138,36 @@ the code returns, so they don't rule out a panic. They stop at the values that t
   | 20 | 6 cm | 99 | |
 
   With 12 or 20 items and a centimeter or less to spare, the first 25 tries packed none.
+- **That the search finds good splits,** and that it ends. With six items or fewer, its answer is
+  compared with a slow model that tries every way of sharing, for groceries and for generated items and
+  cartons. Larger orders were compared with the best single carton or move of one line, with the
+  made-up cartons and rates and without Search harder. The tests repeat that for 100 "Surprise me" orders.
+
+  | Random orders | How many | Split | Better than moving a line | Worse | Nothing found |
+  |-|-:|-:|-:|-:|-:|
+  | "Surprise me", with over six items | 895 | 246 | 160 | 0 | 0 |
+  | 10 to 20 lines of 1 to 3 groceries | 200 | 139 | 106 | 0 | 0 |
+  | 6 lines of 4 to 10 groceries | 200 | 144 | 135 | 0 | 11 |
+  | 60 groceries, each on its own line | 60 | 60 | 60 | 0 | 0 |
+  | 60 different small boxes | 60 | 14 | 6 | 1 | 0 |
+
+  The one that did worse cost $0.45 more. The 11 each have nine cakes or more, and a carton takes two.
+  In Chromium, a split of a "Surprise me" order came within half a second. With 60 items and up to 24
+  cartons it came within 3 s, and the search held up the page for 0.15 s at most at a time.
 - That the first 25 tries are five packing orders in five styles, that the lowest packing is
   preferred, and that the search doesn't panic.
 - That the page hands the rules its current order, cartons and rates. After every event of every page
-  test, the verdicts are compared with the order and the stock.
+  test, the verdicts are compared with the order and the stock. That a split goes at each change, and
+  that Search harder goes on from the split that's shown, have tests of their own.
 - That a change in one tab keeps what another has done. Two saves within a few milliseconds of each
   other can still lose one, since a browser has no lock on its storage.
 - **The packing as it's drawn.** site/src/shown.tests reads the model, the layers and the instructions
   off the page, and judges them by the rules, apart from balance, with arithmetic of its own. It does
   so for every carton that's offered for the six made-up orders, and for the best one for random,
-  tight and 60-item orders.
+  tight and 60-item orders. For five splits it also checks the pick lists, the weights and the charges.
 - All else that the page shows and does: the figures, the wording, the forms, Undo and saving. Two
-  tests measure the model in Chromium, from above and from the side.
+  tests measure the model in Chromium, from above and from the side. That each parcel starts a sheet
+  of paper was only checked by eye, in a PDF.
 
 What's saved in the browser is checked as it's read, and set aside if it breaks a limit or repeats a
 name. The page then says that what it shows is made up.
@@ -142,7 +175,9 @@ name. The page then says that what it shows is made up.
 ## The code
 
 site/src/rules has the rules and the search, with no vars or views. site/src/state has what the page
-remembers, and site/src/views draws it. The page tests are at the top of site/src.
+remembers, and site/src/views draws it. The page tests are at the top of site/src. For splits, begin
+with split.stet and choice.stet. hunt.stet searches: it fills cartons in turn, moves each line, and
+then shares two parcels afresh for as long as that helps.
 
 The page uses Stet's look, data table, tabs, dialogs, combobox, toasts, undo and icons. It leaves out
 extra/zoomable, which pans a flat picture, since the model has to turn and the layers fit whole. The
