@@ -119,7 +119,8 @@ the code returns, so they don't rule out a panic. They stop at the values that t
   The lines that it's said to be on are exactly those of the items that it rests on.
 - The items that are packed are the order's lines, each as many times as its quantity. Adding,
   changing or removing a line or a carton leaves the others as they were, and in their order. A
-  change is refused only for a name that's taken, a limit or a line that's gone, and then does nothing.
+  change is refused only for a name that's taken, a limit or a line that's gone, and then does
+  nothing.
 - The search for a packing, and the splitting into layers, always end.
 
 ## What's only tested
@@ -139,9 +140,10 @@ the code returns, so they don't rule out a panic. They stop at the values that t
 
   With 12 or 20 items and a centimeter or less to spare, the first 25 tries packed none.
 - **That the search finds good splits,** and that it ends. With six items or fewer, its answer is
-  compared with a slow model that tries every way of sharing, for groceries and for generated items and
-  cartons. Larger orders were compared with the best single carton or move of one line, with the
-  made-up cartons and rates and without Search harder. The tests repeat that for 100 "Surprise me" orders.
+  compared with a slow model that tries every way of sharing, for groceries and for generated items
+  and cartons. Larger orders were compared with the best single carton or move of one line, with the
+  made-up cartons and rates and without Search harder. The tests repeat that for 100 "Surprise me"
+  orders.
 
   | Random orders | How many | Split | Better than moving a line | Worse | Nothing found |
   |-|-:|-:|-:|-:|-:|
@@ -152,7 +154,7 @@ the code returns, so they don't rule out a panic. They stop at the values that t
   | 60 different small boxes | 60 | 14 | 6 | 1 | 0 |
 
   The one that did worse cost $0.45 more. The 11 each have nine cakes or more, and a carton takes two.
-  In Chromium, a split of a "Surprise me" order came within half a second. With 60 items and up to 24
+  In Chromium, a few orders of eight grocery lines took 0.4 s at most. With 60 items and up to 24
   cartons it came within 3 s, and the search held up the page for 0.15 s at most at a time.
 - That the first 25 tries are five packing orders in five styles, that the lowest packing is
   preferred, and that the search doesn't panic.
@@ -161,10 +163,11 @@ the code returns, so they don't rule out a panic. They stop at the values that t
   that Search harder goes on from the split that's shown, have tests of their own.
 - That a change in one tab keeps what another has done. Two saves within a few milliseconds of each
   other can still lose one, since a browser has no lock on its storage.
-- **The packing as it's drawn.** site/src/shown.tests reads the model, the layers and the instructions
-  off the page, and judges them by the rules, apart from balance, with arithmetic of its own. It does
-  so for every carton that's offered for the six made-up orders, and for the best one for random,
-  tight and 60-item orders. For five splits it also checks the pick lists, the weights and the charges.
+- **The packing as it's drawn.** site/src/shown.tests reads the model, the layers and the
+  instructions off the page, and judges them by the rules, apart from balance, with arithmetic of its
+  own. It does so for every carton that's offered for the six made-up orders, and for the best one
+  for random, tight and 60-item orders. For five splits it also checks the pick lists, the weights
+  and the charges.
 - All else that the page shows and does: the figures, the wording, the forms, Undo and saving. Two
   tests measure the model in Chromium, from above and from the side. That each parcel starts a sheet
   of paper was only checked by eye, in a PDF.

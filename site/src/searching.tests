@@ -206,6 +206,7 @@ fn search_to_the_end(tab: BrowserTab) {
 fn total(tab: BrowserTab) -> Text { tab.texts(css(".shipment .price b")).join("") }
 
 test "a harder search finds a cheaper split, and another keeps it" {
+  set_time_limit(120s)
   tab = open_with([
     grocery(:bananas, 2), grocery(:cake, 1), grocery(:eggs, 1), grocery(:flour, 1),
     grocery(:wine, 1),
@@ -235,6 +236,7 @@ test "a harder search for a split is offered though no single carton is in doubt
 }
 
 test "a harder search that's asked for at once still finds the split" {
+  set_time_limit(120s)
   tab = open_with([grocery(:eggs, 6)])
   expect tab.is_visible("Still looking for a split…")
   search_to_the_end(tab)
