@@ -50,6 +50,26 @@ at the top. Nothing goes in on a slant, and "certainly too small" is certain und
 - A lack of floor for fragile items leaves a carton in doubt, however hard it's searched.
 - Search harder waits to be asked.
 
+### Padding
+
+*Padding (cm)* is saved with the rates. It's 0 to 5 cm, to the millimeter, and by default 0.
+
+- **As a fragile item lies in the carton, it's at least that far from each of the four walls.** It's
+  also at least that far, along the carton's length or its width, from each item that's level with
+  any part of it. It needs no room beneath it or under the lid. This holds in every packing shown, in
+  a single carton or a parcel. Items that aren't fragile may still touch the walls and each other.
+- Two fragile items share the padding between them. An item that ends at the height where another
+  begins isn't level with it.
+- Padding weighs nothing and counts as empty space, so it changes no carton's figures. Items keep
+  their real sizes in the order and in the pictures.
+- Each layer's picture has a pale band, as wide as the padding, round its fragile items, and their
+  instructions say how much to pad them. Both are printed.
+- A carton is certainly too small if it has no room for an item's padding, or for that of some two
+  items together. The reason names the padding only if the carton isn't certainly too small without
+  it. The same goes for an order that can't be sent.
+- At 0, or for an order with nothing fragile, padding changes no answer. Such an order also keeps
+  what Search harder found for it when the padding is changed.
+
 ### Splits
 
 A split shares the order among two or more parcels, each in a stocked carton. A size may repeat, and
