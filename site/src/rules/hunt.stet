@@ -124,7 +124,7 @@ fn Hunt.tidy(edit self) {
 
   best = @best else return
   loads = best.parcels.map(parcel => {
-    alone = search.find_packing(parcel.packing.items, parcel.carton.inside, 0, planned_tries)
+    alone = search.find_packing(parcel.packing.items, parcel.carton.inside, 0, 0, planned_tries)
     Load { carton: parcel.carton, packing: alone else parcel.packing }
   })
 
@@ -225,6 +225,6 @@ fn Hunt.try_packing(edit self, part: Part, hope: Chance) {
   }
 
   chances[at].tries += tries_at_once
-  chances[at].packing = search.find_packing(items, room, hope.tries, chances[at].tries)
+  chances[at].packing = search.find_packing(items, room, 0, hope.tries, chances[at].tries)
   if chances[at].tries % planned_tries == 0 { chances[at].next_round = @round + 1 }
 }

@@ -4,6 +4,7 @@ import ./balance { keeps_balance }
 import ./geometry { Block, Dimensions, Offset, Side }
 import ./item { Item }
 import ./packing { is_supported }
+import ./padding { Padding }
 
 // What makes one place better than another.
 pub type Style =
@@ -17,29 +18,57 @@ pub type Loading {
   placed: List<Block>,
   // The largest empty boxes that are left. They all reach the lid, and may overlap each other.
   spaces: List<Block>,
+  // The same for a fragile item, so these stop short of the walls and the other items. They're kept
+  // only if there's padding.
+  padded_spaces: List<Block>,
+  padding: Padding,
   // The shortest side of any item. A narrower space isn't worth keeping.
   thinnest: Side,
 }
 
-pub fn Loading.new(room: Dimensions, thinnest: Side = 1) -> Loading {
-  Loading { placed: [], spaces: [Block { x: 0, y: 0, z: 0, size: room }], thinnest }
+pub fn Loading.new(room: Dimensions, padding: Padding, thinnest: Side = 1) -> Loading {
+  whole = Block { x: 0, y: 0, z: 0, size: room }
+  along = (padding, room.length - padding)
+  across = (padding, room.width - padding)
+  padded_spaces = [between(along, across, (0, room.height))].filter_map(space => space)
+  Loading { placed: [], spaces: [whole], padded_spaces, padding, thinnest }
 }
 
 // Returns where the item went, or none if there's no place for it.
 pub fn Loading.add(edit self, next: Item, turns: [Dimensions], style: Style) -> Block? {
-  block = try @best_place(turns, style)
+  needs_padding = next.is_fragile and @padding > 0
+  block = try @best_place(if needs_padding { @padded_spaces } else { @spaces }, turns, style)
   @placed.push(block)
 
   // All the way up to the lid is kept clear over a fragile item.
   height = if next.is_fragile { geometry.max_side } else { block.size.height }
-  @take_up(Block { ..block, size: Dimensions { ..block.size, height } })
+  column = Block { ..block, size: Dimensions { ..block.size, height } }
+  take_up(edit @spaces, column, @thinnest)
+
+  // A fragile item keeps its distance from every other, and every other keeps its distance from it.
+  if @padding > 0 {
+    take_up(edit @padded_spaces, widened(block, @padding), @thinnest)
+  }
+
+  if needs_padding {
+    take_up(edit @padded_spaces, column, @thinnest)
+    take_up(edit @spaces, widened(block, @padding), @thinnest)
+  }
+
   block
 }
 
-fn Loading.best_place(self, turns: [Dimensions], style: Style) -> Block? {
+// The block and the padding round it, as far as that could be inside a carton.
+fn widened(block: Block, padding: Padding) -> Block {
+  along = (max(0, block.x - padding), min(block.right() + padding, geometry.max_side))
+  across = (max(0, block.y - padding), min(block.front() + padding, geometry.max_side))
+  between(along, across, (block.z, block.top())) else panic("a block has no thickness")
+}
+
+fn Loading.best_place(self, spaces: [Block], turns: [Dimensions], style: Style) -> Block? {
   var best: Block? = none
   var best_cost = (Int.max_value(), 0, 0, 0)
-  for space in @spaces {
+  for space in spaces {
     if not turns.any(size => size.fits_in(space.size)) { continue }
     supports = @placed.filter(other => space.rests_on(other))
     for size in turns {
@@ -83,14 +112,14 @@ fn cost_of(block: Block, space: Block, style: Style) -> (Int, Int, Int, Int) {
 }
 
 // Each space that the block cuts into is replaced by what's left of it on each side.
-fn Loading.take_up(edit self, block: Block) {
+fn take_up(edit spaces: List<Block>, block: Block, thinnest: Side) {
   var remains =
-    @spaces.filter(space => space.overlaps(block)).flat_map(space => around(block, space))
-  @spaces.retain(space => not space.overlaps(block))
-  remains.retain(space => space.size.shortest_side() >= @thinnest)
+    spaces.filter(space => space.overlaps(block)).flat_map(space => around(block, space))
+  spaces.retain(space => not space.overlaps(block))
+  remains.retain(space => space.size.shortest_side() >= thinnest)
   remains.sort_by(space => -space.size.volume())
   for space in remains {
-    if not @spaces.any(other => holds(other, space)) { @spaces.push(space) }
+    if not spaces.any(other => holds(other, space)) { spaces.push(space) }
   }
 }
 

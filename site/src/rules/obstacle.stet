@@ -80,9 +80,9 @@ pub proof fn obstacle_leaves_no_packing(
   blocks: [Block],
 ) {
   require blocks_the_way(obstacle, items, room)
-  claim not is_arrangement(items, room, blocks)
+  claim not is_arrangement(items, room, 0, blocks)
 
-  if is_arrangement(items, room, blocks) {
+  if is_arrangement(items, room, 0, blocks) {
     volumes_agree(items, blocks)
     volume.room_is_not_overfilled(blocks, room)
 
@@ -98,7 +98,7 @@ pub proof fn any_two_have_room(items: [Item], room: Dimensions, i: Int, j: Int) 
   require is_unobstructed(items, room) and 0 <= j < i < items.size
   claim any a in items[j].turns() {
     any b in items[i].turns() {
-      is_arrangement([items[j], items[i]], room, in_line(a, b, room))
+      is_arrangement([items[j], items[i]], room, 0, in_line(a, b, room))
     }
   }
 
@@ -106,7 +106,7 @@ pub proof fn any_two_have_room(items: [Item], room: Dimensions, i: Int, j: Int) 
   prove every a in items[j].turns() {
     every b in items[i].turns() {
       if share_room(a, b, room) {
-        is_arrangement([items[j], items[i]], room, in_line(a, b, room))
+        is_arrangement([items[j], items[i]], room, 0, in_line(a, b, room))
       }
     }
   }

@@ -3,14 +3,20 @@
 import ./balance { is_balanced, keeps_balance }
 import ./geometry { Block, Dimensions, fills }
 import ./item { Item }
+import ./padding { Padding, is_padded, keeps_padding }
 
 // How much of an item's base has to lie on other items, unless it's on the floor. With more than
 // half, the middle of the base is always between its supports.
 pub const min_support_percent = 75
 
 // The rules, for `blocks[i]` as the place of `items[i]`.
-pub spec fn keeps_rules(items: [Item], room: Dimensions, blocks: [Block]) -> Bool {
-  is_arrangement(items, room, blocks)
+pub spec fn keeps_rules(
+  items: [Item],
+  room: Dimensions,
+  padding: Padding,
+  blocks: [Block],
+) -> Bool {
+  is_arrangement(items, room, padding, blocks)
     and (every block in blocks {
       block.z == 0
         or 4 * blocks.sum(other => block.contact_area(other))
@@ -25,8 +31,13 @@ pub spec fn keeps_rules(items: [Item], room: Dimensions, blocks: [Block]) -> Boo
 }
 
 // The part of the rules that's only about room: each item has one place inside the carton, is
-// turned as its marks allow, and overlaps no other.
-pub spec fn is_arrangement(items: [Item], room: Dimensions, blocks: [Block]) -> Bool {
+// turned as its marks allow, overlaps no other, and has room for its padding if it's fragile.
+pub spec fn is_arrangement(
+  items: [Item],
+  room: Dimensions,
+  padding: Padding,
+  blocks: [Block],
+) -> Bool {
   blocks.size == items.size
     and (every i in 0..items.size {
       items[i].may_lie_as(blocks[i].size) and blocks[i].is_inside(room)
@@ -34,19 +45,29 @@ pub spec fn is_arrangement(items: [Item], room: Dimensions, blocks: [Block]) -> 
     and (every i in 0..blocks.size {
       every j in 0..i { not blocks[i].overlaps(blocks[j]) }
     })
+    and is_padded(items, room, padding, blocks)
 }
 
 pub type Packing {
   pub readonly items: List<Item>,
   pub readonly room: Dimensions,
+  pub readonly padding: Padding,
   pub readonly blocks: List<Block>,
 }
-  claim keeps_rules(@items, @room, @blocks)
+  claim keeps_rules(@items, @room, @padding, @blocks)
 
-pub fn Packing.checked(items: [Item], room: Dimensions, blocks: [Block]) -> Packing? {
-  claim (result is not none) == keeps_rules(items, room, blocks)
+pub fn Packing.checked(
+  items: [Item],
+  room: Dimensions,
+  padding: Padding,
+  blocks: [Block],
+) -> Packing? {
+  claim (result is not none) == keeps_rules(items, room, padding, blocks)
   claim if result is some(packing) {
-    packing.items == items and packing.room == room and packing.blocks == blocks
+    packing.items == items
+      and packing.room == room
+      and packing.padding == padding
+      and packing.blocks == blocks
   }
 
   if blocks.size != items.size { return none }
@@ -57,8 +78,9 @@ pub fn Packing.checked(items: [Item], room: Dimensions, blocks: [Block]) -> Pack
     if items[i].is_fragile and blocks.any(other => other.is_over(block)) { return none }
   }
 
+  if not keeps_padding(items, room, padding, blocks) { return none }
   if not blocks.all(block => keeps_balance(block, blocks)) { return none }
-  Packing { items, room, blocks }
+  Packing { items, room, padding, blocks }
 }
 
 pub fn is_supported(block: Block, others: [Block]) -> Bool {

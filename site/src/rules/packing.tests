@@ -3,8 +3,8 @@ import ./fixtures { at, box, tips_over }
 const room = Dimensions(200, 100, 100)
 const brick = box(100, 50, 40)
 
-fn is_accepted(items: [Item], blocks: [Block]) -> Bool {
-  Packing.checked(items, room, blocks) is not none
+fn is_accepted(items: [Item], blocks: [Block], padding: Padding = 0) -> Bool {
+  Packing.checked(items, room, padding, blocks) is not none
 }
 
 test "items may touch each other and the walls, but not pass through them" {
@@ -73,6 +73,55 @@ test "nothing may hang over a fragile item, however wide the gap" {
   floor = [at(0, 0, 0, brick), at(100, 0, 0, eggs)]
   expect is_accepted([brick, eggs, brick], floor + [at(0, 0, 40, brick)])
   expect not is_accepted([brick, eggs, brick], floor + [at(1, 0, 40, brick)])
+}
+
+const egg = box(40, 30, 20, is_fragile: true)
+
+test "a fragile item keeps the padding from each wall, but not from the floor or the lid" {
+  for (x, y) in [(10, 10), (150, 60)] { expect is_accepted([egg], [at(x, y, 0, egg)], padding: 10) }
+
+  for (x, y) in [(9, 10), (10, 9), (151, 60), (150, 61)] {
+    expect not is_accepted([egg], [at(x, y, 0, egg)], padding: 10)
+  }
+
+  vase = box(40, 30, 100, is_fragile: true)
+  expect is_accepted([vase], [at(10, 10, 0, vase)], padding: 10)
+}
+
+test "it keeps the padding from its neighbor, along the length or the width, fragile or not" {
+  other = box(20, 20, 20, is_fragile: each(false, true))
+  (x, y, is_clear) = each(
+    (130, 40, true),
+    (129, 40, false),
+    (50, 40, true),
+    (51, 40, false),
+    (80, 70, true),
+    (80, 69, false),
+    (80, 10, true),
+    (80, 11, false),
+    (130, 69, true),
+    (129, 69, false),
+  )
+  padded = box(40, 20, 20, is_fragile: true)
+  (its, others) = (at(80, 40, 0, padded), at(x, y, 0, other))
+  expect is_accepted([padded, other], [its, others], padding: 10) == is_clear
+  expect is_accepted([other, padded], [others, its], padding: 10) == is_clear
+}
+
+test "only what's level with some part of it has to keep away" {
+  (height, is_clear) = each((40, true), (41, false))
+  neighbor = box(50, 50, height)
+  below = [at(0, 0, 0, brick), at(100, 0, 0, neighbor), at(60, 10, 40, egg)]
+  expect is_accepted([brick, neighbor, egg], below, padding: 10) == is_clear
+
+  // The upper brick reaches out over the padding.
+  jar = box(40, 30, height, is_fragile: true)
+  above = [at(0, 0, 0, brick), at(10, 0, 40, brick), at(110, 10, 0, jar)]
+  expect is_accepted([brick, brick, jar], above, padding: 10) == is_clear
+}
+
+test "other items may touch the walls and each other, whatever the padding" {
+  expect is_accepted([brick, brick], [at(0, 50, 0, brick), at(100, 50, 0, brick)], padding: 50)
 }
 
 type Small = Int where 1 <= it <= 4

@@ -22,7 +22,7 @@ pub fn puzzle(seed: Int, count: Size, slack: Size) -> Packing {
   for block in blocks { items.push(item_for(block, edit rng)) }
   roomier =
     Dimensions(Side(room.length + slack), Side(room.width + slack), Side(room.height + slack))
-  Packing.checked(items, roomier, blocks) else panic("a puzzle has no solution")
+  Packing.checked(items, roomier, 0, blocks) else panic("a puzzle has no solution")
 }
 
 // The cut goes across the longest side, somewhere in its middle half.

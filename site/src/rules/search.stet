@@ -5,6 +5,7 @@ import ./geometry { Block, Dimensions }
 import ./item { Item }
 import ./loading { Loading, Style }
 import ./packing { Packing }
+import ./padding { Padding, padding_for }
 
 // Which items go in first.
 type Priority = heaviest | bulkiest | widest | tallest | longest
@@ -21,16 +22,25 @@ data Plan { steps: List<Step>, style: Style }
 
 // Makes the tries numbered from `from` up to `to`. Of the first packings that they find, it returns
 // the one whose items lie lowest, so that nothing is stacked or stood on end without need.
-pub fn find_packing(items: [Item], room: Dimensions, from: Size, to: Size) -> Packing? {
-  claim if result is some(found) { found.items == items and found.room == room }
-  claim (result is none) == all_miss(items, room, from, to)
+pub fn find_packing(
+  items: [Item],
+  room: Dimensions,
+  padding: Padding,
+  from: Size,
+  to: Size,
+) -> Packing? {
+  claim if result is some(found) {
+    found.items == items and found.room == room and found.padding == padding
+  }
+
+  claim (result is none) == all_miss(items, room, padding, from, to)
   claim terminates
 
   var packings = List<Packing>()
   for number in from..to {
-    invariant packings.is_empty() == all_miss(items, room, from, number)
+    invariant packings.is_empty() == all_miss(items, room, padding, from, number)
 
-    if make_try(items, room, number) is some(found) { packings.push(found) }
+    if make_try(items, room, padding, number) is some(found) { packings.push(found) }
     if packings.size == enough_to_choose_from { break }
   }
 
@@ -38,22 +48,28 @@ pub fn find_packing(items: [Item], room: Dimensions, from: Size, to: Size) -> Pa
 }
 
 // Whether each of these tries comes up empty.
-pub spec fn all_miss(items: [Item], room: Dimensions, from: Int, to: Int) -> Bool {
+pub spec fn all_miss(
+  items: [Item],
+  room: Dimensions,
+  padding: Padding,
+  from: Int,
+  to: Int,
+) -> Bool {
   every number: Size {
-    if from <= number < to { make_try(items, room, number) is none }
+    if from <= number < to { make_try(items, room, padding, number) is none }
   }
 }
 
-fn make_try(items: [Item], room: Dimensions, number: Size) -> Packing? {
-  Packing.checked(items, room, try propose(items, room, number))
+fn make_try(items: [Item], room: Dimensions, padding: Padding, number: Size) -> Packing? {
+  Packing.checked(items, room, padding, try propose(items, room, padding, number))
 }
 
 // A place for each item, or none if this try leaves one out. An item that finds no place is moved
 // to the front, as a packer would start again with the awkward thing first.
-fn propose(items: [Item], room: Dimensions, number: Size) -> List<Block>? {
+fn propose(items: [Item], room: Dimensions, padding: Padding, number: Size) -> List<Block>? {
   var plan = plan_for(items, number)
   for _ in 0..starts_per_try {
-    places = follow(plan, items, room)
+    places = follow(plan, items, room, padding)
     if places.size == items.size {
       return places.sorted_by(place => place.0).map(place => place.1)
     }
@@ -66,8 +82,8 @@ fn propose(items: [Item], room: Dimensions, number: Size) -> List<Block>? {
 }
 
 // Returns each item's index and place, for as many steps as work out.
-fn follow(plan: Plan, items: [Item], room: Dimensions) -> List<(Size, Block)> {
-  var carton = empty_carton(items, room)
+fn follow(plan: Plan, items: [Item], room: Dimensions, padding: Padding) -> List<(Size, Block)> {
+  var carton = empty_carton(items, room, padding)
   var places = List<(Size, Block)>()
   for step in plan.steps {
     block = put_in(edit carton, items[step.index], step, plan.style) else break
@@ -82,11 +98,12 @@ fn follow(plan: Plan, items: [Item], room: Dimensions) -> List<(Size, Block)> {
 pub fn fill(
   items: [Item],
   room: Dimensions,
+  padding: Padding,
   max_load: Int,
   number: Size,
 ) -> (Packing, List<Item>)? {
   plan = plan_for(items, number)
-  var carton = empty_carton(items, room)
+  var carton = empty_carton(items, room, padding)
   var places = List<Block?>.filled(items.size, none)
   var grams = 0
   for step in plan.steps {
@@ -102,11 +119,12 @@ pub fn fill(
   }
 
   if packed.is_empty() { return none }
-  (try Packing.checked(packed, room, places.filter_map(place => place)), rest)
+  (try Packing.checked(packed, room, padding, places.filter_map(place => place)), rest)
 }
 
-fn empty_carton(items: [Item], room: Dimensions) -> Loading {
-  Loading(room, thinnest: items.map(each => each.size.shortest_side()).min() else 1)
+fn empty_carton(items: [Item], room: Dimensions, padding: Padding) -> Loading {
+  thinnest = items.map(each => each.size.shortest_side()).min() else 1
+  Loading(room, padding_for(items, padding), thinnest: thinnest)
 }
 
 fn put_in(edit carton: Loading, next: Item, step: Step, style: Style) -> Block? {

@@ -4,8 +4,8 @@ import ./item { Grams }
 import ./puzzles { puzzle }
 import ./samples
 
-fn is_packed(items: [Item], room: Dimensions) -> Bool {
-  find_packing(items, room, 0, planned_tries) is not none
+fn is_packed(items: [Item], room: Dimensions, padding: Padding = 0) -> Bool {
+  find_packing(items, room, padding, 0, planned_tries) is not none
 }
 
 test "equal items fill a carton to the last millimeter" {
@@ -14,26 +14,28 @@ test "equal items fill a carton to the last millimeter" {
 }
 
 test "an item is turned if that's the only way in" {
-  found = find_packing([box(50, 100, 300)], Dimensions(300, 50, 100), 0, 1) else panic("no packing")
+  found =
+    find_packing([box(50, 100, 300)], Dimensions(300, 50, 100), 0, 0, 1) else panic("no packing")
   expect found.blocks == [Block { x: 0, y: 0, z: 0, size: Dimensions(300, 50, 100) }]
 }
 
 test "where there's room, things lie flat on the floor" {
   items = samples.Sample.top_up.order().items()
-  found = find_packing(items, Dimensions(600, 400, 400), 0, planned_tries) else panic("no packing")
+  found =
+    find_packing(items, Dimensions(600, 400, 400), 0, 0, planned_tries) else panic("no packing")
   expect found.blocks.map(block => block.top()) == [35, 10, 10, 10, 70, 40, 40]
 }
 
 test "eggs go on top, even though they're heavier and listed first" {
   eggs = box(100, 100, 50, grams: 700, is_upright: true, is_fragile: true)
-  found =
-    find_packing([eggs, box(100, 100, 30)], Dimensions(100, 100, 80), 0, 1) else panic("no packing")
+  found = find_packing([eggs, box(100, 100, 30)], Dimensions(100, 100, 80), 0, 0, 1)
+    else panic("no packing")
   expect found.blocks.map(block => block.z) == [30, 0]
 }
 
 test "two fragile items that could only be stacked aren't packed" {
   eggs = box(100, 100, 50, is_upright: true, is_fragile: true)
-  expect find_packing([eggs, eggs], Dimensions(100, 100, 100), 0, 200) is none
+  expect find_packing([eggs, eggs], Dimensions(100, 100, 100), 0, 0, 200) is none
 }
 
 test "a heavy item isn't put on the overhang of a light one" {
@@ -44,7 +46,7 @@ test "a heavy item isn't put on the overhang of a light one" {
     box(190, 30, 10, grams: 1000, is_upright: true),
   ]
   mini = Dimensions(200, 150, 100)
-  found = find_packing(items, mini, 0, planned_tries + 500) else panic("no packing")
+  found = find_packing(items, mini, 0, 0, planned_tries + 500) else panic("no packing")
   expect not tips_over(items, found.blocks)
 }
 
@@ -52,8 +54,8 @@ test "a try starts again with the item that found no place" {
   // The heavy bar goes in first, and then the tray has nothing level to lie on.
   items = [box(100, 20, 20, grams: 900), box(100, 100, 20, is_upright: true)]
   room = Dimensions(100, 100, 40)
-  expect follow(planned(items, 0), items, room).size == 1
-  found = find_packing(items, room, 0, 1) else panic("no packing")
+  expect follow(planned(items, 0), items, room, 0).size == 1
+  found = find_packing(items, room, 0, 0, 1) else panic("no packing")
   expect found.blocks.map(block => block.z) == [20, 0]
 }
 
@@ -61,7 +63,7 @@ test "shuffled tries find a packing that the planned ones miss" {
   items = samples.Sample.top_up.order().items()
   room = Dimensions(200, 150, 100)
   expect not is_packed(items, room)
-  expect find_packing(items, room, planned_tries, 1000) is not none
+  expect find_packing(items, room, 0, planned_tries, 1000) is not none
 }
 
 type TryNumber = Int where 0 <= it <= 60
@@ -88,9 +90,48 @@ test "proposals pass the check in full cartons, and at the limits of size" {
 
   largest = Dimensions(2000, 2000, 2000)
   extremes = [box(2000, 1999, 1999), box(1, 1, 2000, is_fragile: true), box(1, 1, 1)]
-  expect make_try(extremes, largest, number) is not none
+  expect make_try(extremes, largest, 0, number) is not none
   expect_sound_proposal(extremes, largest, number)
   expect_sound_proposal(List.filled(60, box(1, 1, 1)), Dimensions(3, 4, 5), number)
+}
+
+test "proposals pass the check with any padding" (
+  sketches: List<Sketch>,
+  padding: Padding,
+  number: TryNumber,
+) {
+  items = sketches.map(sketch => sketch.item())
+  expect_sound_proposal(items, Dimensions(190, 170, 140), number, padding: padding)
+}
+
+test "padded proposals pass the check for groceries, and at the limits of size" {
+  (padding, number) = (each(1, 20, 50), each(0..40))
+  for seed in 0..10 {
+    items = samples.surprise(seed).items()
+    expect_sound_proposal(items, Dimensions(600, 400, 400), number, padding: padding)
+  }
+
+  extremes = [
+    box(2000, 2000, 1000, is_upright: true),
+    box(1900, 1900, 1000, is_upright: true, is_fragile: true),
+  ]
+  expect make_try(extremes, Dimensions(2000, 2000, 2000), padding, number) is not none
+}
+
+test "fragile items share the padding between them, to the last millimeter" {
+  jars = List.filled(6, box(50, 50, 100, is_upright: true, is_fragile: true))
+  expect is_packed(jars, Dimensions(190, 130, 100), padding: 10)
+  expect not is_packed(jars, Dimensions(189, 130, 100), padding: 10)
+}
+
+test "with nothing fragile, padding moves nothing" (
+  sketches: List<Sketch>,
+  padding: Padding,
+  number: TryNumber,
+) {
+  items = sketches.map(sketch => Item { ..sketch.item(), is_fragile: false })
+  room = Dimensions(90, 70, 140)
+  expect make_try(items, room, padding, number)?.blocks == make_try(items, room, 0, number)?.blocks
 }
 
 // Overhangs are common among flat items in a small carton, and so are heavy ones on light ones.
@@ -110,9 +151,9 @@ test "no try builds a stack that tips over" {
   }
 }
 
-fn expect_sound_proposal(items: [Item], room: Dimensions, number: Size) {
-  if propose(items, room, number) is some(blocks) {
-    expect Packing.checked(items, room, blocks) is not none
+fn expect_sound_proposal(items: [Item], room: Dimensions, number: Size, padding: Padding = 0) {
+  if propose(items, room, padding, number) is some(blocks) {
+    expect Packing.checked(items, room, padding, blocks) is not none
     expect not tips_over(items, blocks)
     for i, under in blocks {
       if items[i].is_fragile {
@@ -147,7 +188,7 @@ test "the planned tries are five different packing orders, each in every style" 
 fn solved(count: Size, slack: Size, tries: Size) -> Int {
   List
     .filled_by(100, seed => puzzle(seed, count, slack))
-    .count(known => find_packing(known.items, known.room, 0, tries) is not none)
+    .count(known => find_packing(known.items, known.room, 0, 0, tries) is not none)
 }
 
 // Each floor is a little under what was measured, which README.md gives. Raise it if the search
@@ -174,7 +215,7 @@ test "each priority, and each style, packs some order that the others all miss" 
     known = puzzle(seed, 8, 30)
     hits = List
       .filled_by(planned_tries, number => number)
-      .filter(number => make_try(known.items, known.room, number) is not none)
+      .filter(number => make_try(known.items, known.room, 0, number) is not none)
     first = hits.first() else continue
     styles = Style.all.size
     if hits.all(hit => hit / styles == first / styles) { lone_priorities.add(first / styles) }

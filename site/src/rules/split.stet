@@ -36,7 +36,7 @@ spec fn is_sound(used: Carton, found: Packing, job: Job) -> Bool {
   job.cartons.has(used)
     and found.items.size > 0
     and found.room == used.inside
-    and keeps_rules(found.items, used.inside, found.blocks)
+    and keeps_rules(found.items, used.inside, 0, found.blocks)
     and found.items.sum(each => each.grams) <= used.max_load
 }
 

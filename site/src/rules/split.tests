@@ -8,7 +8,7 @@ const can = box(75, 75, 80, grams: 2500)
 const bar = box(300, 50, 50, grams: 3600)
 
 fn load(used: Carton, items: [Item]) -> Load {
-  found = search.find_packing(items, used.inside, 0, search.planned_tries)
+  found = search.find_packing(items, used.inside, 0, 0, search.planned_tries)
   Load { carton: used, packing: found else panic("it doesn't fit") }
 }
 

@@ -25,7 +25,7 @@ pub spec fn is_true_of(finding: Finding, items: [Item]) -> Bool {
     :not_found(tries) => is_light_enough
       and may_have_room
       and tries >= search.planned_tries
-      and search.all_miss(items, carton.inside, 0, tries)
+      and search.all_miss(items, carton.inside, 0, 0, tries)
     :too_small(reason) => blocks_the_way(reason, items, carton.inside)
     :too_heavy => may_have_room and not is_light_enough
   }
@@ -56,7 +56,7 @@ fn judge(items: [Item], candidate: Carton) -> Verdict {
 }
 
 fn search_in(items: [Item], candidate: Carton, from: Size, to: Size) -> Verdict {
-  found = search.find_packing(items, candidate.inside, from, to) else return :not_found(to)
+  found = search.find_packing(items, candidate.inside, 0, from, to) else return :not_found(to)
   :packed(found)
 }
 
@@ -71,7 +71,7 @@ pub fn Survey.search_further(edit self, position: Size, more_tries: Size) {
   // The carton is packed if any of the next tries works, and otherwise they're all counted.
   claim if old @findings[position].verdict is :not_found(made) {
     after = @findings[position]
-    if search.all_miss(@items, after.carton.inside, made, made + more_tries) {
+    if search.all_miss(@items, after.carton.inside, 0, made, made + more_tries) {
       after.verdict is :not_found(counted) and counted == made + more_tries
     } else {
       after.verdict is :packed(_)
@@ -101,7 +101,7 @@ pub fn best_known(first_look: Survey, closer_look: Survey?) -> Survey {
   // A packing that was found for an earlier order is never shown, unless it suits this one too.
   claim every finding in result.findings {
     if finding.verdict is :packed(found) {
-      keeps_rules(first_look.items, finding.carton.inside, found.blocks)
+      keeps_rules(first_look.items, finding.carton.inside, 0, found.blocks)
     }
   }
 
@@ -160,7 +160,7 @@ pub fn Survey.offers(self, rates: Tariff) -> List<Offer> {
     @findings.filter(finding => finding.verdict is :packed(_)).map(finding => finding.carton),
   )
   claim every offer in result {
-    keeps_rules(@items, offer.carton.inside, offer.packing.blocks)
+    keeps_rules(@items, offer.carton.inside, 0, offer.packing.blocks)
       and offer.packing.items == @items
       and offer.carton.is_stocked
       and @items.sum(each => each.grams) <= offer.carton.max_load
@@ -280,7 +280,7 @@ fn Prospect.would_beat(self, offer: Offer) -> Bool {
 // A packer is never told that a carton is too small when the order could be packed in it.
 pub proof fn too_small_is_certain(survey: Survey, finding: Finding, blocks: [Block]) {
   require survey.findings.has(finding) and finding.verdict is :too_small(_)
-  claim not is_arrangement(survey.items, finding.carton.inside, blocks)
+  claim not is_arrangement(survey.items, finding.carton.inside, 0, blocks)
 
   if finding.verdict is :too_small(reason) {
     obstacle.obstacle_leaves_no_packing(reason, survey.items, finding.carton.inside, blocks)
@@ -316,7 +316,7 @@ pub proof fn no_better_carton_goes_unmentioned(
   blocks: [Block],
 ) {
   require survey.findings.has(finding)
-  require is_arrangement(survey.items, finding.carton.inside, blocks)
+  require is_arrangement(survey.items, finding.carton.inside, 0, blocks)
   require survey.items.sum(each => each.grams) <= finding.carton.max_load
   claim (survey.offers(rates).first() is some(best)
       and not is_better(finding.carton, best.carton, survey.items, rates))

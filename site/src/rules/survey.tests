@@ -64,7 +64,10 @@ test "a search that's made a few tries at a time skips none of them" {
   items = samples.Sample.top_up.order().items()
   mini = carton.standard_cartons[0]
   var first_hit = 0
-  while search.find_packing(items, mini.inside, first_hit, first_hit + 1) is none { first_hit += 1 }
+  while search.find_packing(items, mini.inside, 0, first_hit, first_hit + 1) is none {
+    first_hit += 1
+  }
+
   expect first_hit >= search.planned_tries
 
   var survey = Survey(items, [mini])
