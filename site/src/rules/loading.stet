@@ -34,6 +34,16 @@ pub fn Loading.new(room: Dimensions, padding: Padding, thinnest: Side = 1) -> Lo
   Loading { placed: [], spaces: [whole], padded_spaces, padding, thinnest }
 }
 
+// A fragile item can't rest squarely on one of its own size that's in the corner. So this keeps all
+// that's still to come as far from the left and back walls as a fragile item would be.
+pub fn Loading.inset(edit self) {
+  @spaces = @spaces.filter_map(space => {
+    along = (max(space.x, @padding), space.right())
+    across = (max(space.y, @padding), space.front())
+    between(along, across, (space.z, space.top()))
+  })
+}
+
 // Returns where the item went, or none if there's no place for it.
 pub fn Loading.add(edit self, next: Item, turns: [Dimensions], style: Style) -> Block? {
   needs_padding = next.is_fragile and @padding > 0

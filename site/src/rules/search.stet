@@ -14,11 +14,12 @@ type Priority = heaviest | bulkiest | widest | tallest | longest
 pub const planned_tries = Priority.all.size * Style.all.size
 
 const starts_per_try = 3
+const tries_per_inset = 4
 const enough_to_choose_from = 10
 
 // One item's turn to go in, and the ways to lay it that will be tried first.
 data Step { index: Size, preferred: List<Dimensions> }
-data Plan { steps: List<Step>, style: Style }
+data Plan { steps: List<Step>, style: Style, is_inset: Bool = false }
 
 // Makes the tries numbered from `from` up to `to`. Of the first packings that they find, it returns
 // the one whose items lie lowest, so that nothing is stacked or stood on end without need.
@@ -83,7 +84,7 @@ fn propose(items: [Item], room: Dimensions, padding: Padding, number: Size) -> L
 
 // Returns each item's index and place, for as many steps as work out.
 fn follow(plan: Plan, items: [Item], room: Dimensions, padding: Padding) -> List<(Size, Block)> {
-  var carton = empty_carton(items, room, padding)
+  var carton = empty_carton(plan, items, room, padding)
   var places = List<(Size, Block)>()
   for step in plan.steps {
     block = put_in(edit carton, items[step.index], step, plan.style) else break
@@ -103,7 +104,7 @@ pub fn fill(
   number: Size,
 ) -> (Packing, List<Item>)? {
   plan = plan_for(items, number)
-  var carton = empty_carton(items, room, padding)
+  var carton = empty_carton(plan, items, room, padding)
   var places = List<Block?>.filled(items.size, none)
   var grams = 0
   for step in plan.steps {
@@ -122,9 +123,11 @@ pub fn fill(
   (try Packing.checked(packed, room, padding, places.filter_map(place => place)), rest)
 }
 
-fn empty_carton(items: [Item], room: Dimensions, padding: Padding) -> Loading {
+fn empty_carton(plan: Plan, items: [Item], room: Dimensions, padding: Padding) -> Loading {
   thinnest = items.map(each => each.size.shortest_side()).min() else 1
-  Loading(room, padding_for(items, padding), thinnest: thinnest)
+  var carton = Loading(room, padding_for(items, padding), thinnest: thinnest)
+  if plan.is_inset { carton.inset() }
+  carton
 }
 
 fn put_in(edit carton: Loading, next: Item, step: Step, style: Style) -> Block? {
@@ -132,7 +135,8 @@ fn put_in(edit carton: Loading, next: Item, step: Step, style: Style) -> Block? 
 }
 
 fn plan_for(items: [Item], number: Size) -> Plan {
-  if number < planned_tries { planned(items, number) } else { shuffled(items, number) }
+  plan = if number < planned_tries { planned(items, number) } else { shuffled(items, number) }
+  Plan { ..plan, is_inset: (number + 1) % tries_per_inset == 0 }
 }
 
 // Fragile items go last, so that they end up on top.

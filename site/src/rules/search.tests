@@ -115,13 +115,22 @@ test "padded proposals pass the check for groceries, and at the limits of size" 
     box(2000, 2000, 1000, is_upright: true),
     box(1900, 1900, 1000, is_upright: true, is_fragile: true),
   ]
-  expect make_try(extremes, Dimensions(2000, 2000, 2000), padding, number) is not none
+
+  // The first of these reaches from wall to wall, so only an inset try misses.
+  found = make_try(extremes, Dimensions(2000, 2000, 2000), padding, number)
+  expect (found is none) == (number % 4 == 3)
 }
 
 test "fragile items share the padding between them, to the last millimeter" {
   jars = List.filled(6, box(50, 50, 100, is_upright: true, is_fragile: true))
   expect is_packed(jars, Dimensions(190, 130, 100), padding: 10)
   expect not is_packed(jars, Dimensions(189, 130, 100), padding: 10)
+}
+
+test "an item is moved off the walls, if only then can it hold up a fragile one" {
+  (tin, jar) =
+    (box(75, 75, 90, is_upright: true), box(75, 75, 90, is_upright: true, is_fragile: true))
+  expect is_packed([tin, jar], Dimensions(115, 115, 180), padding: 20)
 }
 
 test "with nothing fragile, padding moves nothing" (
