@@ -219,7 +219,7 @@ fn Hunt.try_packing(edit self, part: Part, hope: Chance) {
   edit chances = @chances[part]
   at = chances.find_where(chance => chance.carton == hope.carton)
     else panic("it has no such chance")
-  if hope.tries == 0 and find_obstacle(items, room) is not none {
+  if hope.tries == 0 and find_obstacle(items, room, 0) is not none {
     chances.remove(at)
     return
   }

@@ -16,10 +16,10 @@ spec fn stands(reason: Impasse, job: Job) -> Bool {
   (cartons, parcels) = (job.cartons, job.rates.most_parcels)
   match reason {
     :too_large(large) =>
-      job.items.has(large) and cartons.all(each => not goes_in(large, each.inside))
+      job.items.has(large) and cartons.all(each => not goes_in(large, each.inside, 0))
     :too_dense(heavy) => job.items.has(heavy)
-      and cartons.any(each => goes_in(heavy, each.inside))
-      and cartons.all(each => not goes_in(heavy, each.inside) or heavy.grams > each.max_load)
+      and cartons.any(each => goes_in(heavy, each.inside, 0))
+      and cartons.all(each => not goes_in(heavy, each.inside, 0) or heavy.grams > each.max_load)
     :overweight(strongest) => cartons.has(strongest)
       and cartons.all(each => each.max_load <= strongest.max_load)
       and job.items.sum(each => each.grams) > parcels * strongest.max_load
@@ -41,7 +41,7 @@ pub fn find_impasse(job: Job) -> Impasse? {
   largest = try cartons.max_by(each => each.inside.volume())
   if job.items.first_where(single => not cartons.any(each => takes(each, single)))
       is some(awkward) {
-    is_held = cartons.any(each => goes_in(awkward, each.inside))
+    is_held = cartons.any(each => goes_in(awkward, each.inside, 0))
     return if is_held { :too_dense(awkward) } else { :too_large(awkward) }
   }
 
@@ -51,7 +51,7 @@ pub fn find_impasse(job: Job) -> Impasse? {
 }
 
 fn takes(candidate: Carton, single: Item) -> Bool {
-  goes_in(single, candidate.inside) and single.grams <= candidate.max_load
+  goes_in(single, candidate.inside, 0) and single.grams <= candidate.max_load
 }
 
 // A packer is never told that an order can't be sent when it could be, whole or split.

@@ -48,6 +48,11 @@ pub fn keeps_padding(items: [Item], room: Dimensions, padding: Padding, blocks: 
   true
 }
 
+// How far the item has to be from the walls.
+pub fn margin_of(single: Item, padding: Padding) -> Padding {
+  if single.is_fragile { padding } else { 0 }
+}
+
 // The padding that these items call for. With nothing fragile, the setting makes no difference.
 pub fn padding_for(items: [Item], setting: Padding) -> Padding {
   if items.any(each => each.is_fragile) { setting } else { 0 }

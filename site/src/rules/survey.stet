@@ -19,14 +19,14 @@ pub data Finding { carton: Carton, verdict: Verdict }
 pub spec fn is_true_of(finding: Finding, items: [Item]) -> Bool {
   carton = finding.carton
   is_light_enough = items.sum(each => each.grams) <= carton.max_load
-  may_have_room = is_unobstructed(items, carton.inside)
+  may_have_room = is_unobstructed(items, carton.inside, 0)
   match finding.verdict {
     :packed(found) => found.items == items and found.room == carton.inside and is_light_enough
     :not_found(tries) => is_light_enough
       and may_have_room
       and tries >= search.planned_tries
       and search.all_miss(items, carton.inside, 0, 0, tries)
-    :too_small(reason) => blocks_the_way(reason, items, carton.inside)
+    :too_small(reason) => blocks_the_way(reason, items, carton.inside, 0)
     :too_heavy => may_have_room and not is_light_enough
   }
 }
@@ -50,7 +50,7 @@ pub fn Survey.cartons(self) -> List<Carton> { @findings.map(finding => finding.c
 fn judge(items: [Item], candidate: Carton) -> Verdict {
   claim is_true_of(Finding { carton: candidate, verdict: result }, items)
 
-  if find_obstacle(items, candidate.inside) is some(reason) { return :too_small(reason) }
+  if find_obstacle(items, candidate.inside, 0) is some(reason) { return :too_small(reason) }
   if total_grams(items) > candidate.max_load { return :too_heavy }
   search_in(items, candidate, 0, search.planned_tries)
 }
@@ -283,7 +283,7 @@ pub proof fn too_small_is_certain(survey: Survey, finding: Finding, blocks: [Blo
   claim not is_arrangement(survey.items, finding.carton.inside, 0, blocks)
 
   if finding.verdict is :too_small(reason) {
-    obstacle.obstacle_leaves_no_packing(reason, survey.items, finding.carton.inside, blocks)
+    obstacle.obstacle_leaves_no_packing(reason, survey.items, finding.carton.inside, 0, blocks)
   }
 }
 

@@ -3,6 +3,7 @@ import ../rules/impasse { Impasse }
 import ../rules/item { Item, total_grams, total_volume }
 import ../rules/obstacle { Obstacle }
 import ../rules/order { Refusal, max_items }
+import ../rules/padding { Padding }
 import ../rules/split { Job, Split }
 import ../rules/survey { Finding, Verdict }
 import ./units
@@ -24,7 +25,7 @@ pub fn outcome_of(verdict: Verdict) -> Outcome {
 }
 
 // Why a carton isn't offered.
-pub fn reason_for(finding: Finding, items: [Item]) -> Text {
+pub fn reason_for(finding: Finding, items: [Item], padding: Padding) -> Text {
   match finding.verdict {
     :packed(_) => ""
     :not_found(tries) => "None of {tries.with_commas()} tries worked, but it may still fit."
@@ -32,16 +33,18 @@ pub fn reason_for(finding: Finding, items: [Item]) -> Text {
       (load, limit) = (units.weight(total_grams(items)), units.weight(finding.carton.max_load))
       "The items weigh {load}, and it carries {limit}."
     }
-    :too_small(reason) => describe(reason, items, finding.carton.inside.volume())
+    :too_small(reason) => describe(reason, items, finding.carton.inside.volume(), padding)
   }
 }
 
-fn describe(reason: Obstacle, items: [Item], capacity: Int) -> Text {
+fn describe(reason: Obstacle, items: [Item], capacity: Int, padding: Padding) -> Text {
+  padded = "with {units.length(padding)} of padding"
   match reason {
     :too_long(long) => "{long.name} won't go in square to the walls."
     :too_tall(tall) => "{tall.name} won't go in upright and square to the walls."
-    :clash(a, b) if a == b => "There's no room for two of {a.name}, square to the walls."
-    :clash(a, b) => "There's no room for both {a.name} and {b.name}, square to the walls."
+    :clash(a, b) => "There's no room for {pair_of(a, b)}, square to the walls."
+    :cramped(fragile) => "{fragile.name} won't go in {padded}, square to the walls."
+    :crowded(a, b) => "There's no room for {pair_of(a, b)} {padded}, square to the walls."
     :too_much => {
       (needed, held) = (units.liters(total_volume(items)), units.liters(capacity))
       if needed == held {
@@ -51,6 +54,10 @@ fn describe(reason: Obstacle, items: [Item], capacity: Int) -> Text {
       "The items need {needed}, and it holds {held}."
     }
   }
+}
+
+fn pair_of(a: Item, b: Item) -> Text {
+  if a == b { "two of {a.name}" } else { "both {a.name} and {b.name}" }
 }
 
 pub fn why_unsendable(reason: Impasse, job: Job) -> Text {
