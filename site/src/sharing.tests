@@ -31,6 +31,7 @@ const stock_changes: List<Change> = [
   Change { place: :stockroom, control: "cm³ per kg", typed: "6000" },
   Change { place: :stockroom, control: "Most parcels", typed: "2" },
   Change { place: :stockroom, control: "Cost of an extra parcel ($)", typed: "0.25" },
+  Change { place: :stockroom, control: "Padding (cm)", typed: "1.5" },
   Change { place: :stockroom, control: "Long is in stock" },
 ]
 

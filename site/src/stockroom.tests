@@ -1,4 +1,4 @@
-import test_tabs { BrowserTab, css, role }
+import test_tabs { BrowserTab, becomes_true, css, open_tab, role }
 import ./pages { catalog_before_splits, click_outside_dialog, line, open_with, trays }
 import ./rules/carton { standard_cartons }
 import ./rules/fixtures { box }
@@ -61,8 +61,9 @@ test "new rates change the charges, and a rate that makes no sense doesn't" {
 
 const most_parcels = "Most parcels"
 const extra_parcel = "Cost of an extra parcel ($)"
+const padding = "Padding (cm)"
 
-test "a setting for splits is saved if it's within its limits, and Reset takes it back" {
+test "a setting is saved if it's within its limits, and Reset takes it back" {
   (field, typed, kept) = each(
     (most_parcels, "1", "1"),
     (most_parcels, "6", "6"),
@@ -73,6 +74,12 @@ test "a setting for splits is saved if it's within its limits, and Reset takes i
     (extra_parcel, "99.99", "99.99"),
     (extra_parcel, "100", "1.00"),
     (extra_parcel, "-0.01", "1.00"),
+    (padding, "1.5", "1.5"),
+    (padding, "0.1", "0.1"),
+    (padding, "5", "5.0"),
+    (padding, "5.1", "0.0"),
+    (padding, "-1", "0.0"),
+    (padding, "1.55", "0.0"),
   )
   tab = open_stockroom()
   at_first = tab.value(field)
@@ -97,6 +104,25 @@ test "a catalog that was saved before there were splits loads, with their defaul
   expect not tab.screen().contains("0 L less air")
   tab.click("Cartons and rates")
   expect tab.value(most_parcels) == "4" and tab.value(extra_parcel) == "1.00"
+}
+
+test "a catalog that was saved before there was padding loads, with none" {
+  tab = open_with([line("Cube", 1, box(100, 100, 100, is_fragile: true))])
+  splits = `5000,"most_parcels":2,"extra_parcel":0.25}}`
+  tab.store(:local, "stock", catalog_before_splits.replace("5000}}", splits))
+  tab.reload()
+  expect tab.count(role(:alert)) == 0 and tab.is_visible("Use the A carton")
+  tab.click("Cartons and rates")
+  expect tab.value(most_parcels) == "2" and tab.value(padding) == "0.0"
+}
+
+test "the padding shows in a second tab, and changes what it offers" {
+  (first, second) = (open_stockroom(), open_tab("/"))
+  first.type(padding, "1.5")
+  first.press("enter")
+  expect becomes_true(1s, () => second.is_visible("Use the Family carton"))
+  second.click("Cartons and rates")
+  expect second.value(padding) == "1.5"
 }
 
 test "a carton of one's own is ranked with the rest, and can be removed" {
@@ -125,6 +151,7 @@ test "a saved catalog that breaks the rules is set aside" {
     ("650", "0"),
     (`"divisor":5000`, `"divisor":0`),
     (`"most_parcels":4`, `"most_parcels":7`),
+    (`"padding":0`, `"padding":51`),
   ] {
     tab.store(:local, "stock", saved)
     tab.reload()

@@ -131,7 +131,7 @@ pub proof fn no_split_hides_a_better_carton(
   blocks: [Block],
 ) {
   require known.findings.has(finding)
-    and is_arrangement(known.items, finding.carton.inside, 0, blocks)
+    and is_arrangement(known.items, finding.carton.inside, known.padding, blocks)
   require known.items.sum(each => each.grams) <= finding.carton.max_load
   claim (known.offers(rates).first() is some(best)
       and not is_better(finding.carton, best.carton, known.items, rates))

@@ -42,7 +42,7 @@ pub fn deal(job: Job, number: Size) -> List<List<Load>> {
 
 fn fill_each(items: [Item], job: Job, number: Size) -> List<Filled> {
   job.cartons.filter_map(each => {
-    (found, rest) = try search.fill(items, each.inside, 0, each.max_load, number)
+    (found, rest) = try search.fill(items, each.inside, job.rates.padding, each.max_load, number)
     Filled { load: Load { carton: each, packing: found }, rest }
   })
 }

@@ -124,7 +124,8 @@ fn Hunt.tidy(edit self) {
 
   best = @best else return
   loads = best.parcels.map(parcel => {
-    alone = search.find_packing(parcel.packing.items, parcel.carton.inside, 0, 0, planned_tries)
+    (items, room) = (parcel.packing.items, parcel.carton.inside)
+    alone = search.find_packing(items, room, @job.rates.padding, 0, planned_tries)
     Load { carton: parcel.carton, packing: alone else parcel.packing }
   })
 
@@ -219,12 +220,13 @@ fn Hunt.try_packing(edit self, part: Part, hope: Chance) {
   edit chances = @chances[part]
   at = chances.find_where(chance => chance.carton == hope.carton)
     else panic("it has no such chance")
-  if hope.tries == 0 and find_obstacle(items, room, 0) is not none {
+  if hope.tries == 0 and find_obstacle(items, room, @job.rates.padding) is not none {
     chances.remove(at)
     return
   }
 
   chances[at].tries += tries_at_once
-  chances[at].packing = search.find_packing(items, room, 0, hope.tries, chances[at].tries)
+  chances[at].packing =
+    search.find_packing(items, room, @job.rates.padding, hope.tries, chances[at].tries)
   if chances[at].tries % planned_tries == 0 { chances[at].next_round = @round + 1 }
 }

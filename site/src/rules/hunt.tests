@@ -3,13 +3,14 @@ import ./carton { Carton, standard_cartons }
 import ./fixtures { Centimeters, Sketch }
 import ./geometry { Dimensions }
 import ./item { Grams, Item }
+import ./padding { Padding }
 import ./samples { Product, surprise }
 import ./survey { Survey }
 import ./tariff { ParcelLimit, Tariff }
 
 // These three are a slow model, from the words of the rules.
 fn rank_alone(items: [Item], job: Job) -> Rank? {
-  offer = try Survey(items, job.cartons).offers(job.rates).first()
+  offer = try Survey(items, job.cartons, job.rates.padding).offers(job.rates).first()
   (offer.quote.cents, 1, offer.empty)
 }
 
@@ -80,6 +81,14 @@ test "no way of sharing six groceries or fewer does better" {
   expect splits >= 30
 }
 
+test "nor does any with padding" {
+  set_time_limit(120s)
+  seed = each(0..40)
+  rates = Tariff { padding: Padding(50 - seed) }
+  job = Job { items: some_groceries(seed, Size(seed % 5 + 2)), cartons: standard_cartons, rates }
+  expect rank_found(job) == best_of_all(job.items, rates.most_parcels, job)
+}
+
 type Few<T> = List<T> where 1 <= it.size <= 3
 type Hundreds = Int where 1 <= it <= 12
 data SmallCarton { length: Centimeters, width: Centimeters, height: Centimeters, load: Hundreds }
@@ -89,6 +98,7 @@ test "nor of sharing any few items among any few cartons" (
   sizes: Few<SmallCarton>,
   most_parcels: ParcelLimit,
   is_free: Bool,
+  padding: Padding,
 ) {
   var items = List<Item>(), cartons = List<Carton>()
   for i, (sketch, hundreds, is_twice) in kinds {
@@ -103,8 +113,12 @@ test "nor of sharing any few items among any few cartons" (
 
   // When parcels are free, there are many ties.
   rates = if is_free { Tariff { per_parcel: 0.00, extra_parcel: 0.00 } } else { Tariff {} }
-  job = Job { items, cartons, rates: Tariff { ..rates, most_parcels } }
-  expect rank_found(job) == best_of_all(items, most_parcels, job)
+
+  // These cartons are 8 cm long at most, so they get a fifth of the padding.
+  for scaled in [0, padding / 5] {
+    job = Job { items, cartons, rates: Tariff { ..rates, most_parcels, padding: scaled } }
+    expect rank_found(job) == best_of_all(items, most_parcels, job)
+  }
 }
 
 fn job_for(items: [Item], most_parcels: ParcelLimit = 4) -> Job {
@@ -133,6 +147,12 @@ fn is_as_good(found: Rank?, other: Rank?) -> Bool {
 
 test "a larger order of groceries does at least as well as moving any one line" {
   job = job_for(surprise(each(0..100)).items())
+  expect is_as_good(rank_found(job), best_line_move(job))
+}
+
+test "so does one with padding" {
+  seed = each(0..30)
+  job = Job { ..job_for(surprise(seed).items()), rates: Tariff { padding: Padding(5 + seed) } }
   expect is_as_good(rank_found(job), best_line_move(job))
 }
 
@@ -186,7 +206,7 @@ test "a parcel is packed as it would be by itself, and not as the search first p
   job = Job { items, cartons: standard_cartons, rates: Tariff { extra_parcel: 0.00 } }
   best = first_look(job).best else panic("it isn't split")
   for parcel in best.parcels {
-    expect Survey(parcel.packing.items, [parcel.carton]).offers(job.rates) == [parcel]
+    expect Survey(parcel.packing.items, [parcel.carton], 0).offers(job.rates) == [parcel]
   }
 }
 

@@ -2,6 +2,7 @@
 import ./carton { Carton }
 import ./item { Item, total_grams, total_volume }
 import ./obstacle { goes_in }
+import ./padding { Padding }
 import ./split { Job, Load, parcels_add_up, sends }
 import ./volume
 
@@ -10,6 +11,7 @@ pub type Impasse =
   | too_dense(Item)  // Those that it goes in can't carry it.
   | overweight(strongest: Carton)
   | oversize(largest: Carton)
+  | cramped(Item)  // Some carton takes it, but none that has room for its padding.
 
 // Whether the reason is true.
 spec fn stands(reason: Impasse, job: Job) -> Bool {
@@ -26,6 +28,12 @@ spec fn stands(reason: Impasse, job: Job) -> Bool {
     :oversize(largest) => cartons.has(largest)
       and cartons.all(each => each.inside.volume() <= largest.inside.volume())
       and job.items.sum(each => each.size.volume()) > parcels * largest.inside.volume()
+    :cramped(fragile) => job.items.has(fragile)
+      and cartons.any(each => goes_in(fragile, each.inside, 0) and fragile.grams <= each.max_load)
+      and cartons.all(
+        each => not goes_in(fragile, each.inside, job.rates.padding)
+          or fragile.grams > each.max_load
+      )
   }
 }
 
@@ -36,22 +44,30 @@ pub fn find_impasse(job: Job) -> Impasse? {
     every reason: Impasse { not stands(reason, job) }
   }
 
+  // The padding is blamed only if there's no other reason.
+  claim if result is :cramped(_) {
+    every reason: Impasse { reason is :cramped(_) or not stands(reason, job) }
+  }
+
   (cartons, parcels) = (job.cartons, job.rates.most_parcels)
   strongest = try cartons.max_by(each => each.max_load)
   largest = try cartons.max_by(each => each.inside.volume())
-  if job.items.first_where(single => not cartons.any(each => takes(each, single)))
-      is some(awkward) {
+  if find_untaken(job, 0) is some(awkward) {
     is_held = cartons.any(each => goes_in(awkward, each.inside, 0))
     return if is_held { :too_dense(awkward) } else { :too_large(awkward) }
   }
 
   if total_grams(job.items) > parcels * strongest.max_load { return :overweight(strongest) }
   if total_volume(job.items) > parcels * largest.inside.volume() { return :oversize(largest) }
-  none
+  :cramped(try find_untaken(job, job.rates.padding))
 }
 
-fn takes(candidate: Carton, single: Item) -> Bool {
-  goes_in(single, candidate.inside, 0) and single.grams <= candidate.max_load
+fn find_untaken(job: Job, padding: Padding) -> Item? {
+  job.items.first_where(single => not job.cartons.any(each => takes(each, single, padding)))
+}
+
+fn takes(candidate: Carton, single: Item, padding: Padding) -> Bool {
+  goes_in(single, candidate.inside, padding) and single.grams <= candidate.max_load
 }
 
 // A packer is never told that an order can't be sent when it could be, whole or split.
@@ -66,10 +82,13 @@ pub proof fn impasse_is_certain(job: Job, loads: [Load]) {
   }
 
   prove every load in loads {
-    every single in load.packing.items { takes(load.carton, single) }
+    every single in load.packing.items { takes(load.carton, single, job.rates.padding) }
   }
 
-  prove every single in job.items { job.cartons.any(each => takes(each, single)) }
+  prove every single in job.items {
+    job.cartons.any(each => takes(each, single, job.rates.padding))
+  }
+
   if find_impasse(job) is :overweight(strongest) {
     prove loads.sum(load => load.grams()) <= loads.size * strongest.max_load
   }

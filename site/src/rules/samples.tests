@@ -4,7 +4,7 @@ import ./tariff { Tariff }
 
 test "every made-up order goes into some standard carton" {
   for sample in Sample.all {
-    expect not Survey(sample.order().items(), standard_cartons).offers(Tariff {}).is_empty()
+    expect not Survey(sample.order().items(), standard_cartons, 0).offers(Tariff {}).is_empty()
   }
 }
 

@@ -36,7 +36,8 @@ spec fn is_sound(used: Carton, found: Packing, job: Job) -> Bool {
   job.cartons.has(used)
     and found.items.size > 0
     and found.room == used.inside
-    and keeps_rules(found.items, used.inside, 0, found.blocks)
+    and found.padding == job.rates.padding
+    and keeps_rules(found.items, used.inside, job.rates.padding, found.blocks)
     and found.items.sum(each => each.grams) <= used.max_load
 }
 
@@ -72,6 +73,7 @@ fn Load.suits(self, job: Job) -> Bool {
   job.cartons.has(@carton)
     and not @packing.items.is_empty()
     and @packing.room == @carton.inside
+    and @packing.padding == job.rates.padding
     and total_grams(@packing.items) <= @carton.max_load
 }
 

@@ -48,3 +48,8 @@ test "a split has from two parcels up to the most that are allowed" {
   made = Split.checked(job_of(List.filled(count, can)), List.filled(count, load(mini, [can])))
   expect (made is not none) == (2 <= count <= 4)
 }
+
+test "a parcel that was packed for another padding is refused" {
+  job = Job { ..job_of([can, bar]), rates: Tariff { padding: 5 } }
+  expect Split.checked(job, [load(mini, [can]), load(shoebox, [bar])]) is none
+}

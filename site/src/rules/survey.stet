@@ -4,6 +4,7 @@ import ./geometry { Block }
 import ./item { Item, total_grams, total_volume }
 import ./obstacle { Obstacle, blocks_the_way, find_obstacle, is_unobstructed }
 import ./packing { Packing, is_arrangement, keeps_rules }
+import ./padding { Padding }
 import ./search
 import ./tariff { Quote, Tariff, covers }
 import ./volume
@@ -16,54 +17,64 @@ pub type Verdict =
 
 pub data Finding { carton: Carton, verdict: Verdict }
 
-pub spec fn is_true_of(finding: Finding, items: [Item]) -> Bool {
+pub spec fn is_true_of(finding: Finding, items: [Item], padding: Padding) -> Bool {
   carton = finding.carton
   is_light_enough = items.sum(each => each.grams) <= carton.max_load
-  may_have_room = is_unobstructed(items, carton.inside, 0)
+  may_have_room = is_unobstructed(items, carton.inside, padding)
   match finding.verdict {
-    :packed(found) => found.items == items and found.room == carton.inside and is_light_enough
+    :packed(found) => found.items == items
+      and found.room == carton.inside
+      and found.padding == padding
+      and is_light_enough
     :not_found(tries) => is_light_enough
       and may_have_room
       and tries >= search.planned_tries
-      and search.all_miss(items, carton.inside, 0, 0, tries)
-    :too_small(reason) => blocks_the_way(reason, items, carton.inside, 0)
+      and search.all_miss(items, carton.inside, padding, 0, tries)
+    :too_small(reason) => blocks_the_way(reason, items, carton.inside, padding)
     :too_heavy => may_have_room and not is_light_enough
   }
 }
 
-pub type Survey { pub readonly items: List<Item>, pub readonly findings: List<Finding> }
-  claim every finding in @findings { finding.carton.is_stocked and is_true_of(finding, @items) }
+pub type Survey {
+  pub readonly items: List<Item>,
+  pub readonly padding: Padding,
+  pub readonly findings: List<Finding>,
+}
+  claim every finding in @findings {
+    finding.carton.is_stocked and is_true_of(finding, @items, @padding)
+  }
 
-pub fn Survey.new(items: [Item], cartons: [Carton]) -> Survey {
-  claim result.items == items
+pub fn Survey.new(items: [Item], cartons: [Carton], padding: Padding) -> Survey {
+  claim result.items == items and result.padding == padding
   claim result.cartons() == cartons.filter(each => each.is_stocked)
 
   stocked = cartons.filter(each => each.is_stocked)
   Survey {
     items,
-    findings: stocked.map(each => Finding { carton: each, verdict: judge(items, each) }),
+    padding,
+    findings: stocked.map(each => Finding { carton: each, verdict: judge(items, each, padding) }),
   }
 }
 
 pub fn Survey.cartons(self) -> List<Carton> { @findings.map(finding => finding.carton) }
 
-fn judge(items: [Item], candidate: Carton) -> Verdict {
-  claim is_true_of(Finding { carton: candidate, verdict: result }, items)
+fn judge(items: [Item], candidate: Carton, padding: Padding) -> Verdict {
+  claim is_true_of(Finding { carton: candidate, verdict: result }, items, padding)
 
-  if find_obstacle(items, candidate.inside, 0) is some(reason) { return :too_small(reason) }
+  if find_obstacle(items, candidate.inside, padding) is some(reason) { return :too_small(reason) }
   if total_grams(items) > candidate.max_load { return :too_heavy }
-  search_in(items, candidate, 0, search.planned_tries)
+  search_in(items, candidate, padding, 0, search.planned_tries)
 }
 
-fn search_in(items: [Item], candidate: Carton, from: Size, to: Size) -> Verdict {
-  found = search.find_packing(items, candidate.inside, 0, from, to) else return :not_found(to)
+fn search_in(items: [Item], candidate: Carton, padding: Padding, from: Size, to: Size) -> Verdict {
+  found = search.find_packing(items, candidate.inside, padding, from, to) else return :not_found(to)
   :packed(found)
 }
 
 // Makes more tries in one carton, if it's still in doubt.
 pub fn Survey.search_further(edit self, position: Size, more_tries: Size) {
   require position < @findings.size
-  claim @items == old @items and @cartons() == old @cartons()
+  claim @items == old @items and @padding == old @padding and @cartons() == old @cartons()
   claim every i, before in old @findings {
     if i != position or before.verdict is not :not_found(_) { @findings[i] == before }
   }
@@ -71,7 +82,7 @@ pub fn Survey.search_further(edit self, position: Size, more_tries: Size) {
   // The carton is packed if any of the next tries works, and otherwise they're all counted.
   claim if old @findings[position].verdict is :not_found(made) {
     after = @findings[position]
-    if search.all_miss(@items, after.carton.inside, 0, made, made + more_tries) {
+    if search.all_miss(@items, after.carton.inside, @padding, made, made + more_tries) {
       after.verdict is :not_found(counted) and counted == made + more_tries
     } else {
       after.verdict is :packed(_)
@@ -79,21 +90,24 @@ pub fn Survey.search_further(edit self, position: Size, more_tries: Size) {
   }
 
   :not_found(tries) = @findings[position].verdict else return
-  verdict = search_in(@items, @findings[position].carton, tries, tries + more_tries)
+  verdict = search_in(@items, @findings[position].carton, @padding, tries, tries + more_tries)
   @findings[position].verdict = verdict
 }
 
-// Whether the two are about the very same items and cartons, down to each size, weight and mark.
+// Whether the two are about the very same items, cartons and padding, down to each size and mark.
 pub fn Survey.has_subject_of(self, other: Survey) -> Bool {
-  @items == other.items and @cartons() == other.cartons()
+  @items == other.items and @padding == other.padding and @cartons() == other.cartons()
 }
 
-// What a harder search has found counts only while the items and cartons are the same.
+// What a harder search has found counts only while the items, cartons and padding are the same.
 pub fn best_known(first_look: Survey, closer_look: Survey?) -> Survey {
   claim result.items == first_look.items and result.cartons() == first_look.cartons()
+  claim result.padding == first_look.padding
   claim result == first_look or closer_look == result
   claim if closer_look is some(closer) {
-    if closer.items == first_look.items and closer.cartons() == first_look.cartons() {
+    if closer.items == first_look.items
+        and closer.padding == first_look.padding
+        and closer.cartons() == first_look.cartons() {
       result == closer
     }
   }
@@ -101,7 +115,7 @@ pub fn best_known(first_look: Survey, closer_look: Survey?) -> Survey {
   // A packing that was found for an earlier order is never shown, unless it suits this one too.
   claim every finding in result.findings {
     if finding.verdict is :packed(found) {
-      keeps_rules(first_look.items, finding.carton.inside, 0, found.blocks)
+      keeps_rules(first_look.items, finding.carton.inside, first_look.padding, found.blocks)
     }
   }
 
@@ -160,8 +174,9 @@ pub fn Survey.offers(self, rates: Tariff) -> List<Offer> {
     @findings.filter(finding => finding.verdict is :packed(_)).map(finding => finding.carton),
   )
   claim every offer in result {
-    keeps_rules(@items, offer.carton.inside, 0, offer.packing.blocks)
+    keeps_rules(@items, offer.carton.inside, @padding, offer.packing.blocks)
       and offer.packing.items == @items
+      and offer.packing.padding == @padding
       and offer.carton.is_stocked
       and @items.sum(each => each.grams) <= offer.carton.max_load
       and offer.quote == quote_for(@items, offer.carton, rates)
@@ -280,10 +295,12 @@ fn Prospect.would_beat(self, offer: Offer) -> Bool {
 // A packer is never told that a carton is too small when the order could be packed in it.
 pub proof fn too_small_is_certain(survey: Survey, finding: Finding, blocks: [Block]) {
   require survey.findings.has(finding) and finding.verdict is :too_small(_)
-  claim not is_arrangement(survey.items, finding.carton.inside, 0, blocks)
+  claim not is_arrangement(survey.items, finding.carton.inside, survey.padding, blocks)
 
   if finding.verdict is :too_small(reason) {
-    obstacle.obstacle_leaves_no_packing(reason, survey.items, finding.carton.inside, 0, blocks)
+    obstacle.obstacle_leaves_no_packing(
+      reason, survey.items, finding.carton.inside, survey.padding, blocks,
+    )
   }
 }
 
@@ -316,7 +333,7 @@ pub proof fn no_better_carton_goes_unmentioned(
   blocks: [Block],
 ) {
   require survey.findings.has(finding)
-  require is_arrangement(survey.items, finding.carton.inside, 0, blocks)
+  require is_arrangement(survey.items, finding.carton.inside, survey.padding, blocks)
   require survey.items.sum(each => each.grams) <= finding.carton.max_load
   claim (survey.offers(rates).first() is some(best)
       and not is_better(finding.carton, best.carton, survey.items, rates))

@@ -7,7 +7,7 @@ fn carton_of(name: Str, length: Side, width: Side, height: Side) -> Carton {
 }
 
 fn names_offered(items: [Item], cartons: [Carton]) -> List<Text> {
-  Survey(items, cartons).offers(Tariff {}).map(offer => offer.carton.name)
+  Survey(items, cartons, 0).offers(Tariff {}).map(offer => offer.carton.name)
 }
 
 test "a quote counts the carton's own weight and the thickness of its walls" {
@@ -28,18 +28,19 @@ test "the charge ranks first, and the empty space breaks ties" {
 
 test "a carton that's out of stock isn't tried" {
   cartons = [Carton { ..carton_of("A", 100, 100, 100), is_stocked: false }]
-  expect Survey([box(50, 50, 50)], cartons).findings.is_empty()
+  expect Survey([box(50, 50, 50)], cartons, 0).findings.is_empty()
 }
 
 test "a carton takes its full load, and not a gram more" {
   cartons = [carton_of("A", 100, 100, 100)]
   expect names_offered([box(50, 50, 50, grams: 5000)], cartons) == ["A"]
-  expect Survey([box(50, 50, 50, grams: 5001)], cartons).findings[0].verdict == :too_heavy
+  expect Survey([box(50, 50, 50, grams: 5001)], cartons, 0).findings[0].verdict == :too_heavy
 }
 
 test "a carton that only the search gave up on isn't called too small" {
   eggs = box(100, 100, 50, is_upright: true, is_fragile: true)
-  var survey = Survey([eggs, eggs], [carton_of("A", 100, 100, 100), carton_of("B", 100, 100, 99)])
+  var survey =
+    Survey([eggs, eggs], [carton_of("A", 100, 100, 100), carton_of("B", 100, 100, 99)], 0)
   survey.search_further(0, 30)
   survey.search_further(1, 30)
   expect survey.findings.map(finding => finding.verdict)
@@ -49,13 +50,13 @@ test "a carton that only the search gave up on isn't called too small" {
 test "of two cartons in doubt at one charge the fuller is named, unless an offer is as good" {
   eggs = box(100, 100, 50, is_upright: true, is_fragile: true)
   doubtful = [carton_of("roomy", 110, 110, 110), carton_of("snug", 100, 100, 100)]
-  survey = Survey([eggs, eggs], doubtful + [carton_of("wide", 200, 100, 51)])
+  survey = Survey([eggs, eggs], doubtful + [carton_of("wide", 200, 100, 51)], 0)
   expect survey.prospects(Tariff {}).map(each => (each.carton.name, each.cents))
     == [("snug", 395), ("roomy", 395)]
   expect survey.contender(Tariff {})?.carton.name == "snug"
 
   // This one has just the charge and the volume of the snug one.
-  tied = Survey([eggs, eggs], doubtful + [carton_of("wide", 200, 100, 50)])
+  tied = Survey([eggs, eggs], doubtful + [carton_of("wide", 200, 100, 50)], 0)
   expect tied.contender(Tariff {}) is none
 }
 
@@ -70,7 +71,7 @@ test "a search that's made a few tries at a time skips none of them" {
 
   expect first_hit >= search.planned_tries
 
-  var survey = Survey(items, [mini])
+  var survey = Survey(items, [mini], 0)
   var made = search.planned_tries
   while made <= first_hit {
     expect survey.findings[0].verdict == :not_found(made)

@@ -1,6 +1,7 @@
 // What a carrier charges. It bills for a parcel's weight or for its bulk, whichever comes to more,
 // in whole steps of half a kilogram.
 import json { Json }
+import ./padding { Padding }
 
 pub const step_grams = 500
 
@@ -20,6 +21,8 @@ pub data Tariff {
   // counts in choosing, but is in no charge.
   most_parcels: ParcelLimit = 4,
   extra_parcel: ParcelCost = 1.00,
+  // The room that the center leaves round a fragile item. It's in no charge either.
+  padding: Padding = 0,
 }
 
 pub Tariff is Json

@@ -1,6 +1,7 @@
 // The cartons and the rates, which are saved in the browser.
 import storage
 import ../rules/carton { Carton }
+import ../rules/padding { Padding }
 import ../rules/stock { Stock }
 import ../rules/tariff { Divisor, ParcelCost, ParcelLimit, Price }
 
@@ -24,5 +25,6 @@ pub fn set_per_step(price: Price) { @store.change(it => it.rates.per_step = pric
 pub fn set_divisor(divisor: Divisor) { @store.change(it => it.rates.divisor = divisor) }
 pub fn set_most_parcels(limit: ParcelLimit) { @store.change(it => it.rates.most_parcels = limit) }
 pub fn set_extra_parcel(cost: ParcelCost) { @store.change(it => it.rates.extra_parcel = cost) }
+pub fn set_padding(padding: Padding) { @store.change(it => it.rates.padding = padding) }
 
 pub fn reset() { @store.set(Stock.standard()) }

@@ -2,8 +2,10 @@
 import ../rules/choice { doubt_to_name, job_for, may_split, rank_to_beat, recommended_split }
 import ../rules/hunt { Hunt }
 import ../rules/impasse { find_impasse }
+import ../rules/padding { padding_for }
 import ../rules/split { Job, Split }
 import ../rules/survey { Survey, best_known }
+import ../rules/tariff { Tariff }
 import ./depot
 import ./desk
 
@@ -17,7 +19,11 @@ const tries_per_round = 5
 // Each of these is as much work as the first look for a split.
 const hunt_rounds = 20
 
-live first_look = Survey(desk.order.items(), depot.cartons)
+// With nothing fragile this is 0, so a change of the setting loses nothing that has been found.
+live padding = padding_for(desk.order.items(), depot.rates.padding)
+live rates = Tariff { ..depot.rates, padding: @padding }
+
+live first_look = Survey(desk.order.items(), depot.cartons, @padding)
 
 // What a harder search has found, perhaps for an earlier order.
 var closer_look: Survey? = none
@@ -28,15 +34,15 @@ pub live survey = best_known(@first_look, @closer_look)
 tested claim @survey.items == desk.order.items()
 tested claim @survey.cartons() == depot.cartons.filter(carton => carton.is_stocked)
 
-pub live offers = @survey.offers(depot.rates)
-pub live prospects = @survey.prospects(depot.rates)
+pub live offers = @survey.offers(@rates)
+pub live prospects = @survey.prospects(@rates)
 
-pub live job = job_for(@survey, depot.rates)
+pub live job = job_for(@survey, @rates)
 
 // Where nothing may be split, the table's reasons say all that there is to say.
-pub live impasse = if depot.rates.most_parcels > 1 { find_impasse(@job) } else { none }
+pub live impasse = if @rates.most_parcels > 1 { find_impasse(@job) } else { none }
 
-live is_worth_hunting = @impasse is none and may_split(@survey, depot.rates)
+live is_worth_hunting = @impasse is none and may_split(@survey, @rates)
 
 // The search for a split, and what it had found when it last came to an end. For a moment after a
 // change, both are still about the earlier job.
@@ -45,9 +51,15 @@ data Outcome { job: Job, best: Split?, has_doubts: Bool }
 var outcome: Outcome? = none
 
 pub live is_looking = @is_worth_hunting and @outcome?.job != @job
-pub live split = recommended_split(@survey, depot.rates, @outcome?.best)
+pub live split = recommended_split(@survey, @rates, @outcome?.best)
 pub live is_split_in_doubt = @is_worth_hunting and not @is_looking and @outcome?.has_doubts == true
-pub live contender = doubt_to_name(@survey, depot.rates, @split, @is_looking)
+pub live contender = doubt_to_name(@survey, @rates, @split, @is_looking)
+
+// After every event, all that's offered has the padding that the setting now asks for.
+tested claim (@offers + (@split?.parcels else [])).all(offer => {
+  offer.packing.padding == depot.rates.padding
+    or not offer.packing.items.any(each => each.is_fragile)
+})
 
 // The notice goes with the finalists, unless a single carton leads and none in doubt could beat it.
 pub live are_doubts_first = @contender is not none or @split is not none or @offers.is_empty()
@@ -57,7 +69,7 @@ task look_for_split {
   restart on @job
 
   @outcome = none
-  @hunt = Hunt(@job, rank_to_beat(@survey, depot.rates))
+  @hunt = Hunt(@job, rank_to_beat(@survey, @rates))
   await finish_round()
 }
 

@@ -31,7 +31,7 @@ fn row_for(finding: Finding) -> Row {
     name: finding.carton.name,
     inside: finding.carton.inside,
     outcome,
-    reason: wording.reason_for(finding, items, 0),
+    reason: wording.reason_for(finding, items, results.survey.padding),
     cents: if outcome is :fits | :not_found { quote.cents } else { none },
     empty: if outcome == :fits { empty_space(items, finding.carton) } else { none },
   }

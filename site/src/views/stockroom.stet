@@ -2,6 +2,7 @@
 import icons { Icon }
 import widgets/dialog
 import ../rules/carton { Carton }
+import ../rules/padding { Padding }
 import ../state/depot
 import ./carton_form { CartonForm }
 import ./glyph { CartonGlyph }
@@ -22,6 +23,7 @@ pub view Stockroom(on.close) {
     </header>
     <Rates/>
     <Splitting/>
+    <Fragile/>
     <section>
       <h3>"Cartons in stock"</h3>
       <ul tabindex="-1">
@@ -113,6 +115,28 @@ view Splitting() {
     </div>
     <p class="muted">
       "The cost stands for the packer's time. It counts in choosing, but is in no charge or saving."
+    </p>
+  </section>
+}
+
+type Tenths = Decimal(1)
+type PaddingEntry = Tenths where 0.0 <= it <= 5.0, "Enter a length from 0 to 5 cm."
+
+view Fragile() {
+  <section>
+    <h3>"Fragile items"</h3>
+    <div class="fields">
+      <label>
+        "Padding (cm)"
+        <input
+          inputmode="decimal"
+          value={PaddingEntry(Tenths.units(depot.rates.padding))}
+          on.change={depot.set_padding(Padding(value.units))}
+        />
+      </label>
+    </div>
+    <p class="muted">
+      "A fragile item is kept this far from the walls, and from the items beside it."
     </p>
   </section>
 }

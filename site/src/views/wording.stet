@@ -68,6 +68,10 @@ pub fn why_unsendable(reason: Impasse, job: Job) -> Text {
       "{large.name} won't go in any stocked carton, {how} to the walls."
     }
     :too_dense(heavy) => "{heavy.name} weighs {units.weight(heavy.grams)}, and no stocked carton that holds it can carry that."
+    :cramped(fragile) => {
+      room = "room for it with {units.length(job.rates.padding)} of padding"
+      "No stocked carton that can carry {fragile.name} has {room}, square to the walls."
+    }
     :overweight(strongest) => {
       load = units.weight(total_grams(job.items))
       limit = units.weight(parcels * strongest.max_load)
