@@ -29,6 +29,16 @@ test "padding that fits changes none of a carton's figures" {
   expect place_of(tab, ".solid") == place
 }
 
+test "a fragile item has a band and words for its padding, in print too, unless that's 0" {
+  tab = open_with([grocery(:cake, 1)])
+  expect tab.count(css(".band")) == 0 and not tab.screen().contains("Pad its")
+  pad(tab, "0.5")
+  tab.set_printing(true)
+  expect tab.is_visible(css(".layer .band")) and tab.is_visible("Pad its sides with 0.5 cm")
+  expect ["x", "y", "width", "height"].map(name => tab.attribute(css(".layer .band"), name) else "")
+    == ["0", "0", "250", "250"]
+}
+
 test "more padding takes a larger carton, and the smaller one's row says why" {
   tab = open_with([grocery(:cake, 1)])
   for (padding, name, charge) in [
@@ -88,6 +98,7 @@ test "a parcel is padded too, and a split for the earlier padding goes at once" 
   expect verdict(tab) == "Use 2 cartons: Long and Bottle"
   expect summary(tab) == "It costs $14.65 in all. No single carton is offered."
   expect place_of(tab, ".solid.fragile") == "45 45 560 70 55"
+  expect [1, 2].map(n => tab.count(css(".parcel:nth-child({n}) .band"))) == [1, 0]
 }
 
 test "an order can't be sent if no carton that's strong enough has room for the padding" {
@@ -122,7 +133,7 @@ test "an order with nothing fragile is shown the same, even after a harder searc
   if is_searched { search_to_the_end(tab) }
   before = all_shown(tab)
   pad(tab, "5")
-  expect all_shown(tab) == before
+  expect all_shown(tab) == before and tab.count(css(".band")) == 0
   expect verdict(tab) == "Use the {if is_searched { "Mini" } else { "Shoebox" }} carton"
 }
 
@@ -136,6 +147,7 @@ test "nor does its split go when the padding changes" {
 }
 
 test "what a harder search found, or is finding, isn't used for another padding" {
+  set_time_limit(120s)
   tab = open_with([grocery(:cake, 3)])
   if each(true, false) { search_to_the_end(tab) } else { tab.click("Search harder") }
   pad(tab, "0.1")

@@ -1,5 +1,6 @@
 // The brief's rules are about the packing that's shown. These tests read it off the page, and judge
 // it with arithmetic of their own, so that they share no mistake with the rules or the views.
+import json
 import test_tabs { BrowserTab, becomes_true, css }
 import ./pages { grocery, line, open_with, variables, verdict }
 import ./rules/carton { standard_cartons }
@@ -7,8 +8,10 @@ import ./rules/fixtures { box }
 import ./rules/geometry { Dimensions, Side }
 import ./rules/item { Item }
 import ./rules/order { Line }
+import ./rules/padding { Padding }
 import ./rules/puzzles { puzzle }
 import ./rules/samples { Sample, surprise }
+import ./rules/stock { Stock }
 
 with test_tabs
 
@@ -85,6 +88,30 @@ fn expect_rules_kept(solids: [Solid], legend: Legend, room: [Int]) {
   }
 }
 
+// It's judged by the setting as it was saved, and not by what the page says of it.
+fn padding_saved(tab: BrowserTab) -> Int {
+  saved = tab.stored(:local, "stock") else return 0
+  json.decode<Stock>(saved).rates.padding
+}
+
+fn with_band(solid: Solid, padding: Int) -> Solid {
+  at = [solid.at[0] - padding, solid.at[1] - padding, solid.at[2]]
+  sides = [solid.sides[0] + 2 * padding, solid.sides[1] + 2 * padding, solid.sides[2]]
+  Solid { ..solid, at, sides }
+}
+
+fn expect_room_for_padding(solids: [Solid], legend: Legend, room: [Int], padding: Int) {
+  for solid in solids {
+    if not legend[solid.letter].item.is_fragile { continue }
+    padded = with_band(solid, padding)
+    for axis in 0..2 {
+      expect padded.at[axis] >= 0 and padded.end(axis) <= room[axis]
+    }
+
+    expect solids.filter(other => shadow(padded, other) * shared(padded, other, 2) > 0) == [solid]
+  }
+}
+
 // The layers' pictures, in the sheet and on a single carton's card, have to show the model's items.
 fn expect_layers_match(tab: BrowserTab, sheet: Str, solids: [Solid], legend: Legend, room: [Int]) {
   var done = 0
@@ -99,7 +126,11 @@ fn expect_layers_match(tab: BrowserTab, sheet: Str, solids: [Solid], legend: Leg
     layer = solids[done..done + tab.count(css("{card} .piece"))]
     var plans: List<Text> = ["{card} .plan"]
     if is_single { plans.push("[aria-selected=true] .plan:nth-child({number})") }
+    padding = padding_saved(tab)
+    padded = layer.filter(solid => padding > 0 and legend[solid.letter].item.is_fragile)
     for plan in plans {
+      expect read_rectangles(tab, plan, "band")
+        == padded.map(solid => with_band(solid, padding).footprint())
       expect read_rectangles(tab, plan, "piece") == layer.map(solid => solid.footprint())
       expect tab.count(css("{plan} .earlier")) == done
     }
@@ -141,13 +172,17 @@ fn expect_letters_on_items(tab: BrowserTab, card: Str, layer: [Solid]) {
   }
 }
 
+fn centimeters(millimeters: Int) -> Text {
+  tenths = if millimeters % 10 == 0 { "" } else { ".{millimeters % 10}" }
+  "{millimeters / 10}{tenths} cm"
+}
+
 fn expect_instructions(tab: BrowserTab, card: Str, layer: [Solid], all: [Solid], legend: Legend) {
   var counts = Map<(Text, Text), Int>()
   for solid in layer {
     height = solid.sides[2]
-    tenths = if height % 10 == 0 { "" } else { ".{height % 10}" }
     is_tipped = height != legend[solid.letter].item.size.height
-    pose = if is_tipped { "Tipped to {height / 10}{tenths} cm high" } else { "Right way up" }
+    pose = if is_tipped { "Tipped to {centimeters(height)} high" } else { "Right way up" }
     below = legend.keys().filter(letter => under(solid, all).any(other => other.letter == letter))
     how = if below.is_empty() { pose } else { "{pose}, on {below.join(" + ")}" }
     counts.get_or_insert((solid.letter, how), 0) += 1
@@ -163,8 +198,14 @@ fn expect_instructions(tab: BrowserTab, card: Str, layer: [Solid], all: [Solid],
     expect tab.texts(css("{card} .instructions {part}")) == expected.map(row => row[column])
   }
 
-  expect tab.texts(css("{card} .instructions li:has(.fragile) .tag"))
-    == expected.map(row => row[0]).filter(letter => legend[letter].item.is_fragile)
+  fragile = expected.map(row => row[0]).filter(letter => legend[letter].item.is_fragile)
+  expect tab.texts(css("{card} .instructions li:has(.fragile) .tag")) == fragile
+
+  padding = padding_saved(tab)
+  padded = fragile.filter(_ => padding > 0)
+  expect tab.texts(css("{card} .instructions li:has(.padding) .tag")) == padded
+  expect tab.texts(css("{card} .padding"))
+    == padded.map(_ => "Pad its sides with {centimeters(padding)}")
 }
 
 fn offered(tab: BrowserTab) -> List<Text> { tab.texts(css("tr:has(.link) .carton b")) }
@@ -179,6 +220,7 @@ fn inspect(tab: BrowserTab, lines: [Line], name: Str) {
   (solids, legend) = (read_model(tab, ".sheet"), read_legend(tab, lines))
   expect_each_item_once(solids, legend)
   expect_rules_kept(solids, legend, room)
+  expect_room_for_padding(solids, legend, room, padding_saved(tab))
   expect_layers_match(tab, ".sheet", solids, legend, room)
 }
 
@@ -187,8 +229,8 @@ fn cents_shown(tab: BrowserTab, selector: Str) -> Int {
 }
 
 // The charges are worked out at the standard rates.
-fn inspect_split(lines: [Line]) {
-  tab = open_with(lines)
+fn inspect_split(lines: [Line], stock: Stock? = none) {
+  tab = open_with(lines, stock: stock)
   heading = verdict(tab)
   (legend, names) = (read_legend(tab, lines), tab.texts(css(".shipment .identity b")))
   expect heading.starts_with("Use {names.size} cartons") and tab.count(css(".parcel")) == names.size
@@ -200,6 +242,7 @@ fn inspect_split(lines: [Line]) {
     (room, solids) = (sides_of(chosen.inside), read_model(tab, sheet))
     expect numbers(variables(tab, "{sheet} .carton", ["length", "width", "height"])) == room
     expect_rules_kept(solids, legend, room)
+    expect_room_for_padding(solids, legend, room, padding_saved(tab))
     expect_layers_match(tab, sheet, solids, legend, room)
 
     var picks = List<Text>()
@@ -284,4 +327,25 @@ test "so does a split of sixty groceries" {
     grocery(:cola, 14), grocery(:beans, 20), grocery(:wine, 6), grocery(:cereal, 8),
     grocery(:eggs, 4), grocery(:flour, 7), grocery(:baguette, 1),
   ])
+}
+
+fn padded_by(padding: Padding) -> Stock {
+  var stock = Stock.standard()
+  stock.rates.padding = padding
+  stock
+}
+
+test "every carton that's offered for a made-up order shows room for the padding" {
+  set_time_limit(120s)
+  (sample, padding) =
+    each((Sample.breakfast, 5), (:pasta_night, 50), (:party, 13), (:cleaning, 20), (:big_shop, 10))
+  lines = sample.order().lines
+  tab = open_with(lines, stock: padded_by(padding))
+  expect not offered(tab).is_empty()
+  for name in offered(tab) { inspect(tab, lines, name) }
+}
+
+test "so does every parcel of a split" {
+  set_time_limit(120s)
+  inspect_split(surprise(each(7, 18, 22)).lines, stock: padded_by(15))
 }

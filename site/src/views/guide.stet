@@ -4,14 +4,15 @@ import ../rules/item { Item }
 import ../rules/layers { layers_of }
 import ../rules/order { Order }
 import ../rules/packing { Packing }
+import ../rules/padding { Padding, margin_of }
 import ./units
 import ./wording
 
 // `line` is the position of the item's line in the order, which gives it its letter and color.
-pub data Piece { key index: Int, line: Size, item: Item, block: Block }
+pub data Piece { key index: Int, line: Size, item: Item, block: Block, padding: Padding }
 
 // Pieces that would get the same words are counted together.
-pub data Instruction { line: Size, item: Item, how: Text, count: Int }
+pub data Instruction { line: Size, item: Item, how: Text, padding: Padding, count: Int }
 
 pub data Layer { pieces: List<Piece>, instructions: List<Instruction> }
 
@@ -34,10 +35,15 @@ pub fn guide_to(packing: Packing, order: Order) -> List<Layer> {
     }
   }
 
+  // Each fragile piece has the packing's padding, and no other has any.
+  claim every layer in result {
+    every piece in layer.pieces { piece.padding == if piece.item.is_fragile { packing.padding } else { 0 } }
+  }
+
   pieces = List.filled_by(packing.items.size, index => {
     item = packing.items[index]
     line = order.position_of(item.name) else panic("the packing is of another order")
-    Piece { index, line, item, block: packing.blocks[index] }
+    Piece { index, line, item, block: packing.blocks[index], padding: margin_of(item, packing.padding) }
   })
 
   layers_of(packing.blocks).map(indexes => {
@@ -77,7 +83,7 @@ fn instructions_for(layer: [Piece], all: [Piece]) -> List<Instruction> {
     if instructions.find_where(other => other.line == piece.line and other.how == how) is some(at) {
       instructions[at].count += 1
     } else {
-      instructions.push(Instruction { line: piece.line, item: piece.item, how, count: 1 })
+      instructions.push(Instruction { line: piece.line, item: piece.item, how, padding: piece.padding, count: 1 })
     }
   }
 

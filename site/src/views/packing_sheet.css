@@ -33,6 +33,7 @@ h4 small { color: var(--muted-foreground); font-weight: 400; }
 .instructions li { display: flex; align-items: center; gap: 0.5rem; margin: 0; }
 .instructions b { font-weight: 600; overflow-wrap: anywhere; }
 .instructions small { display: block; color: var(--muted-foreground); font-size: 0.78rem; }
+.padding { margin: 0; font-size: 0.78rem; }
 
 .bill { display: grid; grid-template-columns: auto 1fr auto; gap: 0.25rem 0.6rem; font-size: 0.85rem; }
 .bill p { grid-column: 1 / -1; font-weight: 600; }

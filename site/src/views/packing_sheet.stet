@@ -60,6 +60,9 @@ view LayerCard(offer: Offer, layers: [Layer], number: Size) {
             " "
             if instruction.item.is_fragile { <FragileMark/> }
             <small>{instruction.how}</small>
+            if instruction.padding > 0 {
+              <p class="padding">"Pad its sides with {units.length(instruction.padding)}"</p>
+            }
           </div>
         </li>
       }

@@ -2,9 +2,10 @@
 .walls { fill: var(--kraft-dark); }
 .floor { fill: light-dark(#f3e3c6, #4a3b27); }
 
-.piece, .earlier { vector-effect: non-scaling-stroke; stroke-width: 1px; }
+.piece, .earlier, .band { vector-effect: non-scaling-stroke; stroke-width: 1px; }
 .piece { fill: oklch(0.82 0.115 var(--hue)); stroke: oklch(0.38 0.07 var(--hue)); }
 .earlier { fill: light-dark(#e3d0ad, #5c4b34); stroke: light-dark(#c2a97d, #7a6648); }
+.band { fill: light-dark(#ffffffd9, #f3e3c6b3); stroke: light-dark(#a98f62, #f3e3c6); stroke-dasharray: 3 2; }
 
 text {
   fill: currentColor;

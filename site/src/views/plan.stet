@@ -26,6 +26,10 @@ pub view Plan(room: Dimensions, layers: [Layer], number: Size, has_labels: Bool 
     for piece in layers[..number].flat_map(layer => layer.pieces) {
       <Footprint class="earlier" piece={piece}/>
     }
+    // The bands go first, since one may cross a piece that's higher or lower than its own.
+    for piece in layers[number].pieces {
+      if piece.padding > 0 { <Band piece={piece}/> }
+    }
     for piece in layers[number].pieces {
       <Footprint class="piece" piece={piece}/>
       if has_labels { <Label piece={piece} largest={rim * 4}/> }
@@ -45,6 +49,17 @@ view Footprint(piece: Piece, ...rect) {
   >
     <title>{piece.item.name}</title>
   </rect>
+}
+
+view Band(piece: Piece) {
+  (block, padding) = (piece.block, piece.padding)
+  <rect
+    class="band"
+    x={block.x - padding}
+    y={block.y - padding}
+    width={block.size.length + 2 * padding}
+    height={block.size.width + 2 * padding}
+  />
 }
 
 // The piece's letter, with a glass beside it if it's fragile and there's room.
