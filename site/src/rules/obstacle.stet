@@ -75,6 +75,16 @@ pub fn find_obstacle(items: [Item], room: Dimensions, padding: Padding) -> Obsta
 }
 
 fn find_clash(items: [Item], room: Dimensions, padding: Padding) -> (Item, Item)? {
+  claim if result is some((a, b)) {
+    has_both(items, a, b) and not go_in_together(a, b, room, padding)
+  }
+
+  claim if result is none {
+    every i in 0..items.size {
+      every j in 0..i { go_in_together(items[j], items[i], room, padding) }
+    }
+  }
+
   for i, later in items {
     for j in 0..i {
       if not go_in_together(items[j], later, room, padding) { return (items[j], later) }

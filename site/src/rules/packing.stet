@@ -4,6 +4,7 @@ import ./balance { is_balanced, keeps_balance }
 import ./geometry { Block, Dimensions, fills }
 import ./item { Item }
 import ./padding { Padding, is_padded, keeps_padding }
+import ./volume { are_apart }
 
 // How much of an item's base has to lie on other items, unless it's on the floor. With more than
 // half, the middle of the base is always between its supports.
@@ -114,5 +115,38 @@ pub proof fn nothing_can_sink_onto_fragile(packing: Packing, i: Int, x: Int, y: 
   spec block = packing.blocks[i]
   claim if fills(block, x, y, block.z) and z >= block.z + block.size.height {
     every other in packing.blocks { not fills(other, x, y, z) }
+  }
+}
+
+// The paper has somewhere to go. From any part of a fragile item, there's neither a wall nor
+// another item within the padding's reach, in any level direction.
+pub proof fn nothing_hard_is_near_fragile(
+  packing: Packing,
+  i: Int,
+  x: Int,
+  y: Int,
+  z: Int,
+  dx: Int,
+  dy: Int,
+) {
+  require 0 <= i < packing.items.size and packing.items[i].is_fragile
+  require fills(packing.blocks[i], x, y, z)
+  require dx.abs() <= packing.padding and dy.abs() <= packing.padding
+  claim 0 <= x + dx < packing.room.length and 0 <= y + dy < packing.room.width
+  claim every j, other in packing.blocks { j == i or not fills(other, x + dx, y + dy, z) }
+}
+
+// At 0, or with nothing fragile, the rule for padding refuses no packing that was allowed before
+// it.
+pub proof fn padding_asks_nothing_more(
+  items: [Item],
+  room: Dimensions,
+  setting: Padding,
+  blocks: [Block],
+) {
+  require blocks.size == items.size and are_apart(blocks)
+  require every block in blocks { block.is_inside(room) }
+  claim if setting == 0 or items.all(each => not each.is_fragile) {
+    is_padded(items, room, setting, blocks)
   }
 }

@@ -55,5 +55,11 @@ pub fn margin_of(single: Item, padding: Padding) -> Padding {
 
 // The padding that these items call for. With nothing fragile, the setting makes no difference.
 pub fn padding_for(items: [Item], setting: Padding) -> Padding {
+  claim every each in items {
+    if each.is_fragile { result == setting }
+  }
+
+  claim if items.all(each => not each.is_fragile) { result == 0 }
+
   if items.any(each => each.is_fragile) { setting } else { 0 }
 }

@@ -37,13 +37,21 @@ pub fn guide_to(packing: Packing, order: Order) -> List<Layer> {
 
   // Each fragile piece has the packing's padding, and no other has any.
   claim every layer in result {
-    every piece in layer.pieces { piece.padding == if piece.item.is_fragile { packing.padding } else { 0 } }
+    every piece in layer.pieces {
+      piece.padding == if piece.item.is_fragile { packing.padding } else { 0 }
+    }
   }
 
   pieces = List.filled_by(packing.items.size, index => {
     item = packing.items[index]
     line = order.position_of(item.name) else panic("the packing is of another order")
-    Piece { index, line, item, block: packing.blocks[index], padding: margin_of(item, packing.padding) }
+    Piece {
+      index,
+      line,
+      item,
+      block: packing.blocks[index],
+      padding: margin_of(item, packing.padding),
+    }
   })
 
   layers_of(packing.blocks).map(indexes => {
@@ -83,7 +91,13 @@ fn instructions_for(layer: [Piece], all: [Piece]) -> List<Instruction> {
     if instructions.find_where(other => other.line == piece.line and other.how == how) is some(at) {
       instructions[at].count += 1
     } else {
-      instructions.push(Instruction { line: piece.line, item: piece.item, how, padding: piece.padding, count: 1 })
+      instructions.push(Instruction {
+        line: piece.line,
+        item: piece.item,
+        how,
+        padding: piece.padding,
+        count: 1,
+      })
     }
   }
 

@@ -53,6 +53,7 @@ view Footprint(piece: Piece, ...rect) {
 
 view Band(piece: Piece) {
   (block, padding) = (piece.block, piece.padding)
+
   <rect
     class="band"
     x={block.x - padding}
