@@ -35,8 +35,8 @@ test "a fragile item has a band and words for its padding, in print too, unless 
   pad(tab, "0.5")
   tab.set_printing(true)
   expect tab.is_visible(css(".layer .band")) and tab.is_visible("Pad its sides with 0.5 cm")
-  expect ["x", "y", "width", "height"].map(name => tab.attribute(css(".layer .band"), name) else "")
-    == ["0", "0", "250", "250"]
+  expect tab.attribute(css(".layer .band"), "d")
+    == "M 0 0 H 250 V 250 H 0 Z M 5 5 H 245 V 245 H 5 Z"
 }
 
 test "more padding takes a larger carton, and the smaller one's row says why" {

@@ -21,6 +21,8 @@ data Solid { letter: Text, at: List<Int>, sides: List<Int> }
 fn Solid.end(self, axis: Size) -> Int { @at[axis] + @sides[axis] }
 fn Solid.footprint(self) -> List<Int> { [@at[0], @at[1], @sides[0], @sides[1]] }
 
+fn Solid.outline(self) -> Text { "M {@at[0]} {@at[1]} H {@end(0)} V {@end(1)} H {@at[0]} Z" }
+
 fn shared(a: Solid, b: Solid, axis: Size) -> Int {
   max(0, min(a.end(axis), b.end(axis)) - max(a.at[axis], b.at[axis]))
 }
@@ -52,6 +54,12 @@ fn read_rectangles(tab: BrowserTab, plan: Str, class: Str) -> List<List<Int>> {
   List.filled_by(tab.count(css("{plan} .{class}")), i => {
     rect = css("{plan} .{class}:nth-child({i + 1} of .{class})")
     numbers(["x", "y", "width", "height"].map(name => tab.attribute(rect, name) else "0").join(" "))
+  })
+}
+
+fn read_bands(tab: BrowserTab, plan: Str) -> List<Text> {
+  List.filled_by(tab.count(css("{plan} .band")), i => {
+    tab.attribute(css("{plan} .band:nth-child({i + 1} of .band)"), "d") else ""
   })
 }
 
@@ -129,8 +137,8 @@ fn expect_layers_match(tab: BrowserTab, sheet: Str, solids: [Solid], legend: Leg
     padding = padding_saved(tab)
     padded = layer.filter(solid => padding > 0 and legend[solid.letter].item.is_fragile)
     for plan in plans {
-      expect read_rectangles(tab, plan, "band")
-        == padded.map(solid => with_band(solid, padding).footprint())
+      expect read_bands(tab, plan)
+        == padded.map(solid => "{with_band(solid, padding).outline()} {solid.outline()}")
       expect read_rectangles(tab, plan, "piece") == layer.map(solid => solid.footprint())
       expect tab.count(css("{plan} .earlier")) == done
     }

@@ -5,7 +5,7 @@
 .piece, .earlier, .band { vector-effect: non-scaling-stroke; stroke-width: 1px; }
 .piece { fill: oklch(0.82 0.115 var(--hue)); stroke: oklch(0.38 0.07 var(--hue)); }
 .earlier { fill: light-dark(#e3d0ad, #5c4b34); stroke: light-dark(#c2a97d, #7a6648); }
-.band { fill: light-dark(#ffffffd9, #f3e3c6b3); stroke: light-dark(#a98f62, #f3e3c6); stroke-dasharray: 3 2; }
+.band { fill: #ffffffb8; fill-rule: evenodd; stroke: #8a7247; stroke-dasharray: 3 2; }
 
 text {
   fill: currentColor;

@@ -1,6 +1,6 @@
 // One layer of a packing, seen from above. The drawing's units are millimeters.
 import icons { Icon }
-import ../rules/geometry { Dimensions }
+import ../rules/geometry { Block, Dimensions }
 import ./guide { Layer, Piece }
 import ./tags { hue_of }
 import ./wording
@@ -26,12 +26,11 @@ pub view Plan(room: Dimensions, layers: [Layer], number: Size, has_labels: Bool 
     for piece in layers[..number].flat_map(layer => layer.pieces) {
       <Footprint class="earlier" piece={piece}/>
     }
-    // The bands go first, since one may cross a piece that's higher or lower than its own.
+    for piece in layers[number].pieces { <Footprint class="piece" piece={piece}/> }
     for piece in layers[number].pieces {
       if piece.padding > 0 { <Band piece={piece}/> }
     }
     for piece in layers[number].pieces {
-      <Footprint class="piece" piece={piece}/>
       if has_labels { <Label piece={piece} largest={rim * 4}/> }
     }
   </svg>
@@ -51,16 +50,14 @@ view Footprint(piece: Piece, ...rect) {
   </rect>
 }
 
+// It's a ring that can be seen through, since it may cross a piece that's higher or lower.
 view Band(piece: Piece) {
-  (block, padding) = (piece.block, piece.padding)
+  <path class="band" d="{outline(piece.block, piece.padding)} {outline(piece.block, 0)}"/>
+}
 
-  <rect
-    class="band"
-    x={block.x - padding}
-    y={block.y - padding}
-    width={block.size.length + 2 * padding}
-    height={block.size.width + 2 * padding}
-  />
+fn outline(block: Block, margin: Int) -> Text {
+  (left, back) = (block.x - margin, block.y - margin)
+  "M {left} {back} H {block.right() + margin} V {block.front() + margin} H {left} Z"
 }
 
 // The piece's letter, with a glass beside it if it's fragile and there's room.
