@@ -44,6 +44,7 @@ at the top. Nothing goes in on a slant, and "certainly too small" is certain und
   carrier's divisor. Walls are 4 mm thick. The cartons, groceries and rates are made up.
 - An order has 60 items at most, and a catalog 24 cartons, so that the search keeps up with each
   change. With 60 different items a change took up to 0.4 s, and with 24 tight cartons too, 1.3 s.
+  With padding, a change to 60 items in 24 cartons took up to 1.6 s.
   A side is 0.1 to 200 cm, and a weight 1 g to 50 kg. No two lines, or cartons, share a name.
   "Milk" and "milk" are two names.
 - It's enough that a packing stands still, so a thin item may stand on its edge beside empty space.
@@ -59,7 +60,7 @@ at the top. Nothing goes in on a slant, and "certainly too small" is certain und
   any part of it. It needs no room beneath it or under the lid. This holds in every packing shown, in
   a single carton or a parcel. Items that aren't fragile may still touch the walls and each other.
 - Two fragile items share the padding between them. An item that ends at the height where another
-  begins isn't level with it.
+  begins isn't level with it. So in a picture, a band may cross an item that's wholly higher or lower.
 - Padding weighs nothing and counts as empty space, so it changes no carton's figures. Items keep
   their real sizes in the order and in the pictures.
 - Each layer's picture has a pale band, as wide as the padding, round its fragile items, and their
@@ -68,7 +69,7 @@ at the top. Nothing goes in on a slant, and "certainly too small" is certain und
   items together. The reason names the padding only if the carton isn't certainly too small without
   it. The same goes for an order that can't be sent.
 - At 0, or for an order with nothing fragile, padding changes no answer. Such an order also keeps
-  what Search harder found for it when the padding is changed.
+  what Search harder found for it when the padding is changed. Any other order loses that.
 
 ### Splits
 
@@ -92,28 +93,34 @@ carton's weight limit, and is charged as an order by itself. The total is the su
 - Parcels are numbered dearest first. Each starts a page of the printout, and every printout gives
   the carton's size.
 - **"This order can't be sent"** is said in just three cases: no stocked carton can both hold and
-  carry some item by itself, the order weighs more than the allowed number of the strongest carton
-  can carry, or it has more volume than that many of the largest can hold. Otherwise, with nothing
-  to offer, the page says "No split found". With Most parcels at 1 it says "No carton to offer".
+  carry some item by itself, with its padding, the order weighs more than the allowed number of the
+  strongest carton can carry, or it has more volume than that many of the largest can hold.
+  Otherwise, with nothing to offer, the page says "No split found". With Most parcels at 1 it says
+  "No carton to offer".
 
 ## What's proved
 
 The claims are in site/src/rules and site/src/views/guide.stet. They hold for every input on which
 the code returns, so they don't rule out a panic. They stop at the values that the views are given.
 
-- **Every offered carton has a packing that keeps the first three rules above.** The search itself
-  isn't proved. Its answer is checked on every call, by a check that's proved to accept exactly the
-  packings that keep those rules.
+- **Every offered carton has a packing that keeps the first three rules above, and the rule for
+  padding.** The search itself isn't proved. Its answer is checked on every call, by a check that's
+  proved to accept exactly the packings that keep those rules.
+- **No wall or other item is within the padding's reach of a fragile item's sides,** in a single
+  carton or a parcel. At 0, or with nothing fragile, that refuses no packing that the other rules
+  allow. That the padding handed to the rules is the current setting is only tested.
 - **Support is real.** The three quarters are millimeter squares of the base that lie on another
   item's top, with none counted twice. So an item rests on something in each half of its base.
   That balanced items make a stack that can't tip is physics, and is only tested, by weighing stacks.
-- **A carton that's called certainly too small has no packing at all,** for each of the three reasons.
-  A carton that one of them rules out is never left in doubt, or called too heavy.
+- **A carton that's called certainly too small has no packing at all,** for each of the three reasons,
+  or none with room for the padding. A carton that one of these rules out is never left in doubt, or
+  called too heavy. The padding is picked as the reason exactly when none of the three holds.
 - Every stocked carton gets a verdict, and no other does. None is offered for more than it can
   carry, or called too heavy for less.
 - "None of 525 tries worked" means that each of those tries was made, and gave no packing. Searching
   harder changes only a "no packing found", and packs the carton if any of its tries works. What it
-  finds is used only while every size, weight and mark of the items and stocked cartons is the same.
+  finds is used only while every size, weight and mark of the items and stocked cartons is the same,
+  and the padding too.
 - The charge is for the fewest half kilograms that cover both the items' weight, with the carton, and
   the carton's outside volume. A carton that's no larger and no heavier never costs more. The empty
   space is what the packing leaves.
@@ -132,11 +139,13 @@ the code returns, so they don't rule out a panic. They stop at the values that t
   always more than nothing. Where it isn't thought worth looking for one, none could be recommended.
   No step of the search loses its best split, or takes a worse one.
 - **An order that's said to be impossible to send has no way to be sent,** whole or in the parcels
-  allowed. The reason that's picked is true, and one is picked whenever any of the three holds.
+  allowed. The reason that's picked is true, and one is picked whenever any of the three holds. The
+  padding is picked only if none of them holds without it.
 - A parcel's list of what to pick has each line that's in it once, with the number that's in it.
 - Each item is in exactly one layer, at its place in the packing and under its own line's letter. It's
   never over an item of the same layer or a later one, and the first layer is what's on the floor.
-  The lines that it's said to be on are exactly those of the items that it rests on.
+  The lines that it's said to be on are exactly those of the items that it rests on. It's handed to
+  the picture with the packing's padding if it's fragile, and otherwise with none.
 - The items that are packed are the order's lines, each as many times as its quantity. Adding,
   changing or removing a line or a carton leaves the others as they were, and in their order. A
   change is refused only for a name that's taken, a limit or a line that's gone, and then does
@@ -158,12 +167,18 @@ the code returns, so they don't rule out a panic. They stop at the values that t
   | 12 | 3 cm | 20 | 53 |
   | 20 | 6 cm | 99 | |
 
-  With 12 or 20 items and a centimeter or less to spare, the first 25 tries packed none.
+  With 12 or 20 items and a centimeter or less to spare, the first 25 tries packed none. These
+  figures, and those for splits below, are without padding. With it, one try in four keeps every item
+  off two of the walls, so that a fragile one can rest squarely on another of its size.
+- **That padding changes no answer at 0, or with nothing fragile.** For 300 "Surprise me" orders at
+  0, and 100 with nothing fragile at 5 cm, every verdict, packing and split was compared once with
+  those of the program before it had padding, and was the same. The tests compare the search's tries
+  for generated items with nothing fragile, and what's shown for the Top-up order.
 - **That the search finds good splits,** and that it ends. With six items or fewer, its answer is
   compared with a slow model that tries every way of sharing, for groceries and for generated items
   and cartons. Larger orders were compared with the best single carton or move of one line, with the
   made-up cartons and rates and without Search harder. The tests repeat that for 100 "Surprise me"
-  orders.
+  orders. They make both comparisons with padding too, the second for 30 orders.
 
   | Random orders | How many | Split | Better than moving a line | Worse | Nothing found |
   |-|-:|-:|-:|-:|-:|
@@ -179,15 +194,17 @@ the code returns, so they don't rule out a panic. They stop at the values that t
 - That the first 25 tries are five packing orders in five styles, that the lowest packing is
   preferred, and that the search doesn't panic.
 - That the page hands the rules its current order, cartons and rates. After every event of every page
-  test, the verdicts are compared with the order and the stock. That a split goes at each change, and
-  that Search harder goes on from the split that's shown, have tests of their own.
+  test, the verdicts are compared with the order and the stock, and each packing's padding with the
+  setting. That a split goes at each change, and that Search harder goes on from the split that's
+  shown, have tests of their own.
 - That a change in one tab keeps what another has done. Two saves within a few milliseconds of each
   other can still lose one, since a browser has no lock on its storage.
 - **The packing as it's drawn.** site/src/shown.tests reads the model, the layers and the
   instructions off the page, and judges them by the rules, apart from balance, with arithmetic of its
   own. It does so for every carton that's offered for the six made-up orders, and for the best one
   for random, tight and 60-item orders. For five splits it also checks the pick lists, the weights
-  and the charges.
+  and the charges. For five of the made-up orders and three splits it does the same with padding,
+  and checks the room that's left, the bands and their words.
 - All else that the page shows and does: the figures, the wording, the forms, Undo and saving. Two
   tests measure the model in Chromium, from above and from the side. That each parcel starts a sheet
   of paper was only checked by eye, in a PDF.
