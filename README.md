@@ -44,11 +44,12 @@ at the top. Nothing goes in on a slant, and "certainly too small" is certain und
   carrier's divisor. Walls are 4 mm thick. The cartons, groceries and rates are made up.
 - An order has 60 items at most, and a catalog 24 cartons, so that the search keeps up with each
   change. With 60 different items a change took up to 0.4 s, and with 24 tight cartons too, 1.3 s.
-  With padding, a change to 60 items in 24 cartons took up to 1.6 s.
+  With padding and 24 tight cartons, a change took up to 3.3 s, and Search harder nearly two minutes.
   A side is 0.1 to 200 cm, and a weight 1 g to 50 kg. No two lines, or cartons, share a name.
   "Milk" and "milk" are two names.
 - It's enough that a packing stands still, so a thin item may stand on its edge beside empty space.
-- A lack of floor for fragile items leaves a carton in doubt, however hard it's searched.
+- A lack of floor for fragile items leaves a carton in doubt, however hard it's searched. So two
+  cakes don't rule out a carton that's tall enough for both, though neither may lie on the other.
 - Search harder waits to be asked.
 
 ### Padding
@@ -67,7 +68,8 @@ at the top. Nothing goes in on a slant, and "certainly too small" is certain und
   instructions say how much to pad them. Both are printed.
 - A carton is certainly too small if it has no room for an item's padding, or for that of some two
   items together. The reason names the padding only if the carton isn't certainly too small without
-  it. The same goes for an order that can't be sent.
+  it. The same goes for an order that can't be sent. Where the padding only leaves too little floor,
+  the carton stays in doubt, and the padding isn't named.
 - At 0, or for an order with nothing fragile, padding changes no answer. Such an order also keeps
   what Search harder found for it when the padding is changed. Any other order loses that.
 
@@ -101,56 +103,69 @@ carton's weight limit, and is charged as an order by itself. The total is the su
 ## What's proved
 
 The claims are in site/src/rules and site/src/views/guide.stet. They hold for every input on which
-the code returns, so they don't rule out a panic. They stop at the values that the views are given.
+the code returns, so they don't rule out a panic. They cover the answers that are worked out. Handing
+them the current order and settings, and putting them into words and pictures, is only tested.
 
-- **Every offered carton has a packing that keeps the first three rules above, and the rule for
-  padding.** The search itself isn't proved. Its answer is checked on every call, by a check that's
-  proved to accept exactly the packings that keep those rules.
-- **No wall or other item is within the padding's reach of a fragile item's sides,** in a single
-  carton or a parcel. At 0, or with nothing fragile, that refuses no packing that the other rules
-  allow. That the padding handed to the rules is the current setting is only tested.
-- **Support is real.** The three quarters are millimeter squares of the base that lie on another
-  item's top, with none counted twice. So an item rests on something in each half of its base.
-  That balanced items make a stack that can't tip is physics, and is only tested, by weighing stacks.
-- **A carton that's called certainly too small has no packing at all,** for each of the three reasons,
-  or none with room for the padding. A carton that one of these rules out is never left in doubt, or
-  called too heavy. The padding is picked as the reason exactly when none of the three holds.
+The searches for packings and splits aren't proved, and can miss one that exists. What they find is
+checked on every call, by checks that are proved to accept exactly what keeps the rules.
+
+### Packings
+
+- **Every packing that's offered keeps the rules.** Each item is placed once, inside the carton,
+  overlapping nothing, supported and balanced. Upright items stay upright, and nothing is over a
+  fragile one.
+- **Each fragile item has room for its padding,** from the walls and from the items beside it, in a
+  single carton or a parcel. At 0, or with nothing fragile, this rule refuses no packing.
+- **Support is real.** Three quarters of a raised item's base lie on other items' tops, with no part
+  counted twice. So it rests on something in each half of its base. That a stack of balanced items
+  can't tip is only tested.
+- Each item is in exactly one layer, at its place in the packing, and is matched to its own line of
+  the order. The first layer is what's on the floor, and no item is over one of the same layer or a
+  later one. The written instructions, with what an item lies on and how much to pad it, are only tested.
+- The search for a packing, and the splitting into layers, always end.
+
+### Cartons and charges
+
 - Every stocked carton gets a verdict, and no other does. None is offered for more than it can
   carry, or called too heavy for less.
-- "None of 525 tries worked" means that each of those tries was made, and gave no packing. Searching
+- **A carton that's called certainly too small has no packing at all,** with the padding counted.
+- A carton is always called that if the items have more volume than it does, or if some two have no
+  room side by side or one above the other. The padding is blamed only if the carton wouldn't be
+  ruled out without it. That an item which is too large by itself is always spotted, and named, is
+  only tested. That goes for an order that can't be sent, too.
+- "None of 525 tries worked" means that each of those tries was made, and gave no packing. Search
   harder changes only a "no packing found", and packs the carton if any of its tries works. What it
-  finds is used only while every size, weight and mark of the items and stocked cartons is the same,
-  and the padding too.
-- The charge is for the fewest half kilograms that cover both the items' weight, with the carton, and
-  the carton's outside volume. A carton that's no larger and no heavier never costs more. The empty
-  space is what the packing leaves.
+  finds is used only for the very same items, stocked cartons and padding.
+- The charge is for the fewest half kilograms that cover both the weight, with the carton, and the
+  carton's outside volume. A carton that's no heavier, and no larger along any side, never costs
+  more. The empty space is what the packing leaves.
 - The offers are exactly the cartons that were packed, in order of charge and then of empty space.
   The cartons in doubt are ranked in the same way.
-- **A better carton never goes unmentioned.** If the order could be packed in a stocked carton that
-  can carry it, then the first offer is at least as good, or else the carton in doubt that's picked
-  to be named is, or the recommended split beats it. The one that's named is cheaper than each offer,
-  or as cheap and fuller, and would beat the split.
-- **In a split, every item is in exactly one parcel.** Each parcel is in a stocked carton, keeps the
-  packing rules and the weight limit, and is charged as an order by itself. The total is the sum, the
-  dearest comes first, and there are no more than allowed. The search for splits isn't proved. Its
-  answer is checked on every call, by a check that's proved to accept exactly such splits.
-- **A split that was found is recommended exactly when it beats every offered carton,** with the cost
-  of its extra parcels, and is for the very same items, stocked cartons and rates. So its saving is
-  always more than nothing. Where it isn't thought worth looking for one, none could be recommended.
-  No step of the search loses its best split, or takes a worse one.
-- **An order that's said to be impossible to send has no way to be sent,** whole or in the parcels
-  allowed. The reason that's picked is true, and one is picked whenever any of the three holds. The
-  padding is picked only if none of them holds without it.
-- A parcel's list of what to pick has each line that's in it once, with the number that's in it.
-- Each item is in exactly one layer, at its place in the packing and under its own line's letter. It's
-  never over an item of the same layer or a later one, and the first layer is what's on the floor.
-  The lines that it's said to be on are exactly those of the items that it rests on. It's handed to
-  the picture with the packing's padding if it's fragile, and otherwise with none.
-- The items that are packed are the order's lines, each as many times as its quantity. Adding,
-  changing or removing a line or a carton leaves the others as they were, and in their order. A
-  change is refused only for a name that's taken, a limit or a line that's gone, and then does
+- **If a single carton could beat the recommendation, the notice names a carton in doubt** that's at
+  least as good, once the look for a split has ended. The one that's named would be recommended if it
+  were packed, but it may not fit. There's no such promise about a better split.
+
+### Splits
+
+- **Every item is in exactly one parcel.** Each parcel is in a stocked carton, keeps the packing
+  rules and the weight limit, and is charged as an order by itself. The total is the sum, the dearest
+  comes first, and there are no more parcels than allowed.
+- **A split that was found is recommended exactly when it beats every offered carton,** counting the
+  cost of its extra parcels. So it always saves money. A split for other items, cartons or rates is
+  never recommended.
+- The page skips the look for a split only where none could be recommended. No step of that search
+  loses its best split, or takes a worse one.
+- **An order that "can't be sent" has no way to be sent,** whole or in the parcels allowed. One
+  that's over the weight or the volume of those parcels is always spotted. The padding is blamed only
+  if there's no other reason.
+- A parcel's list of what to pick has each of its lines once, with the right number.
+
+### The order and the catalog
+
+- The items that are packed are the order's lines, each as many times as its quantity.
+- Adding, changing or removing a line or a carton leaves the others as they were, and in their order.
+  A change is refused only for a name that's taken, a limit or a line that's gone, and then does
   nothing.
-- The search for a packing, and the splitting into layers, always end.
 
 ## What's only tested
 
@@ -169,7 +184,8 @@ the code returns, so they don't rule out a panic. They stop at the values that t
 
   With 12 or 20 items and a centimeter or less to spare, the first 25 tries packed none. These
   figures, and those for splits below, are without padding. With it, one try in four keeps every item
-  off two of the walls, so that a fragile one can rest squarely on another of its size.
+  off two of the walls, so that a fragile one can rest squarely on another of its size. Even so,
+  Search harder can miss a padded packing of just two items, as REVIEWS.md shows.
 - **That padding changes no answer at 0, or with nothing fragile.** For 300 "Surprise me" orders at
   0, and 100 with nothing fragile at 5 cm, every verdict, packing and split was compared once with
   those of the program before it had padding, and was the same. The tests compare the search's tries
