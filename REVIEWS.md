@@ -37,3 +37,39 @@ These use the made-up cartons, groceries and rates, unless they say otherwise.
 Smaller things: a Padding of 5.1 or 0.25 is refused with only "This isn't valid", which doesn't give
 the limits. Escape closes the drawer without saving the field that's being typed in, though a click
 beside the drawer saves it.
+
+## 2027-01-09, a second look
+
+**No bug found.** The released page was driven in Chromium, where the review above hadn't looked:
+
+- **Balance and the table.** For 933 random orders, a separate script judged the balance of every
+  carton that's offered and of the parcels shown, and each row's verdict and charge. All were right.
+- **How good the splits are.** 917 orders of up to five items, with odd cartons and rates, matched the
+  best of every way of sharing. None of 516 larger ones, most with padding, lost to moving a line.
+  In 345 splits, no parcel was offered a cheaper carton when it was entered by itself. Of 1,931
+  orders of one grocery, five lost to packing in plain rows, each by $0.45.
+- **Saving.** Storage that's full or blocked, a frozen tab, the Back button, a reload, an edit over a
+  damaged catalog, and a tab left open from the release before padding. None lost anything unannounced.
+- Searches started and stopped among random edits in two tabs, decimal commas in English and German,
+  sorting 24 cartons, a phone, PDFs in dark mode and of a 60-item layer, and 60 thin or tiny items.
+
+### Gaps for the owner to decide
+
+These use the made-up cartons, groceries and rates, unless they say otherwise.
+
+1. **A large order can miss a much cheaper split, which the page finds at another Most parcels.** Take
+   7 Paper towels, 5 Spaghetti, 8 Baguette, 7 Candles and 6 Milk, in that order. At 2 it's two Jumbos,
+   for $43.90. At 3 it's still two parcels, a Jumbo and a Long, for $29.95. Search harder finds that at
+   2 as well, but not always: 1 Yogurt four-pack, 8 Baguette, 8 Dozen eggs, 7 Flour, 6 Sponges and
+   1 Canned tuna cost $56.30 at the default of 4, and $54.50 after Search harder, yet at 6 they go in
+   four parcels for $50.00. Of 309 random orders of 7 to 45 groceries, tried at 2, 3, 4 and 6, 17 missed
+   by $0.90 or more at some setting, and six of them at 4. README.md does allow a miss.
+2. **Undo goes back only 100 changes,** though README.md says "any change". Clear an order and make 101
+   more changes: Undo stops after 100 presses, and the cleared order is gone. The limit looks
+   deliberate. Should it go, or should README.md give it?
+3. **Search harder all but stops while the page is hidden.** For six of Dozen eggs it takes 2.7 s. With
+   the window minimized it was 6% done after 80 s. It finishes once the page is shown again.
+
+Smaller things: a Padding of 1.50, or a Length of 10.50, is refused as not valid, though it's a whole
+number of millimeters. A tab left open from before padding goes on showing unpadded packings, with no
+warning, until it's reloaded.
