@@ -13,8 +13,8 @@ server. It's written in Stet, whose pages are experimental, and has been tried o
 ## Using it
 
 - **Make an order.** Pick a made-up one, add groceries by name, or enter an item with its size,
-  weight and marks. Click a line to change it. Undo takes back any change to the order, until the
-  page is reloaded or another tab changes the order.
+  weight and marks. Click a line to change it. Undo takes back the last 100 changes to the order,
+  until the page is reloaded or another tab changes the order.
 - **Read the packing.** The three best cartons are the finalists. Each has a picture of every layer
   to follow or print, and a model to turn and unpack. Any other carton that fits opens from the
   table below them. A recommended split comes before them, with a sheet for each parcel. Print gives

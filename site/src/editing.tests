@@ -56,6 +56,24 @@ test "Undo takes back one change at a time, even a whole new order" {
   expect tab.texts(css(".quantity")) == ["1", "2"] and tab.is_disabled("Undo")
 }
 
+test "Undo takes back the last hundred changes, and no more" {
+  set_time_limit(120s)
+  (later_changes, lines_left) = each((99, 8), (100, 0))
+  tab = open_tab("/")
+  tab.click("Clear")
+  for i in 0..later_changes {
+    tab.click(if i % 2 == 0 { "Top-up" } else { "Clear" })
+  }
+
+  for _ in 0..100 {
+    expect tab.is_enabled("Undo")
+    tab.click("Undo")
+  }
+
+  expect tab.is_disabled("Undo") and tab.count(css(".line")) == lines_left
+  expect tab.texts(css(".samples [aria-pressed=true]")).has("Breakfast") == (lines_left > 0)
+}
+
 test "a double click on Remove takes out one line" {
   tab = open_with(cake_on_books())
   tab.double_click("Remove Cake")

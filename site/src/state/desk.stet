@@ -1,4 +1,5 @@
-// The order that's on the packer's desk. It's saved in the browser, and each change can be undone.
+// The order that's on the packer's desk. It's saved in the browser, and its latest changes can be
+// undone.
 import storage
 import extra/undo
 import ../rules/order { Line, Order }
