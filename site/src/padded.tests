@@ -1,10 +1,10 @@
 // What the page offers and says once there's padding.
 import test_tabs { BrowserTab, becomes_true, css, in_row }
 import ./pages { grocery, line, open_with, set_rate, variables, verdict }
-import ./rules/carton { Carton }
+import ./rules/carton { Carton, standard_cartons }
 import ./rules/fixtures { box }
 import ./rules/geometry { Dimensions }
-import ./rules/samples { Sample }
+import ./rules/samples { Product, Sample }
 import ./rules/stock { Stock }
 
 with test_tabs
@@ -99,6 +99,49 @@ test "a parcel is padded too, and a split for the earlier padding goes at once" 
   expect summary(tab) == "It costs $14.65 in all. No single carton is offered."
   expect place_of(tab, ".solid.fragile") == "45 45 560 70 55"
   expect [1, 2].map(n => tab.count(css(".parcel:nth-child({n}) .band"))) == [1, 0]
+}
+
+test "two items get the cheapest carton that takes them, without a harder search" {
+  (first, second, padding, name, charge) = each(
+    (Product.cake, Product.cereal, "2", "Big cube", "$8.90"),
+    (:berries, :paper_towels, "3", "Bottle", "$6.65"),
+    (:light_bulbs, :crackers, "5", "Small cube", "$5.75"),
+  )
+  tab = open_with([grocery(first, 1), grocery(second, 1)])
+  pad(tab, padding)
+  expect verdict(tab) == "Use the {name} carton" and best_charge(tab) == charge
+}
+
+test "so does a parcel of two items" {
+  var stock = Stock.standard()
+  for each in standard_cartons { stock.set_stocked(each.name, each.name == "Big cube") }
+  tab = open_with([grocery(:cake, 1), grocery(:cereal, 1)], stock: stock)
+  pad(tab, "2")
+  expect verdict(tab) == "Use the Big cube carton" and best_charge(tab) == "$8.90"
+
+  for (parcels, charge) in [(2, "$17.80"), (3, "$26.70"), (4, "$35.60")] {
+    tab.click("One more Birthday cake")
+    tab.click("One more Corn flakes")
+    expect verdict(tab).starts_with("Use {parcels} cartons") and best_charge(tab) == charge
+    expect tab.texts(css(".picks"))
+      == List<Text>.filled(parcels, "A 1 × Birthday cake B 1 × Corn flakes")
+  }
+}
+
+test "a pie goes on a board that holds just three quarters of it, but not on a narrower one" {
+  var stock = Stock.empty()
+  stock.add(Carton { name: "Snug", inside: Dimensions(300, 200, 150), grams: 100, max_load: 5000 })
+  pie = line("Pie", 1, box(200, 100, 100, grams: 500, is_upright: true, is_fragile: true))
+  board = line("Board", 1, box(300, 75, 50, grams: 500, is_upright: true))
+  tab = open_with([pie, board], stock: stock)
+  pad(tab, "5")
+  expect verdict(tab) == "Use the Snug carton" and best_charge(tab) == "$5.75"
+
+  tab.click("Change Board")
+  tab.type("Width (cm)", "7.4")
+  tab.click("Save")
+  expect verdict(tab) == "Use 2 cartons: Snug and Snug" and best_charge(tab) == "$11.50"
+  expect tab.texts(in_row("Snug", css(".outcome"))) == ["No packing found"]
 }
 
 test "an order can't be sent if no carton that's strong enough has room for the padding" {
