@@ -304,6 +304,16 @@ pub proof fn too_small_is_certain(survey: Survey, finding: Finding, blocks: [Blo
   }
 }
 
+// Two items are packed in every stocked carton that can carry them and has a packing for them.
+pub proof fn two_items_are_never_missed(survey: Survey, finding: Finding, blocks: [Block]) {
+  require survey.findings.has(finding) and survey.items.size == 2
+  require keeps_rules(survey.items, finding.carton.inside, survey.padding, blocks)
+  require survey.items.sum(each => each.grams) <= finding.carton.max_load
+  claim finding.verdict is :packed(_)
+
+  if finding.verdict is :too_small(_) { too_small_is_certain(survey, finding, blocks) }
+}
+
 // The empty space that's reported is what the packing itself leaves, and is never negative.
 pub proof fn empty_space_is_what_is_left(found: Packing, candidate: Carton) {
   require found.room == candidate.inside
