@@ -114,3 +114,21 @@ proof fn opposite_feet_give_squares(
     prove feet.any(foot => covers(foot, x, y))
   }
 }
+
+pub proof fn floor_is_firm(block: Block, blocks: [Block]) {
+  require block.z == 0
+  claim is_balanced(block, blocks)
+
+  prove is_balanced_on(block, blocks, block.x, block.y)
+}
+
+// A block is balanced if its middle is on one that stands on the floor.
+pub proof fn middle_is_firm(block: Block, lower: Block, blocks: [Block]) {
+  require blocks.has(lower) and lower.z == 0 and block.z == lower.top()
+  require 2 * lower.x < block.x + block.right() < 2 * lower.right()
+  require 2 * lower.y < block.y + block.front() < 2 * lower.front()
+  claim is_balanced(block, blocks)
+
+  spec (x, y) = ((block.x + block.right()) / 2, (block.y + block.front()) / 2)
+  prove is_balanced_on(block, blocks, x, y)
+}

@@ -6,6 +6,7 @@ import ./item { Item }
 import ./loading { Loading, Style }
 import ./packing { Packing }
 import ./padding { Padding, padding_for }
+import ./pair { pack_pair }
 
 // Which items go in first.
 type Priority = heaviest | bulkiest | widest | tallest | longest
@@ -22,7 +23,8 @@ data Step { index: Size, preferred: List<Dimensions> }
 data Plan { steps: List<Step>, style: Style, is_inset: Bool = false }
 
 // Makes the tries numbered from `from` up to `to`. Of the first packings that they find, it returns
-// the one whose items lie lowest, so that nothing is stacked or stood on end without need.
+// the one whose items lie lowest, so that nothing is stacked or stood on end without need. If they
+// all miss, two items are still packed if they can be.
 pub fn find_packing(
   items: [Item],
   room: Dimensions,
@@ -34,7 +36,8 @@ pub fn find_packing(
     found.items == items and found.room == room and found.padding == padding
   }
 
-  claim (result is none) == all_miss(items, room, padding, from, to)
+  claim (result is none)
+    == (all_miss(items, room, padding, from, to) and pack_pair(items, room, padding) is none)
   claim terminates
 
   var packings = List<Packing>()
@@ -46,6 +49,7 @@ pub fn find_packing(
   }
 
   packings.min_by(found => found.blocks.sum(block => block.top()))
+    else pack_pair(items, room, padding)
 }
 
 // Whether each of these tries comes up empty.
