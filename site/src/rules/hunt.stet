@@ -8,6 +8,7 @@ import ./packing { Packing }
 import ./search { planned_tries }
 import ./sharing { Part, Sharing, all_sharings, items_in, line_moves, neighbors, part_of }
 import ./split { Job, Load, Rank, Split, rank_of }
+import ./survey { Survey }
 
 // An order of up to this many items is shared in every way.
 const few_items = 6
@@ -118,18 +119,28 @@ pub fn Hunt.step(edit self) {
 }
 
 // The first packing that turns up may stack things without need. So each parcel is packed as it
-// would be by itself, if the usual tries can do that.
+// would be by itself, if the usual tries can do that. Two items get the carton that they would by
+// themselves, too, which a deal's one try may have missed.
 fn Hunt.tidy(edit self) {
   claim @is_no_worse_than(old self)
 
   best = @best else return
   loads = best.parcels.map(parcel => {
     (items, room) = (parcel.packing.items, parcel.carton.inside)
+    if items.size == 2 {
+      offer = Survey(items, @job.cartons, @job.rates.padding).offers(@job.rates).first()
+        else panic("two items that were packed have no carton")
+      return Load { carton: offer.carton, packing: offer.packing }
+    }
+
     alone = search.find_packing(items, room, @job.rates.padding, 0, planned_tries)
     Load { carton: parcel.carton, packing: alone else parcel.packing }
   })
 
-  if Split.checked(@job, loads) is some(tidied) and tidied.rank() == best.rank() { @best = tidied }
+  if Split.checked(@job, loads) is some(tidied) and tidied.rank() <= best.rank() {
+    @bar = tidied.rank()
+    @best = tidied
+  }
 }
 
 fn Hunt.make_deal(edit self) {

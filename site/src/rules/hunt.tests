@@ -1,7 +1,7 @@
 import random
 import ./carton { Carton, standard_cartons }
-import ./fixtures { Centimeters, Sketch }
-import ./geometry { Dimensions }
+import ./fixtures { Centimeters, Sketch, box }
+import ./geometry { Dimensions, Side }
 import ./item { Grams, Item }
 import ./padding { Padding }
 import ./samples { Product, surprise }
@@ -208,6 +208,41 @@ test "a parcel is packed as it would be by itself, and not as the search first p
   for parcel in best.parcels {
     expect Survey(parcel.packing.items, [parcel.carton], 0).offers(job.rates) == [parcel]
   }
+}
+
+test "a parcel of two items is in the best carton that takes them, in an order of any size" {
+  set_time_limit(120s)
+  var pairs = 0
+  for seed in 0..40 {
+    rates = Tariff { most_parcels: 6, padding: Padding(50 - seed) }
+    job = Job { items: some_groceries(seed, Size(7 + seed % 9)), cartons: standard_cartons, rates }
+    for parcel in first_look(job).best?.parcels else [] {
+      if parcel.packing.items.size != 2 { continue }
+      expect rank_alone(parcel.packing.items, job) == (parcel.quote.cents, 1, parcel.empty)
+      pairs += 1
+    }
+  }
+
+  expect pairs >= 15
+}
+
+// The poles go only in the tube, and nothing else does. So a deal leaves the pair for a last
+// parcel.
+test "so is one that's left over beside a parcel with too many ways to be shared afresh" {
+  (fragile, other, padding, name) = each(
+    (Product.cake, Product.cereal, 20, "Big cube"),
+    (:berries, :paper_towels, 30, "Bottle"),
+    (:light_bulbs, :crackers, 50, "Small cube"),
+  )
+  tube = Carton { name: "Tube", inside: Dimensions(900, 50, 50), grams: 100, max_load: 5000 }
+  poles = List.filled_by(7, i => box(Side(800 + i), 10, 10))
+  job = Job {
+    items: poles + [fragile.item(), other.item()],
+    cartons: standard_cartons + [tube],
+    rates: Tariff { most_parcels: 2, padding: Padding(padding) },
+  }
+
+  expect parcels_found(job).map(parcel => parcel.0) == [name, "Tube"]
 }
 
 // Two to four "Surprise me" orders are put together, each of which goes in one carton.
