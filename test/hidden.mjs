@@ -1,6 +1,6 @@
 #!/usr/bin/env node
 // A browser slows the timers of a page that's hidden, and Stet's test tabs don't. So this drives
-// the built page in Chromium, with its window in view and then minimized.
+// the built page in Chromium, and makes each kind of search with the window in view and minimized.
 import assert from "node:assert/strict";
 import { spawn } from "node:child_process";
 import { once } from "node:events";
@@ -105,12 +105,17 @@ function line(quantity, name, [length, width, height], grams, marks = {}) {
 }
 
 const eggs = line(6, "Dozen eggs", [300, 105, 70], 760, { is_upright: true, is_fragile: true });
+const cola = line(15, "Cola six-pack", [200, 135, 120], 2150, { is_upright: true });
+const flour = line(7, "Flour", [110, 80, 170], 1010);
 const search_harder = ".doubts button";
+const more_flour = `[aria-label="One more Flour"]`;
 
 try {
   const { targetId } = await send("Target.createTarget", { url: process.env.URL });
   ({ sessionId } = await send("Target.attachToTarget", { targetId, flatten: true }));
   await until(is_idle);
+  await expect_same_when_hidden("The first look for a split", [eggs, cola, flour], more_flour);
+  await expect_same_when_hidden("Search harder for a split", [cola], search_harder);
   await expect_same_when_hidden("Search harder for single cartons", [eggs], search_harder);
 } finally {
   chromium.kill();
