@@ -63,6 +63,17 @@ fn open_with_mini_found() -> BrowserTab {
 
 fn mini_outcome(tab: BrowserTab) -> Text { tab.texts(in_row("Mini", css(".outcome"))).join("") }
 
+// How long that takes in a real browser is tested by test/hidden.mjs.
+test "a search goes on while the page is hidden, and after it's shown again" {
+  set_time_limit(120s)
+  tab = open_tab("/")
+  tab.click("Top-up")
+  tab.click("Search harder")
+  tab.hide()
+  if each(true, false) { tab.show() }
+  expect becomes_true(10s, () => tab.is_visible("Use the Mini carton"))
+}
+
 test "an item that's made larger or heavier after a search loses its packing" {
   set_time_limit(120s)
   for (field, text, outcome) in [

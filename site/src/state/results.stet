@@ -8,6 +8,7 @@ import ../rules/survey { Survey, best_known }
 import ../rules/tariff { Tariff }
 import ./depot
 import ./desk
+import ./pacing { give_way }
 
 const finalist_count = 3
 
@@ -76,7 +77,7 @@ task look_for_split {
 // Takes the hunt to the end of its round, unless the job changes.
 fn finish_round() {
   loop {
-    await sleep(1ms)
+    await give_way()
     if edit @hunt is some(current) and current.job == @job {
       current.step()
       if not current.is_done() { continue }
@@ -99,7 +100,7 @@ pub action search_harder() {
   for round in 0..rounds {
     @progress = singles_share * F64(round) / F64(rounds)
     for position in @prospects.map(prospect => prospect.position) {
-      await sleep(1ms)
+      await give_way()
       if not closer.has_subject_of(@first_look) { return }
       closer.search_further(position, tries_per_round)
     }
