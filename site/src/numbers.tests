@@ -1,6 +1,7 @@
 // What the page makes of a number that's typed, in the rates or in a form.
 import test_tabs { BrowserTab, css, role }
 import ./pages { cake_on_books, open_with }
+import ./rules/stock { Stock }
 
 with test_tabs
 
@@ -54,4 +55,73 @@ test "so is a side" {
   tab.click("Save")
   expect told(tab).contains("It takes 0.1 to 200 cm, to the millimeter.")
   expect tab.texts(css(".line small"))[1] == "15 × 4 × 10 cm · 700 g"
+}
+
+// A place that has fields, and what's pressed to finish with it.
+table Place   | button: Str {
+  rates       | "Done"
+  item_form   | "Add to the order"
+  carton_form | "Add to the catalog"
+}
+
+// Each field of a form is given something that it takes.
+fn open_filled(place: Place) -> BrowserTab {
+  tab = open_with([], stock: Stock.empty())
+  tab.click(if place == :item_form { "Enter an item" } else { "Cartons and rates" })
+  if place == :rates { return tab }
+  if place == :carton_form { tab.click("Add a carton") }
+  tab.type("Name", "New")
+  for field in number_fields(tab, place) { tab.type(field, "7") }
+  tab
+}
+
+fn number_fields(tab: BrowserTab, place: Place) -> List<Text> {
+  tab.texts(css("dialog {if place == :rates { "" } else { "form" }} label:has(input[inputmode])"))
+}
+
+// What the page says when this is entered, which is nothing if it's accepted.
+fn answer_to(place: Place, field: Str, typed: Str) -> Text {
+  tab = open_filled(place)
+  tab.type(field, typed)
+  tab.click(place.button)
+  answer = told(tab)
+  expect tab.is_visible(place.button) == (place != :rates and answer != "")
+  tab.close()
+  answer
+}
+
+type Thousandths = Decimal(3)
+
+// With as few decimals as it needs.
+fn written(thousandths: Int) -> Text {
+  var text = "{Thousandths.units(thousandths)}"
+  while text.ends_with("0") { text.truncate(text.size - 1) }
+  copy (text.strip_suffix(".") else text)
+}
+
+// The fields are found on the page, and their limits in its words, so a new field is covered too.
+test "every number field says what it takes when it refuses, and takes just that" {
+  set_time_limit(120s)
+  place = each(Place.all)
+  fields = number_fields(open_filled(place), place)
+  expect fields.size == if place == :rates { 6 } else { 5 }
+
+  field = each(fields)
+  refusal = answer_to(place, field, "many")
+  expect refusal.starts_with("{field}: ") and refusal.contains("It takes ")
+  limits = refusal.cut_text("It takes ").1 else ""
+  words = limits.replace("$", "").replace(",", "").replace(". ", " ").words().list()
+  [low, high] = words.filter_map(word => Thousandths.read(word.strip_suffix(".") else word)?.units)
+    else panic("it doesn't give two limits")
+  steps = [("a whole number", 1000), ("to the millimeter", 100), ("to the cent", 10)]
+  (_, step) = steps.first_where(((name, _)) => limits.contains(name)) else panic("no fineness")
+
+  for good in [low, low + step, high] { expect answer_to(place, field, written(good)) == "" }
+  for bad in [low - step, low + step / 10, high + step] {
+    expect answer_to(place, field, written(bad)) == refusal
+  }
+
+  if step == 100 {
+    expect answer_to(place, field, "{written(low + step)}0") == ""
+  }
 }
