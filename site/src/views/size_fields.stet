@@ -1,14 +1,14 @@
 // Fields for three sides, which people give in centimeters.
 import ../rules/geometry { Dimensions, Side }
+import ./centimeters { Centimeters }
 
-type Tenths = Decimal(1)
-pub type Centimeters = Tenths where 0.1 <= it <= 200.0, "Enter a length from 0.1 to 200 cm."
+pub type SideEntry = Centimeters where Side.of(it.millimeters) is not none
 
 // A field that's blank, or holds something that isn't a length, is none.
 pub data SizeEntry {
-  length: Centimeters? = none,
-  width: Centimeters? = none,
-  height: Centimeters? = none,
+  length: SideEntry? = none,
+  width: SideEntry? = none,
+  height: SideEntry? = none,
 }
 
 pub fn SizeEntry.of(size: Dimensions) -> SizeEntry {
@@ -19,10 +19,14 @@ pub fn SizeEntry.of(size: Dimensions) -> SizeEntry {
   }
 }
 
-fn to_entry(side: Side) -> Centimeters { Centimeters(Tenths.units(side)) }
+fn to_entry(side: Side) -> SideEntry { Centimeters { millimeters: side } }
 
 pub fn SizeEntry.dimensions(self) -> Dimensions? {
-  Dimensions(Side((try @length).units), Side((try @width).units), Side((try @height).units))
+  Dimensions(
+    Side((try @length).millimeters),
+    Side((try @width).millimeters),
+    Side((try @height).millimeters),
+  )
 }
 
 pub view SizeFields(edit size: SizeEntry) {

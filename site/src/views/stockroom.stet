@@ -5,6 +5,7 @@ import ../rules/carton { Carton }
 import ../rules/padding { Padding }
 import ../state/depot
 import ./carton_form { CartonForm }
+import ./centimeters { Centimeters }
 import ./glyph { CartonGlyph }
 import ./units
 
@@ -119,8 +120,7 @@ view Splitting() {
   </section>
 }
 
-type Tenths = Decimal(1)
-type PaddingEntry = Tenths where 0.0 <= it <= 5.0, "Enter a length from 0 to 5 cm."
+type PaddingEntry = Centimeters where Padding.of(it.millimeters) is not none
 
 view Fragile() {
   <section>
@@ -130,8 +130,8 @@ view Fragile() {
         "Padding (cm)"
         <input
           inputmode="decimal"
-          value={PaddingEntry(Tenths.units(depot.rates.padding))}
-          on.change={depot.set_padding(Padding(value.units))}
+          value={PaddingEntry(Centimeters { millimeters: depot.rates.padding })}
+          on.change={depot.set_padding(Padding(value.millimeters))}
         />
       </label>
     </div>
