@@ -5,6 +5,7 @@ import ./state/depot
 import ./state/desk
 import ./views/catalog { Catalog }
 import ./views/finalists { Finalists }
+import ./views/limits { Refusals }
 import ./views/notice { Notice }
 import ./views/order_panel { OrderPanel }
 import ./views/stockroom { Stockroom }
@@ -51,6 +52,7 @@ view Page() {
       </div>
     </main>
     if @is_in_stockroom { <Stockroom on.close={@is_in_stockroom = false}/> }
+    <Refusals is_floating/>
     <dialog.ConfirmDialog/>
     <toasts.ToastList/>
   </div>

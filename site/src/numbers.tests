@@ -125,3 +125,30 @@ test "every number field says what it takes when it refuses, and takes just that
     expect answer_to(place, field, "{written(low + step)}0") == ""
   }
 }
+
+test "a number that's refused can be put right, and nothing else that was typed is lost" {
+  tab = open_with(cake_on_books())
+  tab.click("Change Book")
+  tab.type("Name", "Atlas")
+  tab.type("Weight of one (g)", "0")
+  tab.click("Save")
+  expect told(tab)
+    == "Weight of one (g): This isn't valid. It takes a whole number from 1 to 50000."
+  tab.type("Weight of one (g)", "5,000")
+  tab.click("Save")
+  expect tab.texts(css(".line .about"))[1] == "Atlas 15 × 4 × 10 cm · 5 kg" and told(tab) == ""
+}
+
+test "a rate's refusal doesn't take the click that left its field, and can be dismissed" {
+  tab = open_with([])
+  tab.resize(each(360, 1280), 740)
+  tab.click("Cartons and rates")
+  tab.type("Padding (cm)", "5.1")
+  tab.click("Add a carton")
+  tab.click("Cancel")
+  tab.type("Padding (cm)", "5.1")
+  tab.press("enter")
+  expect not tab.overflows_horizontally(css(".refusals")) and told(tab).contains("0 to 5 cm")
+  tab.click("Dismiss")
+  expect tab.count(css("dialog")) == 1 and not told(tab).contains("0 to 5 cm")
+}

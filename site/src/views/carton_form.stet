@@ -5,27 +5,27 @@ import ../rules/carton { Carton }
 import ../rules/item { Grams }
 import ../rules/stock { max_cartons }
 import ../state/depot
+import ./limits { NumberField, Refusals }
 import ./size_fields { SizeEntry, SizeFields }
 
 pub view CartonForm(on.close) {
-  var name = ""
   var inside = SizeEntry {}
   var grams: Grams? = none
   var max_load: Grams? = none
   var problem: Text? = none
 
-  fn entered_carton() -> Carton? {
-    if unicode.trim(@name).is_empty() { return none }
+  fn entered_carton(name: Str) -> Carton? {
+    if unicode.trim(name).is_empty() { return none }
     Carton {
-      name: unicode.trim(@name),
+      name: unicode.trim(name),
       inside: try @inside.dimensions(),
       grams: try @grams,
       max_load: try @max_load,
     }
   }
 
-  fn save() {
-    added = entered_carton() else {
+  fn save(name: Text) {
+    added = entered_carton(name) else {
       @problem = "A carton needs a name, three sides and both weights."
       return
     }
@@ -43,21 +43,22 @@ pub view CartonForm(on.close) {
   }
 
   <dialog.AlertDialog role="dialog" aria-label="A new carton" on.close={on.close()}>
-    <form on.submit={save()} on.input={@problem = none}>
+    <form on.submit={save(form)} on.input={@problem = none}>
       <h2>"A new carton"</h2>
       <label>
-        "Name" <input autofocus required maxlength="24" autocomplete="off" value={edit @name}/>
+        "Name" <input name="name" autofocus required maxlength="24" autocomplete="off"/>
       </label>
       <p class="muted">"Measure it on the inside, with the lid at the top."</p>
       <SizeFields size={edit @inside}/>
       <div class="fields">
         <label>
-          "Weight when empty (g)" <input inputmode="numeric" required value={edit @grams}/>
+          {NumberField.carton_grams.label} <input inputmode="numeric" required value={edit @grams}/>
         </label>
         <label>
-          "Most it carries (g)" <input inputmode="numeric" required value={edit @max_load}/>
+          {NumberField.max_load.label} <input inputmode="numeric" required value={edit @max_load}/>
         </label>
       </div>
+      <Refusals/>
       if @problem is some(message) { <p class="alert danger" role="alert">{message}</p> }
       <footer>
         <button type="button" on.click={on.close()}>"Cancel"</button>

@@ -4,12 +4,12 @@ import widgets/dialog
 import ../rules/item { Grams, Item }
 import ../rules/order { Line, Quantity }
 import ../state/desk
+import ./limits { NumberField, Refusals }
 import ./size_fields { SizeEntry, SizeFields }
 import ./wording
 
 // `original` is the line that's being changed, or none for a new one.
 pub view ItemForm(original: Line?, on.close) {
-  var name: Text = original?.item.name else ""
   var size = original.map(line => SizeEntry.of(line.item.size)) else SizeEntry {}
   var grams: Grams? = original?.item.grams
   var quantity: Quantity? = original?.quantity else 1
@@ -18,9 +18,9 @@ pub view ItemForm(original: Line?, on.close) {
   var problem: Text? = none
   live title = if original is none { "Enter an item" } else { "Change an item" }
 
-  fn entered_line() -> Line? {
+  fn entered_line(name: Str) -> Line? {
     item = Item {
-      name: unicode.trim(@name),
+      name: unicode.trim(name),
       size: try @size.dimensions(),
       grams: try @grams,
       is_upright: @is_upright,
@@ -31,8 +31,8 @@ pub view ItemForm(original: Line?, on.close) {
     Line { item, quantity: try @quantity }
   }
 
-  fn save() {
-    line = entered_line() else {
+  fn save(name: Text) {
+    line = entered_line(name) else {
       @problem = "An item needs a name, three sides, a weight and a quantity."
       return
     }
@@ -46,15 +46,28 @@ pub view ItemForm(original: Line?, on.close) {
   }
 
   <dialog.AlertDialog role="dialog" aria-label={@title} on.close={on.close()}>
-    <form on.submit={save()} on.input={@problem = none}>
+    // allow(unchecked-edit): desk.amend saves only the fields that differ from `original`.
+    <form on.submit={save(form)} on.input={@problem = none}>
       <h2>{@title}</h2>
       <label>
-        "Name" <input autofocus required maxlength="40" autocomplete="off" value={edit @name}/>
+        "Name"
+        <input
+          name="name"
+          autofocus
+          required
+          maxlength="40"
+          autocomplete="off"
+          value={original?.item.name else ""}
+        />
       </label>
       <SizeFields size={edit @size}/>
       <div class="fields">
-        <label>"Weight of one (g)" <input inputmode="numeric" required value={edit @grams}/></label>
-        <label>"Quantity" <input inputmode="numeric" required value={edit @quantity}/></label>
+        <label>
+          {NumberField.item_grams.label} <input inputmode="numeric" required value={edit @grams}/>
+        </label>
+        <label>
+          {NumberField.quantity.label} <input inputmode="numeric" required value={edit @quantity}/>
+        </label>
       </div>
       <label>
         <input type="checkbox" aria-label="Upright" checked={edit @is_upright}/>
@@ -64,6 +77,7 @@ pub view ItemForm(original: Line?, on.close) {
         <input type="checkbox" aria-label="Fragile" checked={edit @is_fragile}/>
         <span><b>"Fragile."</b>" Nothing may rest on it."</span>
       </label>
+      <Refusals/>
       if @problem is some(message) { <p class="alert danger" role="alert">{message}</p> }
       <footer>
         <button type="button" on.click={on.close()}>"Cancel"</button>

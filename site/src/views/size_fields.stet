@@ -1,6 +1,7 @@
 // Fields for three sides, which people give in centimeters.
 import ../rules/geometry { Dimensions, Side }
 import ./centimeters { Centimeters }
+import ./limits { NumberField }
 
 pub type SideEntry = Centimeters where Side.of(it.millimeters) is not none
 
@@ -31,8 +32,14 @@ pub fn SizeEntry.dimensions(self) -> Dimensions? {
 
 pub view SizeFields(edit size: SizeEntry) {
   <div class="fields">
-    <label>"Length (cm)" <input inputmode="decimal" required value={edit @size.length}/></label>
-    <label>"Width (cm)" <input inputmode="decimal" required value={edit @size.width}/></label>
-    <label>"Height (cm)" <input inputmode="decimal" required value={edit @size.height}/></label>
+    <label>
+      {NumberField.length.label} <input inputmode="decimal" required value={edit @size.length}/>
+    </label>
+    <label>
+      {NumberField.width.label} <input inputmode="decimal" required value={edit @size.width}/>
+    </label>
+    <label>
+      {NumberField.height.label} <input inputmode="decimal" required value={edit @size.height}/>
+    </label>
   </div>
 }

@@ -7,6 +7,7 @@ import ../state/depot
 import ./carton_form { CartonForm }
 import ./centimeters { Centimeters }
 import ./glyph { CartonGlyph }
+import ./limits { NumberField, Refusals }
 import ./units
 
 pub view Stockroom(on.close) {
@@ -35,6 +36,7 @@ pub view Stockroom(on.close) {
         <button class="ghost" disabled={depot.is_standard} on.click={reset()}>"Reset"</button>
       </div>
     </section>
+    <Refusals is_floating/>
     if @is_adding { <CartonForm on.close={@is_adding = false}/> }
   </dialog.Sheet>
 }
@@ -62,7 +64,7 @@ view Rates() {
     <h3>"The carrier's rates"</h3>
     <div class="fields">
       <label>
-        "Per parcel ($)"
+        {NumberField.per_parcel.label}
         <input
           inputmode="decimal"
           value={depot.rates.per_parcel}
@@ -70,7 +72,7 @@ view Rates() {
         />
       </label>
       <label>
-        "Per 0.5 kg ($)"
+        {NumberField.per_step.label}
         <input
           inputmode="decimal"
           value={depot.rates.per_step}
@@ -78,7 +80,7 @@ view Rates() {
         />
       </label>
       <label>
-        "cm³ per kg"
+        {NumberField.divisor.label}
         <input
           inputmode="numeric"
           value={depot.rates.divisor}
@@ -98,7 +100,7 @@ view Splitting() {
     <h3>"Splitting an order"</h3>
     <div class="fields">
       <label>
-        "Most parcels"
+        {NumberField.most_parcels.label}
         <input
           inputmode="numeric"
           value={depot.rates.most_parcels}
@@ -106,7 +108,7 @@ view Splitting() {
         />
       </label>
       <label>
-        "Cost of an extra parcel ($)"
+        {NumberField.extra_parcel.label}
         <input
           inputmode="decimal"
           value={depot.rates.extra_parcel}
@@ -127,7 +129,7 @@ view Fragile() {
     <h3>"Fragile items"</h3>
     <div class="fields">
       <label>
-        "Padding (cm)"
+        {NumberField.padding.label}
         <input
           inputmode="decimal"
           value={PaddingEntry(Centimeters { millimeters: depot.rates.padding })}
