@@ -1,6 +1,9 @@
 import test_tabs { BrowserTab, css, role, wait }
 import ./pages { catalog_before_splits, grocery, line, open_with, set_rate, variables, verdict }
 import ./rules/fixtures { box }
+import ./rules/order { Line }
+import ./rules/stock { Stock }
+import ./rules/tariff { ParcelLimit }
 
 with test_tabs
 
@@ -117,6 +120,37 @@ test "heavy orders are split, up to the most parcels allowed" {
   sixty = open_with([grocery(:cola, 60)])
   set_rate(sixty, "Most parcels", "5")
   expect verdict(sixty).starts_with("Use 5 cartons") and sixty.count(css(".solid")) == 60
+}
+
+// How many parcels are recommended at this setting, and their charge with $1 for each extra one.
+fn recommended_at(most_parcels: ParcelLimit, lines: [Line]) -> (Int, Int) {
+  var stock = Stock.standard()
+  stock.rates.most_parcels = most_parcels
+  tab = open_with(lines, stock: stock)
+  expect verdict(tab).starts_with("Use ")
+  total = tab.texts(css(".shipment .price b")).join("").replace("$", "").replace(".", "")
+  count = tab.count(css(".parcel"))
+  (count, (total.to_int() else panic("there's no total")) + 100 * (count - 1))
+}
+
+test "two parcels that are found with room for three are found with room for two" {
+  set_time_limit(120s)
+  most_parcels = ParcelLimit(each(2..=6))
+  (count, cents) = recommended_at(most_parcels, [
+    grocery(:paper_towels, 7), grocery(:spaghetti, 5), grocery(:baguette, 8), grocery(:candles, 7),
+    grocery(:milk, 6),
+  ])
+  expect count <= most_parcels and cents <= 2995 + 100
+}
+
+test "four that are found with room for six are found with room for four, but not for three" {
+  set_time_limit(120s)
+  most_parcels = ParcelLimit(each(3..=6))
+  (count, cents) = recommended_at(most_parcels, [
+    grocery(:yogurt, 1), grocery(:baguette, 8), grocery(:eggs, 8), grocery(:flour, 7),
+    grocery(:sponges, 6), grocery(:tuna, 1),
+  ])
+  expect count <= most_parcels and cents <= if most_parcels == 3 { 5775 + 200 } else { 5000 + 300 }
 }
 
 test "nine cakes go in five parcels" {
