@@ -156,6 +156,25 @@ test "so does one with padding" {
   expect is_as_good(rank_found(job), best_line_move(job))
 }
 
+// With parcels this cheap, most orders are split, and many into three or more.
+test "no other Most parcels gets a better recommendation that this one would allow" {
+  set_time_limit(120s)
+  seed = each(0..24)
+  items = some_groceries(seed, Size(7 + seed % 10))
+  rates = Tariff { per_parcel: 0.50, extra_parcel: 0.00, padding: Padding(seed % 3 * 10) }
+  ranks = List.filled_by(6, i => {
+    limited = Tariff { ..rates, most_parcels: ParcelLimit(i + 1) }
+    rank_found(Job { items, cartons: standard_cartons, rates: limited })
+  })
+
+  for i, own in ranks {
+    expect (own?.1 else 1) <= i + 1
+    for other in ranks {
+      if other is some(rank) and rank.1 <= i + 1 { expect is_as_good(own, rank) }
+    }
+  }
+}
+
 fn parcels_found(job: Job) -> List<(Text, Int, Int)> {
   best = first_look(job).best else return []
   best.parcels.map(
