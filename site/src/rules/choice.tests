@@ -1,15 +1,15 @@
 import ./carton { standard_cartons }
-import ./hunt { Hunt }
 import ./item { Item }
+import ./look { Look }
 import ./samples { Product, Sample }
 
 const lunch: List<Item> = [Product.baguette.item(), Product.milk.item()]
 
 // The best split, whether or not a single carton is better.
 fn best_split(known: Survey, rates: Tariff) -> Split? {
-  var looking = Hunt(job_for(known, rates), none)
+  var looking = Look(job_for(known, rates), none)
   while not looking.is_done() { looking.step() }
-  looking.best
+  looking.best_within(rates.most_parcels)
 }
 
 test "a split has to beat the best single carton, with the cost of its extra parcel" {

@@ -1,6 +1,6 @@
-// Looks for the best split, a little at a time, so that the page can be used meanwhile. It counts
-// its work and doesn't time it, so an order gets the same answer on every device. Nothing here is
-// trusted: `Split.checked` has the last word.
+// Hunts for the best split within one limit on the parcels, a little at a time, so that the page
+// can be used meanwhile. It counts its work and doesn't time it, so an order gets the same answer
+// on every device. Nothing here is trusted: `Split.checked` has the last word.
 import ./dealing { deal }
 import ./item { total_grams, total_volume }
 import ./obstacle { find_obstacle }
@@ -58,11 +58,16 @@ fn first_sharings(job: Job) -> List<Sharing> {
   line_moves(whole, job.items)
 }
 
-// Once a round is done, this begins another, with new deals and new tries for what's in doubt.
-pub fn Hunt.go_further(edit self) {
+// Once a round is done, this begins another, with new deals and new tries for what's in doubt. It
+// goes on from `lead`, if that's better than its own best.
+pub fn Hunt.go_further(edit self, lead: Split?) {
   claim @is_no_worse_than(old self)
 
   if not @is_done() { return }
+  if lead is some(found) {
+    @consider(found.parcels.map(parcel => Load { carton: parcel.carton, packing: parcel.packing }))
+  }
+
   @round += 1
   @agenda = first_sharings(@job)
   @explored = []
@@ -94,7 +99,7 @@ fn Hunt.leader(self) -> Sharing {
 }
 
 // The best split is never lost, or replaced by a worse one.
-spec fn Hunt.is_no_worse_than(self, before: Hunt) -> Bool {
+pub spec fn Hunt.is_no_worse_than(self, before: Hunt) -> Bool {
   @job == before.job
     and (before.best is none or @best is not none)
     and (if before.bar is some(earlier) { @bar is some(later) and later <= earlier })

@@ -4,10 +4,14 @@ import ./carton { Carton }
 import ./item { Item, total_grams }
 import ./packing { Packing, keeps_rules }
 import ./survey { Offer, air_left, charge, empty_space, quote_for }
-import ./tariff { Tariff }
+import ./tariff { ParcelLimit, Tariff }
 
 // All that a split depends on. The cartons are the stocked ones.
 pub data Job { items: List<Item>, cartons: List<Carton>, rates: Tariff }
+
+pub fn Job.limited_to(self, most_parcels: ParcelLimit) -> Job {
+  Job { ..self, rates: Tariff { ..@rates, most_parcels } }
+}
 
 // A parcel before it's priced.
 pub data Load { carton: Carton, packing: Packing }
@@ -90,6 +94,19 @@ fn have_same_items(a: [Item], b: [Item]) -> Bool {
   claim result == is_permutation(a, b)
 
   (a + b).all(each => a.count(other => other == each) == b.count(other => other == each))
+}
+
+// The same parcels under another limit, if it allows so many.
+pub fn Split.limited_to(self, most_parcels: ParcelLimit) -> Split? {
+  claim (result is not none) == (@parcels.size <= most_parcels)
+  claim if result is some(same) {
+    same.job == @job.limited_to(most_parcels)
+      and same.parcels == @parcels
+      and same.rank() == @rank()
+  }
+
+  if @parcels.size > most_parcels { return none }
+  Split { job: @job.limited_to(most_parcels), parcels: @parcels }
 }
 
 // The total charge. The cost of the extra parcels isn't in it.

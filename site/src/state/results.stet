@@ -1,7 +1,7 @@
 // What the search has found for the order on the desk.
 import ../rules/choice { doubt_to_name, job_for, may_split, rank_to_beat, recommended_split }
-import ../rules/hunt { Hunt }
 import ../rules/impasse { find_impasse }
+import ../rules/look { Look }
 import ../rules/padding { padding_for }
 import ../rules/split { Job, Split }
 import ../rules/survey { Survey, best_known }
@@ -17,7 +17,7 @@ const finalist_count = 3
 const rounds = 100
 const tries_per_round = 5
 
-// Each of these is as much work as the first look for a split.
+// Each of these is as much work as one hunt of the first look for a split.
 const hunt_rounds = 20
 
 // With nothing fragile this is 0, so a change of the setting loses nothing that has been found.
@@ -47,7 +47,7 @@ live is_worth_hunting = @impasse is none and may_split(@survey, @rates)
 
 // The search for a split, and what it had found when it last came to an end. For a moment after a
 // change, both are still about the earlier job.
-var hunt: Hunt? = none
+var look: Look? = none
 data Outcome { job: Job, best: Split?, has_doubts: Bool }
 var outcome: Outcome? = none
 
@@ -70,18 +70,23 @@ task look_for_split {
   restart on @job
 
   @outcome = none
-  @hunt = Hunt(@job, rank_to_beat(@survey, @rates))
+  @look = Look(@job, rank_to_beat(@survey, @rates))
   await finish_round()
 }
 
-// Takes the hunt to the end of its round, unless the job changes.
+// Takes the look to the end of its round, unless the job changes.
 fn finish_round() {
   loop {
     await give_way()
-    if edit @hunt is some(current) and current.job == @job {
+    if edit @look is some(current) and current.is_for(@job) {
       current.step()
       if not current.is_done() { continue }
-      @outcome = Outcome { job: current.job, best: current.best, has_doubts: current.has_doubts() }
+      limit = @rates.most_parcels
+      @outcome = Outcome {
+        job: @job,
+        best: current.best_within(limit),
+        has_doubts: current.has_doubts(limit),
+      }
     }
 
     return
@@ -112,7 +117,7 @@ pub action search_harder() {
   for round in 0..hunt_rounds {
     if @job != asked_for or not (@is_looking or @is_split_in_doubt) { return }
     @progress = singles_share + (1.0 - singles_share) * F64(round) / F64(hunt_rounds)
-    if edit @hunt is some(current) { current.go_further() }
+    if edit @look is some(current) { current.go_further(@rates.most_parcels) }
     await finish_round()
   }
 }

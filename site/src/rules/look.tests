@@ -6,7 +6,7 @@ import ./item { Grams, Item }
 import ./padding { Padding }
 import ./samples { Product, surprise }
 import ./survey { Survey }
-import ./tariff { ParcelLimit, Tariff }
+import ./tariff { Tariff }
 
 // These three are a slow model, from the words of the rules.
 fn rank_alone(items: [Item], job: Job) -> Rank? {
@@ -37,18 +37,20 @@ fn best_of_all(items: [Item], parcels: Int, job: Job) -> Rank? {
   ranks.filter_map(rank => rank).min()
 }
 
-fn finish(edit hunt: Hunt) {
-  while not hunt.is_done() { hunt.step() }
+fn finish(edit look: Look) {
+  while not look.is_done() { look.step() }
 }
 
-fn first_look(job: Job) -> Hunt {
-  var hunt = Hunt(job, rank_alone(job.items, job))
-  finish(edit hunt)
-  hunt
+fn first_look(job: Job) -> Look {
+  var look = Look(job, rank_alone(job.items, job))
+  finish(edit look)
+  look
 }
+
+fn split_found(job: Job) -> Split? { first_look(job).best_within(job.rates.most_parcels) }
 
 fn rank_found(job: Job) -> Rank? {
-  if first_look(job).best is some(best) { best.rank() } else { rank_alone(job.items, job) }
+  if split_found(job) is some(best) { best.rank() } else { rank_alone(job.items, job) }
 }
 
 // Items of one kind come together, as they do in an order.
@@ -176,7 +178,7 @@ test "no other Most parcels gets a better recommendation that this one would all
 }
 
 fn parcels_found(job: Job) -> List<(Text, Int, Int)> {
-  best = first_look(job).best else return []
+  best = split_found(job) else return []
   best.parcels.map(
     parcel => (parcel.carton.name, Int(parcel.packing.items.size), parcel.quote.cents)
   )
@@ -196,12 +198,12 @@ test "an order that needs every parcel allowed gets them, and with one fewer get
 }
 
 fn ranks_by_round(job: Job, rounds: Size) -> List<Rank?> {
-  var hunt = first_look(job)
-  var ranks: List<Rank?> = [hunt.best?.rank()]
+  var look = first_look(job)
+  var ranks: List<Rank?> = [look.best_within(job.rates.most_parcels)?.rank()]
   for _ in 0..rounds {
-    hunt.go_further()
-    finish(edit hunt)
-    ranks.push(hunt.best?.rank())
+    look.go_further(job.rates.most_parcels)
+    finish(edit look)
+    ranks.push(look.best_within(job.rates.most_parcels)?.rank())
   }
 
   ranks
@@ -219,11 +221,24 @@ test "further rounds find better splits of some orders, and never a worse one" {
   expect improved >= 3
 }
 
+test "a harder search goes on from the split that's shown, though another limit's hunt found it" {
+  set_time_limit(120s)
+  lines: List<(Product, Size)> = [
+    (:paper_towels, 7), (:spaghetti, 5), (:baguette, 8), (:candles, 7), (:milk, 6),
+  ]
+  items = lines.flat_map(((product, count)) => List.filled(count, product.item()))
+  var look = first_look(job_for(items, most_parcels: 2))
+  expect look.hunts[0].best?.cents() == 4390 and look.best_within(2)?.cents() == 2995
+  look.go_further(2)
+  expect look.hunts[0].best?.cents() == 2995
+  expect look.hunts.map(each => each.is_done()) == [false, true, true, true, true]
+}
+
 test "a parcel is packed as it would be by itself, and not as the search first packed it" {
   lines: List<(Product, Size)> = [(:baguette, 1), (:cake, 3), (:milk, 2), (:beans, 5)]
   items = lines.flat_map(((product, count)) => List.filled(count, product.item()))
   job = Job { items, cartons: standard_cartons, rates: Tariff { extra_parcel: 0.00 } }
-  best = first_look(job).best else panic("it isn't split")
+  best = split_found(job) else panic("it isn't split")
   for parcel in best.parcels {
     expect Survey(parcel.packing.items, [parcel.carton], 0).offers(job.rates) == [parcel]
   }
@@ -235,7 +250,7 @@ test "a parcel of two items is in the best carton that takes them, in an order o
   for seed in 0..40 {
     rates = Tariff { most_parcels: 6, padding: Padding(50 - seed) }
     job = Job { items: some_groceries(seed, Size(7 + seed % 9)), cartons: standard_cartons, rates }
-    for parcel in first_look(job).best?.parcels else [] {
+    for parcel in split_found(job)?.parcels else [] {
       if parcel.packing.items.size != 2 { continue }
       expect rank_alone(parcel.packing.items, job) == (parcel.quote.cents, 1, parcel.empty)
       pairs += 1
