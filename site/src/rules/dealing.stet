@@ -2,19 +2,16 @@
 // another with the rest. That reaches splits which no small change would.
 import random
 import ./item { Item }
-import ./search
+import ./memo { Filling, Memo }
 import ./split { Job, Load }
 import ./survey { quote_for }
 
-// A parcel, and the items that are still to be packed after it.
-data Filled { load: Load, rest: List<Item> }
-
 // Each split that this deal comes to. As with tries, a number always means the same one.
-pub fn deal(job: Job, number: Size) -> List<List<Load>> {
+pub fn deal(job: Job, number: Size, edit known: Memo) -> List<List<Load>> {
   var rng = random.new(number)
   var splits = List<List<Load>>(), loads = List<Load>(), rest = copy job.items
   for parcels_left in reverse 1..=job.rates.most_parcels {
-    fills = fill_each(rest, job, number)
+    fills = known.fill_each(Filling { items: copy rest, number }, job)
     for last in fills {
       if last.rest.is_empty() { splits.push(loads + [last.load]) }
     }
@@ -38,13 +35,6 @@ pub fn deal(job: Job, number: Size) -> List<List<Load>> {
   }
 
   splits
-}
-
-fn fill_each(items: [Item], job: Job, number: Size) -> List<Filled> {
-  job.cartons.filter_map(each => {
-    (found, rest) = try search.fill(items, each.inside, job.rates.padding, each.max_load, number)
-    Filled { load: Load { carton: each, packing: found }, rest }
-  })
 }
 
 // The grams that the items would be billed as, each without a carton.

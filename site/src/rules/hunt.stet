@@ -3,7 +3,7 @@
 // on every device. Nothing here is trusted: `Split.checked` has the last word.
 import ./dealing { deal }
 import ./item { total_grams, total_volume }
-import ./obstacle { find_obstacle }
+import ./memo { Batch, Memo, batch_work, filling_work, tries_at_once }
 import ./packing { Packing }
 import ./search { planned_tries }
 import ./sharing { Part, Sharing, all_sharings, items_in, line_moves, neighbors, part_of }
@@ -14,11 +14,10 @@ import ./survey { Survey }
 const few_items = 6
 
 const deals_per_round = 50
-const tries_at_once = 5
-expect planned_tries % tries_at_once == 0
 
-// A try takes about as much work as the square of the number of items.
-const work_per_step = 10_000
+// A step counts only the work that's really done. A round counts what was looked up too, so that a
+// hunt finds the same whatever the others have tried.
+const work_per_step = 25_000
 const work_per_round = 2_000_000
 
 // A carton that may take a part, and what that would come to. `carton` is its place in the job.
@@ -105,15 +104,17 @@ pub spec fn Hunt.is_no_worse_than(self, before: Hunt) -> Bool {
     and (if before.bar is some(earlier) { @bar is some(later) and later <= earlier })
 }
 
-pub fn Hunt.step(edit self) {
+pub fn Hunt.step(edit self, edit known: Memo) {
   claim @is_no_worse_than(old self)
 
-  until = @work + work_per_step
-  while @work < until and not @is_done() {
+  var until = known.work + work_per_step
+  while known.work < until and not @is_done() {
+    // Even looking up takes a little.
+    until -= @job.items.size
     if @is_dealing() {
-      @make_deal()
+      @make_deal(edit known)
     } else if @agenda.pop() is some(next) {
-      @judge(next)
+      @judge(next, edit known)
     } else {
       @explored = @leader()
       @agenda = neighbors(@explored, @job.rates.most_parcels)
@@ -148,17 +149,17 @@ fn Hunt.tidy(edit self) {
   }
 }
 
-fn Hunt.make_deal(edit self) {
+fn Hunt.make_deal(edit self, edit known: Memo) {
   claim @is_no_worse_than(old self)
 
-  for loads in deal(@job, @deals) { @consider(loads) }
+  for loads in deal(@job, @deals, edit known) { @consider(loads) }
   @deals += 1
-  @work += @job.cartons.size * @job.items.size * @job.items.size / 4
+  @work += filling_work(@job.items.size, @job)
 }
 
 // Each part is given the best carton that may still take it. If that would beat the bar, the first
 // part without a packing gets some tries, and the sharing is judged again.
-fn Hunt.judge(edit self, shared: Sharing) {
+fn Hunt.judge(edit self, shared: Sharing, edit known: Memo) {
   claim @is_no_worse_than(old self)
 
   var hopes = List<Chance>()
@@ -169,7 +170,7 @@ fn Hunt.judge(edit self, shared: Sharing) {
   var loads = List<Load>()
   for i, hope in hopes {
     found = hope.packing else {
-      @try_packing(shared[i], hope)
+      @try_packing(shared[i], hope, edit known)
       @agenda.push(shared)
       return
     }
@@ -230,19 +231,18 @@ fn chances_for(part: Part, job: Job) -> List<Chance> {
 }
 
 // The first round's are the tries that the part would get as an order by itself.
-fn Hunt.try_packing(edit self, part: Part, hope: Chance) {
-  (items, room) = (items_in(part, @job.items), @job.cartons[hope.carton].inside)
-  @work += tries_at_once * items.size * items.size
+fn Hunt.try_packing(edit self, part: Part, hope: Chance, edit known: Memo) {
+  @work += batch_work(part.size)
   edit chances = @chances[part]
   at = chances.find_where(chance => chance.carton == hope.carton)
     else panic("it has no such chance")
-  if hope.tries == 0 and find_obstacle(items, room, @job.rates.padding) is not none {
+  outcome = known.try_batch(Batch { part: copy part, carton: hope.carton, from: hope.tries }, @job)
+  if outcome is :too_small {
     chances.remove(at)
     return
   }
 
   chances[at].tries += tries_at_once
-  chances[at].packing =
-    search.find_packing(items, room, @job.rates.padding, hope.tries, chances[at].tries)
+  if outcome is :packed(found) { chances[at].packing = found }
   if chances[at].tries % planned_tries == 0 { chances[at].next_round = @round + 1 }
 }

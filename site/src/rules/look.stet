@@ -2,12 +2,13 @@
 // for each limit, whatever the center has set. That setting only chooses among what they find.
 import ./hunt { Hunt }
 import ./impasse { find_impasse }
+import ./memo { Memo }
 import ./split { Job, Rank, Split }
 import ./tariff { ParcelLimit }
 
 const limits: List<ParcelLimit> = [2, 3, 4, 5, 6]
 
-pub type Look { hunts: List<Hunt> }
+pub type Look { hunts: List<Hunt>, known: Memo = Memo() }
 
 pub fn Look.new(job: Job, bar: Rank?) -> Look {
   jobs = limits.map(limit => job.limited_to(limit)).filter(each => find_impasse(each) is none)
@@ -26,7 +27,10 @@ pub fn Look.step(edit self) {
   claim @is_no_worse_than(old self)
 
   at = @hunts.find_where(each => not each.is_done()) else return
-  @hunts[at].step()
+  @hunts[at].step(edit @known)
+
+  // It's large, and a harder search makes other tries.
+  if @is_done() { @known = Memo() }
 }
 
 // The best that any hunt has found, of the splits that have this many parcels or fewer.

@@ -177,6 +177,31 @@ test "no other Most parcels gets a better recommendation that this one would all
   }
 }
 
+// This hunt shares its tries with no other, and remembers none from one step to the next.
+fn hunted_alone(job: Job) -> Hunt {
+  var alone = Hunt(job, rank_alone(job.items, job))
+  while not alone.is_done() {
+    var nothing = Memo()
+    alone.step(edit nothing)
+  }
+
+  alone
+}
+
+test "each hunt of a look finds just what it would by itself" {
+  set_time_limit(120s)
+  seed = each(0..12)
+  rates = Tariff { per_parcel: 0.50, extra_parcel: 0.00, padding: Padding(seed % 3 * 10) }
+  look = first_look(Job {
+    items: some_groceries(seed, Size(5 + seed)),
+    cartons: standard_cartons,
+    rates,
+  })
+
+  expect not look.hunts.is_empty()
+  for shared in look.hunts { expect shared == hunted_alone(shared.job) }
+}
+
 fn parcels_found(job: Job) -> List<(Text, Int, Int)> {
   best = split_found(job) else return []
   best.parcels.map(
