@@ -3,21 +3,23 @@
 // on every device. Nothing here is trusted: `Split.checked` has the last word.
 import ./dealing { deal }
 import ./item { total_grams, total_volume }
-import ./memo { Batch, Memo, batch_work, filling_work, tries_at_once }
+import ./memo { Batch, Memo, filling_work }
 import ./packing { Packing }
 import ./search { planned_tries }
 import ./sharing { Part, Sharing, all_sharings, items_in, line_moves, neighbors, part_of }
 import ./split { Job, Load, Rank, Split, rank_of }
-import ./survey { Survey }
+import ./survey { Offer, Survey, quote_for }
 
 // An order of up to this many items is shared in every way.
 const few_items = 6
 
 const deals_per_round = 50
+const tries_at_once = 5
+expect planned_tries % tries_at_once == 0
 
 // A step counts only the work that's really done. A round counts what was looked up too, so that a
 // hunt finds the same whatever the others have tried.
-const work_per_step = 25_000
+const work_per_step = 20_000
 const work_per_round = 2_000_000
 
 // A carton that may take a part, and what that would come to. `carton` is its place in the job.
@@ -121,32 +123,36 @@ pub fn Hunt.step(edit self, edit known: Memo) {
     }
   }
 
-  if @is_done() { @tidy() }
+  if @is_done() { @tidy(edit known) }
 }
 
 // The first packing that turns up may stack things without need. So each parcel is packed as it
 // would be by itself, if the usual tries can do that. Two items get the carton that they would by
 // themselves, too, which a deal's one try may have missed.
-fn Hunt.tidy(edit self) {
+fn Hunt.tidy(edit self, edit known: Memo) {
   claim @is_no_worse_than(old self)
 
   best = @best else return
-  loads = best.parcels.map(parcel => {
-    (items, room) = (parcel.packing.items, parcel.carton.inside)
-    if items.size == 2 {
-      offer = Survey(items, @job.cartons, @job.rates.padding).offers(@job.rates).first()
-        else panic("two items that were packed have no carton")
-      return Load { carton: offer.carton, packing: offer.packing }
-    }
-
-    alone = search.find_packing(items, room, @job.rates.padding, 0, planned_tries)
-    Load { carton: parcel.carton, packing: alone else parcel.packing }
-  })
-
+  var loads = List<Load>()
+  for parcel in best.parcels { loads.push(packed_alone(parcel, @job, edit known)) }
   if Split.checked(@job, loads) is some(tidied) and tidied.rank() <= best.rank() {
     @bar = tidied.rank()
     @best = tidied
   }
+}
+
+fn packed_alone(parcel: Offer, job: Job, edit known: Memo) -> Load {
+  items = parcel.packing.items
+  if items.size == 2 {
+    offer = Survey(items, job.cartons, job.rates.padding).offers(job.rates).first()
+      else panic("two items that were packed have no carton")
+    return Load { carton: offer.carton, packing: offer.packing }
+  }
+
+  carton = Size(job.cartons.find(parcel.carton) else panic("it isn't stocked"))
+  batch = Batch { part: part_of(items, job.items), carton, from: 0, to: planned_tries }
+  found = if known.try_batch(batch, job) is :packed(alone) { alone } else { parcel.packing }
+  Load { carton: parcel.carton, packing: found }
 }
 
 fn Hunt.make_deal(edit self, edit known: Memo) {
@@ -187,6 +193,10 @@ fn Hunt.is_beaten_by(self, rank: Rank) -> Bool {
 
 fn Hunt.consider(edit self, loads: [Load]) {
   claim @is_no_worse_than(old self)
+
+  // Pricing is much quicker than checking, and most deals cost too much even with no empty space.
+  cents = loads.sum(load => quote_for(load.packing.items, load.carton, @job.rates).cents)
+  if not @is_beaten_by(rank_of(cents, loads.size, 0, @job.rates)) { return }
 
   proposed = Split.checked(@job, loads) else return
   if not @is_beaten_by(proposed.rank()) { return }
@@ -232,17 +242,19 @@ fn chances_for(part: Part, job: Job) -> List<Chance> {
 
 // The first round's are the tries that the part would get as an order by itself.
 fn Hunt.try_packing(edit self, part: Part, hope: Chance, edit known: Memo) {
-  @work += batch_work(part.size)
+  to = hope.tries + tries_at_once
+  batch = Batch { part: copy part, carton: hope.carton, from: hope.tries, to }
+  @work += batch.work()
   edit chances = @chances[part]
   at = chances.find_where(chance => chance.carton == hope.carton)
     else panic("it has no such chance")
-  outcome = known.try_batch(Batch { part: copy part, carton: hope.carton, from: hope.tries }, @job)
+  outcome = known.try_batch(batch, @job)
   if outcome is :too_small {
     chances.remove(at)
     return
   }
 
-  chances[at].tries += tries_at_once
+  chances[at].tries = to
   if outcome is :packed(found) { chances[at].packing = found }
   if chances[at].tries % planned_tries == 0 { chances[at].next_round = @round + 1 }
 }
