@@ -7,17 +7,20 @@ import ./padding { Padding, margin_of }
 
 type Layout = apart | first_on_top | second_on_top
 
+// Whether there are two items, and some places for them keep the rules.
+pub spec fn is_packable_pair(items: [Item], room: Dimensions, padding: Padding) -> Bool {
+  items.size == 2 and any first: Block {
+    any second: Block { keeps_rules(items, room, padding, [first, second]) }
+  }
+}
+
 // The lowest packing of two items, or none if there's no packing or there aren't two.
 pub fn pack_pair(items: [Item], room: Dimensions, padding: Padding) -> Packing? {
   claim if result is some(found) {
     items.size == 2 and found.items == items and found.room == room and found.padding == padding
   }
 
-  claim if result is none and items.size == 2 {
-    every a in items[0].turns() {
-      every b in items[1].turns() { all_layouts_fail(items, a, b, room, padding) }
-    }
-  }
+  claim (result is not none) == is_packable_pair(items, room, padding)
 
   if items.size != 2 { return none }
   var packings = List<Packing>()
@@ -36,6 +39,14 @@ pub fn pack_pair(items: [Item], room: Dimensions, padding: Padding) -> Packing? 
 
       if pack_as(items, a, b, room, padding) is some(found) { packings.push(found) }
     }
+  }
+
+  prove every first: Block {
+    every second: Block {
+      not packings.is_empty() or not keeps_rules(items, room, padding, [first, second])
+    }
+  } by {
+    layouts_miss_nothing(items, room, padding, first, second)
   }
 
   packings.min_by(found => found.blocks.sum(block => block.top()))
@@ -113,12 +124,18 @@ fn in_middle(size: Dimensions, z: Offset, room: Dimensions) -> Block? {
 }
 
 // Wherever two items could be put, one of the layouts does as well.
-pub proof fn no_pair_is_missed(items: [Item], room: Dimensions, padding: Padding, blocks: [Block]) {
-  require items.size == 2 and keeps_rules(items, room, padding, blocks)
-  claim pack_pair(items, room, padding) is not none
+proof fn layouts_miss_nothing(
+  items: [Item],
+  room: Dimensions,
+  padding: Padding,
+  a: Block,
+  b: Block,
+) {
+  require items.size == 2
+  claim not keeps_rules(items, room, padding, [a, b])
+    or not all_layouts_fail(items, a.size, b.size, room, padding)
 
-  spec (a, b) = (blocks[0], blocks[1])
-  prove blocks == [a, b]
+  if not keeps_rules(items, room, padding, [a, b]) { return }
   if a.z > 0 { stack_stands_in_the_middle(a, b, room) }
   if b.z > 0 { stack_stands_in_the_middle(b, a, room) }
   spec layout: Layout = if a.z > 0 {
@@ -137,8 +154,6 @@ pub proof fn no_pair_is_missed(items: [Item], room: Dimensions, padding: Padding
 
     prove keeps_rules(items, room, padding, [first, second])
   }
-
-  prove not all_layouts_fail(items, a.size, b.size, room, padding)
 }
 
 spec fn is_held_up(upper: Block, lower: Block) -> Bool {

@@ -6,7 +6,7 @@ import ./item { Item }
 import ./loading { Loading, Style }
 import ./packing { Packing }
 import ./padding { Padding, padding_for }
-import ./pair { pack_pair }
+import ./pair { is_packable_pair, pack_pair }
 
 // Which items go in first.
 type Priority = heaviest | bulkiest | widest | tallest | longest
@@ -37,7 +37,7 @@ pub fn find_packing(
   }
 
   claim (result is none)
-    == (all_miss(items, room, padding, from, to) and pack_pair(items, room, padding) is none)
+    == (all_miss(items, room, padding, from, to) and not is_packable_pair(items, room, padding))
   claim terminates
 
   var packings = List<Packing>()

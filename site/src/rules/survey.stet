@@ -5,7 +5,7 @@ import ./item { Item, total_grams, total_volume }
 import ./obstacle { Obstacle, blocks_the_way, find_obstacle, is_unobstructed }
 import ./packing { Packing, is_arrangement, keeps_rules }
 import ./padding { Padding }
-import ./pair { no_pair_is_missed, pack_pair }
+import ./pair { is_packable_pair }
 import ./search
 import ./tariff { Quote, Tariff, covers }
 import ./volume
@@ -29,9 +29,9 @@ pub spec fn is_true_of(finding: Finding, items: [Item], padding: Padding) -> Boo
       and is_light_enough
     :not_found(tries) => is_light_enough
       and may_have_room
+      and not is_packable_pair(items, carton.inside, padding)
       and tries >= search.planned_tries
       and search.all_miss(items, carton.inside, padding, 0, tries)
-      and pack_pair(items, carton.inside, padding) is none
     :too_small(reason) => blocks_the_way(reason, items, carton.inside, padding)
     :too_heavy => may_have_room and not is_light_enough
   }
@@ -313,7 +313,8 @@ pub proof fn two_items_are_never_missed(survey: Survey, finding: Finding, blocks
   require survey.items.sum(each => each.grams) <= finding.carton.max_load
   claim finding.verdict is :packed(_)
 
-  no_pair_is_missed(survey.items, finding.carton.inside, survey.padding, blocks)
+  prove blocks == [blocks[0], blocks[1]]
+
   if finding.verdict is :too_small(_) { too_small_is_certain(survey, finding, blocks) }
 }
 
