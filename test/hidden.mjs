@@ -83,13 +83,19 @@ async function open_with(lines) {
 }
 
 // Presses the button, perhaps hides the page at once, and waits for the search that it starts.
-async function search(lines, button, is_hidden, limit) {
+async function search(lines, button, is_hidden, limit, tries_left = 2) {
   await open_with(lines);
   await ask((selector) => document.querySelector(selector).click(), button);
   assert(!(await ask(is_idle)), "no search has begun");
   await set_hidden(is_hidden);
   const time = await until(is_idle, limit);
-  assert.equal(await ask(() => document.hidden), is_hidden);
+
+  // Chromium has been seen to show a page again by itself, and such a run measures nothing.
+  if ((await ask(() => document.hidden)) !== is_hidden) {
+    assert(tries_left > 0, "the window won't stay as it was put");
+    return search(lines, button, is_hidden, limit, tries_left - 1);
+  }
+
   return { time, answer: await ask(() => document.querySelector(".results").textContent) };
 }
 
@@ -106,7 +112,14 @@ function line(quantity, name, [length, width, height], grams, marks = {}) {
 
 const eggs = line(6, "Dozen eggs", [300, 105, 70], 760, { is_upright: true, is_fragile: true });
 const cola = line(15, "Cola six-pack", [200, 135, 120], 2150, { is_upright: true });
-const flour = line(7, "Flour", [110, 80, 170], 1010);
+const fifty_nine = [
+  eggs,
+  cola,
+  line(7, "Flour", [110, 80, 170], 1010),
+  line(8, "Corn flakes", [190, 70, 290], 560),
+  line(8, "Baguette", [560, 70, 55], 250, { is_fragile: true }),
+  line(15, "Tea bags", [140, 75, 70], 130),
+];
 const search_harder = ".doubts button";
 const more_flour = `[aria-label="One more Flour"]`;
 
@@ -114,7 +127,7 @@ try {
   const { targetId } = await send("Target.createTarget", { url: process.env.URL });
   ({ sessionId } = await send("Target.attachToTarget", { targetId, flatten: true }));
   await until(is_idle);
-  await expect_same_when_hidden("The first look for a split", [eggs, cola, flour], more_flour);
+  await expect_same_when_hidden("The first look at sixty items", fifty_nine, more_flour);
   await expect_same_when_hidden("Search harder for a split", [cola], search_harder);
   await expect_same_when_hidden("Search harder for single cartons", [eggs], search_harder);
 } finally {
