@@ -7,8 +7,14 @@ server. It's written in Stet, whose pages are experimental, and has been tried o
 
     stet run --watch    # serves it at http://127.0.0.1:8080, and needs Node 22.15 or later
     stet prove          # proves the claims
-    stet test           # runs the tests, some of them in Chromium
+    stet test           # runs the tests, some of them in Chromium, and with --scripts test/ too
     stet release        # writes the site to site/dist
+
+## An open question
+
+The look for a split is meant to take 2 s at most for eight lines of groceries. With many of each it can
+take longer: of 40 random orders that had 24 to 52 items on eight lines, two did, at 2.4 and 3.4 s.
+Cutting the look short would make some orders dearer, so it isn't. Should it be?
 
 ## Using it
 
@@ -23,8 +29,10 @@ server. It's written in Stet, whose pages are experimental, and has been tried o
   for it*, or there was *no packing found*. Only the last may still fit, and **Search harder** gives
   each of those 500 more tries on top of the first 25. It then looks for a split 20 times over, which
   took 15 s for 60 items. What it finds isn't saved, and a split that it finds goes if a rate changes.
+  It goes on while the page is hidden, as the first look for a split does.
 - **Set up your own center** under **Cartons and rates**. That and the order are saved in the browser,
-  and shared by its tabs. A form saves only the fields that were changed in it.
+  and shared by its tabs. A form saves only the fields that were changed in it. A number that's
+  refused, there or for an item, is answered with its field's limits and how fine it goes.
 
 ## The rules
 
@@ -47,6 +55,10 @@ at the top. Nothing goes in on a slant, and "certainly too small" is certain und
   With padding and 24 tight cartons, a change took up to 3.3 s, and Search harder nearly two minutes.
   A side is 0.1 to 200 cm, and a weight 1 g to 50 kg. No two lines, or cartons, share a name.
   "Milk" and "milk" are two names.
+- A side or a padding may be written with two decimals, if it's a whole number of millimeters, and
+  with a decimal comma. Nothing is rounded. Three decimals are refused, since 1,000 may be a thousand.
+- **Two items are packed in every stocked carton that can carry them and has a packing,** at any
+  padding and without Search harder. A parcel of two items gets the best of those cartons.
 - It's enough that a packing stands still, so a thin item may stand on its edge beside empty space.
 - A lack of floor for fragile items leaves a carton in doubt, however hard it's searched. So two
   cakes don't rule out a carton that's tall enough for both, though neither may lie on the other.
@@ -84,6 +96,8 @@ carton's weight limit, and is charged as an order by itself. The total is the su
   time, so it counts in choosing, but is in no charge or saving that's shown.
 - **The recommendation** is the single carton or split with the lowest total charge, plus that cost
   for each parcel after the first. Ties go to fewer parcels, and then to less empty space.
+- **Most parcels is only a limit.** Before Search harder, if any setting gets a recommendation of N
+  parcels, every setting of N or more gets one at least as good. The best split may still be missed.
 - With six items or fewer, no way of sharing them does better, taking for each part the carton that
   the page would first offer for it alone. A larger order nearly always does at least as well as
   moving any one line to a second parcel.
@@ -106,7 +120,7 @@ The claims are in site/src/rules and site/src/views/guide.stet. They hold for ev
 the code returns, so they don't rule out a panic. They cover the answers that are worked out. Handing
 them the current order and settings, and putting them into words and pictures, is only tested.
 
-The searches for packings and splits aren't proved, and can miss one that exists. What they find is
+The searches can miss a split that exists, or a packing of three items or more. What they find is
 checked on every call, by checks that are proved to accept exactly what keeps the rules.
 
 ### Packings
@@ -133,6 +147,8 @@ checked on every call, by checks that are proved to accept exactly what keeps th
   room side by side or one above the other. The padding is blamed only if the carton wouldn't be
   ruled out without it. That an item which is too large by itself is always spotted, and named, is
   only tested. That goes for an order that can't be sent, too.
+- **An order of two items is packed in every stocked carton that can carry it and has a packing.**
+  That a parcel of two items gets the best such carton is only tested.
 - "None of 525 tries worked" means that each of those tries was made, and gave no packing. Search
   harder changes only a "no packing found", and packs the carton if any of its tries works. What it
   finds is used only for the very same items, stocked cartons and padding.
@@ -153,6 +169,9 @@ checked on every call, by checks that are proved to accept exactly what keeps th
 - **A split that was found is recommended exactly when it beats every offered carton,** counting the
   cost of its extra parcels. So it always saves money. A split for other items, cartons or rates is
   never recommended.
+- **The first look for a split is the same at every Most parcels,** and each setting gets the best
+  split of those it found that the setting allows. So no other setting gets a better one that yours
+  would allow. That the page runs the look to its end, and shows that split, is only tested.
 - The page skips the look for a split only where none could be recommended. No step of that search
   loses its best split, or takes a worse one.
 - **An order that "can't be sent" has no way to be sent,** whole or in the parcels allowed. One
@@ -184,17 +203,16 @@ checked on every call, by checks that are proved to accept exactly what keeps th
 
   With 12 or 20 items and a centimeter or less to spare, the first 25 tries packed none. These
   figures, and those for splits below, are without padding. With it, one try in four keeps every item
-  off two of the walls, so that a fragile one can rest squarely on another of its size. Even so,
-  Search harder can miss a padded packing of just two items, as REVIEWS.md shows.
-- **That padding changes no answer at 0, or with nothing fragile.** For 300 "Surprise me" orders at
-  0, and 100 with nothing fragile at 5 cm, every verdict, packing and split was compared once with
-  those of the program before it had padding, and was the same. The tests compare the search's tries
-  for generated items with nothing fragile, and what's shown for the Top-up order.
+  off two of the walls, so that a fragile one can rest squarely on another of its size.
+- **That padding changes no answer at 0, or with nothing fragile.** The tests compare the search's
+  tries for generated items with nothing fragile, and what's shown for the Top-up order.
 - **That the search finds good splits,** and that it ends. With six items or fewer, its answer is
   compared with a slow model that tries every way of sharing, for groceries and for generated items
   and cartons. Larger orders were compared with the best single carton or move of one line, with the
   made-up cartons and rates and without Search harder. The tests repeat that for 100 "Surprise me"
-  orders. They make both comparisons with padding too, the second for 30 orders.
+  orders. They make both comparisons with padding too, the second for 30 orders. The table is for
+  the hunt within four parcels alone. The look's other four hunts made 31 of 400 random grocery orders
+  cheaper at some setting, and none dearer. The tests compare 24 orders at all six settings.
 
   | Random orders | How many | Split | Better than moving a line | Worse | Nothing found |
   |-|-:|-:|-:|-:|-:|
@@ -205,8 +223,11 @@ checked on every call, by checks that are proved to accept exactly what keeps th
   | 60 different small boxes | 60 | 14 | 6 | 1 | 0 |
 
   The one that did worse cost $0.45 more. The 11 each have nine cakes or more, and a carton takes two.
-  In Chromium, a few orders of eight grocery lines took 0.4 s at most. With 60 items and up to 24
-  cartons it came within 3 s, and the search held up the page for 0.15 s at most at a time.
+  In Chromium, eight grocery lines of one to three each took 0.4 s at most, and half of the larger
+  ones under 0.7 s. With 60 items and up to 24 cartons the look took 4 s at most, and held up the page
+  for 0.25 s at most at a time.
+- **That the searches go on while the page is hidden.** test/hidden.mjs minimizes Chromium during each
+  kind, and expects the same answer as in view, within twice the time and 5 s.
 - That the first 25 tries are five packing orders in five styles, that the lowest packing is
   preferred, and that the search doesn't panic.
 - That the page hands the rules its current order, cartons and rates. After every event of every page
@@ -221,9 +242,10 @@ checked on every call, by checks that are proved to accept exactly what keeps th
   for random, tight and 60-item orders. For five splits it also checks the pick lists, the weights
   and the charges. For five of the made-up orders and three splits it does the same with padding,
   and checks the room that's left, the bands and their words.
-- All else that the page shows and does: the figures, the wording, the forms, Undo and saving. Two
-  tests measure the model in Chromium, from above and from the side. That each parcel starts a sheet
-  of paper was only checked by eye, in a PDF.
+- All else that the page shows and does: the figures, the wording, the forms, Undo and saving. Each
+  number field is tried on both sides of the limits that it gives. Two tests measure the model in
+  Chromium, from above and from the side. That each parcel starts a sheet of paper was only checked by
+  eye, in a PDF.
 
 What's saved in the browser is checked as it's read, and set aside if it breaks a limit or repeats a
 name. The page then says that what it shows is made up.
@@ -232,8 +254,9 @@ name. The page then says that what it shows is made up.
 
 site/src/rules has the rules and the search, with no vars or views. site/src/state has what the page
 remembers, and site/src/views draws it. The page tests are at the top of site/src. For splits, begin
-with split.stet and choice.stet. hunt.stet searches: it fills cartons in turn, moves each line, and
-then shares two parcels afresh for as long as that helps.
+with split.stet and choice.stet. hunt.stet searches within one limit on the parcels: it fills cartons
+in turn, moves each line, and then shares two parcels afresh for as long as that helps. look.stet makes
+a hunt for each limit, and memo.stet saves them from repeating each other's tries.
 
 The page uses Stet's look, data table, tabs, dialogs, combobox, toasts, undo and icons. It leaves out
 extra/zoomable, which pans a flat picture, since the model has to turn and the layers fit whole. The
