@@ -16,7 +16,9 @@ const server = createServer(async (request, response) => {
   const body = await readFile(join(process.env.SITE, path)).catch(() => null);
   response.writeHead(body ? 200 : 404, { "content-type": types[extname(path)] ?? "text/plain" });
   response.end(body);
-}).listen(process.env.PORT, "127.0.0.1");
+}).listen(0, "127.0.0.1");
+await once(server, "listening");
+const url = `http://127.0.0.1:${server.address().port}/`;
 
 const profile = await mkdtemp(join(tmpdir(), "hidden-"));
 const chromium = spawn(
@@ -124,7 +126,7 @@ const search_harder = ".doubts button";
 const more_flour = `[aria-label="One more Flour"]`;
 
 try {
-  const { targetId } = await send("Target.createTarget", { url: process.env.URL });
+  const { targetId } = await send("Target.createTarget", { url });
   ({ sessionId } = await send("Target.attachToTarget", { targetId, flatten: true }));
   await until(is_idle);
   await expect_same_when_hidden("The first look at sixty items", fifty_nine, more_flour);

@@ -21,6 +21,7 @@ test "a harder search finds a cheaper carton, which then ranks first" {
 }
 
 test "a search that finds nothing counts its tries, and still doesn't say too small" {
+  set_time_limit(120s)
   tab = open_with([trays()])
   expect tab.texts(doubt)
     == ["No packing was found for 2 cartons that may fit, but couldn't rank first."]

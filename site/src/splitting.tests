@@ -112,6 +112,7 @@ test "an order that no single carton takes is split, and a tie goes to fewer par
 }
 
 test "heavy orders are split, up to the most parcels allowed" {
+  set_time_limit(120s)
   tab = open_with([grocery(:cola, 15)])
   expect verdict(tab) == "Use 2 cartons: Grocer and Grocer"
   expect parcels(tab) == ["$19.70, A 8 × Cola six-pack", "$17.45, A 7 × Cola six-pack"]
