@@ -12,9 +12,9 @@ server. It's written in Stet, whose pages are experimental, and has been tried o
 
 ## An open question
 
-The look for a split is meant to take 2 s at most for eight lines of groceries. With many of each it can
-take longer: of 40 random orders that had 24 to 52 items on eight lines, two did, at 2.4 and 3.4 s.
-Cutting the look short would make some orders dearer, so it isn't. Should it be?
+The look for a split is meant to take 2 s at most for eight lines of groceries. With many of each it
+can take longer: of 40 random orders that had 24 to 52 items on eight lines, two did, at 2.4 and
+3.4 s. It isn't cut short, since that would make some orders dearer. Should it be?
 
 ## Using it
 
@@ -169,9 +169,10 @@ checked on every call, by checks that are proved to accept exactly what keeps th
 - **A split that was found is recommended exactly when it beats every offered carton,** counting the
   cost of its extra parcels. So it always saves money. A split for other items, cartons or rates is
   never recommended.
-- **The first look for a split is the same at every Most parcels,** and each setting gets the best
-  split of those it found that the setting allows. So no other setting gets a better one that yours
-  would allow. That the page runs the look to its end, and shows that split, is only tested.
+- **Most parcels doesn't steer the first look for a split,** and each setting gets the best that it
+  allows of the splits that the look kept. So no other setting gets a better one that yours would
+  allow. That the page gives the look the same single carton to beat at every setting, runs it to its
+  end and shows that split is only tested.
 - The page skips the look for a split only where none could be recommended. No step of that search
   loses its best split, or takes a worse one.
 - **An order that "can't be sent" has no way to be sent,** whole or in the parcels allowed. One
@@ -223,9 +224,9 @@ checked on every call, by checks that are proved to accept exactly what keeps th
   | 60 different small boxes | 60 | 14 | 6 | 1 | 0 |
 
   The one that did worse cost $0.45 more. The 11 each have nine cakes or more, and a carton takes two.
-  In Chromium, eight grocery lines of one to three each took 0.4 s at most, and half of the larger
-  ones under 0.7 s. With 60 items and up to 24 cartons the look took 4 s at most, and held up the page
-  for 0.25 s at most at a time.
+  In Chromium, a few orders of eight grocery lines, with one to three of each, took 0.4 s at most.
+  With 60 items and up to 24 cartons the look took 4 s at most, and held up the page for 0.25 s at
+  most at a time.
 - **That the searches go on while the page is hidden.** test/hidden.mjs minimizes Chromium during each
   kind, and expects the same answer as in view, within twice the time and 5 s.
 - That the first 25 tries are five packing orders in five styles, that the lowest packing is
