@@ -10,12 +10,6 @@ server. It's written in Stet, whose pages are experimental, and has been tried o
     stet test           # runs the tests, some of them in Chromium, and with --scripts test/ too
     stet release        # writes the site to site/dist
 
-## An open question
-
-The look for a split is meant to take 2 s at most for eight lines of groceries. With many of each it
-can take longer: of 40 random orders that had 24 to 52 items on eight lines, two did, at 2.4 and
-3.4 s. It isn't cut short, since that would make some orders dearer. Should it be?
-
 ## Using it
 
 - **Make an order.** Pick a made-up one, add groceries by name, or enter an item with its size,
@@ -106,6 +100,7 @@ carton's weight limit, and is charged as an order by itself. The total is the su
   being looked for, it names only one that no split could beat.
 - Single cartons appear at once. A split may follow, and meanwhile the page says that it's still
   looking. A split for an earlier order, catalog or rates is never shown, and nor is a partial one.
+- The look for a split is never cut short, so a large order can take a few seconds.
 - Parcels are numbered dearest first. Each starts a page of the printout, and every printout gives
   the carton's size.
 - **"This order can't be sent"** is said in just three cases: no stocked carton can both hold and
