@@ -1,7 +1,6 @@
-import test_tabs { css, in_row, open_tab }
-import ./pages { line, open_with, trays }
+import test_tabs { css, open_tab }
+import ./pages { line, open_with, reason, trays }
 import ./rules/fixtures { box }
-import ./rules/order { Line }
 import ./rules/samples { Sample }
 
 with test_tabs
@@ -33,40 +32,36 @@ test "the catalog tells cartons that are too small from those where nothing was 
     == ["4 L (19%)", "15.6 L (48%)", "35.7 L (68%)", "79.2 L (83%)", "–"]
 }
 
-fn reason_shown(lines: [Line], carton: Str) -> Text {
-  tab = open_with(lines)
-  tab.texts(in_row(carton, css(".reason"))).join("")
-}
-
 test "each carton that isn't offered says why" {
-  expect reason_shown([trays()], "Big cube") == "None of 25 tries worked, but it may still fit."
-  expect reason_shown([trays()], "Pantry")
+  expect reason(open_with([trays()]), "Big cube")
+    == "None of 25 tries worked, but it may still fit."
+  expect reason(open_with([trays()]), "Pantry")
     == "There's no room for two of Tray, square to the walls."
-  expect reason_shown([trays()], "Mini") == "Tray won't go in square to the walls."
-  expect reason_shown([trays()], "Bottle") == "Tray won't go in upright and square to the walls."
-  expect reason_shown([line("Can", 7, box(75, 75, 80))], "Mini")
+  expect reason(open_with([trays()]), "Mini") == "Tray won't go in square to the walls."
+  expect reason(open_with([trays()]), "Bottle")
+    == "Tray won't go in upright and square to the walls."
+  expect reason(open_with([line("Can", 7, box(75, 75, 80))]), "Mini")
     == "The items need 3.2 L, and it holds 3 L."
-  expect reason_shown([line("Can", 7, box(75, 75, 77))], "Mini")
+  expect reason(open_with([line("Can", 7, box(75, 75, 77))]), "Mini")
     == "The items need a little more than the 3 L that it holds."
-  expect reason_shown([line("Can", 2, box(75, 75, 80, grams: 2501))], "Mini")
+  expect reason(open_with([line("Can", 2, box(75, 75, 80, grams: 2501))]), "Mini")
     == "The items weigh 5.002 kg, and it carries 5 kg."
-  expect reason_shown(
-    [line("Pie", 1, box(140, 140, 60)), line("Flan", 1, box(130, 130, 70))],
+  expect reason(
+    open_with([line("Pie", 1, box(140, 140, 60)), line("Flan", 1, box(130, 130, 70))]),
     "Mini",
   ) == "There's no room for both Pie and Flan, square to the walls."
 }
 
 test "a carton that would take an item on a slant isn't said to refuse it every way" {
   // Across the Big cube's floor from corner to corner, this needs only 25.1 cm each way.
-  expect reason_shown([line("Foil", 1, box(310, 45, 45))], "Big cube")
+  expect reason(open_with([line("Foil", 1, box(310, 45, 45))]), "Big cube")
     == "Foil won't go in square to the walls."
 }
 
 test "the first screen gives one volume for the order" {
   tab = open_tab("/")
   expect tab.texts(css(".totals span"))[2] == "17.7 L"
-  expect tab.texts(in_row("Pantry", css(".reason")))
-    == ["The items need 17.7 L, and it holds 17.5 L."]
+  expect reason(tab, "Pantry") == "The items need 17.7 L, and it holds 17.5 L."
 }
 
 test "sorting by charge puts the cheapest carton first, and not one that's ruled out" {

@@ -1,17 +1,16 @@
 import test_tabs { BrowserTab, css, open_tab, role }
-import ./pages { cake_on_books, line, open_with, three_layers, trays }
+import ./pages { cake_on_books, line, open_with, summary, three_layers, trays }
 import ./rules/carton { Carton }
 import ./rules/fixtures { box }
 import ./rules/geometry { Dimensions }
-import ./rules/stock { Stock }
 
 with test_tabs
 
 test "the three cheapest cartons are the finalists, with their charges and empty space" {
   tab = open_with([trays()])
   expect tab.is_visible("Use the Long carton")
-  expect tab.texts(css(".saving"))
-    == ["It costs $13.95 less and ships 75.2 L less air than the Jumbo, the largest that fits."]
+  expect summary(tab)
+    == "It costs $13.95 less and ships 75.2 L less air than the Jumbo, the largest that fits."
   expect tab.texts(css(".identity b")) == ["Long", "Grocer", "Family"]
   expect tab.texts(css(".price b")) == ["$8.00", "$9.80", "$13.85"]
   expect tab.texts(css(".price small")) == ["Cheapest", "+$1.80", "+$5.85"]
@@ -34,11 +33,10 @@ test "a saving of air that would show as 0 L isn't mentioned" {
     (104, 500, "It costs $0.45 less than the B, the largest that fits."),
     (105, 500, "It costs $0.45 less and ships 0.1 L less air than the B, the largest that fits."),
   )
-  var stock = Stock.empty()
-  stock.add(Carton { name: "A", inside: Dimensions(100, 100, 100), grams: 50, max_load: 5000 })
-  stock.add(Carton { name: "B", inside: Dimensions(100, 100, height), grams, max_load: 5000 })
-  tab = open_with([line("Cube", 1, box(100, 100, 100))], stock: stock)
-  expect tab.texts(css(".saving")) == [expected]
+  a = Carton { name: "A", inside: Dimensions(100, 100, 100), grams: 50, max_load: 5000 }
+  b = Carton { name: "B", inside: Dimensions(100, 100, height), grams, max_load: 5000 }
+  tab = open_with([line("Cube", 1, box(100, 100, 100))], cartons: [a, b])
+  expect summary(tab) == expected
 }
 
 test "the bill says whether weight or bulk set the charge" {

@@ -1,7 +1,6 @@
 // What the page makes of a number that's typed, in the rates or in a form.
 import test_tabs { BrowserTab, css, role }
 import ./pages { cake_on_books, open_with }
-import ./rules/stock { Stock }
 
 with test_tabs
 
@@ -66,7 +65,7 @@ table Place   | button: Str {
 
 // Each field of a form is given something that it takes.
 fn open_filled(place: Place) -> BrowserTab {
-  tab = open_with([], stock: Stock.empty())
+  tab = open_with([], cartons: [])
   tab.click(if place == :item_form { "Enter an item" } else { "Cartons and rates" })
   if place == :rates { return tab }
   if place == :carton_form { tab.click("Add a carton") }

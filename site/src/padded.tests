@@ -1,18 +1,18 @@
 // What the page offers and says once there's padding.
-import test_tabs { BrowserTab, becomes_true, css, in_row }
-import ./pages { grocery, line, open_with, set_rate, variables, verdict }
+import test_tabs { BrowserTab, becomes_true, css }
+import ./pages {
+  charge_shown, grocery, line, open_with, outcome, reason, search_to_the_end, set_rate, summary,
+  variables, verdict,
+}
 import ./rules/carton { Carton, standard_cartons }
 import ./rules/fixtures { box }
 import ./rules/geometry { Dimensions }
 import ./rules/samples { Product, Sample }
-import ./rules/stock { Stock }
+import ./rules/tariff { Dollars }
 
 with test_tabs
 
 fn pad(tab: BrowserTab, centimeters: Str) { set_rate(tab, "Padding (cm)", centimeters) }
-fn summary(tab: BrowserTab) -> Text { tab.texts(css(".saving")).join("") }
-fn best_charge(tab: BrowserTab) -> Text { tab.texts(css(".price b"))[0] }
-fn reason(tab: BrowserTab, name: Str) -> Text { tab.texts(in_row(name, css(".reason"))).join("") }
 
 fn place_of(tab: BrowserTab, solid: Str) -> Text {
   variables(tab, solid, ["x", "y", "length", "width", "height"])
@@ -22,7 +22,7 @@ test "padding that fits changes none of a carton's figures" {
   tab = open_with([grocery(:cake, 1)])
   (padding, place) = each(("0", "0 0 240 240 110"), ("0.5", "5 5 240 240 110"))
   pad(tab, padding)
-  expect verdict(tab) == "Use the Pantry carton" and best_charge(tab) == "$7.10"
+  expect verdict(tab) == "Use the Pantry carton" and charge_shown(tab) == 7.10
   expect tab.texts(css(".emptiness"))[0] == "64% empty"
   expect tab.texts(css(".gauge b")) == ["1.47 kg", "3.843 kg"]
   expect tab.texts(css(".line small")) == ["24 × 24 × 11 cm · 1.2 kg"]
@@ -42,14 +42,14 @@ test "a fragile item has a band and words for its padding, in print too, unless 
 test "more padding takes a larger carton, and the smaller one's row says why" {
   tab = open_with([grocery(:cake, 1)])
   for (padding, name, charge) in [
-    ("0.6", "Big cube", "$8.90"),
-    ("3", "Big cube", "$8.90"),
-    ("3.1", "Family", "$13.85"),
-    ("5", "Family", "$13.85"),
+    ("0.6", "Big cube", Dollars(8.90)),
+    ("3", "Big cube", 8.90),
+    ("3.1", "Family", 13.85),
+    ("5", "Family", 13.85),
   ] {
     pad(tab, padding)
-    expect verdict(tab) == "Use the {name} carton" and best_charge(tab) == charge
-    expect tab.texts(in_row("Pantry", css(".outcome"))) == ["Certainly too small"]
+    expect verdict(tab) == "Use the {name} carton" and charge_shown(tab) == charge
+    expect outcome(tab, "Pantry") == "Certainly too small"
     expect reason(tab, "Pantry")
       == "Birthday cake won't go in with {padding} cm of padding, square to the walls."
     expect reason(tab, "Mini") == "Birthday cake won't go in square to the walls."
@@ -59,29 +59,25 @@ test "more padding takes a larger carton, and the smaller one's row says why" {
 test "the padding goes round an item as it lies, and not as it was measured" {
   tab = open_with([grocery(:light_bulbs, 1)])
   pad(tab, "1.7")
-  expect verdict(tab) == "Use the Mini carton" and best_charge(tab) == "$4.40"
+  expect verdict(tab) == "Use the Mini carton" and charge_shown(tab) == 4.40
   expect place_of(tab, ".solid") == "17 17 125 115 62" and tab.is_visible("Tipped to 6.2 cm high")
   pad(tab, "1.8")
-  expect verdict(tab) == "Use the Shoebox carton" and best_charge(tab) == "$5.30"
+  expect verdict(tab) == "Use the Shoebox carton" and charge_shown(tab) == 5.30
 }
 
-fn snug_only() -> Stock {
-  var stock = Stock.empty()
-  stock.add(Carton { name: "Snug", inside: Dimensions(220, 150, 200), grams: 100, max_load: 5000 })
-  stock
-}
+const snug = Carton { name: "Snug", inside: Dimensions(220, 150, 200), grams: 100, max_load: 5000 }
 
 test "a tin may touch the wall, but not the vase's padding" {
   vase = line("Vase", 1, box(100, 100, 200, grams: 500, is_upright: true, is_fragile: true))
   tin = line("Tin", 1, box(100, 100, 200, grams: 500, is_upright: true))
-  tab = open_with([vase, tin], stock: snug_only())
+  tab = open_with([vase, tin], cartons: [snug])
   pad(tab, "1")
-  expect verdict(tab) == "Use the Snug carton" and best_charge(tab) == "$4.85"
+  expect verdict(tab) == "Use the Snug carton" and charge_shown(tab) == 4.85
   expect place_of(tab, ".solid.fragile") == "110 10 100 100 200"
   expect place_of(tab, ".solid:not(.fragile)") == "0 0 100 100 200"
 
   pad(tab, "1.1")
-  expect verdict(tab) == "Use 2 cartons: Snug and Snug" and best_charge(tab) == "$9.70"
+  expect verdict(tab) == "Use 2 cartons: Snug and Snug" and charge_shown(tab) == 9.70
   expect reason(tab, "Snug")
     == "There's no room for both Vase and Tin with 1.1 cm of padding, square to the walls."
 }
@@ -103,61 +99,53 @@ test "a parcel is padded too, and a split for the earlier padding goes at once" 
 
 test "two items get the cheapest carton that takes them, without a harder search" {
   (first, second, padding, name, charge) = each(
-    (Product.cake, Product.cereal, "2", "Big cube", "$8.90"),
-    (:berries, :paper_towels, "3", "Bottle", "$6.65"),
-    (:light_bulbs, :crackers, "5", "Small cube", "$5.75"),
+    (Product.cake, Product.cereal, "2", "Big cube", Dollars(8.90)),
+    (:berries, :paper_towels, "3", "Bottle", 6.65),
+    (:light_bulbs, :crackers, "5", "Small cube", 5.75),
   )
   tab = open_with([grocery(first, 1), grocery(second, 1)])
   pad(tab, padding)
-  expect verdict(tab) == "Use the {name} carton" and best_charge(tab) == charge
+  expect verdict(tab) == "Use the {name} carton" and charge_shown(tab) == charge
 }
 
 test "so does a parcel of two items" {
   set_time_limit(120s)
-  var stock = Stock.standard()
-  for each in standard_cartons { stock.set_stocked(each.name, each.name == "Big cube") }
-  tab = open_with([grocery(:cake, 1), grocery(:cereal, 1)], stock: stock)
+  cartons = standard_cartons.map(each => Carton { ..each, is_stocked: each.name == "Big cube" })
+  tab = open_with([grocery(:cake, 1), grocery(:cereal, 1)], cartons: cartons)
   pad(tab, "2")
-  expect verdict(tab) == "Use the Big cube carton" and best_charge(tab) == "$8.90"
+  expect verdict(tab) == "Use the Big cube carton" and charge_shown(tab) == 8.90
 
   tab.click("One more Birthday cake")
   tab.click("One more Corn flakes")
-  expect verdict(tab) == "Use 2 cartons: Big cube and Big cube" and best_charge(tab) == "$17.80"
+  expect verdict(tab) == "Use 2 cartons: Big cube and Big cube" and charge_shown(tab) == 17.80
   expect tab.texts(css(".picks")) == List<Text>.filled(2, "A 1 × Birthday cake B 1 × Corn flakes")
 }
 
 test "a pie goes on a board that holds just three quarters of it, but not on a narrower one" {
-  var stock = Stock.empty()
-  stock.add(Carton { name: "Snug", inside: Dimensions(300, 200, 150), grams: 100, max_load: 5000 })
+  low = Carton { name: "Snug", inside: Dimensions(300, 200, 150), grams: 100, max_load: 5000 }
   pie = line("Pie", 1, box(200, 100, 100, grams: 500, is_upright: true, is_fragile: true))
   board = line("Board", 1, box(300, 75, 50, grams: 500, is_upright: true))
-  tab = open_with([pie, board], stock: stock)
+  tab = open_with([pie, board], cartons: [low])
   pad(tab, "5")
-  expect verdict(tab) == "Use the Snug carton" and best_charge(tab) == "$5.75"
+  expect verdict(tab) == "Use the Snug carton" and charge_shown(tab) == 5.75
 
   tab.click("Change Board")
   tab.type("Width (cm)", "7.4")
   tab.click("Save")
-  expect verdict(tab) == "Use 2 cartons: Snug and Snug" and best_charge(tab) == "$11.50"
-  expect tab.texts(in_row("Snug", css(".outcome"))) == ["No packing found"]
+  expect verdict(tab) == "Use 2 cartons: Snug and Snug" and charge_shown(tab) == 11.50
+  expect outcome(tab, "Snug") == "No packing found"
 }
 
 test "an order can't be sent if no carton that's strong enough has room for the padding" {
-  var stock = snug_only()
-  stock.add(Carton { name: "Sack", inside: Dimensions(400, 400, 400), grams: 50, max_load: 499 })
+  sack = Carton { name: "Sack", inside: Dimensions(400, 400, 400), grams: 50, max_load: 499 }
   vase = line("Vase", 1, box(100, 100, 200, grams: 500, is_upright: true, is_fragile: true))
-  tab = open_with([vase], stock: stock)
+  tab = open_with([vase], cartons: [snug, sack])
   pad(tab, "2.5")
   expect verdict(tab) == "Use the Snug carton"
   pad(tab, "2.6")
   expect verdict(tab) == "This order can't be sent"
   expect summary(tab)
     == "No stocked carton that can carry Vase has room for it with 2.6 cm of padding, square to the walls."
-}
-
-fn search_to_the_end(tab: BrowserTab) {
-  tab.click("Search harder")
-  expect becomes_true(30s, () => not tab.is_visible("Stop"))
 }
 
 // All the words on the page, and where each item is drawn.

@@ -1,34 +1,36 @@
-// Opens the page with an order of the test's own choosing, and reads it back.
+// What the page tests share: ways to open the page, to use it and to read it, and a few orders.
 import json
-import test_tabs { BrowserTab, becomes_true, css, open_blank_tab }
+import test_tabs { BrowserTab, becomes_true, css, in_row, open_blank_tab }
+import ./rules/carton { Carton, standard_cartons }
 import ./rules/fixtures { box }
 import ./rules/item { Item }
 import ./rules/order { Line, Order, Quantity }
 import ./rules/samples { Product }
 import ./rules/stock { Stock }
+import ./rules/tariff { Dollars, Tariff }
 
-pub fn line(name: Str, quantity: Quantity, item: Item) -> Line {
-  Line { item: Item { ..item, name }, quantity }
-}
-
-pub fn grocery(product: Product, quantity: Quantity) -> Line {
-  Line { item: product.item(), quantity }
-}
-
-pub fn open_with(lines: [Line], stock: Stock? = none) -> BrowserTab {
+// Opens a tab on just this order and stock, whatever an earlier tab has saved. The standard stock
+// isn't saved, as at a first visit.
+pub fn open_with(
+  lines: [Line],
+  cartons: [Carton] = standard_cartons,
+  rates: Tariff = Tariff {},
+) -> BrowserTab {
   var made = Order()
   for each in lines { made.add(each) }
+  stock = stock_of(cartons, rates)
   tab = open_blank_tab()
   tab.store(:local, "order", json.encode(made))
-  if stock is some(own) { tab.store(:local, "stock", json.encode(own)) }
+  tab.store(:local, "stock", if stock == Stock.standard() { none } else { json.encode(stock) })
   tab.visit("/")
   tab
 }
 
-// The heading, once the page has stopped looking for a split.
-pub fn verdict(tab: BrowserTab) -> Text {
-  expect becomes_true(5s, () => not tab.is_visible("Still looking for a split…"))
-  tab.texts(css("#finalists h2")).join("")
+pub fn stock_of(cartons: [Carton], rates: Tariff = Tariff {}) -> Stock {
+  var stock = Stock.empty()
+  for each in cartons { stock.add(each) }
+  stock.rates = rates
+  stock
 }
 
 pub fn set_rate(tab: BrowserTab, field: Str, text: Str) {
@@ -37,10 +39,46 @@ pub fn set_rate(tab: BrowserTab, field: Str, text: Str) {
   tab.click("Done")
 }
 
+pub fn search_to_the_end(tab: BrowserTab) {
+  tab.click("Search harder")
+  expect becomes_true(30s, () => not tab.is_visible("Stop"))
+}
+
 pub fn click_outside_dialog(tab: BrowserTab) {
   tab.point_at(css("dialog:has(> form)"), -40.0, 20.0)
   tab.pointer_down()
   tab.pointer_up()
+}
+
+pub const looking = "Still looking for a split…"
+
+// The heading, once the page has stopped looking for a split.
+pub fn verdict(tab: BrowserTab) -> Text {
+  expect becomes_true(5s, () => not tab.is_visible(looking))
+  tab.texts(css("#finalists h2")).join("")
+}
+
+// The line under the heading.
+pub fn summary(tab: BrowserTab) -> Text { only_text(tab, css(".saving")) }
+
+// What a carton's row of the table says.
+pub fn outcome(tab: BrowserTab, name: Str) -> Text { only_text(tab, in_row(name, css(".outcome"))) }
+pub fn reason(tab: BrowserTab, name: Str) -> Text { only_text(tab, in_row(name, css(".reason"))) }
+
+const first_finalist = "[role=tab]:first-child .price b"
+pub const split_total = ".shipment .price b"
+
+pub fn charge_shown(tab: BrowserTab, of: Str = first_finalist) -> Dollars {
+  text = only_text(tab, css(of))
+  charge = Dollars.read(text.replace("$", "")) else panic("it isn't a charge")
+  expect text == "${charge}"
+  charge
+}
+
+fn only_text(tab: BrowserTab, target: Str) -> Text {
+  texts = tab.texts(target)
+  expect texts.size == 1
+  texts[0]
 }
 
 // The values of some of an element's CSS variables.
@@ -52,6 +90,14 @@ pub fn variables(tab: BrowserTab, selector: Str, names: [Str]) -> Text {
       copy rest.cut(';').0.trim()
     })
     .join(" ")
+}
+
+pub fn line(name: Str, quantity: Quantity, item: Item) -> Line {
+  Line { item: Item { ..item, name }, quantity }
+}
+
+pub fn grocery(product: Product, quantity: Quantity) -> Line {
+  Line { item: product.item(), quantity }
 }
 
 // Two trays of 8.4 L and 1 kg each, which can't be stacked or tipped.

@@ -1,10 +1,13 @@
 import json
 import test_tabs { BrowserTab, becomes_true, css, in_row, open_tab, wait }
-import ./pages { grocery, line, open_with, set_rate, trays, verdict }
+import ./pages {
+  charge_shown, grocery, line, looking, open_with, outcome, reason, search_to_the_end, set_rate,
+  split_total, stock_of, trays, verdict,
+}
 import ./rules/carton { Carton, standard_cartons }
 import ./rules/fixtures { box }
 import ./rules/geometry { Dimensions }
-import ./rules/stock { Stock }
+import ./rules/tariff { Tariff }
 
 with test_tabs
 
@@ -62,8 +65,6 @@ fn open_with_mini_found() -> BrowserTab {
   tab
 }
 
-fn mini_outcome(tab: BrowserTab) -> Text { tab.texts(in_row("Mini", css(".outcome"))).join("") }
-
 // How long that takes in a real browser is tested by test/hidden.mjs.
 test "a search goes on while the page is hidden, and after it's shown again" {
   set_time_limit(120s)
@@ -77,7 +78,7 @@ test "a search goes on while the page is hidden, and after it's shown again" {
 
 test "an item that's made larger or heavier after a search loses its packing" {
   set_time_limit(120s)
-  for (field, text, outcome) in [
+  for (field, text, expected) in [
     ("Length (cm)", "20.1", "Certainly too small"),
     ("Width (cm)", "15.1", "Certainly too small"),
     ("Height (cm)", "15.1", "Certainly too small"),
@@ -88,7 +89,7 @@ test "an item that's made larger or heavier after a search loses its packing" {
     tab.click("Change Toothpaste")
     tab.type(field, text)
     tab.click("Save")
-    expect mini_outcome(tab) == outcome and not tab.is_visible("Use the Mini carton")
+    expect outcome(tab, "Mini") == expected and not tab.is_visible("Use the Mini carton")
     tab.close()
   }
 }
@@ -101,7 +102,7 @@ test "items that are marked upright or fragile after a search lose their packing
       tab.click("Change {name}")
       tab.click(mark)
       tab.click("Save")
-      expect mini_outcome(tab) == "No packing found"
+      expect outcome(tab, "Mini") == "No packing found"
     }
 
     tab.close()
@@ -110,11 +111,9 @@ test "items that are marked upright or fragile after a search lose their packing
 
 test "a carton that's replaced by a smaller one of the same name loses its packing" {
   tab = open_with_mini_found()
-  var smaller = Stock.standard()
-  smaller.remove("Mini")
-  smaller.add(Carton { ..standard_cartons[0], inside: Dimensions(180, 150, 100) })
-  tab.store(:local, "stock", json.encode(smaller))
-  expect becomes_true(1s, () => mini_outcome(tab) == "Certainly too small")
+  smaller = Carton { ..standard_cartons[0], inside: Dimensions(180, 150, 100) }
+  tab.store(:local, "stock", json.encode(stock_of([smaller] + standard_cartons[1..])))
+  expect becomes_true(1s, () => outcome(tab, "Mini") == "Certainly too small")
 }
 
 test "two tabs search at once, and a change in one overtakes both searches" {
@@ -127,8 +126,7 @@ test "two tabs search at once, and a change in one overtakes both searches" {
   second.click("Save")
   wait(5s)
   for tab in [first, second] {
-    expect tab.texts(in_row("Big cube", css(".reason")))
-      == ["None of 25 tries worked, but it may still fit."]
+    expect reason(tab, "Big cube") == "None of 25 tries worked, but it may still fit."
   }
 }
 
@@ -143,7 +141,7 @@ test "a carton that goes out of stock after a search isn't offered" {
 test "of the cartons in doubt, the page names the one that would rank highest" {
   // These can't be stacked. Only the Jumbo has floor enough, but three others are tall enough.
   cakes = line("Cake", 2, box(260, 260, 140, is_upright: true, is_fragile: true))
-  tab = open_with([cakes], stock: without_splits())
+  tab = open_with([cakes], rates: Tariff { most_parcels: 1 })
   expect tab.is_visible("Use the Jumbo carton")
   expect tab.texts(doubt) == ["The Big cube would cost $13.05 less, but 25 tries found no packing."]
 
@@ -152,18 +150,13 @@ test "of the cartons in doubt, the page names the one that would rank highest" {
   expect tab.texts(doubt) == ["The Big cube would be a closer fit, but 25 tries found no packing."]
 }
 
-fn without_splits() -> Stock {
-  var stock = Stock.standard()
-  stock.rates.most_parcels = 1
-  stock
-}
-
 test "with nothing to offer and no splits allowed, the page says whether that's certain" {
-  tab = open_with([line("Broom", 1, box(1200, 50, 50))], stock: without_splits())
+  tab = open_with([line("Broom", 1, box(1200, 50, 50))], rates: Tariff { most_parcels: 1 })
   expect tab.is_visible("No carton to offer") and tab.texts(doubt).is_empty()
   expect tab.has_text(css(".saving"), "Every stocked carton is too small or too weak")
 
-  other = open_with([line("Cake", 2, box(450, 380, 100, is_upright: true, is_fragile: true))])
+  cakes = line("Cake", 2, box(450, 380, 100, is_upright: true, is_fragile: true))
+  other = open_with([cakes], rates: Tariff { most_parcels: 1 })
   expect other.has_text(css(".saving"), "No packing was found in any stocked carton.")
   expect other.texts(doubt) == ["The Jumbo may be big enough, but 25 tries found no packing."]
 }
@@ -186,13 +179,12 @@ test "a carton in doubt that would beat the split is named" {
 }
 
 test "a carton in doubt is named only if it would be recommended, with the cost of extra parcels" {
-  var stock = Stock.standard()
-  for name in ["Big cube", "Grocer", "Tall", "Family"] { stock.remove(name) }
-  stock.rates.per_step = 0.50
-  stock.rates.extra_parcel = 0.74
+  left_out = ["Big cube", "Grocer", "Tall", "Family"]
+  cartons = standard_cartons.filter(each => not left_out.has(each.name))
+  rates = Tariff { per_step: 0.50, extra_parcel: 0.74 }
 
   // The Jumbo is in doubt at $24.00, and three of the Pantry come to $22.50.
-  tab = open_with([grocery(:cake, 3)], stock: stock)
+  tab = open_with([grocery(:cake, 3)], cartons: cartons, rates: rates)
   expect tab.texts(doubt) == ["No packing was found for 1 carton that may fit."]
   expect verdict(tab) == "Use 3 cartons: Pantry, Pantry and Pantry"
   expect tab.texts(doubt)
@@ -210,23 +202,16 @@ test "a carton in doubt is named only if it would be recommended, with the cost 
   }
 }
 
-fn search_to_the_end(tab: BrowserTab) {
-  tab.click("Search harder")
-  expect becomes_true(30s, () => not tab.is_visible("Stop"))
-}
-
-fn total(tab: BrowserTab) -> Text { tab.texts(css(".shipment .price b")).join("") }
-
 test "a harder search finds a cheaper split, and another keeps it" {
   set_time_limit(120s)
   tab = open_with([
     grocery(:bananas, 2), grocery(:cake, 1), grocery(:eggs, 1), grocery(:flour, 1),
     grocery(:wine, 1),
   ])
-  expect verdict(tab).starts_with("Use 2 cartons") and total(tab) == "$17.80"
+  expect verdict(tab).starts_with("Use 2 cartons") and charge_shown(tab, of: split_total) == 17.80
   search_to_the_end(tab)
-  expect total(tab) == "$17.35"
-  always(() => total(tab) == "$17.35", () => search_to_the_end(tab))
+  expect charge_shown(tab, of: split_total) == 17.35
+  always(() => charge_shown(tab, of: split_total) == 17.35, () => search_to_the_end(tab))
 }
 
 test "a harder search for a split is offered though no single carton is in doubt" {
@@ -236,7 +221,7 @@ test "a harder search for a split is offered though no single carton is in doubt
   tab.click("Search harder")
   wait(20ms)
   tab.click("Stop")
-  expect tab.is_visible("Search harder") and total(tab) == "$37.15"
+  expect tab.is_visible("Search harder") and charge_shown(tab, of: split_total) == 37.15
 
   cakes = open_with([grocery(:cake, 9), grocery(:cola, 15)])
   expect verdict(cakes) == "No split found"
@@ -250,9 +235,9 @@ test "a harder search for a split is offered though no single carton is in doubt
 test "a harder search that's asked for at once still finds the split" {
   set_time_limit(120s)
   tab = open_with([grocery(:eggs, 6)])
-  expect tab.is_visible("Still looking for a split…")
+  expect tab.is_visible(looking)
   search_to_the_end(tab)
-  expect total(tab) == "$12.40"
+  expect charge_shown(tab, of: split_total) == 12.40
 }
 
 test "two tabs search for a split at once, and new rates in one overtake both searches" {
@@ -266,6 +251,6 @@ test "two tabs search for a split at once, and new rates in one overtake both se
   set_rate(second, "Per parcel ($)", "4")
   wait(1s)
   for tab in [first, second] {
-    expect total(tab) == "$38.15" and tab.is_visible("Search harder")
+    expect charge_shown(tab, of: split_total) == 38.15 and tab.is_visible("Search harder")
   }
 }

@@ -1,7 +1,7 @@
 // Tabs share the order and the catalog. A tab can be behind, because a form was opened before
 // another tab's change, or because it was frozen and never heard of it.
 import json
-import test_tabs { BrowserTab, becomes_true, css, open_blank_tab, role }
+import test_tabs { BrowserTab, becomes_true, css, role }
 import ./pages { cake_on_books, open_with }
 import ./rules/stock { Stock }
 
@@ -76,8 +76,13 @@ test "no change to the order wipes out another tab's" {
   if theirs == mine { return }
 
   // With no cartons there's no packing to draw, which is much quicker.
-  open_blank_tab().store(:local, "stock", json.encode(Stock.empty()))
-  expect_both_kept(open_with(cake_on_books()), "order", theirs, mine, each(true, false))
+  expect_both_kept(
+    open_with(cake_on_books(), cartons: []),
+    "order",
+    theirs,
+    mine,
+    each(true, false),
+  )
 }
 
 test "no change to the cartons or rates wipes out another tab's" {

@@ -2,7 +2,7 @@
 // it with arithmetic of their own, so that they share no mistake with the rules or the views.
 import json
 import test_tabs { BrowserTab, becomes_true, css }
-import ./pages { grocery, line, open_with, variables, verdict }
+import ./pages { charge_shown, grocery, line, open_with, split_total, variables, verdict }
 import ./rules/carton { standard_cartons }
 import ./rules/fixtures { box }
 import ./rules/geometry { Dimensions, Side }
@@ -12,6 +12,7 @@ import ./rules/padding { Padding }
 import ./rules/puzzles { puzzle }
 import ./rules/samples { Sample, surprise }
 import ./rules/stock { Stock }
+import ./rules/tariff { Tariff }
 
 with test_tabs
 
@@ -232,13 +233,9 @@ fn inspect(tab: BrowserTab, lines: [Line], name: Str) {
   expect_layers_match(tab, ".sheet", solids, legend, room)
 }
 
-fn cents_shown(tab: BrowserTab, selector: Str) -> Int {
-  numbers(tab.texts(css(selector)).join("").replace("$", "").replace(".", ""))[0]
-}
-
 // The charges are worked out at the standard rates.
-fn inspect_split(lines: [Line], stock: Stock? = none) {
-  tab = open_with(lines, stock: stock)
+fn inspect_split(lines: [Line], padding: Padding = 0) {
+  tab = open_with(lines, rates: Tariff { padding })
   heading = verdict(tab)
   (legend, names) = (read_legend(tab, lines), tab.texts(css(".shipment .identity b")))
   expect heading.starts_with("Use {names.size} cartons") and tab.count(css(".parcel")) == names.size
@@ -265,13 +262,13 @@ fn inspect_split(lines: [Line], stock: Stock? = none) {
     expect grams <= chosen.max_load
     bulk = (room[0] + 8) * (room[1] + 8) * (room[2] + 8)
     charges.push(350 + 45 * max((grams + chosen.grams).ceil_div(500), bulk.ceil_div(2_500_000)))
-    expect cents_shown(tab, "{sheet} .figures b") == charges[i]
+    expect charge_shown(tab, of: "{sheet} .figures b").units == charges[i]
     all.extend(solids)
   }
 
   expect_each_item_once(all, legend)
   expect charges == charges.sorted().reversed()
-  expect cents_shown(tab, ".shipment .price b") == charges.sum()
+  expect charge_shown(tab, of: split_total).units == charges.sum()
 }
 
 fn inspect_best(lines: [Line]) {
@@ -337,23 +334,17 @@ test "so does a split of sixty groceries" {
   ])
 }
 
-fn padded_by(padding: Padding) -> Stock {
-  var stock = Stock.standard()
-  stock.rates.padding = padding
-  stock
-}
-
 test "every carton that's offered for a made-up order shows room for the padding" {
   set_time_limit(120s)
   (sample, padding) =
     each((Sample.breakfast, 5), (:pasta_night, 50), (:party, 13), (:cleaning, 20), (:big_shop, 10))
   lines = sample.order().lines
-  tab = open_with(lines, stock: padded_by(padding))
+  tab = open_with(lines, rates: Tariff { padding })
   expect not offered(tab).is_empty()
   for name in offered(tab) { inspect(tab, lines, name) }
 }
 
 test "so does every parcel of a split" {
   set_time_limit(120s)
-  inspect_split(surprise(each(7, 18, 22)).lines, stock: padded_by(15))
+  inspect_split(surprise(each(7, 18, 22)).lines, padding: 15)
 }

@@ -1,17 +1,17 @@
 import test_tabs { BrowserTab, css, role, wait }
-import ./pages { catalog_before_splits, grocery, line, open_with, set_rate, variables, verdict }
+import ./pages {
+  catalog_before_splits, charge_shown, grocery, line, looking, open_with, set_rate, split_total,
+  summary, variables, verdict,
+}
 import ./rules/fixtures { box }
 import ./rules/order { Line }
-import ./rules/stock { Stock }
-import ./rules/tariff { ParcelLimit }
+import ./rules/tariff { ParcelLimit, Tariff }
 
 with test_tabs
 
 const extra_parcel = "Cost of an extra parcel ($)"
 
 fn open_lunch() -> BrowserTab { open_with([grocery(:baguette, 1), grocery(:milk, 1)]) }
-
-fn summary(tab: BrowserTab) -> Text { tab.texts(css(".saving")).join("") }
 
 // What to pick for each parcel, and its charge.
 fn parcels(tab: BrowserTab) -> List<Text> {
@@ -125,13 +125,10 @@ test "heavy orders are split, up to the most parcels allowed" {
 
 // How many parcels are recommended at this setting, and their charge with $1 for each extra one.
 fn recommended_at(most_parcels: ParcelLimit, lines: [Line]) -> (Int, Int) {
-  var stock = Stock.standard()
-  stock.rates.most_parcels = most_parcels
-  tab = open_with(lines, stock: stock)
+  tab = open_with(lines, rates: Tariff { most_parcels })
   expect verdict(tab).starts_with("Use ")
-  total = tab.texts(css(".shipment .price b")).join("").replace("$", "").replace(".", "")
   count = tab.count(css(".parcel"))
-  (count, (total.to_int() else panic("there's no total")) + 100 * (count - 1))
+  (count, charge_shown(tab, of: split_total).units + 100 * (count - 1))
 }
 
 test "two parcels that are found with room for three are found with room for two" {
@@ -168,8 +165,6 @@ test "a catalog that was saved before there were splits is used for them" {
   expect verdict(tab) == "Use 2 cartons: A and A"
   expect summary(tab).starts_with("It costs $7.90 in all")
 }
-
-const looking = "Still looking for a split…"
 
 test "single cartons come first, and one that's opened meanwhile stays open" {
   tab = open_lunch()

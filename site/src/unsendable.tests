@@ -1,15 +1,16 @@
 // What the page says when it has nothing to offer, and splits are allowed.
 import test_tabs { BrowserTab, css }
-import ./pages { grocery, line, open_with, set_rate, verdict }
+import ./pages { grocery, line, open_with, set_rate, summary, verdict }
 import ./rules/carton { Carton }
 import ./rules/fixtures { box }
 import ./rules/geometry { Dimensions }
-import ./rules/stock { Stock }
+import ./rules/order { Line }
+import ./rules/tariff { Tariff }
 
 with test_tabs
 
 fn expect_unsendable(tab: BrowserTab, reason: Str) {
-  expect tab.is_visible("This order can't be sent") and tab.texts(css(".saving")) == [reason]
+  expect tab.is_visible("This order can't be sent") and summary(tab) == reason
   expect tab.count(css(".sheet, [role=tab], .doubts")) == 0
 }
 
@@ -53,12 +54,10 @@ test "sixty six-packs weigh more than four of the strongest carton carry" {
 }
 
 // The strongest carton here isn't the largest.
-fn sack_and_safe() -> Stock {
-  var stock = Stock.empty()
-  stock.add(Carton { name: "Sack", inside: Dimensions(400, 200, 100), grams: 50, max_load: 1000 })
-  stock.add(Carton { name: "Safe", inside: Dimensions(100, 100, 100), grams: 50, max_load: 9000 })
-  stock.rates.most_parcels = 2
-  stock
+fn open_with_sack_and_safe(lines: [Line]) -> BrowserTab {
+  sack = Carton { name: "Sack", inside: Dimensions(400, 200, 100), grams: 50, max_load: 1000 }
+  safe = Carton { name: "Safe", inside: Dimensions(100, 100, 100), grams: 50, max_load: 9000 }
+  open_with(lines, cartons: [sack, safe], rates: Tariff { most_parcels: 2 })
 }
 
 test "an order can't be sent if it's over the weight or the volume by the least amount" {
@@ -72,13 +71,16 @@ test "an order can't be sent if it's over the weight or the volume by the least 
       "The items need a little more than the 16 L that 2 of the Sack, the largest carton, hold.",
     ),
   )
-  expect verdict(open_with([full], stock: sack_and_safe())).starts_with("Use 2 cartons")
-  expect_unsendable(open_with([full, line("Speck", 1, box(1, 1, 1, grams: 1))]), reason)
+  expect verdict(open_with_sack_and_safe([full])).starts_with("Use 2 cartons")
+  expect_unsendable(
+    open_with_sack_and_safe([full, line("Speck", 1, box(1, 1, 1, grams: 1))]),
+    reason,
+  )
 }
 
 test "a shortage of volume is given in liters" {
   expect_unsendable(
-    open_with([line("Foam", 3, box(400, 200, 100))], stock: sack_and_safe()),
+    open_with_sack_and_safe([line("Foam", 3, box(400, 200, 100))]),
     "The items need 24 L, and 2 of the Sack, the largest carton, hold 16 L.",
   )
 }
@@ -86,7 +88,6 @@ test "a shortage of volume is given in liters" {
 test "where a split may exist, the page doesn't say that the order can't be sent" {
   tab = open_with([grocery(:cake, 9)])
   expect verdict(tab) == "No split found"
-  expect tab.texts(css(".saving"))
-    == ["One may exist, but the search hasn't met one of 4 parcels or fewer."]
+  expect summary(tab) == "One may exist, but the search hasn't met one of 4 parcels or fewer."
   expect tab.count(css(".sheet, [role=tab]")) == 0
 }
