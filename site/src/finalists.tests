@@ -1,3 +1,4 @@
+// The best single cartons: their cards, their bills and their layers.
 import test_tabs { BrowserTab, css, open_tab, role }
 import ./pages { cake_on_books, line, open_with, summary, three_layers, trays }
 import ./rules/carton { Carton }

@@ -1,3 +1,4 @@
+// The model of a packed carton, which can be turned and unpacked.
 import test_tabs { BoundingBox, css }
 import ./pages { cake_on_books, open_with, three_layers, variables }
 

@@ -1,6 +1,6 @@
-// What the page makes of a number that's typed, in the rates or in a form.
+// What the page makes of a number that's typed, in the settings or in a form.
 import test_tabs { BrowserTab, css, role }
-import ./pages { cake_on_books, open_with }
+import ./pages { cake_on_books, enter_vase, open_stockroom, open_with }
 
 with test_tabs
 
@@ -18,7 +18,7 @@ test "a padding with two decimals is saved, if it's a whole number of millimeter
   expect tab.value("Padding (cm)") == kept
 }
 
-test "so is a side of an item, or of a carton" {
+test "a side of an item or a carton may have two decimals, if it's a whole number of millimeters" {
   tab = open_with(cake_on_books())
   tab.click("Change Book")
   tab.type("Length (cm)", "10.50")
@@ -47,13 +47,62 @@ test "a rate that's refused is told its limits, however the field is left" {
   expect told(tab).contains("It takes {limits}.") and tab.stored(:local, "stock") is none
 }
 
-test "so is a side" {
+test "a side that's refused is told its limits, and the item stays as it was" {
   tab = open_with(cake_on_books())
   tab.click("Change Book")
   tab.type("Length (cm)", each("10.55", "300"))
   tab.click("Save")
   expect told(tab).contains("It takes 0.1 to 200 cm, to the millimeter.")
   expect tab.texts(css(".line small"))[1] == "15 × 4 × 10 cm · 700 g"
+}
+
+test "a number that's blank or makes no sense keeps the item out of the order" {
+  tab = open_with([])
+  mistakes = [
+    ("Length (cm)", ""), ("Length (cm)", "0"), ("Width (cm)", "-3"),
+    ("Width (cm)", "1.25"), ("Height (cm)", "200.1"), ("Height (cm)", "tall"),
+    ("Weight of one (g)", "0.5"), ("Weight of one (g)", "50001"), ("Quantity", "0"),
+    ("Quantity", "61"),
+  ]
+  for (field, text) in mistakes {
+    enter_vase(tab)
+    tab.type(field, text)
+    tab.click("Add to the order")
+    expect tab.count(role(:dialog)) == 1 and tab.count(css(".line")) == 0
+    tab.click("Cancel")
+  }
+}
+
+test "a setting that's refused keeps its default" {
+  (field, typed, kept) = each(
+    ("Most parcels", "0", "4"),
+    ("Most parcels", "7", "4"),
+    ("Most parcels", "2.5", "4"),
+    ("Cost of an extra parcel ($)", "100", "1.00"),
+    ("Cost of an extra parcel ($)", "-0.01", "1.00"),
+    ("Padding (cm)", "5.1", "0.0"),
+    ("Padding (cm)", "-1", "0.0"),
+    ("Padding (cm)", "1.55", "0.0"),
+  )
+  tab = open_stockroom()
+  tab.type(field, typed)
+  tab.press("enter")
+  tab.reload()
+  tab.click("Cartons and rates")
+  expect tab.value(field) == kept and tab.is_disabled("Reset")
+}
+
+test "a rate that's refused leaves the charges at the one that was saved before it" {
+  tab = open_stockroom()
+  for typed in ["10000", "0"] {
+    tab.type("cm³ per kg", typed)
+    tab.press("enter")
+  }
+
+  tab.reload()
+
+  // The Long is billed for 5 steps, the Grocer for 7 and the Family for 12.
+  expect tab.texts(css(".price b")) == ["$5.75", "$6.65", "$8.90"]
 }
 
 // A place that has fields, and what's pressed to finish with it.

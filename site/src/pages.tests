@@ -26,6 +26,12 @@ pub fn open_with(
   tab
 }
 
+pub fn open_stockroom() -> BrowserTab {
+  tab = open_with([trays()])
+  tab.click("Cartons and rates")
+  tab
+}
+
 pub fn stock_of(cartons: [Carton], rates: Tariff = Tariff {}) -> Stock {
   var stock = Stock.empty()
   for each in cartons { stock.add(each) }
@@ -37,6 +43,18 @@ pub fn set_rate(tab: BrowserTab, field: Str, text: Str) {
   tab.click("Cartons and rates")
   tab.type(field, text)
   tab.click("Done")
+}
+
+pub fn set_padding(tab: BrowserTab, centimeters: Str) { set_rate(tab, "Padding (cm)", centimeters) }
+
+// Fills in the form for an item, and leaves it open.
+pub fn enter_vase(tab: BrowserTab) {
+  tab.click("Enter an item")
+  tab.type("Name", " Vase ")
+  tab.type("Length (cm)", "12.5")
+  tab.type("Width (cm)", "10")
+  tab.type("Height (cm)", "31.2")
+  tab.type("Weight of one (g)", "850")
 }
 
 pub fn search_to_the_end(tab: BrowserTab) {
@@ -60,6 +78,9 @@ pub fn verdict(tab: BrowserTab) -> Text {
 
 // The line under the heading.
 pub fn summary(tab: BrowserTab) -> Text { only_text(tab, css(".saving")) }
+
+// The notice about what's in doubt, which has Search harder.
+pub const doubt = css(".doubts p")
 
 // What a carton's row of the table says.
 pub fn outcome(tab: BrowserTab, name: Str) -> Text { only_text(tab, in_row(name, css(".outcome"))) }
@@ -121,11 +142,3 @@ pub fn three_layers() -> List<Line> {
     line("Plank", 2, box(200, 75, 30, grams: 400, is_upright: true)),
   ]
 }
-
-// As the page saved it before it could split an order.
-pub const catalog_before_splits = `{"cartons":[`
-  + `{"name":"A","inside":{"length":100,"width":100,"height":100},`
-  + `"grams":50,"max_load":5000,"is_stocked":true},`
-  + `{"name":"B","inside":{"length":100,"width":100,"height":101},`
-  + `"grams":50,"max_load":5000,"is_stocked":true}],`
-  + `"rates":{"per_parcel":3.50,"per_step":0.45,"divisor":5000}}`

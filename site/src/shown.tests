@@ -326,7 +326,7 @@ test "a split of a random order of groceries shows each item once, in a sound pa
   inspect_split(surprise(each(18, 22, 34)).lines)
 }
 
-test "so does a split of sixty groceries" {
+test "a split of sixty groceries shows each item once, in a sound packing" {
   set_time_limit(120s)
   inspect_split([
     grocery(:cola, 14), grocery(:beans, 20), grocery(:wine, 6), grocery(:cereal, 8),
@@ -344,7 +344,7 @@ test "every carton that's offered for a made-up order shows room for the padding
   for name in offered(tab) { inspect(tab, lines, name) }
 }
 
-test "so does every parcel of a split" {
+test "every parcel of a split shows room for the padding" {
   set_time_limit(120s)
   inspect_split(surprise(each(7, 18, 22)).lines, padding: 15)
 }

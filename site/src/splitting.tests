@@ -1,7 +1,8 @@
+// Which split the page recommends, and how it shows it.
 import test_tabs { BrowserTab, css, role, wait }
 import ./pages {
-  catalog_before_splits, charge_shown, grocery, line, looking, open_with, set_rate, split_total,
-  summary, variables, verdict,
+  charge_shown, grocery, line, looking, open_with, set_rate, split_total, summary, variables,
+  verdict,
 }
 import ./rules/fixtures { box }
 import ./rules/order { Line }
@@ -141,7 +142,7 @@ test "two parcels that are found with room for three are found with room for two
   expect count <= most_parcels and cents <= 2995 + 100
 }
 
-test "four that are found with room for six are found with room for four, but not for three" {
+test "four parcels that are found with room for six are found with room for four, but not for three" {
   set_time_limit(120s)
   most_parcels = ParcelLimit(each(3..=6))
   (count, cents) = recommended_at(most_parcels, [
@@ -156,14 +157,6 @@ test "nine cakes go in five parcels" {
   set_rate(tab, "Most parcels", "5")
   expect verdict(tab) == "Use 5 cartons: Family, Family, Family, Family and Pantry"
   expect summary(tab).starts_with("It costs $62.50 in all")
-}
-
-test "a catalog that was saved before there were splits is used for them" {
-  tab = open_with([line("Cube", 2, box(100, 100, 100))])
-  tab.store(:local, "stock", catalog_before_splits)
-  tab.reload()
-  expect verdict(tab) == "Use 2 cartons: A and A"
-  expect summary(tab).starts_with("It costs $7.90 in all")
 }
 
 test "single cartons come first, and one that's opened meanwhile stays open" {

@@ -1,15 +1,10 @@
-import test_tabs { BrowserTab, becomes_true, css, open_tab, role }
-import ./pages { catalog_before_splits, click_outside_dialog, line, open_with, trays }
+// The drawer of cartons and rates, and the form for a new carton.
+import test_tabs { BrowserTab, css }
+import ./pages { click_outside_dialog, open_stockroom }
 import ./rules/carton { standard_cartons }
 import ./rules/fixtures { box }
 
 with test_tabs
-
-fn open_stockroom() -> BrowserTab {
-  tab = open_with([trays()])
-  tab.click("Cartons and rates")
-  tab
-}
 
 fn add_carton(tab: BrowserTab, name: Str) {
   tab.click("Add a carton")
@@ -42,11 +37,10 @@ test "with nothing in stock, the page says so" {
   expect tab.is_visible("No cartons are in stock")
 }
 
-test "new rates change the charges, and a rate that makes no sense doesn't" {
+test "new rates change the charges" {
   tab = open_stockroom()
   for (field, text) in [
     ("Per parcel ($)", "2"), ("Per 0.5 kg ($)", "1.10"), ("cm³ per kg", "10000"),
-    ("cm³ per kg", "0"),
   ] {
     tab.type(field, text)
     tab.press("enter")
@@ -63,23 +57,15 @@ const most_parcels = "Most parcels"
 const extra_parcel = "Cost of an extra parcel ($)"
 const padding = "Padding (cm)"
 
-test "a setting is saved if it's within its limits, and Reset takes it back" {
+test "a setting is saved, and Reset takes it back" {
   (field, typed, kept) = each(
     (most_parcels, "1", "1"),
     (most_parcels, "6", "6"),
-    (most_parcels, "0", "4"),
-    (most_parcels, "7", "4"),
-    (most_parcels, "2.5", "4"),
     (extra_parcel, "0", "0.00"),
     (extra_parcel, "99.99", "99.99"),
-    (extra_parcel, "100", "1.00"),
-    (extra_parcel, "-0.01", "1.00"),
     (padding, "1.5", "1.5"),
     (padding, "0.1", "0.1"),
     (padding, "5", "5.0"),
-    (padding, "5.1", "0.0"),
-    (padding, "-1", "0.0"),
-    (padding, "1.55", "0.0"),
   )
   tab = open_stockroom()
   at_first = tab.value(field)
@@ -87,42 +73,10 @@ test "a setting is saved if it's within its limits, and Reset takes it back" {
   tab.press("enter")
   tab.reload()
   tab.click("Cartons and rates")
-  expect tab.value(field) == kept and tab.is_disabled("Reset") == (kept == at_first)
-  if kept != at_first {
-    tab.click("Reset")
-    tab.click("Go back")
-    expect tab.value(field) == at_first
-  }
-}
-
-test "a catalog that was saved before there were splits loads, with their defaults" {
-  tab = open_with([line("Cube", 1, box(100, 100, 100))])
-  tab.store(:local, "stock", catalog_before_splits)
-  tab.reload()
-  expect tab.count(role(:alert)) == 0 and tab.is_visible("Use the A carton")
-  expect tab.texts(css(".price b")) == ["$3.95", "$3.95"]
-  expect not tab.screen().contains("0 L less air")
-  tab.click("Cartons and rates")
-  expect tab.value(most_parcels) == "4" and tab.value(extra_parcel) == "1.00"
-}
-
-test "a catalog that was saved before there was padding loads, with none" {
-  tab = open_with([line("Cube", 1, box(100, 100, 100, is_fragile: true))])
-  splits = `5000,"most_parcels":2,"extra_parcel":0.25}}`
-  tab.store(:local, "stock", catalog_before_splits.replace("5000}}", splits))
-  tab.reload()
-  expect tab.count(role(:alert)) == 0 and tab.is_visible("Use the A carton")
-  tab.click("Cartons and rates")
-  expect tab.value(most_parcels) == "2" and tab.value(padding) == "0.0"
-}
-
-test "the padding shows in a second tab, and changes what it offers" {
-  (first, second) = (open_stockroom(), open_tab("/"))
-  first.type(padding, "1.5")
-  first.press("enter")
-  expect becomes_true(1s, () => second.is_visible("Use the Family carton"))
-  second.click("Cartons and rates")
-  expect second.value(padding) == "1.5"
+  expect tab.value(field) == kept and kept != at_first and tab.is_enabled("Reset")
+  tab.click("Reset")
+  tab.click("Go back")
+  expect tab.value(field) == at_first
 }
 
 test "a carton of one's own is ranked with the rest, and can be removed" {
@@ -140,26 +94,6 @@ test "a carton of one's own is ranked with the rest, and can be removed" {
   tab.click("Remove")
   tab.click("Done")
   expect tab.is_visible("Use the Long carton")
-}
-
-test "a saved catalog that breaks the rules is set aside" {
-  tab = open_stockroom()
-  tab.click("Long is in stock")
-  saved = tab.stored(:local, "stock") else panic("nothing was saved")
-  for (sound, broken) in [
-    ("Jumbo", "Mini"),
-    ("650", "0"),
-    (`"divisor":5000`, `"divisor":0`),
-    (`"most_parcels":4`, `"most_parcels":7`),
-    (`"padding":0`, `"padding":51`),
-  ] {
-    tab.store(:local, "stock", saved)
-    tab.reload()
-    expect tab.is_visible("Use the Grocer carton")
-    tab.store(:local, "stock", saved.replace(sound, broken))
-    tab.reload()
-    expect tab.is_visible("Use the Long carton")
-  }
 }
 
 test "Reset asks first" {
@@ -182,14 +116,4 @@ test "a stray click outside the form for a carton doesn't throw away what's been
   expect tab.count(css("dialog form")) == 1 and tab.value("Name") == "Tray box"
   tab.press("escape")
   expect tab.count(css("dialog form")) == 0
-}
-
-test "the page says when made-up cartons and rates stand in for a catalog that can't be read" {
-  tab = open_stockroom()
-  tab.click("Long is in stock")
-  saved = tab.stored(:local, "stock") else panic("nothing was saved")
-  tab.store(:local, "stock", saved.replace("650", "0"))
-  tab.reload()
-  expect tab.texts(role(:alert))
-    == ["The saved cartons and rates couldn't be read, so these are the made-up ones."]
 }

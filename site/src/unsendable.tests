@@ -1,6 +1,6 @@
-// What the page says when it has nothing to offer, and splits are allowed.
+// What the page says when it has nothing to offer.
 import test_tabs { BrowserTab, css }
-import ./pages { grocery, line, open_with, set_rate, summary, verdict }
+import ./pages { doubt, grocery, line, open_with, set_padding, set_rate, summary, verdict }
 import ./rules/carton { Carton }
 import ./rules/fixtures { box }
 import ./rules/geometry { Dimensions }
@@ -90,4 +90,28 @@ test "where a split may exist, the page doesn't say that the order can't be sent
   expect verdict(tab) == "No split found"
   expect summary(tab) == "One may exist, but the search hasn't met one of 4 parcels or fewer."
   expect tab.count(css(".sheet, [role=tab]")) == 0
+}
+
+test "an order can't be sent if no carton that's strong enough has room for the padding" {
+  snug = Carton { name: "Snug", inside: Dimensions(220, 150, 200), grams: 100, max_load: 5000 }
+  sack = Carton { name: "Sack", inside: Dimensions(400, 400, 400), grams: 50, max_load: 499 }
+  vase = line("Vase", 1, box(100, 100, 200, grams: 500, is_upright: true, is_fragile: true))
+  tab = open_with([vase], cartons: [snug, sack])
+  set_padding(tab, "2.5")
+  expect verdict(tab) == "Use the Snug carton"
+  set_padding(tab, "2.6")
+  expect verdict(tab) == "This order can't be sent"
+  expect summary(tab)
+    == "No stocked carton that can carry Vase has room for it with 2.6 cm of padding, square to the walls."
+}
+
+test "with nothing to offer and no splits allowed, the page says whether that's certain" {
+  tab = open_with([line("Broom", 1, box(1200, 50, 50))], rates: Tariff { most_parcels: 1 })
+  expect tab.is_visible("No carton to offer") and tab.texts(doubt).is_empty()
+  expect tab.has_text(css(".saving"), "Every stocked carton is too small or too weak")
+
+  cakes = line("Cake", 2, box(450, 380, 100, is_upright: true, is_fragile: true))
+  other = open_with([cakes], rates: Tariff { most_parcels: 1 })
+  expect other.has_text(css(".saving"), "No packing was found in any stocked carton.")
+  expect other.texts(doubt) == ["The Jumbo may be big enough, but 25 tries found no packing."]
 }

@@ -83,7 +83,7 @@ test "no way of sharing six groceries or fewer does better" {
   expect splits >= 30
 }
 
-test "nor does any with padding" {
+test "no way of sharing six groceries or fewer does better, with padding" {
   set_time_limit(120s)
   seed = each(0..40)
   rates = Tariff { padding: Padding(50 - seed) }
@@ -95,7 +95,7 @@ type Few<T> = List<T> where 1 <= it.size <= 3
 type Hundreds = Int where 1 <= it <= 12
 data SmallCarton { length: Centimeters, width: Centimeters, height: Centimeters, load: Hundreds }
 
-test "nor of sharing any few items among any few cartons" (
+test "no way of sharing any few items among any few cartons does better" (
   kinds: Few<(Sketch, Hundreds, Bool)>,
   sizes: Few<SmallCarton>,
   most_parcels: ParcelLimit,
@@ -152,7 +152,7 @@ test "a larger order of groceries does at least as well as moving any one line" 
   expect is_as_good(rank_found(job), best_line_move(job))
 }
 
-test "so does one with padding" {
+test "a larger order with padding does at least as well as moving any one line" {
   seed = each(0..30)
   job = Job { ..job_for(surprise(seed).items()), rates: Tariff { padding: Padding(5 + seed) } }
   expect is_as_good(rank_found(job), best_line_move(job))
@@ -287,7 +287,7 @@ test "a parcel of two items is in the best carton that takes them, in an order o
 
 // The poles go only in the tube, and nothing else does. So a deal leaves the pair for a last
 // parcel.
-test "so is one that's left over beside a parcel with too many ways to be shared afresh" {
+test "a pair gets its best carton beside a parcel with too many ways to be shared afresh" {
   (fragile, other, padding, name) = each(
     (Product.cake, Product.cereal, 20, "Big cube"),
     (:berries, :paper_towels, 30, "Bottle"),

@@ -202,7 +202,7 @@ fn solved(count: Size, slack: Size, tries: Size) -> Int {
 
 // Each floor is a little under what was measured, which README.md gives. Raise it if the search
 // gets better.
-test "the first look finds most of the packings that are known to exist, unless they're tight" {
+test "the planned tries find most of the packings that are known to exist, unless they're tight" {
   expect solved(4, 0, planned_tries) >= 94
   expect solved(6, 0, planned_tries) >= 55
   expect solved(6, 30, planned_tries) >= 80
@@ -211,7 +211,7 @@ test "the first look finds most of the packings that are known to exist, unless 
   expect solved(20, 60, planned_tries) >= 97
 }
 
-test "a harder search finds many of the tight ones" {
+test "a harder search finds many of the tight packings that are known to exist" {
   expect solved(6, 0, planned_tries + 500) >= 97
   expect solved(8, 30, planned_tries + 500) >= 92
   expect solved(12, 30, planned_tries + 500) >= 50

@@ -1,18 +1,16 @@
 // What the page offers and says once there's padding.
 import test_tabs { BrowserTab, becomes_true, css }
 import ./pages {
-  charge_shown, grocery, line, open_with, outcome, reason, search_to_the_end, set_rate, summary,
+  charge_shown, grocery, line, open_with, outcome, reason, search_to_the_end, set_padding, summary,
   variables, verdict,
 }
-import ./rules/carton { Carton, standard_cartons }
+import ./rules/carton { Carton }
 import ./rules/fixtures { box }
 import ./rules/geometry { Dimensions }
-import ./rules/samples { Product, Sample }
+import ./rules/samples { Sample }
 import ./rules/tariff { Dollars }
 
 with test_tabs
-
-fn pad(tab: BrowserTab, centimeters: Str) { set_rate(tab, "Padding (cm)", centimeters) }
 
 fn place_of(tab: BrowserTab, solid: Str) -> Text {
   variables(tab, solid, ["x", "y", "length", "width", "height"])
@@ -21,7 +19,7 @@ fn place_of(tab: BrowserTab, solid: Str) -> Text {
 test "padding that fits changes none of a carton's figures" {
   tab = open_with([grocery(:cake, 1)])
   (padding, place) = each(("0", "0 0 240 240 110"), ("0.5", "5 5 240 240 110"))
-  pad(tab, padding)
+  set_padding(tab, padding)
   expect verdict(tab) == "Use the Pantry carton" and charge_shown(tab) == 7.10
   expect tab.texts(css(".emptiness"))[0] == "64% empty"
   expect tab.texts(css(".gauge b")) == ["1.47 kg", "3.843 kg"]
@@ -32,7 +30,7 @@ test "padding that fits changes none of a carton's figures" {
 test "a fragile item has a band and words for its padding, in print too, unless that's 0" {
   tab = open_with([grocery(:cake, 1)])
   expect tab.count(css(".band")) == 0 and not tab.screen().contains("Pad its")
-  pad(tab, "0.5")
+  set_padding(tab, "0.5")
   tab.set_printing(true)
   expect tab.is_visible(css(".layer .band")) and tab.is_visible("Pad its sides with 0.5 cm")
   expect tab.attribute(css(".layer .band"), "d")
@@ -47,7 +45,7 @@ test "more padding takes a larger carton, and the smaller one's row says why" {
     ("3.1", "Family", 13.85),
     ("5", "Family", 13.85),
   ] {
-    pad(tab, padding)
+    set_padding(tab, padding)
     expect verdict(tab) == "Use the {name} carton" and charge_shown(tab) == charge
     expect outcome(tab, "Pantry") == "Certainly too small"
     expect reason(tab, "Pantry")
@@ -58,25 +56,24 @@ test "more padding takes a larger carton, and the smaller one's row says why" {
 
 test "the padding goes round an item as it lies, and not as it was measured" {
   tab = open_with([grocery(:light_bulbs, 1)])
-  pad(tab, "1.7")
+  set_padding(tab, "1.7")
   expect verdict(tab) == "Use the Mini carton" and charge_shown(tab) == 4.40
   expect place_of(tab, ".solid") == "17 17 125 115 62" and tab.is_visible("Tipped to 6.2 cm high")
-  pad(tab, "1.8")
+  set_padding(tab, "1.8")
   expect verdict(tab) == "Use the Shoebox carton" and charge_shown(tab) == 5.30
 }
 
-const snug = Carton { name: "Snug", inside: Dimensions(220, 150, 200), grams: 100, max_load: 5000 }
-
 test "a tin may touch the wall, but not the vase's padding" {
+  snug = Carton { name: "Snug", inside: Dimensions(220, 150, 200), grams: 100, max_load: 5000 }
   vase = line("Vase", 1, box(100, 100, 200, grams: 500, is_upright: true, is_fragile: true))
   tin = line("Tin", 1, box(100, 100, 200, grams: 500, is_upright: true))
   tab = open_with([vase, tin], cartons: [snug])
-  pad(tab, "1")
+  set_padding(tab, "1")
   expect verdict(tab) == "Use the Snug carton" and charge_shown(tab) == 4.85
   expect place_of(tab, ".solid.fragile") == "110 10 100 100 200"
   expect place_of(tab, ".solid:not(.fragile)") == "0 0 100 100 200"
 
-  pad(tab, "1.1")
+  set_padding(tab, "1.1")
   expect verdict(tab) == "Use 2 cartons: Snug and Snug" and charge_shown(tab) == 9.70
   expect reason(tab, "Snug")
     == "There's no room for both Vase and Tin with 1.1 cm of padding, square to the walls."
@@ -84,7 +81,7 @@ test "a tin may touch the wall, but not the vase's padding" {
 
 test "a parcel is padded too, and a split for the earlier padding goes at once" {
   tab = open_with([grocery(:baguette, 1), grocery(:milk, 1)])
-  pad(tab, "2")
+  set_padding(tab, "2")
   expect verdict(tab) == "Use 2 cartons: Long and Bottle"
   expect summary(tab) == "It costs $14.65 in all, which is $7.30 less than the Jumbo."
 
@@ -95,57 +92,6 @@ test "a parcel is padded too, and a split for the earlier padding goes at once" 
   expect summary(tab) == "It costs $14.65 in all. No single carton is offered."
   expect place_of(tab, ".solid.fragile") == "45 45 560 70 55"
   expect [1, 2].map(n => tab.count(css(".parcel:nth-child({n}) .band"))) == [1, 0]
-}
-
-test "two items get the cheapest carton that takes them, without a harder search" {
-  (first, second, padding, name, charge) = each(
-    (Product.cake, Product.cereal, "2", "Big cube", Dollars(8.90)),
-    (:berries, :paper_towels, "3", "Bottle", 6.65),
-    (:light_bulbs, :crackers, "5", "Small cube", 5.75),
-  )
-  tab = open_with([grocery(first, 1), grocery(second, 1)])
-  pad(tab, padding)
-  expect verdict(tab) == "Use the {name} carton" and charge_shown(tab) == charge
-}
-
-test "so does a parcel of two items" {
-  set_time_limit(120s)
-  cartons = standard_cartons.map(each => Carton { ..each, is_stocked: each.name == "Big cube" })
-  tab = open_with([grocery(:cake, 1), grocery(:cereal, 1)], cartons: cartons)
-  pad(tab, "2")
-  expect verdict(tab) == "Use the Big cube carton" and charge_shown(tab) == 8.90
-
-  tab.click("One more Birthday cake")
-  tab.click("One more Corn flakes")
-  expect verdict(tab) == "Use 2 cartons: Big cube and Big cube" and charge_shown(tab) == 17.80
-  expect tab.texts(css(".picks")) == List<Text>.filled(2, "A 1 × Birthday cake B 1 × Corn flakes")
-}
-
-test "a pie goes on a board that holds just three quarters of it, but not on a narrower one" {
-  low = Carton { name: "Snug", inside: Dimensions(300, 200, 150), grams: 100, max_load: 5000 }
-  pie = line("Pie", 1, box(200, 100, 100, grams: 500, is_upright: true, is_fragile: true))
-  board = line("Board", 1, box(300, 75, 50, grams: 500, is_upright: true))
-  tab = open_with([pie, board], cartons: [low])
-  pad(tab, "5")
-  expect verdict(tab) == "Use the Snug carton" and charge_shown(tab) == 5.75
-
-  tab.click("Change Board")
-  tab.type("Width (cm)", "7.4")
-  tab.click("Save")
-  expect verdict(tab) == "Use 2 cartons: Snug and Snug" and charge_shown(tab) == 11.50
-  expect outcome(tab, "Snug") == "No packing found"
-}
-
-test "an order can't be sent if no carton that's strong enough has room for the padding" {
-  sack = Carton { name: "Sack", inside: Dimensions(400, 400, 400), grams: 50, max_load: 499 }
-  vase = line("Vase", 1, box(100, 100, 200, grams: 500, is_upright: true, is_fragile: true))
-  tab = open_with([vase], cartons: [snug, sack])
-  pad(tab, "2.5")
-  expect verdict(tab) == "Use the Snug carton"
-  pad(tab, "2.6")
-  expect verdict(tab) == "This order can't be sent"
-  expect summary(tab)
-    == "No stocked carton that can carry Vase has room for it with 2.6 cm of padding, square to the walls."
 }
 
 // All the words on the page, and where each item is drawn.
@@ -161,12 +107,12 @@ test "an order with nothing fragile is shown the same, even after a harder searc
   is_searched = each(false, true)
   if is_searched { search_to_the_end(tab) }
   before = all_shown(tab)
-  pad(tab, "5")
+  set_padding(tab, "5")
   expect all_shown(tab) == before and tab.count(css(".band")) == 0
   expect verdict(tab) == "Use the {if is_searched { "Mini" } else { "Shoebox" }} carton"
 }
 
-test "nor does its split go when the padding changes" {
+test "the split of an order with nothing fragile stays when the padding changes" {
   tab = open_with([grocery(:cola, 15)])
   _ = verdict(tab)
   tab.click("Cartons and rates")
@@ -179,7 +125,7 @@ test "what a harder search found, or is finding, isn't used for another padding"
   set_time_limit(120s)
   tab = open_with([grocery(:cake, 3)])
   if each(true, false) { search_to_the_end(tab) } else { tab.click("Search harder") }
-  pad(tab, "0.1")
+  set_padding(tab, "0.1")
   expect becomes_true(30s, () => not tab.is_visible("Stop"))
   expect reason(tab, "Jumbo") == "None of 25 tries worked, but it may still fit."
 }

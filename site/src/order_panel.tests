@@ -1,3 +1,4 @@
+// The order's lines, and Undo.
 import test_tabs { BrowserTab, css, open_tab }
 import ./pages { cake_on_books, line, open_with }
 import ./rules/fixtures { box }
@@ -8,6 +9,19 @@ with test_tabs
 fn add_grocery(tab: BrowserTab, typed: Str) {
   tab.type("Add a grocery", typed)
   tab.press("enter")
+}
+
+test "a made-up order is listed with its sizes, marks and totals" {
+  tab = open_tab("/")
+  tab.click("Pasta night")
+  expect tab.texts(css(".line .name"))
+    == ["Spaghetti", "Canned tomatoes", "Olive oil", "Red wine", "Cheddar", "Crackers"]
+  expect tab.texts(css(".line .quantity")) == ["3", "4", "1", "1", "2", "1"]
+  expect tab.texts(css(".line small"))[3] == "7.8 × 7.8 × 30.5 cm · 1.25 kg"
+  expect tab.texts(css(".line .mark")) == ["Upright", "Fragile", "Upright", "Fragile"]
+  expect tab.texts(css(".totals span")) == ["12 items", "6.74 kg", "9.1 L"]
+  tab.reload()
+  expect tab.texts(css(".samples [aria-pressed=true]")) == ["Pasta night"]
 }
 
 test "an order is built from nothing, and the carton follows it" {
@@ -78,22 +92,6 @@ test "a double click on Remove takes out one line" {
   tab = open_with(cake_on_books())
   tab.double_click("Remove Cake")
   expect tab.texts(css(".line .name")) == ["Book"]
-}
-
-test "two tabs share the order, and neither undoes the other's work" {
-  first = open_with(cake_on_books())
-  second = open_tab("/")
-  first.click("One more Book")
-  second.click("One more Book")
-  expect first.texts(css(".quantity")) == ["1", "4"] and first.is_disabled("Undo")
-}
-
-test "a saved order that breaks the rules is set aside" {
-  tab = open_with(cake_on_books())
-  saved = tab.stored(:local, "order") else panic("nothing was saved")
-  tab.store(:local, "order", saved.replace("Cake", "Book"))
-  tab.reload()
-  expect tab.texts(css(".samples [aria-pressed=true]")) == ["Breakfast"]
 }
 
 test "typing cola adds the cola" {

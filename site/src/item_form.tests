@@ -1,16 +1,8 @@
-import test_tabs { BrowserTab, css, open_tab, role }
-import ./pages { cake_on_books, click_outside_dialog, open_with }
+// The form in which an item is entered or changed.
+import test_tabs { css, role }
+import ./pages { cake_on_books, click_outside_dialog, enter_vase, open_with }
 
 with test_tabs
-
-fn enter_vase(tab: BrowserTab) {
-  tab.click("Enter an item")
-  tab.type("Name", " Vase ")
-  tab.type("Length (cm)", "12.5")
-  tab.type("Width (cm)", "10")
-  tab.type("Height (cm)", "31.2")
-  tab.type("Weight of one (g)", "850")
-}
 
 test "an item is entered with its size, weight and marks, and is packed by them" {
   tab = open_with([])
@@ -34,21 +26,12 @@ test "an item is entered with its size, weight and marks, and is packed by them"
   expect tab.texts(css(".line .mark")) == ["Fragile"] and tab.is_visible("Use the Shoebox carton")
 }
 
-test "a field that's blank or makes no sense keeps the item out of the order" {
+test "a name that's only spaces keeps the item out of the order" {
   tab = open_with([])
-  mistakes = [
-    ("Name", "   "), ("Length (cm)", ""), ("Length (cm)", "0"), ("Width (cm)", "-3"),
-    ("Width (cm)", "1.25"), ("Height (cm)", "200.1"), ("Height (cm)", "tall"),
-    ("Weight of one (g)", "0.5"), ("Weight of one (g)", "50001"), ("Quantity", "0"),
-    ("Quantity", "61"),
-  ]
-  for (field, text) in mistakes {
-    enter_vase(tab)
-    tab.type(field, text)
-    tab.click("Add to the order")
-    expect tab.count(role(:dialog)) == 1 and tab.count(css(".line")) == 0
-    tab.click("Cancel")
-  }
+  enter_vase(tab)
+  tab.type("Name", "   ")
+  tab.click("Add to the order")
+  expect tab.count(role(:dialog)) == 1 and tab.count(css(".line")) == 0
 }
 
 test "a form that's left half filled changes nothing, and the next one starts afresh" {
@@ -74,26 +57,6 @@ test "a name that's taken or too many items is explained, and can be put right" 
   tab.type("Quantity", "1")
   tab.click("Add to the order")
   expect tab.texts(css(".line .name")) == ["Cake", "Book", "Vase"]
-}
-
-test "an item that another tab removes while it's being changed isn't brought back" {
-  tab = open_with(cake_on_books())
-  tab.click("Change Book")
-  open_tab("/").click("Remove Book")
-  tab.click("Save")
-  expect tab.is_visible("That item has been taken out of the order.")
-}
-
-test "saving an item keeps the mark that another tab gave it meanwhile" {
-  tab = open_with(cake_on_books())
-  tab.click("Change Book")
-  other = open_tab("/")
-  other.click("Change Book")
-  other.click("Fragile")
-  other.click("Save")
-  tab.type("Weight of one (g)", "650")
-  tab.click("Save")
-  expect tab.texts(css(".line .about"))[1] == "Book Fragile 15 × 4 × 10 cm · 650 g"
 }
 
 test "a stray click outside the form doesn't throw away what's been typed" {

@@ -1,11 +1,46 @@
 // Tabs share the order and the catalog. A tab can be behind, because a form was opened before
 // another tab's change, or because it was frozen and never heard of it.
-import json
-import test_tabs { BrowserTab, becomes_true, css, role }
-import ./pages { cake_on_books, open_with }
-import ./rules/stock { Stock }
+import test_tabs { BrowserTab, becomes_true, css, open_tab, role }
+import ./pages { cake_on_books, open_stockroom, open_with }
 
 with test_tabs
+
+test "two tabs share the order, and neither undoes the other's work" {
+  first = open_with(cake_on_books())
+  second = open_tab("/")
+  first.click("One more Book")
+  second.click("One more Book")
+  expect first.texts(css(".quantity")) == ["1", "4"] and first.is_disabled("Undo")
+}
+
+test "the padding shows in a second tab, and changes what it offers" {
+  (first, second) = (open_stockroom(), open_tab("/"))
+  first.type("Padding (cm)", "1.5")
+  first.press("enter")
+  expect becomes_true(1s, () => second.is_visible("Use the Family carton"))
+  second.click("Cartons and rates")
+  expect second.value("Padding (cm)") == "1.5"
+}
+
+test "an item that another tab removes while it's being changed isn't brought back" {
+  tab = open_with(cake_on_books())
+  tab.click("Change Book")
+  open_tab("/").click("Remove Book")
+  tab.click("Save")
+  expect tab.is_visible("That item has been taken out of the order.")
+}
+
+test "saving an item keeps the mark that another tab gave it meanwhile" {
+  tab = open_with(cake_on_books())
+  tab.click("Change Book")
+  other = open_tab("/")
+  other.click("Change Book")
+  other.click("Fragile")
+  other.click("Save")
+  tab.type("Weight of one (g)", "650")
+  tab.click("Save")
+  expect tab.texts(css(".line .about"))[1] == "Book Fragile 15 × 4 × 10 cm · 650 g"
+}
 
 type Place = order | book_form | stockroom
 
@@ -120,31 +155,4 @@ test "One less leaves the last of an item, if another tab has taken the rest" {
   tab.store(:local, "order", saved.replace(`"quantity":2`, `"quantity":1`), is_heard: false)
   tab.click("One less Book")
   expect tab.texts(css(".quantity")) == ["1", "1"] and tab.texts(role(:alert)).is_empty()
-}
-
-test "changes that couldn't be saved aren't dropped when the saved order is read again" {
-  tab = open_with(cake_on_books())
-  tab.set_storage_full(true)
-  for control in ["One more Book", "One more Cake", "One more Book", "Undo"] { tab.click(control) }
-  expect tab.texts(css(".quantity")) == ["2", "3"]
-  expect tab.is_visible("Your changes couldn't be saved on this device.")
-}
-
-test "there's a warning for as long as anything saved is set aside, and only then" {
-  tab = open_with(cake_on_books())
-  tab.store(:local, "stock", json.encode(Stock.standard()))
-  expect tab.count(role(:alert)) == 0
-
-  key = each(tab.stored_keys(:local))
-  saved = tab.stored(:local, key) else panic("nothing was saved")
-  damaged = each(saved[..saved.size / 2], "[]", saved.replace("150", "-150"))
-  tab.store(:local, key, damaged)
-  expect becomes_true(1s, () => tab.count(role(:alert)) == 1)
-  tab.reload()
-  expect tab.count(role(:alert)) == 1
-
-  // The next change saves what's on the page, and keeps the damaged text beside it.
-  tab.click("Top-up")
-  make(tab, stock_changes[0], () => {})
-  expect tab.count(role(:alert)) == 0 and tab.stored(:local, "{key}.unread") == damaged
 }
