@@ -1,6 +1,6 @@
 // The form in which an item is entered or changed.
 import test_tabs { css, role }
-import ./pages { cake_on_books, click_outside_dialog, enter_vase, open_with }
+import ./pages { cake_on_books, click_outside_dialog, enter_vase, grocery, open_with }
 
 with test_tabs
 
@@ -57,6 +57,18 @@ test "a name that's taken or too many items is explained, and can be put right" 
   tab.type("Quantity", "1")
   tab.click("Add to the order")
   expect tab.texts(css(".line .name")) == ["Cake", "Book", "Vase"]
+}
+
+test "a name in another case gets its own line, which outlasts a reload though Undo doesn't" {
+  tab = open_with([grocery(:milk, 1)])
+  tab.click("Enter an item")
+  tab.type("Name", "milk")
+  for side in ["Length (cm)", "Width (cm)", "Height (cm)"] { tab.type(side, "10") }
+  tab.type("Weight of one (g)", "500")
+  tab.click("Add to the order")
+  expect tab.texts(css(".line .name")) == ["Milk", "milk"] and tab.is_enabled("Undo")
+  tab.reload()
+  expect tab.texts(css(".line .name")) == ["Milk", "milk"] and tab.is_disabled("Undo")
 }
 
 test "a stray click outside the form doesn't throw away what's been typed" {

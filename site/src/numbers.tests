@@ -1,6 +1,9 @@
 // What the page makes of a number that's typed, in the settings or in a form.
 import test_tabs { BrowserTab, css, role }
-import ./pages { cake_on_books, enter_vase, open_stockroom, open_with }
+import ./pages {
+  cake_on_books, charge_shown, enter_vase, fill_in_carton, grocery, open_stockroom, open_with,
+  set_padding, summary, verdict,
+}
 
 with test_tabs
 
@@ -18,6 +21,24 @@ test "a padding with two decimals is saved, if it's a whole number of millimeter
   expect tab.value("Padding (cm)") == kept
 }
 
+test "a padding may have a decimal comma, but not three decimals" {
+  tab = open_with([grocery(:baguette, 1)])
+  set_padding(tab, "4.5")
+  expect verdict(tab) == "Use the Long carton" and charge_shown(tab) == 8.00
+  expect summary(tab) == "It's the only one that this order was packed into."
+
+  for (typed, is_refused) in [("4,6", false), ("1.500", true)] {
+    set_padding(tab, typed)
+    expect told(tab).contains("It takes 0 to 5 cm, to the millimeter.") == is_refused
+    expect verdict(tab) == "This order can't be sent"
+    expect summary(tab)
+      == "No stocked carton that can carry Baguette has room for it with 4.6 cm of padding, square to the walls."
+  }
+
+  tab.click("Cartons and rates")
+  expect tab.value("Padding (cm)") == "4.6"
+}
+
 test "a side of an item or a carton may have two decimals, if it's a whole number of millimeters" {
   tab = open_with(cake_on_books())
   tab.click("Change Book")
@@ -27,9 +48,7 @@ test "a side of an item or a carton may have two decimals, if it's a whole numbe
 
   tab.click("Cartons and rates")
   tab.click("Add a carton")
-  tab.type("Name", "Cube")
-  for side in ["Length (cm)", "Width (cm)", "Height (cm)"] { tab.type(side, "10.50") }
-  for weight in ["Weight when empty (g)", "Most it carries (g)"] { tab.type(weight, "90") }
+  fill_in_carton(tab, "Cube", ["10.50", "10.50", "10.50", "90", "90"])
   tab.click("Add to the catalog")
   expect tab.is_visible("10.5 × 10.5 × 10.5 cm · 90 g · carries 90 g")
 }
@@ -103,6 +122,18 @@ test "a rate that's refused leaves the charges at the one that was saved before 
 
   // The Long is billed for 5 steps, the Grocer for 7 and the Family for 12.
   expect tab.texts(css(".price b")) == ["$5.75", "$6.65", "$8.90"]
+}
+
+test "a rate that's left empty stays as it was, with no refusal" {
+  tab = open_with([grocery(:milk, 1)])
+  tab.click("Cartons and rates")
+  tab.type("Per parcel ($)", "")
+  tab.press("enter")
+  expect told(tab) == ""
+  tab.click("Done")
+  expect told(tab) == "" and verdict(tab) == "Use the Bottle carton" and charge_shown(tab) == 6.65
+  tab.click("Cartons and rates")
+  expect tab.value("Per parcel ($)") == "3.50"
 }
 
 // A place that has fields, and what's pressed to finish with it.
@@ -185,6 +216,24 @@ test "a number that's refused can be put right, and nothing else that was typed 
   tab.type("Weight of one (g)", "5,000")
   tab.click("Save")
   expect tab.texts(css(".line .about"))[1] == "Atlas 15 × 4 × 10 cm · 5 kg" and told(tab) == ""
+}
+
+test "a form shows all its refusals at once, in the order of its fields" {
+  tab = open_stockroom()
+  tab.click("Add a carton")
+  fill_in_carton(tab, "X", ["300", "10.55", "10,50", "0", "900"])
+  tab.click("Add to the catalog")
+  expect tab.texts(css("form .refusals span")) == [
+    "Length (cm): This isn't valid. It takes 0.1 to 200 cm, to the millimeter.",
+    "Width (cm): This isn't valid. It takes 0.1 to 200 cm, to the millimeter.",
+    "Weight when empty (g): This isn't valid. It takes a whole number from 1 to 50000.",
+  ]
+
+  tab.type("Length (cm)", "30")
+  tab.type("Width (cm)", "10.5")
+  tab.type("Weight when empty (g)", "100")
+  tab.click("Add to the catalog")
+  expect tab.is_visible("30 × 10.5 × 10.5 cm · 100 g · carries 900 g") and told(tab) == ""
 }
 
 test "a rate's refusal doesn't take the click that left its field, and can be dismissed" {

@@ -57,6 +57,19 @@ pub fn enter_vase(tab: BrowserTab) {
   tab.type("Weight of one (g)", "850")
 }
 
+// `numbers` are the three sides and the two weights.
+pub fn fill_in_carton(tab: BrowserTab, name: Str, numbers: [Str]) {
+  tab.type("Name", name)
+  fields = [
+    "Length (cm)",
+    "Width (cm)",
+    "Height (cm)",
+    "Weight when empty (g)",
+    "Most it carries (g)",
+  ]
+  for i, field in fields { tab.type(field, numbers[i]) }
+}
+
 pub fn search_to_the_end(tab: BrowserTab) {
   tab.click("Search harder")
   expect becomes_true(30s, () => not tab.is_visible("Stop"))

@@ -7,6 +7,7 @@ import ./pages {
 }
 import ./rules/carton { Carton, standard_cartons }
 import ./rules/geometry { Dimensions }
+import ./rules/order { Line }
 
 with test_tabs
 
@@ -60,6 +61,17 @@ fn open_with_mini_found() -> BrowserTab {
   tab.click("Search harder")
   expect becomes_true(10s, () => tab.is_visible("Use the Mini carton"))
   tab
+}
+
+test "a packing that a harder search found is kept at new rates, but not after a reload" {
+  tab = open_with_mini_found()
+  expect verdict(tab) == "Use the Mini carton" and charge_shown(tab) == 4.85
+  set_rate(tab, "Per parcel ($)", "4")
+  expect tab.is_visible("Use the Mini carton") and charge_shown(tab) == 5.35
+  expect not tab.is_visible("Stop") and not tab.is_visible(looking)
+  tab.reload()
+  expect verdict(tab) == "Use the Shoebox carton" and charge_shown(tab) == 5.80
+  expect tab.texts(doubt) == ["The Mini would cost $0.45 less, but 25 tries found no packing."]
 }
 
 // How long that takes in a real browser is tested by test/hidden.mjs.
@@ -135,16 +147,33 @@ test "a carton that goes out of stock after a search isn't offered" {
   expect tab.is_visible("Use the Shoebox carton")
 }
 
-test "a harder search finds a cheaper split, and another keeps it" {
-  set_time_limit(120s)
-  tab = open_with([
+// Only a harder search finds the best split of these.
+fn party_food() -> List<Line> {
+  [
     grocery(:bananas, 2), grocery(:cake, 1), grocery(:eggs, 1), grocery(:flour, 1),
     grocery(:wine, 1),
-  ])
+  ]
+}
+
+test "a harder search finds a cheaper split, and another keeps it" {
+  set_time_limit(120s)
+  tab = open_with(party_food())
   expect verdict(tab).starts_with("Use 2 cartons") and charge_shown(tab, of: split_total) == 17.80
   search_to_the_end(tab)
   expect charge_shown(tab, of: split_total) == 17.35
   always(() => charge_shown(tab, of: split_total) == 17.35, () => search_to_the_end(tab))
+}
+
+test "a new Most parcels loses the split that a harder search found, but not the cartons' tries" {
+  set_time_limit(120s)
+  tab = open_with(party_food())
+  expect verdict(tab) == "Use 2 cartons: Tall and Flat" and charge_shown(tab) == 17.80
+  search_to_the_end(tab)
+  expect verdict(tab) == "Use 2 cartons: Grocer and Bottle" and charge_shown(tab) == 17.35
+  set_rate(tab, "Most parcels", "3")
+  expect verdict(tab) == "Use 2 cartons: Tall and Flat" and charge_shown(tab) == 17.80
+  expect tab.texts(doubt)
+    == ["The Tall would cost $6.20 less than the split, but 525 tries found no packing."]
 }
 
 test "a harder search for a split is offered though no single carton is in doubt" {

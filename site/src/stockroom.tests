@@ -1,19 +1,14 @@
 // The drawer of cartons and rates, and the form for a new carton.
-import test_tabs { BrowserTab, css }
-import ./pages { click_outside_dialog, open_stockroom }
-import ./rules/carton { standard_cartons }
+import test_tabs { BrowserTab, css, role }
+import ./pages { click_outside_dialog, fill_in_carton, open_stockroom, open_with }
+import ./rules/carton { Carton, standard_cartons }
 import ./rules/fixtures { box }
 
 with test_tabs
 
 fn add_carton(tab: BrowserTab, name: Str) {
   tab.click("Add a carton")
-  tab.type("Name", name)
-  tab.type("Length (cm)", "40")
-  tab.type("Width (cm)", "28")
-  tab.type("Height (cm)", "15")
-  tab.type("Weight when empty (g)", "2100")
-  tab.type("Most it carries (g)", "9000")
+  fill_in_carton(tab, name, ["40", "28", "15", "2100", "9000"])
   tab.click("Add to the catalog")
 }
 
@@ -94,6 +89,24 @@ test "a carton of one's own is ranked with the rest, and can be removed" {
   tab.click("Remove")
   tab.click("Done")
   expect tab.is_visible("Use the Long carton")
+}
+
+test "a carton that's refused is told why, and its form stays open" {
+  more = standard_cartons.map(each => Carton { ..each, name: "{each.name} 2" })
+  tab = open_with([], cartons: standard_cartons + more)
+  saved = tab.stored(:local, "stock")
+  tab.click("Cartons and rates")
+  tab.click("Add a carton")
+  for (name, problem) in [
+    ("   ", "A carton needs a name, three sides and both weights."),
+    ("Mini", "There's already a carton with that name."),
+    ("Extra", "The catalog can have 24 cartons at most."),
+  ] {
+    fill_in_carton(tab, name, ["10", "10", "10", "10", "10"])
+    tab.click("Add to the catalog")
+    expect tab.texts(role(:alert)) == [problem] and tab.count(css("dialog form")) == 1
+    expect tab.stored(:local, "stock") == saved
+  }
 }
 
 test "Reset asks first" {
