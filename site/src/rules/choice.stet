@@ -2,7 +2,8 @@
 import ./geometry { Block }
 import ./item { total_grams }
 import ./packing { is_arrangement }
-import ./split { Job, Load, Rank, Split, parcels_add_up, rank_of, sends }
+import ./rank { Rank }
+import ./split { Job, Load, Split, parcels_add_up, sends }
 import ./survey { Finding, Prospect, Survey, charge, is_better, no_better_carton_goes_unmentioned }
 import ./tariff { Tariff, step_grams }
 
@@ -13,7 +14,7 @@ pub fn job_for(known: Survey, rates: Tariff) -> Job {
 // That of the best single carton, if any is offered.
 pub fn rank_to_beat(known: Survey, rates: Tariff) -> Rank? {
   best = try known.offers(rates).first()
-  rank_of(best.quote.cents, 1, best.empty, rates)
+  Rank.single(best.quote.cents, best.empty)
 }
 
 // What a split comes to in choosing: its parcels' charges, and the cost of each after the first.
@@ -58,7 +59,7 @@ fn least_cost(job: Job) -> Int {
 pub fn may_split(known: Survey, rates: Tariff) -> Bool {
   if rates.most_parcels == 1 or known.items.size < 2 or known.findings.is_empty() { return false }
   bar = rank_to_beat(known, rates) else return true
-  least_cost(job_for(known, rates)) < bar.0
+  least_cost(job_for(known, rates)) < bar.cost
 }
 
 // The carton in doubt that would be recommended, if only it were packed. While a split is still
@@ -72,7 +73,7 @@ pub fn doubt_to_name(known: Survey, rates: Tariff, found: Split?, is_looking: Bo
 
   hope = try known.contender(rates)
   if is_looking and least_cost(job_for(known, rates)) < hope.cents { return none }
-  if recommended_split(known, rates, found) is some(best) and best.rank().0 < hope.cents {
+  if recommended_split(known, rates, found) is some(best) and best.rank().cost < hope.cents {
     return none
   }
 

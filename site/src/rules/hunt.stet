@@ -5,9 +5,10 @@ import ./dealing { deal }
 import ./item { total_grams, total_volume }
 import ./memo { Batch, Memo, filling_work }
 import ./packing { Packing }
+import ./rank { Rank }
 import ./search { planned_tries }
 import ./sharing { Part, Sharing, all_sharings, items_in, line_moves, neighbors, part_of }
-import ./split { Job, Load, Rank, Split, rank_of }
+import ./split { Job, Load, Split }
 import ./survey { Offer, Survey, quote_for }
 
 // An order of up to this many items is shared in every way.
@@ -171,7 +172,7 @@ fn Hunt.judge(edit self, shared: Sharing, edit known: Memo) {
   var hopes = List<Chance>()
   for part in shared { hopes.push(@hope_for(part) else return) }
   (cents, empty) = (hopes.sum(hope => hope.cents), hopes.sum(hope => hope.empty))
-  if not @is_beaten_by(rank_of(cents, hopes.size, empty, @job.rates)) { return }
+  if not @is_beaten_by(@job.rank_of(cents, hopes.size, empty)) { return }
 
   var loads = List<Load>()
   for i, hope in hopes {
@@ -196,7 +197,7 @@ fn Hunt.consider(edit self, loads: [Load]) {
 
   // Pricing is much quicker than checking, and most deals cost too much even with no empty space.
   cents = loads.sum(load => quote_for(load.packing.items, load.carton, @job.rates).cents)
-  if not @is_beaten_by(rank_of(cents, loads.size, 0, @job.rates)) { return }
+  if not @is_beaten_by(@job.rank_of(cents, loads.size, 0)) { return }
 
   proposed = Split.checked(@job, loads) else return
   if not @is_beaten_by(proposed.rank()) { return }

@@ -3,7 +3,8 @@
 import ./hunt { Hunt }
 import ./impasse { find_impasse }
 import ./memo { Memo }
-import ./split { Job, Rank, Split }
+import ./rank { Rank }
+import ./split { Job, Split }
 import ./tariff { ParcelLimit }
 
 const limits: List<ParcelLimit> = [2, 3, 4, 5, 6]

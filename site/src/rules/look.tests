@@ -11,12 +11,16 @@ import ./tariff { Tariff }
 // These three are a slow model, from the words of the rules.
 fn rank_alone(items: [Item], job: Job) -> Rank? {
   offer = try Survey(items, job.cartons, job.rates.padding).offers(job.rates).first()
-  (offer.quote.cents, 1, offer.empty)
+  Rank { cost: offer.quote.cents, parcels: 1, empty: offer.empty }
 }
 
 fn rank_together(a: Rank?, b: Rank?, job: Job) -> Rank? {
   (first, second) = (try a, try b)
-  (first.0 + second.0 + job.rates.extra_parcel.units, first.1 + second.1, first.2 + second.2)
+  Rank {
+    cost: first.cost + second.cost + job.rates.extra_parcel.units,
+    parcels: first.parcels + second.parcels,
+    empty: first.empty + second.empty,
+  }
 }
 
 // The best of all the ways to send these items in so many parcels or fewer.
@@ -76,7 +80,7 @@ test "no way of sharing six groceries or fewer does better" {
     job = Job { items: some_groceries(seed, Size(seed % 5 + 2)), cartons: standard_cartons, rates }
     found = rank_found(job)
     expect found == best_of_all(job.items, rates.most_parcels, job)
-    if found is some(rank) and rank.1 > 1 { splits += 1 }
+    if found is some(rank) and rank.parcels > 1 { splits += 1 }
   }
 
   // The orders are awkward enough that many are split.
@@ -170,9 +174,9 @@ test "no other Most parcels gets a better recommendation that this one would all
   })
 
   for i, own in ranks {
-    expect (own?.1 else 1) <= i + 1
+    expect (own?.parcels else 1) <= i + 1
     for other in ranks {
-      if other is some(rank) and rank.1 <= i + 1 { expect is_as_good(own, rank) }
+      if other is some(rank) and rank.parcels <= i + 1 { expect is_as_good(own, rank) }
     }
   }
 }
@@ -277,7 +281,7 @@ test "a parcel of two items is in the best carton that takes them, in an order o
     job = Job { items: some_groceries(seed, Size(7 + seed % 9)), cartons: standard_cartons, rates }
     for parcel in split_found(job)?.parcels else [] {
       if parcel.packing.items.size != 2 { continue }
-      expect rank_alone(parcel.packing.items, job) == (parcel.quote.cents, 1, parcel.empty)
+      expect rank_alone(parcel.packing.items, job) == Rank.single(parcel.quote.cents, parcel.empty)
       pairs += 1
     }
   }

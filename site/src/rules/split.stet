@@ -3,6 +3,7 @@
 import ./carton { Carton }
 import ./item { Item, total_grams }
 import ./packing { Packing, keeps_rules }
+import ./rank { Rank }
 import ./survey { Offer, air_left, charge, empty_space, quote_for }
 import ./tariff { ParcelLimit, Tariff }
 
@@ -11,6 +12,11 @@ pub data Job { items: List<Item>, cartons: List<Carton>, rates: Tariff }
 
 pub fn Job.limited_to(self, most_parcels: ParcelLimit) -> Job {
   Job { ..self, rates: Tariff { ..@rates, most_parcels } }
+}
+
+// That of so many parcels, with this charge and empty space in all.
+pub fn Job.rank_of(self, cents: Int, parcels: Int, empty: Int) -> Rank {
+  Rank { cost: cents + (parcels - 1) * @rates.extra_parcel.units, parcels, empty }
 }
 
 // A parcel before it's priced.
@@ -118,14 +124,7 @@ pub fn Split.cents(self) -> Int {
 
 pub fn Split.empty(self) -> Int { @parcels.sum(parcel => parcel.empty) }
 
-// What a way of sending an order is chosen by. The lower is the better.
-pub type Rank = (Int, Int, Int)
-
-pub fn rank_of(cents: Int, parcels: Int, empty: Int, rates: Tariff) -> Rank {
-  (cents + (parcels - 1) * rates.extra_parcel.units, parcels, empty)
-}
-
-pub fn Split.rank(self) -> Rank { rank_of(@cents(), @parcels.size, @empty(), @job.rates) }
+pub fn Split.rank(self) -> Rank { @job.rank_of(@cents(), @parcels.size, @empty()) }
 
 pub spec fn Load.grams(self) -> Int { @packing.items.sum(each => each.grams) }
 pub spec fn Load.volume(self) -> Int { @packing.items.sum(each => each.size.volume()) }

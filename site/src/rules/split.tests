@@ -18,7 +18,17 @@ test "a split's parcels are charged one by one, and the dearest comes first" {
   loads = [load(mini, [can]), load(shoebox, [bar]), load(mini, [can, can])]
   made = Split.checked(job_of([can, can, can, bar]), loads) else panic("it's refused")
   expect made.parcels.map(parcel => parcel.quote.cents) == [845, 710, 620]
-  expect made.cents() == 2175 and made.rank().0 == 2375
+  expect made.cents() == 2175 and made.rank().cost == 2375
+}
+
+test "a split ranks by its cost, then by fewer parcels, and then by less empty space" {
+  job = job_of([])
+  ranks = [
+    job.rank_of(799, 3, 90), job.rank_of(1000, 1, 80), job.rank_of(900, 2, 60),
+    job.rank_of(900, 2, 70),
+  ]
+  expect ranks.map(rank => rank.cost) == [999, 1000, 1000, 1000]
+  for i in 1..ranks.size { expect ranks[i - 1] < ranks[i] }
 }
 
 test "a split that leaves out, repeats or swaps an item is refused" {
