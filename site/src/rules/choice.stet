@@ -2,9 +2,13 @@
 import ./geometry { Block }
 import ./item { total_grams }
 import ./packing { is_arrangement }
+import ./pricing { charge }
 import ./rank { Rank }
 import ./split { Job, Load, Split, parcels_add_up, sends }
-import ./survey { Finding, Prospect, Survey, charge, is_better, no_better_carton_goes_unmentioned }
+import ./standings {
+  Prospect, contender_in, is_better, no_better_carton_goes_unmentioned, offers_in,
+}
+import ./survey { Finding, Survey }
 import ./tariff { Tariff, step_grams }
 
 pub fn job_for(known: Survey, rates: Tariff) -> Job {
@@ -13,8 +17,7 @@ pub fn job_for(known: Survey, rates: Tariff) -> Job {
 
 // That of the best single carton, if any is offered.
 pub fn rank_to_beat(known: Survey, rates: Tariff) -> Rank? {
-  best = try known.offers(rates).first()
-  Rank.single(best.quote.cents, best.empty)
+  offers_in(known, rates).first()?.figures.rank()
 }
 
 // What a split comes to in choosing: its parcels' charges, and the cost of each after the first.
@@ -65,15 +68,17 @@ pub fn may_split(known: Survey, rates: Tariff) -> Bool {
 // The carton in doubt that would be recommended, if only it were packed. While a split is still
 // being looked for, that's known only of a carton that no split could beat.
 pub fn doubt_to_name(known: Survey, rates: Tariff, found: Split?, is_looking: Bool) -> Prospect? {
-  claim result is none or result == known.contender(rates)
-  claim if not is_looking and known.contender(rates) is some(hope) {
+  claim result is none or result == contender_in(known, rates)
+  claim if not is_looking and contender_in(known, rates) is some(hope) {
     (result is none)
-      == (recommended_split(known, rates, found) is some(best) and cost_of(best) < hope.cents)
+      == (recommended_split(known, rates, found) is some(best)
+        and cost_of(best) < hope.figures.cents())
   }
 
-  hope = try known.contender(rates)
-  if is_looking and least_cost(job_for(known, rates)) < hope.cents { return none }
-  if recommended_split(known, rates, found) is some(best) and best.rank().cost < hope.cents {
+  hope = try contender_in(known, rates)
+  if is_looking and least_cost(job_for(known, rates)) < hope.figures.cents() { return none }
+  if recommended_split(known, rates, found) is some(best)
+      and best.rank().cost < hope.figures.cents() {
     return none
   }
 
@@ -106,10 +111,10 @@ proof fn weight_is_paid_for(loads: [Load], rates: Tariff) {
 pub proof fn haste_loses_nothing(known: Survey, rates: Tariff, loads: [Load]) {
   require sends(loads, job_for(known, rates)) and loads.size >= 2
   claim may_split(known, rates)
-    or (known.offers(rates).first() is some(best)
-      and best.quote.cents <= cost_of_loads(loads, rates))
+    or (offers_in(known, rates).first() is some(best)
+      and best.figures.cents() <= cost_of_loads(loads, rates))
   claim if doubt_to_name(known, rates, none, true) is some(hope) {
-    hope.cents <= cost_of_loads(loads, rates)
+    hope.figures.cents() <= cost_of_loads(loads, rates)
   }
 
   no_split_costs_less(loads, job_for(known, rates))
@@ -118,7 +123,7 @@ pub proof fn haste_loses_nothing(known: Survey, rates: Tariff, loads: [Load]) {
 // The carrier charges less for a recommended split than for any offer, so its saving is a real one.
 pub proof fn a_split_always_saves(known: Survey, rates: Tariff, found: Split?) {
   claim if recommended_split(known, rates, found) is some(best) {
-    every offer in known.offers(rates) { best.cents() < offer.quote.cents }
+    every offer in offers_in(known, rates) { best.cents() < offer.figures.cents() }
   }
 }
 
@@ -134,7 +139,7 @@ pub proof fn no_split_hides_a_better_carton(
   require known.findings.has(finding)
     and is_arrangement(known.items, finding.carton.inside, known.padding, blocks)
   require known.items.sum(each => each.grams) <= finding.carton.max_load
-  claim (known.offers(rates).first() is some(best)
+  claim (offers_in(known, rates).first() is some(best)
       and not is_better(finding.carton, best.carton, known.items, rates))
     or (doubt_to_name(known, rates, found, false) is some(named)
       and not is_better(finding.carton, named.carton, known.items, rates))

@@ -3,8 +3,8 @@
 import random
 import ./item { Item }
 import ./memo { Filling, Memo }
+import ./pricing { figures_for }
 import ./split { Job, Load }
-import ./survey { quote_for }
 
 // Each split that this deal comes to. As with tries, a number always means the same one.
 pub fn deal(job: Job, number: Size, edit known: Memo) -> List<List<Load>> {
@@ -44,6 +44,6 @@ fn worth(items: [Item], job: Job) -> Int {
 
 // How much a parcel sends for its cost. A cent is added since it may be free.
 fn thrift(load: Load, job: Job) -> Int {
-  cents = quote_for(load.packing.items, load.carton, job.rates).cents
+  cents = figures_for(load.packing.items, load.carton, job.rates).cents()
   1000 * worth(load.packing.items, job) / (cents + job.rates.extra_parcel.units + 1)
 }

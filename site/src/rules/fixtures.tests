@@ -1,4 +1,5 @@
 // Short ways to write items and places in tests.
+import ./carton { Carton }
 import ./geometry { Block, Dimensions, Offset, Side }
 import ./item { Grams, Item }
 
@@ -12,6 +13,10 @@ pub fn box(
 ) -> Item {
   size = Dimensions(length, width, height)
   Item { name: "{length} by {width} by {height}", size, grams, is_upright, is_fragile }
+}
+
+pub fn carton_of(name: Str, length: Side, width: Side, height: Side) -> Carton {
+  Carton { name, inside: Dimensions(length, width, height), grams: 100, max_load: 5000 }
 }
 
 pub fn at(x: Offset, y: Offset, z: Offset, item: Item) -> Block {

@@ -2,14 +2,15 @@
 // can be used meanwhile. It counts its work and doesn't time it, so an order gets the same answer
 // on every device. Nothing here is trusted: `Split.checked` has the last word.
 import ./dealing { deal }
-import ./item { total_grams, total_volume }
 import ./memo { Batch, Memo, filling_work }
 import ./packing { Packing }
+import ./pricing { Figures, Offer, Totals, figures_for }
 import ./rank { Rank }
 import ./search { planned_tries }
 import ./sharing { Part, Sharing, all_sharings, items_in, line_moves, neighbors, part_of }
 import ./split { Job, Load, Split }
-import ./survey { Offer, Survey, quote_for }
+import ./standings { offers_in }
+import ./survey { Survey }
 
 // An order of up to this many items is shared in every way.
 const few_items = 6
@@ -26,8 +27,7 @@ const work_per_round = 2_000_000
 // A carton that may take a part, and what that would come to. `carton` is its place in the job.
 data Chance {
   carton: Size,
-  cents: Int,
-  empty: Int,
+  figures: Figures,
   packing: Packing? = none,
   tries: Size = 0,
   // It has had its tries for the rounds before this one.
@@ -145,7 +145,7 @@ fn Hunt.tidy(edit self, edit known: Memo) {
 fn packed_alone(parcel: Offer, job: Job, edit known: Memo) -> Load {
   items = parcel.packing.items
   if items.size == 2 {
-    offer = Survey(items, job.cartons, job.rates.padding).offers(job.rates).first()
+    offer = offers_in(Survey(items, job.cartons, job.rates.padding), job.rates).first()
       else panic("two items that were packed have no carton")
     return Load { carton: offer.carton, packing: offer.packing }
   }
@@ -171,7 +171,7 @@ fn Hunt.judge(edit self, shared: Sharing, edit known: Memo) {
 
   var hopes = List<Chance>()
   for part in shared { hopes.push(@hope_for(part) else return) }
-  (cents, empty) = (hopes.sum(hope => hope.cents), hopes.sum(hope => hope.empty))
+  (cents, empty) = (hopes.sum(hope => hope.figures.cents()), hopes.sum(hope => hope.figures.empty))
   if not @is_beaten_by(@job.rank_of(cents, hopes.size, empty)) { return }
 
   var loads = List<Load>()
@@ -196,7 +196,7 @@ fn Hunt.consider(edit self, loads: [Load]) {
   claim @is_no_worse_than(old self)
 
   // Pricing is much quicker than checking, and most deals cost too much even with no empty space.
-  cents = loads.sum(load => quote_for(load.packing.items, load.carton, @job.rates).cents)
+  cents = loads.sum(load => figures_for(load.packing.items, load.carton, @job.rates).cents())
   if not @is_beaten_by(@job.rank_of(cents, loads.size, 0)) { return }
 
   proposed = Split.checked(@job, loads) else return
@@ -229,16 +229,14 @@ fn Hunt.hope_for(edit self, part: Part) -> Chance? {
 }
 
 fn chances_for(part: Part, job: Job) -> List<Chance> {
-  items = items_in(part, job.items)
-  (grams, volume) = (total_grams(items), total_volume(items))
+  totals = Totals.of(items_in(part, job.items))
   var chances = List<Chance>()
   for position, each in job.cartons {
-    if grams > each.max_load or volume > each.inside.volume() { continue }
-    cents = job.rates.quote(grams + each.grams, each.outside_volume()).cents
-    chances.push(Chance { carton: position, cents, empty: each.inside.volume() - volume })
+    if totals.grams > each.max_load or totals.volume > each.inside.volume() { continue }
+    chances.push(Chance { carton: position, figures: totals.figures_in(each, job.rates) })
   }
 
-  chances.sorted_by(chance => (chance.cents, chance.empty))
+  chances.sorted_by(chance => chance.figures.rank())
 }
 
 // The first round's are the tries that the part would get as an order by itself.

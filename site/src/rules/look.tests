@@ -5,13 +5,14 @@ import ./geometry { Dimensions, Side }
 import ./item { Grams, Item }
 import ./padding { Padding }
 import ./samples { Product, surprise }
+import ./standings { offers_in }
 import ./survey { Survey }
 import ./tariff { Tariff }
 
 // These three are a slow model, from the words of the rules.
 fn rank_alone(items: [Item], job: Job) -> Rank? {
-  offer = try Survey(items, job.cartons, job.rates.padding).offers(job.rates).first()
-  Rank { cost: offer.quote.cents, parcels: 1, empty: offer.empty }
+  offer = try offers_in(Survey(items, job.cartons, job.rates.padding), job.rates).first()
+  Rank { cost: offer.figures.cents(), parcels: 1, empty: offer.figures.empty }
 }
 
 fn rank_together(a: Rank?, b: Rank?, job: Job) -> Rank? {
@@ -209,7 +210,7 @@ test "each hunt of a look finds just what it would by itself" {
 fn parcels_found(job: Job) -> List<(Text, Int, Int)> {
   best = split_found(job) else return []
   best.parcels.map(
-    parcel => (parcel.carton.name, Int(parcel.packing.items.size), parcel.quote.cents)
+    parcel => (parcel.carton.name, Int(parcel.packing.items.size), parcel.figures.cents())
   )
 }
 
@@ -269,7 +270,7 @@ test "a parcel is packed as it would be by itself, and not as the search first p
   job = Job { items, cartons: standard_cartons, rates: Tariff { extra_parcel: 0.00 } }
   best = split_found(job) else panic("it isn't split")
   for parcel in best.parcels {
-    expect Survey(parcel.packing.items, [parcel.carton], 0).offers(job.rates) == [parcel]
+    expect offers_in(Survey(parcel.packing.items, [parcel.carton], 0), job.rates) == [parcel]
   }
 }
 
@@ -281,7 +282,7 @@ test "a parcel of two items is in the best carton that takes them, in an order o
     job = Job { items: some_groceries(seed, Size(7 + seed % 9)), cartons: standard_cartons, rates }
     for parcel in split_found(job)?.parcels else [] {
       if parcel.packing.items.size != 2 { continue }
-      expect rank_alone(parcel.packing.items, job) == Rank.single(parcel.quote.cents, parcel.empty)
+      expect rank_alone(parcel.packing.items, job) == parcel.figures.rank()
       pairs += 1
     }
   }

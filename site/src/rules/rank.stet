@@ -4,5 +4,3 @@
 // center's cost for each parcel after the first.
 pub data Rank { cost: Int, parcels: Int, empty: Int }
 Rank is Ordered
-
-pub fn Rank.single(cents: Int, empty: Int) -> Rank { Rank { cost: cents, parcels: 1, empty } }

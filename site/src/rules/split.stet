@@ -3,8 +3,8 @@
 import ./carton { Carton }
 import ./item { Item, total_grams }
 import ./packing { Packing, keeps_rules }
+import ./pricing { Offer, air_left, charge, figures_for }
 import ./rank { Rank }
-import ./survey { Offer, air_left, charge, empty_space, quote_for }
 import ./tariff { ParcelLimit, Tariff }
 
 // All that a split depends on. The cartons are the stocked ones.
@@ -35,12 +35,14 @@ pub type Split { pub readonly job: Job, pub readonly parcels: List<Offer> }
 
   // Each parcel is charged as an order by itself, and the dearest comes first.
   claim every parcel in @parcels {
-    parcel.quote == quote_for(parcel.packing.items, parcel.carton, @job.rates)
-      and parcel.quote.cents == charge(parcel.packing.items, parcel.carton, @job.rates)
-      and parcel.empty == air_left(parcel.packing.items, parcel.carton)
+    parcel.figures == figures_for(parcel.packing.items, parcel.carton, @job.rates)
+      and parcel.figures.cents() == charge(parcel.packing.items, parcel.carton, @job.rates)
+      and parcel.figures.empty == air_left(parcel.packing.items, parcel.carton)
   }
 
-  claim every i in 1..@parcels.size { @parcels[i - 1].quote.cents >= @parcels[i].quote.cents }
+  claim every i in 1..@parcels.size {
+    @parcels[i - 1].figures.cents() >= @parcels[i].figures.cents()
+  }
 
 spec fn is_sound(used: Carton, found: Packing, job: Job) -> Bool {
   job.cartons.has(used)
@@ -76,7 +78,7 @@ pub fn Split.checked(job: Job, loads: [Load]) -> Split? {
     permutation_count_of(loads.flat_map(load => load.packing.items), job.items, each)
   }
 
-  Split { job, parcels: parcels.sorted_by(parcel => -parcel.quote.cents) }
+  Split { job, parcels: parcels.sorted_by(parcel => -parcel.figures.cents()) }
 }
 
 fn Load.suits(self, job: Job) -> Bool {
@@ -87,14 +89,7 @@ fn Load.suits(self, job: Job) -> Bool {
     and total_grams(@packing.items) <= @carton.max_load
 }
 
-fn Load.priced(self, rates: Tariff) -> Offer {
-  Offer {
-    carton: @carton,
-    packing: @packing,
-    quote: quote_for(@packing.items, @carton, rates),
-    empty: empty_space(@packing.items, @carton),
-  }
-}
+fn Load.priced(self, rates: Tariff) -> Offer { Offer(@carton, @packing, rates) }
 
 fn have_same_items(a: [Item], b: [Item]) -> Bool {
   claim result == is_permutation(a, b)
@@ -119,10 +114,10 @@ pub fn Split.limited_to(self, most_parcels: ParcelLimit) -> Split? {
 pub fn Split.cents(self) -> Int {
   claim result == @parcels.sum(parcel => charge(parcel.packing.items, parcel.carton, @job.rates))
 
-  @parcels.sum(parcel => parcel.quote.cents)
+  @parcels.sum(parcel => parcel.figures.cents())
 }
 
-pub fn Split.empty(self) -> Int { @parcels.sum(parcel => parcel.empty) }
+pub fn Split.empty(self) -> Int { @parcels.sum(parcel => parcel.figures.empty) }
 
 pub fn Split.rank(self) -> Rank { @job.rank_of(@cents(), @parcels.size, @empty()) }
 

@@ -17,7 +17,7 @@ fn job_of(items: [Item]) -> Job { Job { items, cartons: [mini, shoebox], rates: 
 test "a split's parcels are charged one by one, and the dearest comes first" {
   loads = [load(mini, [can]), load(shoebox, [bar]), load(mini, [can, can])]
   made = Split.checked(job_of([can, can, can, bar]), loads) else panic("it's refused")
-  expect made.parcels.map(parcel => parcel.quote.cents) == [845, 710, 620]
+  expect made.parcels.map(parcel => parcel.figures.cents()) == [845, 710, 620]
   expect made.cents() == 2175 and made.rank().cost == 2375
 }
 

@@ -4,6 +4,7 @@ import ../rules/impasse { find_impasse }
 import ../rules/look { Look }
 import ../rules/padding { padding_for }
 import ../rules/split { Job, Split }
+import ../rules/standings { offers_in, prospects_in }
 import ../rules/survey { Survey, best_known }
 import ../rules/tariff { Tariff }
 import ./depot
@@ -35,8 +36,8 @@ pub live survey = best_known(@first_look, @closer_look)
 tested claim @survey.items == desk.order.items()
 tested claim @survey.cartons() == depot.cartons.filter(carton => carton.is_stocked)
 
-pub live offers = @survey.offers(@rates)
-pub live prospects = @survey.prospects(@rates)
+pub live offers = offers_in(@survey, @rates)
+pub live prospects = prospects_in(@survey, @rates)
 
 pub live job = job_for(@survey, @rates)
 

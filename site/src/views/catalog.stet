@@ -3,7 +3,8 @@ import fields
 import extra/data_table
 import ../rules/geometry { Dimensions }
 import ../rules/packing
-import ../rules/survey { Finding, empty_space, quote_for }
+import ../rules/pricing { figures_for }
+import ../rules/survey { Finding }
 import ../state/depot
 import ../state/results
 import ./doubts { Doubts }
@@ -26,14 +27,14 @@ Row is fields.Fields
 fn row_for(finding: Finding) -> Row {
   items = results.survey.items
   outcome = wording.outcome_of(finding.verdict)
-  quote = quote_for(items, finding.carton, depot.rates)
+  figures = figures_for(items, finding.carton, depot.rates)
   Row {
     name: finding.carton.name,
     inside: finding.carton.inside,
     outcome,
     reason: wording.reason_for(finding, items, results.survey.padding),
-    cents: if outcome is :fits | :not_found { quote.cents } else { none },
-    empty: if outcome == :fits { empty_space(items, finding.carton) } else { none },
+    cents: if outcome is :fits | :not_found { figures.cents() } else { none },
+    empty: if outcome == :fits { figures.empty } else { none },
   }
 }
 

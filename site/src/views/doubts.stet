@@ -1,7 +1,7 @@
 // The cartons that are neither offered nor ruled out, and the way to look further, for a split too.
 import icons { Icon }
 import ../rules/split { Split }
-import ../rules/survey { Prospect }
+import ../rules/standings { Prospect }
 import ../state/results
 import ./units
 
@@ -46,14 +46,14 @@ fn message(prospects: [Prospect]) -> Text {
 
   best =
     results.offers.first() else return "The {hope.carton.name} may be big enough, but {failure}."
-  saved = best.quote.cents - hope.cents
+  saved = best.figures.cents() - hope.figures.cents()
   gain = if saved > 0 { "cost {units.money(saved)} less" } else { "be a closer fit" }
   "The {hope.carton.name} would {gain}, but {failure}."
 }
 
 // One parcel may be recommended though it's dearer, since it saves the packer's time.
 fn gain_on(split: Split, hope: Prospect) -> Text {
-  saved = split.cents() - hope.cents
+  saved = split.cents() - hope.figures.cents()
   if saved > 0 { return "cost {units.money(saved)} less than the split" }
   price = if saved == 0 { "the same charge as" } else { "{units.money(-saved)} more than" }
   "take it all in one parcel, for {price} the split"

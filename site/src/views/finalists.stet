@@ -1,7 +1,7 @@
 // The split or the carton that's recommended, the next best, and the packing of whichever is open.
 import widgets/tabs
+import ../rules/pricing { Offer }
 import ../rules/split { Split }
-import ../rules/survey { Offer }
 import ../state/depot
 import ../state/desk
 import ../state/results
@@ -87,7 +87,8 @@ fn headline() -> (Text, Text) {
 fn total_and_saving(split: Split, offers: [Offer]) -> Text {
   total = "It costs {units.money(split.cents())} in all"
   best = offers.first() else return "{total}. No single carton is offered."
-  "{total}, which is {units.money(best.quote.cents - split.cents())} less than the {best.carton.name}."
+  saved = best.figures.cents() - split.cents()
+  "{total}, which is {units.money(saved)} less than the {best.carton.name}."
 }
 
 fn advice() -> Str {
@@ -102,8 +103,9 @@ fn advice() -> Str {
 fn saving(offers: [Offer]) -> Text {
   best = offers.first() else return ""
   if offers.size == 1 { return "It's the only one that this order was packed into." }
-  largest = offers.max_by(offer => offer.empty) else best
-  (cents, air) = (largest.quote.cents - best.quote.cents, largest.empty - best.empty)
+  largest = offers.max_by(offer => offer.figures.empty) else best
+  cents = largest.figures.cents() - best.figures.cents()
+  air = largest.figures.empty - best.figures.empty
   against = "than the {largest.carton.name}, the largest that fits."
   ships = "ships {units.liters(air)} less air"
 
@@ -126,7 +128,7 @@ view SplitCard() {
         <CartonGlyph size={parcel.carton.inside}/>
         <span class="identity">
           <b>{parcel.carton.name}</b>
-          <small>"Parcel {i + 1} · {units.money(parcel.quote.cents)}"</small>
+          <small>"Parcel {i + 1} · {units.money(parcel.figures.cents())}"</small>
         </span>
       </span>
     }
@@ -136,7 +138,7 @@ view SplitCard() {
 
 view Card(rank: Size) {
   offer = results.offers.get(rank) else return
-  extra = offer.quote.cents - results.offers[0].quote.cents
+  extra = offer.figures.cents() - results.offers[0].figures.cents()
   room = offer.carton.inside
   layers = guide_to(offer.packing, desk.order)
 
@@ -145,7 +147,7 @@ view Card(rank: Size) {
     <CartonGlyph size={room}/>
     <span class="identity"><b>{offer.carton.name}</b><small>{units.sides(room)}</small></span>
     <span class="price">
-      <b>{units.money(offer.quote.cents)}</b>
+      <b>{units.money(offer.figures.cents())}</b>
       <small>
         if rank == 0 {
           if results.split is none { "Cheapest" } else { "Best single" }
@@ -161,6 +163,6 @@ view Card(rank: Size) {
         <Plan room={room} layers={layers} number={number} has_labels={false}/>
       }
     </span>
-    <span class="emptiness">"{units.percent(offer.empty, room.volume())}% empty"</span>
+    <span class="emptiness">"{units.percent(offer.figures.empty, room.volume())}% empty"</span>
   </span>
 }

@@ -1,6 +1,6 @@
 // How to pack one carton, and how its charge comes about.
 import icons { Icon }
-import ../rules/survey { Offer }
+import ../rules/pricing { Offer }
 import ../state/desk
 import ./guide { Layer, guide_to }
 import ./model { Model }
@@ -71,7 +71,7 @@ view LayerCard(offer: Offer, layers: [Layer], number: Size) {
 }
 
 view Bill(offer: Offer) {
-  quote = offer.quote
+  quote = offer.figures.quote
   billed = quote.billed_grams()
   basis = if quote.is_for_bulk() { "bulk" } else { "weight" }
 

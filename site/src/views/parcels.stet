@@ -1,6 +1,7 @@
 // The parcels of a split, each with what to pick for it and how to pack it.
+import ../rules/geometry { Dimensions }
+import ../rules/pricing { Figures }
 import ../rules/split { Split }
-import ../rules/survey { Offer }
 import ../state/desk
 import ./guide { pick_list }
 import ./packing_sheet { PackingSheet }
@@ -13,7 +14,7 @@ pub view Parcels(split: Split) {
     <section class="parcel" aria-label={title}>
       <header>
         <h3>{title}</h3>
-        <Figures parcel={parcel}/>
+        <FigureList figures={parcel.figures} room={parcel.carton.inside}/>
       </header>
       <ul class="picks" aria-label="What to pick">
         for pick in pick_list(parcel.packing, desk.order) {
@@ -25,12 +26,12 @@ pub view Parcels(split: Split) {
   }
 }
 
-view Figures(parcel: Offer) {
-  percent = units.percent(parcel.empty, parcel.carton.inside.volume())
+view FigureList(figures: Figures, room: Dimensions) {
+  percent = units.percent(figures.empty, room.volume())
 
   <p class="figures">
-    <span>"{units.weight(parcel.quote.actual_grams)} with carton"</span>
-    <span>"{units.liters(parcel.empty)} empty ({percent}%)"</span>
-    <b>{units.money(parcel.quote.cents)}</b>
+    <span>"{units.weight(figures.quote.actual_grams)} with carton"</span>
+    <span>"{units.liters(figures.empty)} empty ({percent}%)"</span>
+    <b>{units.money(figures.cents())}</b>
   </p>
 }
