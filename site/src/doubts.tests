@@ -1,16 +1,16 @@
 // Which carton in doubt the notice names, and what it says that carton would gain.
 import test_tabs { css, in_row, open_tab }
-import ./pages { doubt, grocery, line, open_with, set_rate, verdict }
+import ./pages { doubt, grocery, line, open_with, change_setting, verdict }
 import ./rules/carton { standard_cartons }
 import ./rules/fixtures { box }
-import ./rules/tariff { Tariff }
+import ./rules/settings { Settings }
 
 with test_tabs
 
 test "of the cartons in doubt, the page names the one that would rank highest" {
   // These can't be stacked. Only the Jumbo has floor enough, but three others are tall enough.
   cakes = line("Cake", 2, box(260, 260, 140, is_upright: true, is_fragile: true))
-  tab = open_with([cakes], rates: Tariff { most_parcels: 1 })
+  tab = open_with([cakes], settings: Settings { most_parcels: 1 })
   expect tab.is_visible("Use the Jumbo carton")
   expect tab.texts(doubt) == ["The Big cube would cost $13.05 less, but 25 tries found no packing."]
 
@@ -39,10 +39,10 @@ test "a carton in doubt that would beat the split is named" {
 test "a carton in doubt is named only if it would be recommended, with the cost of extra parcels" {
   left_out = ["Big cube", "Grocer", "Tall", "Family"]
   cartons = standard_cartons.filter(each => not left_out.has(each.name))
-  rates = Tariff { per_step: 0.50, extra_parcel: 0.74 }
+  settings = Settings { per_step: 0.50, extra_parcel: 0.74 }
 
   // The Jumbo is in doubt at $24.00, and three of the Pantry come to $22.50.
-  tab = open_with([grocery(:cake, 3)], cartons: cartons, rates: rates)
+  tab = open_with([grocery(:cake, 3)], cartons: cartons, settings: settings)
   expect tab.texts(doubt) == ["No packing was found for 1 carton that may fit."]
   expect verdict(tab) == "Use 3 cartons: Pantry, Pantry and Pantry"
   expect tab.texts(doubt)
@@ -52,7 +52,7 @@ test "a carton in doubt is named only if it would be recommended, with the cost 
     ("Cost of an extra parcel ($)", "0.75", "$1.50 more than"),
     ("Per parcel ($)", "4.25", "the same charge as"),
   ] {
-    set_rate(tab, field, text)
+    change_setting(tab, field, text)
     expect verdict(tab) == "Use 3 cartons: Pantry, Pantry and Pantry"
     expect tab.texts(doubt) == [
       "The Jumbo would take it all in one parcel, for {price} the split, but 25 tries found no packing.",

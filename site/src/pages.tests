@@ -6,19 +6,20 @@ import ./rules/fixtures { box }
 import ./rules/item { Item }
 import ./rules/order { Line, Order, Quantity }
 import ./rules/samples { Product }
+import ./rules/settings { Settings }
 import ./rules/stock { Stock }
-import ./rules/tariff { Dollars, Tariff }
+import ./rules/tariff { Dollars }
 
 // Opens a tab on just this order and stock, whatever an earlier tab has saved. The standard stock
 // isn't saved, as at a first visit.
 pub fn open_with(
   lines: [Line],
   cartons: [Carton] = standard_cartons,
-  rates: Tariff = Tariff {},
+  settings: Settings = Settings {},
 ) -> BrowserTab {
   var made = Order()
   for each in lines { made.add(each) }
-  stock = stock_of(cartons, rates)
+  stock = stock_of(cartons, settings)
   tab = open_blank_tab()
   tab.store(:local, "order", json.encode(made))
   tab.store(:local, "stock", if stock == Stock.standard() { none } else { json.encode(stock) })
@@ -32,20 +33,22 @@ pub fn open_stockroom() -> BrowserTab {
   tab
 }
 
-pub fn stock_of(cartons: [Carton], rates: Tariff = Tariff {}) -> Stock {
+pub fn stock_of(cartons: [Carton], settings: Settings = Settings {}) -> Stock {
   var stock = Stock.empty()
   for each in cartons { stock.add(each) }
-  stock.rates = rates
+  stock.settings = settings
   stock
 }
 
-pub fn set_rate(tab: BrowserTab, field: Str, text: Str) {
+pub fn change_setting(tab: BrowserTab, field: Str, text: Str) {
   tab.click("Cartons and rates")
   tab.type(field, text)
   tab.click("Done")
 }
 
-pub fn set_padding(tab: BrowserTab, centimeters: Str) { set_rate(tab, "Padding (cm)", centimeters) }
+pub fn set_padding(tab: BrowserTab, centimeters: Str) {
+  change_setting(tab, "Padding (cm)", centimeters)
+}
 
 // Fills in the form for an item, and leaves it open.
 pub fn enter_vase(tab: BrowserTab) {

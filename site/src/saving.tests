@@ -1,7 +1,9 @@
 // What the page makes of an order or a catalog that was saved, in an older layout or damaged.
 import json
 import test_tabs { becomes_true, css, role }
-import ./pages { cake_on_books, line, open_stockroom, open_with, set_rate, summary, verdict }
+import ./pages {
+  cake_on_books, change_setting, charge_shown, line, open_stockroom, open_with, summary, verdict,
+}
 import ./rules/fixtures { box }
 import ./rules/stock { Stock }
 
@@ -42,6 +44,17 @@ test "a catalog that was saved before there was padding loads, with none" {
   expect tab.count(role(:alert)) == 0 and tab.is_visible("Use the A carton")
   tab.click("Cartons and rates")
   expect tab.value("Most parcels") == "2" and tab.value("Padding (cm)") == "0.0"
+}
+
+test "a catalog with all six settings loads, and is saved again in the same layout" {
+  rates = `2.50,"per_step":0.40,"divisor":6000,"most_parcels":2,"extra_parcel":0.25,"padding":15}}`
+  saved = catalog_before_splits.replace(`3.50,"per_step":0.45,"divisor":5000}}`, rates)
+  tab = open_with([line("Cube", 1, box(100, 100, 100))])
+  tab.store(:local, "stock", saved)
+  tab.reload()
+  expect verdict(tab) == "Use the A carton" and charge_shown(tab) == 2.90
+  change_setting(tab, "Per parcel ($)", "2.75")
+  expect tab.stored(:local, "stock") == saved.replace("2.50", "2.75")
 }
 
 test "a saved order that breaks the rules is set aside" {
@@ -97,7 +110,7 @@ test "there's a warning for as long as anything saved is set aside, and only the
 
   // The next change saves what's on the page, and keeps the damaged text beside it.
   tab.click("Top-up")
-  set_rate(tab, "Per parcel ($)", "2")
+  change_setting(tab, "Per parcel ($)", "2")
   expect tab.count(role(:alert)) == 0 and tab.stored(:local, "{key}.unread") == damaged
 }
 

@@ -2,8 +2,8 @@
 import json
 import test_tabs { BrowserTab, becomes_true, css, open_tab, wait }
 import ./pages {
-  charge_shown, doubt, grocery, looking, open_with, outcome, reason, search_to_the_end, set_rate,
-  split_total, stock_of, trays, verdict,
+  charge_shown, doubt, grocery, looking, open_with, outcome, reason, search_to_the_end,
+  change_setting, split_total, stock_of, trays, verdict,
 }
 import ./rules/carton { Carton, standard_cartons }
 import ./rules/geometry { Dimensions }
@@ -66,7 +66,7 @@ fn open_with_mini_found() -> BrowserTab {
 test "a packing that a harder search found is kept at new rates, but not after a reload" {
   tab = open_with_mini_found()
   expect verdict(tab) == "Use the Mini carton" and charge_shown(tab) == 4.85
-  set_rate(tab, "Per parcel ($)", "4")
+  change_setting(tab, "Per parcel ($)", "4")
   expect tab.is_visible("Use the Mini carton") and charge_shown(tab) == 5.35
   expect not tab.is_visible("Stop") and not tab.is_visible(looking)
   tab.reload()
@@ -170,7 +170,7 @@ test "a new Most parcels loses the split that a harder search found, but not the
   expect verdict(tab) == "Use 2 cartons: Tall and Flat" and charge_shown(tab) == 17.80
   search_to_the_end(tab)
   expect verdict(tab) == "Use 2 cartons: Grocer and Bottle" and charge_shown(tab) == 17.35
-  set_rate(tab, "Most parcels", "3")
+  change_setting(tab, "Most parcels", "3")
   expect verdict(tab) == "Use 2 cartons: Tall and Flat" and charge_shown(tab) == 17.80
   expect tab.texts(doubt)
     == ["The Tall would cost $6.20 less than the split, but 525 tries found no packing."]
@@ -210,7 +210,7 @@ test "two tabs search for a split at once, and new rates in one overtake both se
   }
 
   wait(5ms)
-  set_rate(second, "Per parcel ($)", "4")
+  change_setting(second, "Per parcel ($)", "4")
   wait(1s)
   for tab in [first, second] {
     expect charge_shown(tab, of: split_total) == 38.15 and tab.is_visible("Search harder")

@@ -11,8 +11,8 @@ import ./rules/order { Line }
 import ./rules/padding { Padding }
 import ./rules/puzzles { puzzle }
 import ./rules/samples { Sample, surprise }
+import ./rules/settings { Settings }
 import ./rules/stock { Stock }
-import ./rules/tariff { Tariff }
 
 with test_tabs
 
@@ -100,7 +100,7 @@ fn expect_rules_kept(solids: [Solid], legend: Legend, room: [Int]) {
 // It's judged by the setting as it was saved, and not by what the page says of it.
 fn padding_saved(tab: BrowserTab) -> Int {
   saved = tab.stored(:local, "stock") else return 0
-  json.decode<Stock>(saved).rates.padding
+  json.decode<Stock>(saved).settings.padding
 }
 
 fn with_band(solid: Solid, padding: Int) -> Solid {
@@ -235,7 +235,7 @@ fn inspect(tab: BrowserTab, lines: [Line], name: Str) {
 
 // The charges are worked out at the standard rates.
 fn inspect_split(lines: [Line], padding: Padding = 0) {
-  tab = open_with(lines, rates: Tariff { padding })
+  tab = open_with(lines, settings: Settings { padding })
   heading = verdict(tab)
   (legend, names) = (read_legend(tab, lines), tab.texts(css(".shipment .identity b")))
   expect heading.starts_with("Use {names.size} cartons") and tab.count(css(".parcel")) == names.size
@@ -339,7 +339,7 @@ test "every carton that's offered for a made-up order shows room for the padding
   (sample, padding) =
     each((Sample.breakfast, 5), (:pasta_night, 50), (:party, 13), (:cleaning, 20), (:big_shop, 10))
   lines = sample.order().lines
-  tab = open_with(lines, rates: Tariff { padding })
+  tab = open_with(lines, settings: Settings { padding })
   expect not offered(tab).is_empty()
   for name in offered(tab) { inspect(tab, lines, name) }
 }

@@ -1,12 +1,12 @@
 // Which split the page recommends, and how it shows it.
 import test_tabs { BrowserTab, css, role, wait }
 import ./pages {
-  charge_shown, grocery, line, looking, open_with, set_rate, split_total, summary, variables,
+  charge_shown, grocery, line, looking, open_with, change_setting, split_total, summary, variables,
   verdict,
 }
 import ./rules/fixtures { box }
 import ./rules/order { Line }
-import ./rules/tariff { ParcelLimit, Tariff }
+import ./rules/settings { ParcelLimit, Settings }
 
 with test_tabs
 
@@ -79,12 +79,12 @@ test "a split uses only what's in stock" {
 
 test "the cost of an extra parcel counts in choosing, but in no figure" {
   tab = open_lunch()
-  set_rate(tab, extra_parcel, "7.30")
+  change_setting(tab, extra_parcel, "7.30")
   expect verdict(tab) == "Use the Jumbo carton"
-  set_rate(tab, extra_parcel, "7.29")
+  change_setting(tab, extra_parcel, "7.29")
   expect verdict(tab) == "Use 2 cartons: Long and Bottle"
   expect summary(tab) == "It costs $14.65 in all, which is $7.30 less than the Jumbo."
-  set_rate(tab, "Most parcels", "1")
+  change_setting(tab, "Most parcels", "1")
   expect verdict(tab) == "Use the Jumbo carton" and parcels(tab).is_empty()
 }
 
@@ -98,14 +98,14 @@ test "a line is divided between two cartons of one size" {
 test "an order that no single carton takes is split, and a tie goes to fewer parcels" {
   tab = open_with([grocery(:baguette, 1), grocery(:cake, 3)])
   for cost in ["1.00", "0.10"] {
-    set_rate(tab, extra_parcel, cost)
+    change_setting(tab, extra_parcel, cost)
     expect verdict(tab) == "Use 2 cartons: Jumbo and Pantry" and tab.count(role(:tab)) == 1
     expect summary(tab) == "It costs $29.05 in all. No single carton is offered."
     expect parcels(tab)
       == ["$21.95, A 1 × Baguette, B 2 × Birthday cake", "$7.10, B 1 × Birthday cake"]
   }
 
-  set_rate(tab, extra_parcel, "0.09")
+  change_setting(tab, extra_parcel, "0.09")
   expect verdict(tab) == "Use 3 cartons: Family, Long and Pantry"
   expect summary(tab) == "It costs $28.95 in all. No single carton is offered."
   expect parcels(tab)
@@ -120,13 +120,13 @@ test "heavy orders are split, up to the most parcels allowed" {
   expect summary(tab).starts_with("It costs $37.15 in all")
 
   sixty = open_with([grocery(:cola, 60)])
-  set_rate(sixty, "Most parcels", "5")
+  change_setting(sixty, "Most parcels", "5")
   expect verdict(sixty).starts_with("Use 5 cartons") and sixty.count(css(".solid")) == 60
 }
 
 // How many parcels are recommended at this setting, and their charge with $1 for each extra one.
 fn recommended_at(most_parcels: ParcelLimit, lines: [Line]) -> (Int, Int) {
-  tab = open_with(lines, rates: Tariff { most_parcels })
+  tab = open_with(lines, settings: Settings { most_parcels })
   expect verdict(tab).starts_with("Use ")
   count = tab.count(css(".parcel"))
   (count, charge_shown(tab, of: split_total).units + 100 * (count - 1))
@@ -154,7 +154,7 @@ test "four parcels that are found with room for six are found with room for four
 
 test "nine cakes go in five parcels" {
   tab = open_with([grocery(:cake, 9)])
-  set_rate(tab, "Most parcels", "5")
+  change_setting(tab, "Most parcels", "5")
   expect verdict(tab) == "Use 5 cartons: Family, Family, Family, Family and Pantry"
   expect summary(tab).starts_with("It costs $62.50 in all")
 }
@@ -207,7 +207,7 @@ test "a look for a split that's overtaken by a change leaves no trace" {
 
 test "a split of six parcels fits a phone, even with the longest name" {
   tab = open_with([line("W".repeat(40), 6, box(500, 350, 350))])
-  set_rate(tab, "Most parcels", "6")
+  change_setting(tab, "Most parcels", "6")
   expect verdict(tab).starts_with("Use 6 cartons")
   tab.resize(360, 740)
   expect not tab.overflows_horizontally(css("html"))

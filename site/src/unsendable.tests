@@ -1,11 +1,11 @@
 // What the page says when it has nothing to offer.
 import test_tabs { BrowserTab, css }
-import ./pages { doubt, grocery, line, open_with, set_padding, set_rate, summary, verdict }
+import ./pages { doubt, grocery, line, open_with, set_padding, change_setting, summary, verdict }
 import ./rules/carton { Carton }
 import ./rules/fixtures { box }
 import ./rules/geometry { Dimensions }
 import ./rules/order { Line }
-import ./rules/tariff { Tariff }
+import ./rules/settings { Settings }
 
 with test_tabs
 
@@ -41,7 +41,7 @@ test "an item that no carton takes is named, and nothing is offered for the rest
   tab = open_with([grocery(:milk, 1), line(name, 1, item)])
   expect_unsendable(tab, reason)
 
-  set_rate(tab, "Most parcels", "1")
+  change_setting(tab, "Most parcels", "1")
   expect tab.is_visible("No carton to offer")
   expect tab.has_text(css(".saving"), "Every stocked carton is too small or too weak")
 }
@@ -57,7 +57,7 @@ test "sixty six-packs weigh more than four of the strongest carton carry" {
 fn open_with_sack_and_safe(lines: [Line]) -> BrowserTab {
   sack = Carton { name: "Sack", inside: Dimensions(400, 200, 100), grams: 50, max_load: 1000 }
   safe = Carton { name: "Safe", inside: Dimensions(100, 100, 100), grams: 50, max_load: 9000 }
-  open_with(lines, cartons: [sack, safe], rates: Tariff { most_parcels: 2 })
+  open_with(lines, cartons: [sack, safe], settings: Settings { most_parcels: 2 })
 }
 
 test "an order can't be sent if it's over the weight or the volume by the least amount" {
@@ -106,12 +106,12 @@ test "an order can't be sent if no carton that's strong enough has room for the 
 }
 
 test "with nothing to offer and no splits allowed, the page says whether that's certain" {
-  tab = open_with([line("Broom", 1, box(1200, 50, 50))], rates: Tariff { most_parcels: 1 })
+  tab = open_with([line("Broom", 1, box(1200, 50, 50))], settings: Settings { most_parcels: 1 })
   expect tab.is_visible("No carton to offer") and tab.texts(doubt).is_empty()
   expect tab.has_text(css(".saving"), "Every stocked carton is too small or too weak")
 
   cakes = line("Cake", 2, box(450, 380, 100, is_upright: true, is_fragile: true))
-  other = open_with([cakes], rates: Tariff { most_parcels: 1 })
+  other = open_with([cakes], settings: Settings { most_parcels: 1 })
   expect other.has_text(css(".saving"), "No packing was found in any stocked carton.")
   expect other.texts(doubt) == ["The Jumbo may be big enough, but 25 tries found no packing."]
 }

@@ -2,15 +2,16 @@
 // another with the rest. That reaches splits which no small change would.
 import random
 import ./item { Item }
+import ./job { Job }
 import ./memo { Filling, Memo }
 import ./pricing { figures_for }
-import ./split { Job, Load }
+import ./split { Load }
 
 // Each split that this deal comes to. As with tries, a number always means the same one.
 pub fn deal(job: Job, number: Size, edit known: Memo) -> List<List<Load>> {
   var rng = random.new(number)
   var splits = List<List<Load>>(), loads = List<Load>(), rest = copy job.items
-  for parcels_left in reverse 1..=job.rates.most_parcels {
+  for parcels_left in reverse 1..=job.most_parcels {
     fills = known.fill_each(Filling { items: copy rest, number }, job)
     for last in fills {
       if last.rest.is_empty() { splits.push(loads + [last.load]) }
@@ -39,11 +40,11 @@ pub fn deal(job: Job, number: Size, edit known: Memo) -> List<List<Load>> {
 
 // The grams that the items would be billed as, each without a carton.
 fn worth(items: [Item], job: Job) -> Int {
-  items.sum(each => max(each.grams, each.size.volume() / job.rates.divisor))
+  items.sum(each => max(each.grams, each.size.volume() / job.tariff.divisor))
 }
 
 // How much a parcel sends for its cost. A cent is added since it may be free.
 fn thrift(load: Load, job: Job) -> Int {
-  cents = figures_for(load.packing.items, load.carton, job.rates).cents()
-  1000 * worth(load.packing.items, job) / (cents + job.rates.extra_parcel.units + 1)
+  cents = figures_for(load.packing.items, load.carton, job.tariff).cents()
+  1000 * worth(load.packing.items, job) / (cents + job.extra_parcel.units + 1)
 }

@@ -1,7 +1,9 @@
-// Short ways to write items and places in tests.
-import ./carton { Carton }
+// Short ways to write items, cartons, places and jobs in tests.
+import ./carton { Carton, standard_cartons }
 import ./geometry { Block, Dimensions, Offset, Side }
 import ./item { Grams, Item }
+import ./job { Job }
+import ./settings { Settings }
 
 pub fn box(
   length: Side,
@@ -17,6 +19,23 @@ pub fn box(
 
 pub fn carton_of(name: Str, length: Side, width: Side, height: Side) -> Carton {
   Carton { name, inside: Dimensions(length, width, height), grams: 100, max_load: 5000 }
+}
+
+pub const standard_tariff = Settings {}.tariff()
+
+pub fn job_of(
+  items: [Item],
+  cartons: [Carton] = standard_cartons,
+  settings: Settings = Settings {},
+) -> Job {
+  Job {
+    items,
+    cartons,
+    padding: settings.padding,
+    tariff: settings.tariff(),
+    most_parcels: settings.most_parcels,
+    extra_parcel: settings.extra_parcel,
+  }
 }
 
 pub fn at(x: Offset, y: Offset, z: Offset, item: Item) -> Block {

@@ -2,13 +2,14 @@
 // can be used meanwhile. It counts its work and doesn't time it, so an order gets the same answer
 // on every device. Nothing here is trusted: `Split.checked` has the last word.
 import ./dealing { deal }
+import ./job { Job }
 import ./memo { Batch, Memo, filling_work }
 import ./packing { Packing }
 import ./pricing { Figures, Offer, Totals, figures_for }
 import ./rank { Rank }
 import ./search { planned_tries }
 import ./sharing { Part, Sharing, all_sharings, items_in, line_moves, neighbors, part_of }
-import ./split { Job, Load, Split }
+import ./split { Load, Split }
 import ./standings { offers_in }
 import ./survey { Survey }
 
@@ -56,7 +57,7 @@ pub fn Hunt.new(job: Job, bar: Rank?) -> Hunt { Hunt { job, bar, agenda: first_s
 
 fn first_sharings(job: Job) -> List<Sharing> {
   whole = part_of(job.items, job.items)
-  if whole.size <= few_items { return all_sharings(whole, job.rates.most_parcels) }
+  if whole.size <= few_items { return all_sharings(whole, job.most_parcels) }
   line_moves(whole, job.items)
 }
 
@@ -120,7 +121,7 @@ pub fn Hunt.step(edit self, edit known: Memo) {
       @judge(next, edit known)
     } else {
       @explored = @leader()
-      @agenda = neighbors(@explored, @job.rates.most_parcels)
+      @agenda = neighbors(@explored, @job.most_parcels)
     }
   }
 
@@ -145,7 +146,7 @@ fn Hunt.tidy(edit self, edit known: Memo) {
 fn packed_alone(parcel: Offer, job: Job, edit known: Memo) -> Load {
   items = parcel.packing.items
   if items.size == 2 {
-    offer = offers_in(Survey(items, job.cartons, job.rates.padding), job.rates).first()
+    offer = offers_in(Survey(items, job.cartons, job.padding), job.tariff).first()
       else panic("two items that were packed have no carton")
     return Load { carton: offer.carton, packing: offer.packing }
   }
@@ -196,7 +197,7 @@ fn Hunt.consider(edit self, loads: [Load]) {
   claim @is_no_worse_than(old self)
 
   // Pricing is much quicker than checking, and most deals cost too much even with no empty space.
-  cents = loads.sum(load => figures_for(load.packing.items, load.carton, @job.rates).cents())
+  cents = loads.sum(load => figures_for(load.packing.items, load.carton, @job.tariff).cents())
   if not @is_beaten_by(@job.rank_of(cents, loads.size, 0)) { return }
 
   proposed = Split.checked(@job, loads) else return
@@ -233,7 +234,7 @@ fn chances_for(part: Part, job: Job) -> List<Chance> {
   var chances = List<Chance>()
   for position, each in job.cartons {
     if totals.grams > each.max_load or totals.volume > each.inside.volume() { continue }
-    chances.push(Chance { carton: position, figures: totals.figures_in(each, job.rates) })
+    chances.push(Chance { carton: position, figures: totals.figures_in(each, job.tariff) })
   }
 
   chances.sorted_by(chance => chance.figures.rank())

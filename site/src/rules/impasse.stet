@@ -1,9 +1,10 @@
 // Reasons why an order certainly can't be sent, however it's shared among the parcels allowed.
 import ./carton { Carton }
 import ./item { Item, total_grams, total_volume }
+import ./job { Job }
 import ./obstacle { goes_in }
 import ./padding { Padding }
-import ./split { Job, Load, parcels_add_up, sends }
+import ./split { Load, parcels_add_up, sends }
 import ./volume
 
 pub type Impasse =
@@ -15,7 +16,7 @@ pub type Impasse =
 
 // Whether the reason is true.
 spec fn stands(reason: Impasse, job: Job) -> Bool {
-  (cartons, parcels) = (job.cartons, job.rates.most_parcels)
+  (cartons, parcels) = (job.cartons, job.most_parcels)
   match reason {
     :too_large(large) =>
       job.items.has(large) and cartons.all(each => not goes_in(large, each.inside, 0))
@@ -31,8 +32,7 @@ spec fn stands(reason: Impasse, job: Job) -> Bool {
     :cramped(fragile) => job.items.has(fragile)
       and cartons.any(each => goes_in(fragile, each.inside, 0) and fragile.grams <= each.max_load)
       and cartons.all(
-        each => not goes_in(fragile, each.inside, job.rates.padding)
-          or fragile.grams > each.max_load
+        each => not goes_in(fragile, each.inside, job.padding) or fragile.grams > each.max_load
       )
   }
 }
@@ -49,7 +49,7 @@ pub fn find_impasse(job: Job) -> Impasse? {
     every reason: Impasse { reason is :cramped(_) or not stands(reason, job) }
   }
 
-  (cartons, parcels) = (job.cartons, job.rates.most_parcels)
+  (cartons, parcels) = (job.cartons, job.most_parcels)
   strongest = try cartons.max_by(each => each.max_load)
   largest = try cartons.max_by(each => each.inside.volume())
   if find_untaken(job, 0) is some(awkward) {
@@ -59,7 +59,7 @@ pub fn find_impasse(job: Job) -> Impasse? {
 
   if total_grams(job.items) > parcels * strongest.max_load { return :overweight(strongest) }
   if total_volume(job.items) > parcels * largest.inside.volume() { return :oversize(largest) }
-  :cramped(try find_untaken(job, job.rates.padding))
+  :cramped(try find_untaken(job, job.padding))
 }
 
 fn find_untaken(job: Job, padding: Padding) -> Item? {
@@ -82,12 +82,10 @@ pub proof fn impasse_is_certain(job: Job, loads: [Load]) {
   }
 
   prove every load in loads {
-    every single in load.packing.items { takes(load.carton, single, job.rates.padding) }
+    every single in load.packing.items { takes(load.carton, single, job.padding) }
   }
 
-  prove every single in job.items {
-    job.cartons.any(each => takes(each, single, job.rates.padding))
-  }
+  prove every single in job.items { job.cartons.any(each => takes(each, single, job.padding)) }
 
   if find_impasse(job) is :overweight(strongest) {
     prove loads.sum(load => load.grams()) <= loads.size * strongest.max_load

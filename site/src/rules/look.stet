@@ -2,10 +2,11 @@
 // for each limit, whatever the center has set. That setting only chooses among what they find.
 import ./hunt { Hunt }
 import ./impasse { find_impasse }
+import ./job { Job }
 import ./memo { Memo }
 import ./rank { Rank }
-import ./split { Job, Split }
-import ./tariff { ParcelLimit }
+import ./settings { ParcelLimit }
+import ./split { Split }
 
 const limits: List<ParcelLimit> = [2, 3, 4, 5, 6]
 
@@ -56,14 +57,14 @@ pub fn Look.go_further(edit self, limit: ParcelLimit) {
   claim @is_no_worse_than(old self)
 
   if not @is_done() { return }
-  at = @hunts.find_where(each => each.job.rates.most_parcels == limit) else return
+  at = @hunts.find_where(each => each.job.most_parcels == limit) else return
   shown = @best_within(limit)
   @hunts[at].go_further(shown)
 }
 
 // Whether a harder search could find more.
 pub fn Look.has_doubts(self, limit: ParcelLimit) -> Bool {
-  @hunts.any(each => each.job.rates.most_parcels == limit and each.has_doubts())
+  @hunts.any(each => each.job.most_parcels == limit and each.has_doubts())
 }
 
 // The look begins the same at any setting, and a step is told nothing else. So it ends the same.

@@ -1,24 +1,24 @@
 import random
 import ./carton { Carton, standard_cartons }
-import ./fixtures { Centimeters, Sketch, box }
+import ./fixtures { Centimeters, Sketch, box, job_of }
 import ./geometry { Dimensions, Side }
 import ./item { Grams, Item }
 import ./padding { Padding }
 import ./samples { Product, surprise }
+import ./settings { Settings }
 import ./standings { offers_in }
 import ./survey { Survey }
-import ./tariff { Tariff }
 
 // These three are a slow model, from the words of the rules.
 fn rank_alone(items: [Item], job: Job) -> Rank? {
-  offer = try offers_in(Survey(items, job.cartons, job.rates.padding), job.rates).first()
+  offer = try offers_in(Survey(items, job.cartons, job.padding), job.tariff).first()
   Rank { cost: offer.figures.cents(), parcels: 1, empty: offer.figures.empty }
 }
 
 fn rank_together(a: Rank?, b: Rank?, job: Job) -> Rank? {
   (first, second) = (try a, try b)
   Rank {
-    cost: first.cost + second.cost + job.rates.extra_parcel.units,
+    cost: first.cost + second.cost + job.extra_parcel.units,
     parcels: first.parcels + second.parcels,
     empty: first.empty + second.empty,
   }
@@ -52,7 +52,7 @@ fn first_look(job: Job) -> Look {
   look
 }
 
-fn split_found(job: Job) -> Split? { first_look(job).best_within(job.rates.most_parcels) }
+fn split_found(job: Job) -> Split? { first_look(job).best_within(job.most_parcels) }
 
 fn rank_found(job: Job) -> Rank? {
   if split_found(job) is some(best) { best.rank() } else { rank_alone(job.items, job) }
@@ -72,15 +72,15 @@ test "no way of sharing six groceries or fewer does better" {
   set_time_limit(120s)
   var splits = 0
   for seed in 0..90 {
-    rates = Tariff {
+    settings = Settings {
       per_parcel: if seed % 4 == 0 { 0.00 } else { 3.50 },
       most_parcels: ParcelLimit(6 - seed / 6 % 5),
       extra_parcel: if seed % 7 < 3 { 0.00 } else { 1.00 },
     }
 
-    job = Job { items: some_groceries(seed, Size(seed % 5 + 2)), cartons: standard_cartons, rates }
+    job = job_of(some_groceries(seed, Size(seed % 5 + 2)), settings: settings)
     found = rank_found(job)
-    expect found == best_of_all(job.items, rates.most_parcels, job)
+    expect found == best_of_all(job.items, settings.most_parcels, job)
     if found is some(rank) and rank.parcels > 1 { splits += 1 }
   }
 
@@ -91,9 +91,9 @@ test "no way of sharing six groceries or fewer does better" {
 test "no way of sharing six groceries or fewer does better, with padding" {
   set_time_limit(120s)
   seed = each(0..40)
-  rates = Tariff { padding: Padding(50 - seed) }
-  job = Job { items: some_groceries(seed, Size(seed % 5 + 2)), cartons: standard_cartons, rates }
-  expect rank_found(job) == best_of_all(job.items, rates.most_parcels, job)
+  settings = Settings { padding: Padding(50 - seed) }
+  job = job_of(some_groceries(seed, Size(seed % 5 + 2)), settings: settings)
+  expect rank_found(job) == best_of_all(job.items, settings.most_parcels, job)
 }
 
 type Few<T> = List<T> where 1 <= it.size <= 3
@@ -119,17 +119,18 @@ test "no way of sharing any few items among any few cartons does better" (
   }
 
   // When parcels are free, there are many ties.
-  rates = if is_free { Tariff { per_parcel: 0.00, extra_parcel: 0.00 } } else { Tariff {} }
+  settings = if is_free { Settings { per_parcel: 0.00, extra_parcel: 0.00 } } else { Settings {} }
 
   // These cartons are 8 cm long at most, so they get a fifth of the padding.
   for scaled in [0, padding / 5] {
-    job = Job { items, cartons, rates: Tariff { ..rates, most_parcels, padding: scaled } }
+    job = Job {
+      ..job_of(items, cartons: cartons, settings: settings),
+      most_parcels,
+      padding: scaled,
+    }
+
     expect rank_found(job) == best_of_all(items, most_parcels, job)
   }
-}
-
-fn job_for(items: [Item], most_parcels: ParcelLimit = 4) -> Job {
-  Job { items, cartons: standard_cartons, rates: Tariff { most_parcels } }
 }
 
 // The best of the single cartons, and of moving any one line to a second parcel.
@@ -153,13 +154,13 @@ fn is_as_good(found: Rank?, other: Rank?) -> Bool {
 }
 
 test "a larger order of groceries does at least as well as moving any one line" {
-  job = job_for(surprise(each(0..100)).items())
+  job = job_of(surprise(each(0..100)).items())
   expect is_as_good(rank_found(job), best_line_move(job))
 }
 
 test "a larger order with padding does at least as well as moving any one line" {
   seed = each(0..30)
-  job = Job { ..job_for(surprise(seed).items()), rates: Tariff { padding: Padding(5 + seed) } }
+  job = job_of(surprise(seed).items(), settings: Settings { padding: Padding(5 + seed) })
   expect is_as_good(rank_found(job), best_line_move(job))
 }
 
@@ -168,10 +169,9 @@ test "no other Most parcels gets a better recommendation that this one would all
   set_time_limit(120s)
   seed = each(0..24)
   items = some_groceries(seed, Size(7 + seed % 10))
-  rates = Tariff { per_parcel: 0.50, extra_parcel: 0.00, padding: Padding(seed % 3 * 10) }
+  settings = Settings { per_parcel: 0.50, extra_parcel: 0.00, padding: Padding(seed % 3 * 10) }
   ranks = List.filled_by(6, i => {
-    limited = Tariff { ..rates, most_parcels: ParcelLimit(i + 1) }
-    rank_found(Job { items, cartons: standard_cartons, rates: limited })
+    rank_found(job_of(items, settings: settings).limited_to(ParcelLimit(i + 1)))
   })
 
   for i, own in ranks {
@@ -196,12 +196,8 @@ fn hunted_alone(job: Job) -> Hunt {
 test "each hunt of a look finds just what it would by itself" {
   set_time_limit(120s)
   seed = each(0..12)
-  rates = Tariff { per_parcel: 0.50, extra_parcel: 0.00, padding: Padding(seed % 3 * 10) }
-  look = first_look(Job {
-    items: some_groceries(seed, Size(5 + seed)),
-    cartons: standard_cartons,
-    rates,
-  })
+  settings = Settings { per_parcel: 0.50, extra_parcel: 0.00, padding: Padding(seed % 3 * 10) }
+  look = first_look(job_of(some_groceries(seed, Size(5 + seed)), settings: settings))
 
   expect not look.hunts.is_empty()
   for shared in look.hunts { expect shared == hunted_alone(shared.job) }
@@ -215,25 +211,25 @@ fn parcels_found(job: Job) -> List<(Text, Int, Int)> {
 }
 
 test "a line is divided, and of the ways that cost the same the fullest is chosen" {
-  expect parcels_found(job_for(List.filled(15, Product.cola.item())))
+  expect parcels_found(job_of(List.filled(15, Product.cola.item())))
     == [("Grocer", 8, 1970), ("Grocer", 7, 1745)]
 }
 
 test "an order that needs every parcel allowed gets them, and with one fewer gets nothing" {
   cakes = List.filled(9, Product.cake.item())
-  expect parcels_found(job_for(cakes)).is_empty()
-  expect parcels_found(job_for(cakes, most_parcels: 5))
+  expect parcels_found(job_of(cakes)).is_empty()
+  expect parcels_found(job_of(cakes).limited_to(5))
     == List.filled(4, (Text("Family"), 2, 1385)) + [("Pantry", 1, 710)]
-  expect parcels_found(job_for(List.filled(60, Product.cola.item()), most_parcels: 5)).size == 5
+  expect parcels_found(job_of(List.filled(60, Product.cola.item())).limited_to(5)).size == 5
 }
 
 fn ranks_by_round(job: Job, rounds: Size) -> List<Rank?> {
   var look = first_look(job)
-  var ranks: List<Rank?> = [look.best_within(job.rates.most_parcels)?.rank()]
+  var ranks: List<Rank?> = [look.best_within(job.most_parcels)?.rank()]
   for _ in 0..rounds {
-    look.go_further(job.rates.most_parcels)
+    look.go_further(job.most_parcels)
     finish(edit look)
-    ranks.push(look.best_within(job.rates.most_parcels)?.rank())
+    ranks.push(look.best_within(job.most_parcels)?.rank())
   }
 
   ranks
@@ -243,7 +239,7 @@ test "further rounds find better splits of some orders, and never a worse one" {
   set_time_limit(120s)
   var improved = 0
   for seed in 15..35 {
-    ranks = ranks_by_round(job_for(surprise(seed).items()), 3)
+    ranks = ranks_by_round(job_of(surprise(seed).items()), 3)
     for i in 1..ranks.size { expect is_as_good(ranks[i], ranks[i - 1]) }
     if ranks[3] != ranks[0] { improved += 1 }
   }
@@ -257,7 +253,7 @@ test "a harder search goes on from the split that's shown, though another limit'
     (:paper_towels, 7), (:spaghetti, 5), (:baguette, 8), (:candles, 7), (:milk, 6),
   ]
   items = lines.flat_map(((product, count)) => List.filled(count, product.item()))
-  var look = first_look(job_for(items, most_parcels: 2))
+  var look = first_look(job_of(items).limited_to(2))
   expect look.hunts[0].best?.cents() == 4390 and look.best_within(2)?.cents() == 2995
   look.go_further(2)
   expect look.hunts[0].best?.cents() == 2995
@@ -267,10 +263,10 @@ test "a harder search goes on from the split that's shown, though another limit'
 test "a parcel is packed as it would be by itself, and not as the search first packed it" {
   lines: List<(Product, Size)> = [(:baguette, 1), (:cake, 3), (:milk, 2), (:beans, 5)]
   items = lines.flat_map(((product, count)) => List.filled(count, product.item()))
-  job = Job { items, cartons: standard_cartons, rates: Tariff { extra_parcel: 0.00 } }
+  job = job_of(items, settings: Settings { extra_parcel: 0.00 })
   best = split_found(job) else panic("it isn't split")
   for parcel in best.parcels {
-    expect offers_in(Survey(parcel.packing.items, [parcel.carton], 0), job.rates) == [parcel]
+    expect offers_in(Survey(parcel.packing.items, [parcel.carton], 0), job.tariff) == [parcel]
   }
 }
 
@@ -278,8 +274,8 @@ test "a parcel of two items is in the best carton that takes them, in an order o
   set_time_limit(120s)
   var pairs = 0
   for seed in 0..40 {
-    rates = Tariff { most_parcels: 6, padding: Padding(50 - seed) }
-    job = Job { items: some_groceries(seed, Size(7 + seed % 9)), cartons: standard_cartons, rates }
+    settings = Settings { most_parcels: 6, padding: Padding(50 - seed) }
+    job = job_of(some_groceries(seed, Size(7 + seed % 9)), settings: settings)
     for parcel in split_found(job)?.parcels else [] {
       if parcel.packing.items.size != 2 { continue }
       expect rank_alone(parcel.packing.items, job) == parcel.figures.rank()
@@ -300,12 +296,11 @@ test "a pair gets its best carton beside a parcel with too many ways to be share
   )
   tube = Carton { name: "Tube", inside: Dimensions(900, 50, 50), grams: 100, max_load: 5000 }
   poles = List.filled_by(7, i => box(Side(800 + i), 10, 10))
-  job = Job {
-    items: poles + [fragile.item(), other.item()],
+  job = job_of(
+    poles + [fragile.item(), other.item()],
     cartons: standard_cartons + [tube],
-    rates: Tariff { most_parcels: 2, padding: Padding(padding) },
-  }
-
+    settings: Settings { most_parcels: 2, padding: Padding(padding) },
+  )
   expect parcels_found(job).map(parcel => parcel.0) == [name, "Tube"]
 }
 
@@ -317,10 +312,10 @@ test "an order that's known to go in the parcels allowed is sent" {
   for next in 10 * seed..10 * seed + 10 {
     part = surprise(next).items().map(each => Item { ..each, name: "{each.name} {next}" })
     if parcels == 2 + seed % 3 or items.size + part.size > 60 { break }
-    if rank_alone(part, job_for(part)) is none { continue }
+    if rank_alone(part, job_of(part)) is none { continue }
     items.extend(part)
     parcels += 1
   }
 
-  expect rank_found(job_for(items, most_parcels: ParcelLimit(parcels))) is not none
+  expect rank_found(job_of(items).limited_to(ParcelLimit(parcels))) is not none
 }

@@ -2,12 +2,13 @@
 // it were made again. So it's only for jobs that differ in nothing but their most parcels.
 import ./geometry { Dimensions }
 import ./item { Item }
+import ./job { Job }
 import ./obstacle { find_obstacle }
 import ./packing { Packing }
 import ./padding { Padding }
 import ./search
 import ./sharing { Part, items_in }
-import ./split { Job, Load }
+import ./split { Load }
 
 // The tries at packing a part from `from` up to `to`. `carton` is its place in the job.
 pub data Batch { part: Part, carton: Size, from: Size, to: Size }
@@ -37,15 +38,11 @@ pub fn Memo.try_batch(edit self, take batch: Batch, job: Job) -> Outcome {
 
 fn Memo.outcome_of(edit self, batch: Batch, job: Job) -> Outcome {
   (items, room) = (items_in(batch.part, job.items), job.cartons[batch.carton].inside)
-  if batch.from == 0 and find_obstacle(items, room, job.rates.padding) is not none {
-    return :too_small
-  }
+  if batch.from == 0 and find_obstacle(items, room, job.padding) is not none { return :too_small }
 
-  if lacks_floor(items, room, job.rates.padding) { return :missed }
+  if lacks_floor(items, room, job.padding) { return :missed }
   @work += batch.work()
-  :packed(
-    search.find_packing(items, room, job.rates.padding, batch.from, batch.to) else return :missed
-  )
+  :packed(search.find_packing(items, room, job.padding, batch.from, batch.to) else return :missed)
 }
 
 // No fragile item may be over another, so each needs its own share of the floor, clear of the
@@ -63,7 +60,7 @@ pub fn Memo.fill_each(edit self, take filling: Filling, job: Job) -> List<Filled
   @work += filling_work(filling.items.size, job)
   fills = job.cartons.filter_map(each => {
     (found, rest) =
-      try search.fill(filling.items, each.inside, job.rates.padding, each.max_load, filling.number)
+      try search.fill(filling.items, each.inside, job.padding, each.max_load, filling.number)
     Filled { load: Load { carton: each, packing: found }, rest }
   })
 

@@ -1,11 +1,12 @@
 import ./carton { standard_cartons }
+import ./fixtures { standard_tariff }
 import ./standings { offers_in }
 import ./survey { Survey }
-import ./tariff { Tariff }
 
 test "every made-up order goes into some standard carton" {
   for sample in Sample.all {
-    expect not offers_in(Survey(sample.order().items(), standard_cartons, 0), Tariff {}).is_empty()
+    expect not offers_in(Survey(sample.order().items(), standard_cartons, 0), standard_tariff)
+      .is_empty()
   }
 }
 

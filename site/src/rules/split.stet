@@ -2,28 +2,18 @@
 // the search proposes, the page can't show one that loses an item or overloads a carton.
 import ./carton { Carton }
 import ./item { Item, total_grams }
+import ./job { Job }
 import ./packing { Packing, keeps_rules }
 import ./pricing { Offer, air_left, charge, figures_for }
 import ./rank { Rank }
-import ./tariff { ParcelLimit, Tariff }
-
-// All that a split depends on. The cartons are the stocked ones.
-pub data Job { items: List<Item>, cartons: List<Carton>, rates: Tariff }
-
-pub fn Job.limited_to(self, most_parcels: ParcelLimit) -> Job {
-  Job { ..self, rates: Tariff { ..@rates, most_parcels } }
-}
-
-// That of so many parcels, with this charge and empty space in all.
-pub fn Job.rank_of(self, cents: Int, parcels: Int, empty: Int) -> Rank {
-  Rank { cost: cents + (parcels - 1) * @rates.extra_parcel.units, parcels, empty }
-}
+import ./settings { ParcelLimit }
+import ./tariff { Tariff }
 
 // A parcel before it's priced.
 pub data Load { carton: Carton, packing: Packing }
 
 pub type Split { pub readonly job: Job, pub readonly parcels: List<Offer> }
-  claim 2 <= @parcels.size <= @job.rates.most_parcels
+  claim 2 <= @parcels.size <= @job.most_parcels
 
   // Every item of the order is in exactly one parcel, and nothing else is in any.
   claim every each: Item {
@@ -35,8 +25,8 @@ pub type Split { pub readonly job: Job, pub readonly parcels: List<Offer> }
 
   // Each parcel is charged as an order by itself, and the dearest comes first.
   claim every parcel in @parcels {
-    parcel.figures == figures_for(parcel.packing.items, parcel.carton, @job.rates)
-      and parcel.figures.cents() == charge(parcel.packing.items, parcel.carton, @job.rates)
+    parcel.figures == figures_for(parcel.packing.items, parcel.carton, @job.tariff)
+      and parcel.figures.cents() == charge(parcel.packing.items, parcel.carton, @job.tariff)
       and parcel.figures.empty == air_left(parcel.packing.items, parcel.carton)
   }
 
@@ -48,14 +38,14 @@ spec fn is_sound(used: Carton, found: Packing, job: Job) -> Bool {
   job.cartons.has(used)
     and found.items.size > 0
     and found.room == used.inside
-    and found.padding == job.rates.padding
-    and keeps_rules(found.items, used.inside, job.rates.padding, found.blocks)
+    and found.padding == job.padding
+    and keeps_rules(found.items, used.inside, job.padding, found.blocks)
     and found.items.sum(each => each.grams) <= used.max_load
 }
 
 // Whether these parcels are a way to send the order. There may be just one.
 pub spec fn sends(loads: [Load], job: Job) -> Bool {
-  loads.size <= job.rates.most_parcels
+  loads.size <= job.most_parcels
     and (every load in loads { is_sound(load.carton, load.packing, job) })
     and is_permutation(loads.flat_map(load => load.packing.items), job.items)
 }
@@ -63,13 +53,13 @@ pub spec fn sends(loads: [Load], job: Job) -> Bool {
 pub fn Split.checked(job: Job, loads: [Load]) -> Split? {
   claim (result is not none) == (loads.size >= 2 and sends(loads, job))
   claim if result is some(made) {
-    made.job == job and is_permutation(made.parcels, loads.map(load => load.priced(job.rates)))
+    made.job == job and is_permutation(made.parcels, loads.map(load => load.priced(job.tariff)))
   }
 
-  if loads.size < 2 or loads.size > job.rates.most_parcels { return none }
+  if loads.size < 2 or loads.size > job.most_parcels { return none }
   if not loads.all(load => load.suits(job)) { return none }
   if not have_same_items(loads.flat_map(load => load.packing.items), job.items) { return none }
-  parcels = loads.map(load => load.priced(job.rates))
+  parcels = loads.map(load => load.priced(job.tariff))
   prove every each: Item {
     parcels.sum(parcel => parcel.packing.items.count(other => other == each))
       == job.items.count(other => other == each)
@@ -85,11 +75,11 @@ fn Load.suits(self, job: Job) -> Bool {
   job.cartons.has(@carton)
     and not @packing.items.is_empty()
     and @packing.room == @carton.inside
-    and @packing.padding == job.rates.padding
+    and @packing.padding == job.padding
     and total_grams(@packing.items) <= @carton.max_load
 }
 
-fn Load.priced(self, rates: Tariff) -> Offer { Offer(@carton, @packing, rates) }
+fn Load.priced(self, tariff: Tariff) -> Offer { Offer(@carton, @packing, tariff) }
 
 fn have_same_items(a: [Item], b: [Item]) -> Bool {
   claim result == is_permutation(a, b)
@@ -112,7 +102,7 @@ pub fn Split.limited_to(self, most_parcels: ParcelLimit) -> Split? {
 
 // The total charge. The cost of the extra parcels isn't in it.
 pub fn Split.cents(self) -> Int {
-  claim result == @parcels.sum(parcel => charge(parcel.packing.items, parcel.carton, @job.rates))
+  claim result == @parcels.sum(parcel => charge(parcel.packing.items, parcel.carton, @job.tariff))
 
   @parcels.sum(parcel => parcel.figures.cents())
 }

@@ -1,5 +1,5 @@
 import ./carton { standard_cartons }
-import ./fixtures { box }
+import ./fixtures { box, job_of }
 import ./search
 
 const mini = standard_cartons[0]
@@ -12,17 +12,17 @@ fn load(used: Carton, items: [Item]) -> Load {
   Load { carton: used, packing: found else panic("it doesn't fit") }
 }
 
-fn job_of(items: [Item]) -> Job { Job { items, cartons: [mini, shoebox], rates: Tariff {} } }
+fn small_job(items: [Item]) -> Job { job_of(items, cartons: [mini, shoebox]) }
 
 test "a split's parcels are charged one by one, and the dearest comes first" {
   loads = [load(mini, [can]), load(shoebox, [bar]), load(mini, [can, can])]
-  made = Split.checked(job_of([can, can, can, bar]), loads) else panic("it's refused")
+  made = Split.checked(small_job([can, can, can, bar]), loads) else panic("it's refused")
   expect made.parcels.map(parcel => parcel.figures.cents()) == [845, 710, 620]
   expect made.cents() == 2175 and made.rank().cost == 2375
 }
 
 test "a split ranks by its cost, then by fewer parcels, and then by less empty space" {
-  job = job_of([])
+  job = small_job([])
   ranks = [
     job.rank_of(799, 3, 90), job.rank_of(1000, 1, 80), job.rank_of(900, 2, 60),
     job.rank_of(900, 2, 70),
@@ -33,14 +33,14 @@ test "a split ranks by its cost, then by fewer parcels, and then by less empty s
 
 test "a split that leaves out, repeats or swaps an item is refused" {
   loads = [load(mini, [can, can]), load(shoebox, [bar])]
-  expect Split.checked(job_of([can, bar, can]), loads) is not none
+  expect Split.checked(small_job([can, bar, can]), loads) is not none
   other_orders: List<List<Item>> = [
     [can, can, can, bar],
     [can, bar],
     [can, bar, bar],
     [can, can, bar, box(9, 9, 9)],
   ]
-  for items in other_orders { expect Split.checked(job_of(items), loads) is none }
+  for items in other_orders { expect Split.checked(small_job(items), loads) is none }
 }
 
 test "a parcel that's empty, overloaded, or in the wrong carton is refused" {
@@ -50,16 +50,17 @@ test "a parcel that's empty, overloaded, or in the wrong carton is refused" {
     load(standard_cartons[2], [can]),
     Load { ..load(shoebox, [can]), carton: mini },
   )
-  expect Split.checked(job_of(wrong.packing.items + [bar]), [wrong, load(shoebox, [bar])]) is none
+  expect Split.checked(small_job(wrong.packing.items + [bar]), [wrong, load(shoebox, [bar])])
+    is none
 }
 
 test "a split has from two parcels up to the most that are allowed" {
   count = each(1..=5)
-  made = Split.checked(job_of(List.filled(count, can)), List.filled(count, load(mini, [can])))
+  made = Split.checked(small_job(List.filled(count, can)), List.filled(count, load(mini, [can])))
   expect (made is not none) == (2 <= count <= 4)
 }
 
 test "a parcel that was packed for another padding is refused" {
-  job = Job { ..job_of([can, bar]), rates: Tariff { padding: 5 } }
+  job = Job { ..small_job([can, bar]), padding: 5 }
   expect Split.checked(job, [load(mini, [can]), load(shoebox, [bar])]) is none
 }

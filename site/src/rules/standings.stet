@@ -8,7 +8,7 @@ import ./survey { Finding, Survey, too_small_is_certain }
 import ./tariff { Tariff }
 
 // The cartons that take the order: the cheapest first, and at the same charge the fullest.
-pub fn offers_in(survey: Survey, rates: Tariff) -> List<Offer> {
+pub fn offers_in(survey: Survey, tariff: Tariff) -> List<Offer> {
   claim is_permutation(
     result.map(offer => offer.carton),
     survey.findings.filter(finding => finding.verdict is :packed(_)).map(finding => finding.carton),
@@ -19,11 +19,11 @@ pub fn offers_in(survey: Survey, rates: Tariff) -> List<Offer> {
       and offer.packing.padding == survey.padding
       and offer.carton.is_stocked
       and survey.items.sum(each => each.grams) <= offer.carton.max_load
-      and offer.figures == figures_for(survey.items, offer.carton, rates)
+      and offer.figures == figures_for(survey.items, offer.carton, tariff)
   }
 
   claim every offer in result {
-    offer.figures.cents() == charge(survey.items, offer.carton, rates)
+    offer.figures.cents() == charge(survey.items, offer.carton, tariff)
       and offer.figures.empty == air_left(survey.items, offer.carton)
   }
 
@@ -36,7 +36,7 @@ pub fn offers_in(survey: Survey, rates: Tariff) -> List<Offer> {
 
   var offers = List<Offer>()
   for finding in survey.findings {
-    if finding.verdict is :packed(found) { offers.push(Offer(finding.carton, found, rates)) }
+    if finding.verdict is :packed(found) { offers.push(Offer(finding.carton, found, tariff)) }
   }
 
   offers.sort_by(offer => offer.figures.rank())
@@ -47,7 +47,7 @@ pub fn offers_in(survey: Survey, rates: Tariff) -> List<Offer> {
 pub data Prospect { position: Size, carton: Carton, tries: Size, figures: Figures }
 
 // The cartons where no packing was found, in the order that they would rank.
-pub fn prospects_in(survey: Survey, rates: Tariff) -> List<Prospect> {
+pub fn prospects_in(survey: Survey, tariff: Tariff) -> List<Prospect> {
   claim result.size == survey.findings.count(finding => finding.verdict is :not_found(_))
   claim every position, finding in survey.findings {
     if finding.verdict is :not_found(_) {
@@ -55,10 +55,10 @@ pub fn prospects_in(survey: Survey, rates: Tariff) -> List<Prospect> {
     }
   }
 
-  claim every prospect in result { describes(prospect, survey, rates) }
+  claim every prospect in result { describes(prospect, survey, tariff) }
   claim every later in 0..result.size {
     every earlier in 0..later {
-      not is_better(result[later].carton, result[earlier].carton, survey.items, rates)
+      not is_better(result[later].carton, result[earlier].carton, survey.items, tariff)
     }
   }
 
@@ -71,53 +71,53 @@ pub fn prospects_in(survey: Survey, rates: Tariff) -> List<Prospect> {
     }
 
     :not_found(tries) = finding.verdict else continue
-    figures = figures_for(survey.items, finding.carton, rates)
+    figures = figures_for(survey.items, finding.carton, tariff)
     prospects.push(Prospect { position, carton: finding.carton, tries, figures })
   }
 
   prospects.sorted_by(prospect => prospect.figures.rank())
 }
 
-spec fn describes(prospect: Prospect, survey: Survey, rates: Tariff) -> Bool {
+spec fn describes(prospect: Prospect, survey: Survey, tariff: Tariff) -> Bool {
   prospect.position < survey.findings.size
     and survey.findings[prospect.position].carton == prospect.carton
     and survey.findings[prospect.position].verdict == :not_found(prospect.tries)
-    and prospect.figures.cents() == charge(survey.items, prospect.carton, rates)
+    and prospect.figures.cents() == charge(survey.items, prospect.carton, tariff)
     and prospect.figures.empty == air_left(survey.items, prospect.carton)
 }
 
 // Whether `a` is cheaper than `b`, or costs the same and is fuller.
-pub spec fn is_better(a: Carton, b: Carton, items: [Item], rates: Tariff) -> Bool {
-  saving = charge(items, b, rates) - charge(items, a, rates)
+pub spec fn is_better(a: Carton, b: Carton, items: [Item], tariff: Tariff) -> Bool {
+  saving = charge(items, b, tariff) - charge(items, a, tariff)
   saving > 0 or (saving == 0 and air_left(items, a) < air_left(items, b))
 }
 
-spec fn beats_every_offer(candidate: Carton, survey: Survey, rates: Tariff) -> Bool {
+spec fn beats_every_offer(candidate: Carton, survey: Survey, tariff: Tariff) -> Bool {
   every other in survey.findings {
-    if other.verdict is :packed(_) { is_better(candidate, other.carton, survey.items, rates) }
+    if other.verdict is :packed(_) { is_better(candidate, other.carton, survey.items, tariff) }
   }
 }
 
 // The best of the cartons that would rank first, if only a packing were found.
-pub fn contender_in(survey: Survey, rates: Tariff) -> Prospect? {
+pub fn contender_in(survey: Survey, tariff: Tariff) -> Prospect? {
   claim if result is some(named) {
-    describes(named, survey, rates) and beats_every_offer(named.carton, survey, rates)
+    describes(named, survey, tariff) and beats_every_offer(named.carton, survey, tariff)
   }
 
   claim every finding in survey.findings {
-    if finding.verdict is :not_found(_) and beats_every_offer(finding.carton, survey, rates) {
-      result is some(named) and not is_better(finding.carton, named.carton, survey.items, rates)
+    if finding.verdict is :not_found(_) and beats_every_offer(finding.carton, survey, tariff) {
+      result is some(named) and not is_better(finding.carton, named.carton, survey.items, tariff)
     }
   }
 
-  offers = offers_in(survey, rates)
+  offers = offers_in(survey, tariff)
   prove every offer in offers {
     any finding in survey.findings {
       finding.verdict is :packed(_) and finding.carton == offer.carton
     }
   }
 
-  prospects_in(survey, rates)
+  prospects_in(survey, tariff)
     .first_where(prospect => offers.all(offer => prospect.figures.rank() < offer.figures.rank()))
 }
 
@@ -126,17 +126,17 @@ pub fn contender_in(survey: Survey, rates: Tariff) -> Prospect? {
 // good.
 pub proof fn no_better_carton_goes_unmentioned(
   survey: Survey,
-  rates: Tariff,
+  tariff: Tariff,
   finding: Finding,
   blocks: [Block],
 ) {
   require survey.findings.has(finding)
   require is_arrangement(survey.items, finding.carton.inside, survey.padding, blocks)
   require survey.items.sum(each => each.grams) <= finding.carton.max_load
-  claim (offers_in(survey, rates).first() is some(best)
-      and not is_better(finding.carton, best.carton, survey.items, rates))
-    or (contender_in(survey, rates) is some(named)
-      and not is_better(finding.carton, named.carton, survey.items, rates))
+  claim (offers_in(survey, tariff).first() is some(best)
+      and not is_better(finding.carton, best.carton, survey.items, tariff))
+    or (contender_in(survey, tariff) is some(named)
+      and not is_better(finding.carton, named.carton, survey.items, tariff))
 
   if finding.verdict is :too_small(_) { too_small_is_certain(survey, finding, blocks) }
 }

@@ -1,7 +1,7 @@
-import ./fixtures { box, carton_of }
+import ./fixtures { box, carton_of, standard_tariff }
 
 fn names_offered(items: [Item], cartons: [Carton]) -> List<Text> {
-  offers_in(Survey(items, cartons, 0), Tariff {}).map(offer => offer.carton.name)
+  offers_in(Survey(items, cartons, 0), standard_tariff).map(offer => offer.carton.name)
 }
 
 test "the charge ranks first, and the empty space breaks ties" {
@@ -25,11 +25,11 @@ test "of two cartons in doubt at one charge the fuller is named, unless an offer
   eggs = box(100, 100, 50, is_upright: true, is_fragile: true)
   doubtful = [carton_of("roomy", 110, 110, 110), carton_of("snug", 100, 100, 100)]
   survey = Survey([eggs, eggs], doubtful + [carton_of("wide", 200, 100, 51)], 0)
-  expect prospects_in(survey, Tariff {}).map(each => (each.carton.name, each.figures.cents()))
+  expect prospects_in(survey, standard_tariff).map(each => (each.carton.name, each.figures.cents()))
     == [("snug", 395), ("roomy", 395)]
-  expect contender_in(survey, Tariff {})?.carton.name == "snug"
+  expect contender_in(survey, standard_tariff)?.carton.name == "snug"
 
   // This one has just the charge and the volume of the snug one.
   tied = Survey([eggs, eggs], doubtful + [carton_of("wide", 200, 100, 50)], 0)
-  expect contender_in(tied, Tariff {}) is none
+  expect contender_in(tied, standard_tariff) is none
 }

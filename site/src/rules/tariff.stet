@@ -1,31 +1,15 @@
 // What a carrier charges. It bills for a parcel's weight or for its bulk, whichever comes to more,
 // in whole steps of half a kilogram.
-import json { Json }
-import ./padding { Padding }
 
 pub const step_grams = 500
 
 pub type Dollars = Decimal(2)
 pub type Price = Dollars where 0.00 <= it <= 999.99, "Enter a price from 0 to 999.99."
 pub type Divisor = Int where 1000 <= it <= 20_000, "Enter a whole number from 1000 to 20000."
-pub type ParcelLimit = Int where 1 <= it <= 6, "Enter a whole number from 1 to 6."
-pub type ParcelCost = Dollars where 0.00 <= it <= 99.99, "Enter a cost from 0 to 99.99."
 
-pub data Tariff {
-  per_parcel: Price = 3.50,
-  per_step: Price = 0.45,
-  // The cubic centimeters that count as one kilogram, which is also the cubic millimeters to a
-  // gram.
-  divisor: Divisor = 5000,
-  // The center's own terms for splitting an order. The cost stands for the packer's time, so it
-  // counts in choosing, but is in no charge.
-  most_parcels: ParcelLimit = 4,
-  extra_parcel: ParcelCost = 1.00,
-  // The room that the center leaves round a fragile item. It's in no charge either.
-  padding: Padding = 0,
-}
-
-pub Tariff is Json
+// `divisor` is the cubic centimeters that count as one kilogram, which is also the cubic
+// millimeters to a gram.
+pub data Tariff { per_parcel: Price, per_step: Price, divisor: Divisor }
 
 pub data Quote { actual_grams: Int, bulk_grams: Int, steps: Int, cents: Int }
 

@@ -1,21 +1,23 @@
+import ./fixtures { standard_tariff }
+
 const liter = 1_000_000
 
 test "a dense parcel is billed by weight, rounded up to half a kilogram" {
-  expect Tariff {}.quote(2000, 5 * liter).cents == 350 + 4 * 45
-  quote = Tariff {}.quote(2001, 5 * liter)
+  expect standard_tariff.quote(2000, 5 * liter).cents == 350 + 4 * 45
+  quote = standard_tariff.quote(2001, 5 * liter)
   expect quote == Quote { actual_grams: 2001, bulk_grams: 1000, steps: 5, cents: 575 }
   expect quote.billed_grams() == 2500 and not quote.is_for_bulk()
 }
 
 test "a light parcel is billed by bulk" {
-  expect Tariff {}.quote(300, 30 * liter).cents == 350 + 12 * 45
-  quote = Tariff {}.quote(300, 30 * liter + 1)
+  expect standard_tariff.quote(300, 30 * liter).cents == 350 + 12 * 45
+  quote = standard_tariff.quote(300, 30 * liter + 1)
   expect quote.billed_grams() == 6500 and quote.is_for_bulk()
 }
 
 test "a parcel whose bulk and weight are the same is billed by weight" {
-  expect not Tariff {}.quote(1000, 5 * liter).is_for_bulk()
-  expect Tariff {}.quote(999, 5 * liter).is_for_bulk()
+  expect not standard_tariff.quote(1000, 5 * liter).is_for_bulk()
+  expect standard_tariff.quote(999, 5 * liter).is_for_bulk()
 }
 
 test "the carrier's rates can be changed" {

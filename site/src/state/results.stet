@@ -1,12 +1,12 @@
 // What the search has found for the order on the desk.
 import ../rules/choice { doubt_to_name, job_for, may_split, rank_to_beat, recommended_split }
 import ../rules/impasse { find_impasse }
+import ../rules/job { Job }
 import ../rules/look { Look }
 import ../rules/padding { padding_for }
-import ../rules/split { Job, Split }
+import ../rules/split { Split }
 import ../rules/standings { offers_in, prospects_in }
 import ../rules/survey { Survey, best_known }
-import ../rules/tariff { Tariff }
 import ./depot
 import ./desk
 import ./pacing { give_way }
@@ -22,8 +22,7 @@ const tries_per_round = 5
 const hunt_rounds = 20
 
 // With nothing fragile this is 0, so a change of the setting loses nothing that has been found.
-live padding = padding_for(desk.order.items(), depot.rates.padding)
-live rates = Tariff { ..depot.rates, padding: @padding }
+live padding = padding_for(desk.order.items(), depot.settings.padding)
 
 live first_look = Survey(desk.order.items(), depot.cartons, @padding)
 
@@ -36,15 +35,15 @@ pub live survey = best_known(@first_look, @closer_look)
 tested claim @survey.items == desk.order.items()
 tested claim @survey.cartons() == depot.cartons.filter(carton => carton.is_stocked)
 
-pub live offers = offers_in(@survey, @rates)
-pub live prospects = prospects_in(@survey, @rates)
+pub live offers = offers_in(@survey, depot.tariff)
+pub live prospects = prospects_in(@survey, depot.tariff)
 
-pub live job = job_for(@survey, @rates)
+pub live job = job_for(@survey, depot.settings)
 
 // Where nothing may be split, the table's reasons say all that there is to say.
-pub live impasse = if @rates.most_parcels > 1 { find_impasse(@job) } else { none }
+pub live impasse = if @job.most_parcels > 1 { find_impasse(@job) } else { none }
 
-live is_worth_hunting = @impasse is none and may_split(@survey, @rates)
+live is_worth_hunting = @impasse is none and may_split(@survey, depot.settings)
 
 // The search for a split, and what it had found when it last came to an end. For a moment after a
 // change, both are still about the earlier job.
@@ -53,13 +52,13 @@ data Outcome { job: Job, best: Split?, has_doubts: Bool }
 var outcome: Outcome? = none
 
 pub live is_looking = @is_worth_hunting and @outcome?.job != @job
-pub live split = recommended_split(@survey, @rates, @outcome?.best)
+pub live split = recommended_split(@survey, depot.settings, @outcome?.best)
 pub live is_split_in_doubt = @is_worth_hunting and not @is_looking and @outcome?.has_doubts == true
-pub live contender = doubt_to_name(@survey, @rates, @split, @is_looking)
+pub live contender = doubt_to_name(@survey, depot.settings, @split, @is_looking)
 
 // After every event, all that's offered has the padding that the setting now asks for.
 tested claim (@offers + (@split?.parcels else [])).all(offer => {
-  offer.packing.padding == depot.rates.padding
+  offer.packing.padding == depot.settings.padding
     or not offer.packing.items.any(each => each.is_fragile)
 })
 
@@ -71,7 +70,7 @@ task look_for_split {
   restart on @job
 
   @outcome = none
-  @look = Look(@job, rank_to_beat(@survey, @rates))
+  @look = Look(@job, rank_to_beat(@survey, depot.tariff))
   await finish_round()
 }
 
@@ -82,7 +81,7 @@ fn finish_round() {
     if edit @look is some(current) and current.is_for(@job) {
       current.step()
       if not current.is_done() { continue }
-      limit = @rates.most_parcels
+      limit = @job.most_parcels
       @outcome = Outcome {
         job: @job,
         best: current.best_within(limit),
@@ -118,7 +117,7 @@ pub action search_harder() {
   for round in 0..hunt_rounds {
     if @job != asked_for or not (@is_looking or @is_split_in_doubt) { return }
     @progress = singles_share + (1.0 - singles_share) * F64(round) / F64(hunt_rounds)
-    if edit @look is some(current) { current.go_further(@rates.most_parcels) }
+    if edit @look is some(current) { current.go_further(@job.most_parcels) }
     await finish_round()
   }
 }

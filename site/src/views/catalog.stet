@@ -27,7 +27,7 @@ Row is fields.Fields
 fn row_for(finding: Finding) -> Row {
   items = results.survey.items
   outcome = wording.outcome_of(finding.verdict)
-  figures = figures_for(items, finding.carton, depot.rates)
+  figures = figures_for(items, finding.carton, depot.tariff)
   Row {
     name: finding.carton.name,
     inside: finding.carton.inside,

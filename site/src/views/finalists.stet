@@ -73,14 +73,14 @@ fn headline() -> (Text, Text) {
     return ("This order can't be sent", wording.why_unsendable(reason, results.job))
   }
 
-  if depot.rates.most_parcels == 1 { return ("No carton to offer", advice()) }
+  if depot.settings.most_parcels == 1 { return ("No carton to offer", advice()) }
   if results.is_looking {
     return ("No single carton to offer", "A split may take this order.")
   }
 
   (
     "No split found",
-    "One may exist, but the search hasn't met one of {depot.rates.most_parcels} parcels or fewer.",
+    "One may exist, but the search hasn't met one of {depot.settings.most_parcels} parcels or fewer.",
   )
 }
 

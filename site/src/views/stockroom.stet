@@ -67,7 +67,7 @@ view Rates() {
         {NumberField.per_parcel.label}
         <input
           inputmode="decimal"
-          value={depot.rates.per_parcel}
+          value={depot.settings.per_parcel}
           on.change={depot.set_per_parcel(value)}
         />
       </label>
@@ -75,7 +75,7 @@ view Rates() {
         {NumberField.per_step.label}
         <input
           inputmode="decimal"
-          value={depot.rates.per_step}
+          value={depot.settings.per_step}
           on.change={depot.set_per_step(value)}
         />
       </label>
@@ -83,14 +83,14 @@ view Rates() {
         {NumberField.divisor.label}
         <input
           inputmode="numeric"
-          value={depot.rates.divisor}
+          value={depot.settings.divisor}
           on.change={depot.set_divisor(value)}
         />
       </label>
     </div>
     <p class="muted">
       "A parcel is billed for its weight or its bulk, whichever is more. Every "
-      "{depot.rates.divisor.with_commas()} cm³ of the carton's outside counts as a kilogram."
+      "{depot.settings.divisor.with_commas()} cm³ of the carton's outside counts as a kilogram."
     </p>
   </section>
 }
@@ -103,7 +103,7 @@ view Splitting() {
         {NumberField.most_parcels.label}
         <input
           inputmode="numeric"
-          value={depot.rates.most_parcels}
+          value={depot.settings.most_parcels}
           on.change={depot.set_most_parcels(value)}
         />
       </label>
@@ -111,7 +111,7 @@ view Splitting() {
         {NumberField.extra_parcel.label}
         <input
           inputmode="decimal"
-          value={depot.rates.extra_parcel}
+          value={depot.settings.extra_parcel}
           on.change={depot.set_extra_parcel(value)}
         />
       </label>
@@ -132,7 +132,7 @@ view Fragile() {
         {NumberField.padding.label}
         <input
           inputmode="decimal"
-          value={PaddingEntry(Centimeters { millimeters: depot.rates.padding })}
+          value={PaddingEntry(Centimeters { millimeters: depot.settings.padding })}
           on.change={depot.set_padding(Padding(value.millimeters))}
         />
       </label>

@@ -1,10 +1,11 @@
 // What the page says about a carton or a change, and why.
 import ../rules/impasse { Impasse }
 import ../rules/item { Item, total_grams, total_volume }
+import ../rules/job { Job }
 import ../rules/obstacle { Obstacle }
 import ../rules/order { Refusal, max_items }
 import ../rules/padding { Padding }
-import ../rules/split { Job, Split }
+import ../rules/split { Split }
 import ../rules/survey { Finding, Verdict }
 import ./units
 
@@ -61,7 +62,7 @@ fn pair_of(a: Item, b: Item) -> Text {
 }
 
 pub fn why_unsendable(reason: Impasse, job: Job) -> Text {
-  parcels = job.rates.most_parcels
+  parcels = job.most_parcels
   match reason {
     :too_large(large) => {
       how = if large.is_upright { "upright and square" } else { "square" }
@@ -69,7 +70,7 @@ pub fn why_unsendable(reason: Impasse, job: Job) -> Text {
     }
     :too_dense(heavy) => "{heavy.name} weighs {units.weight(heavy.grams)}, and no stocked carton that holds it can carry that."
     :cramped(fragile) => {
-      room = "room for it with {units.length(job.rates.padding)} of padding"
+      room = "room for it with {units.length(job.padding)} of padding"
       "No stocked carton that can carry {fragile.name} has {room}, square to the walls."
     }
     :overweight(strongest) => {
