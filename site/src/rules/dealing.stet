@@ -1,18 +1,19 @@
 // A deal splits an order as a packer would: fill a carton with all that will go in, and start
 // another with the rest. That reaches splits which no small change would.
 import random
+import ./attempts { Filling }
 import ./item { Item }
 import ./job { Job }
-import ./memo { Filling, Memo }
+import ./memo { Memo }
 import ./pricing { figures_for }
 import ./split { Load }
 
 // Each split that this deal comes to. As with tries, a number always means the same one.
-pub fn deal(job: Job, number: Size, edit known: Memo) -> List<List<Load>> {
+pub fn deal(job: Job, number: Size, edit memo: Memo) -> List<List<Load>> {
   var rng = random.new(number)
   var splits = List<List<Load>>(), loads = List<Load>(), rest = copy job.items
   for parcels_left in reverse 1..=job.most_parcels {
-    fills = known.fill_each(Filling { items: copy rest, number }, job)
+    fills = memo.fill_each(Filling { items: copy rest, number }, job)
     for last in fills {
       if last.rest.is_empty() { splits.push(loads + [last.load]) }
     }

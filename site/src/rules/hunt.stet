@@ -1,17 +1,17 @@
 // Hunts for the best split within one limit on the parcels, a little at a time, so that the page
 // can be used meanwhile. It counts its work and doesn't time it, so an order gets the same answer
 // on every device. Nothing here is trusted: `Split.checked` has the last word.
+import ./attempts { Batch, filling_work }
+import ./carton { Carton }
 import ./dealing { deal }
 import ./job { Job }
-import ./memo { Batch, Memo, filling_work }
+import ./memo { Memo }
 import ./packing { Packing }
 import ./pricing { Figures, Offer, Totals, figures_for }
 import ./rank { Rank }
 import ./search { planned_tries }
 import ./sharing { Part, Sharing, all_sharings, items_in, line_moves, neighbors, part_of }
 import ./split { Load, Split }
-import ./standings { offers_in }
-import ./survey { Survey }
 
 // An order of up to this many items is shared in every way.
 const few_items = 6
@@ -108,66 +108,70 @@ pub spec fn Hunt.is_no_worse_than(self, before: Hunt) -> Bool {
     and (if before.bar is some(earlier) { @bar is some(later) and later <= earlier })
 }
 
-pub fn Hunt.step(edit self, edit known: Memo) {
+pub fn Hunt.step(edit self, edit memo: Memo) {
   claim @is_no_worse_than(old self)
 
-  var until = known.work + work_per_step
-  while known.work < until and not @is_done() {
+  var until = memo.fresh_work + work_per_step
+  while memo.fresh_work < until and not @is_done() {
     // Even looking up takes a little.
     until -= @job.items.size
     if @is_dealing() {
-      @make_deal(edit known)
+      @make_deal(edit memo)
     } else if @agenda.pop() is some(next) {
-      @judge(next, edit known)
+      @judge(next, edit memo)
     } else {
       @explored = @leader()
       @agenda = neighbors(@explored, @job.most_parcels)
     }
   }
 
-  if @is_done() { @tidy(edit known) }
+  if @is_done() { @tidy(edit memo) }
 }
 
 // The first packing that turns up may stack things without need. So each parcel is packed as it
-// would be by itself, if the usual tries can do that. Two items get the carton that they would by
-// themselves, too, which a deal's one try may have missed.
-fn Hunt.tidy(edit self, edit known: Memo) {
+// would be by itself, if the planned tries can do that.
+fn Hunt.tidy(edit self, edit memo: Memo) {
   claim @is_no_worse_than(old self)
 
   best = @best else return
   var loads = List<Load>()
-  for parcel in best.parcels { loads.push(packed_alone(parcel, @job, edit known)) }
+  for parcel in best.parcels { loads.push(packed_alone(parcel, @job, edit memo)) }
   if Split.checked(@job, loads) is some(tidied) and tidied.rank() <= best.rank() {
     @bar = tidied.rank()
     @best = tidied
   }
 }
 
-fn packed_alone(parcel: Offer, job: Job, edit known: Memo) -> Load {
-  items = parcel.packing.items
-  if items.size == 2 {
-    offer = offers_in(Survey(items, job.cartons, job.padding), job.tariff).first()
-      else panic("two items that were packed have no carton")
-    return Load { carton: offer.carton, packing: offer.packing }
+fn packed_alone(parcel: Offer, job: Job, edit memo: Memo) -> Load {
+  part = part_of(parcel.packing.items, job.items)
+  for carton in cartons_to_repack(part, parcel.carton, job) {
+    batch = Batch { part: copy part, carton, from: 0, to: planned_tries }
+    if memo.try_batch(batch, job) is :packed(alone) {
+      return Load { carton: job.cartons[carton], packing: alone }
+    }
   }
 
-  carton = Size(job.cartons.find(parcel.carton) else panic("it isn't stocked"))
-  batch = Batch { part: part_of(items, job.items), carton, from: 0, to: planned_tries }
-  found = if known.try_batch(batch, job) is :packed(alone) { alone } else { parcel.packing }
-  Load { carton: parcel.carton, packing: found }
+  Load { carton: parcel.carton, packing: parcel.packing }
 }
 
-fn Hunt.make_deal(edit self, edit known: Memo) {
+// Their places in the job, best first. A parcel keeps its carton, except that two items are
+// promised their best one, which a deal's one try may have missed.
+fn cartons_to_repack(part: Part, used: Carton, job: Job) -> List<Size> {
+  if part.size == 2 { return chances_for(part, job).map(chance => chance.carton) }
+  [Size(job.cartons.find(used) else panic("it isn't stocked"))]
+}
+
+fn Hunt.make_deal(edit self, edit memo: Memo) {
   claim @is_no_worse_than(old self)
 
-  for loads in deal(@job, @deals, edit known) { @consider(loads) }
+  for loads in deal(@job, @deals, edit memo) { @consider(loads) }
   @deals += 1
   @work += filling_work(@job.items.size, @job)
 }
 
 // Each part is given the best carton that may still take it. If that would beat the bar, the first
 // part without a packing gets some tries, and the sharing is judged again.
-fn Hunt.judge(edit self, shared: Sharing, edit known: Memo) {
+fn Hunt.judge(edit self, shared: Sharing, edit memo: Memo) {
   claim @is_no_worse_than(old self)
 
   var hopes = List<Chance>()
@@ -178,7 +182,7 @@ fn Hunt.judge(edit self, shared: Sharing, edit known: Memo) {
   var loads = List<Load>()
   for i, hope in hopes {
     found = hope.packing else {
-      @try_packing(shared[i], hope, edit known)
+      @try_packing(shared[i], hope, edit memo)
       @agenda.push(shared)
       return
     }
@@ -241,20 +245,20 @@ fn chances_for(part: Part, job: Job) -> List<Chance> {
 }
 
 // The first round's are the tries that the part would get as an order by itself.
-fn Hunt.try_packing(edit self, part: Part, hope: Chance, edit known: Memo) {
+fn Hunt.try_packing(edit self, part: Part, hope: Chance, edit memo: Memo) {
   to = hope.tries + tries_at_once
   batch = Batch { part: copy part, carton: hope.carton, from: hope.tries, to }
   @work += batch.work()
   edit chances = @chances[part]
   at = chances.find_where(chance => chance.carton == hope.carton)
     else panic("it has no such chance")
-  outcome = known.try_batch(batch, @job)
-  if outcome is :too_small {
+  attempt = memo.try_batch(batch, @job)
+  if attempt is :too_small {
     chances.remove(at)
     return
   }
 
   chances[at].tries = to
-  if outcome is :packed(found) { chances[at].packing = found }
+  if attempt is :packed(found) { chances[at].packing = found }
   if chances[at].tries % planned_tries == 0 { chances[at].next_round = @round + 1 }
 }

@@ -5,12 +5,13 @@ import ./impasse { find_impasse }
 import ./job { Job }
 import ./memo { Memo }
 import ./rank { Rank }
-import ./settings { ParcelLimit }
+import ./settings { ParcelLimit, max_parcels }
 import ./split { Split }
 
-const limits: List<ParcelLimit> = [2, 3, 4, 5, 6]
+// Every limit that allows a split.
+const limits = List.filled_by(max_parcels - 1, i => ParcelLimit(i + 2))
 
-pub type Look { hunts: List<Hunt>, known: Memo = Memo() }
+pub type Look { hunts: List<Hunt>, memo: Memo = Memo() }
 
 pub fn Look.new(job: Job, bar: Rank?) -> Look {
   jobs = limits.map(limit => job.limited_to(limit)).filter(each => find_impasse(each) is none)
@@ -29,10 +30,10 @@ pub fn Look.step(edit self) {
   claim @is_no_worse_than(old self)
 
   at = @hunts.find_where(each => not each.is_done()) else return
-  @hunts[at].step(edit @known)
+  @hunts[at].step(edit @memo)
 
   // It's large, and a harder search makes other tries.
-  if @is_done() { @known = Memo() }
+  if @is_done() { @memo = Memo() }
 }
 
 // The best that any hunt has found, of the splits that have this many parcels or fewer.

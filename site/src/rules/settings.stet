@@ -3,7 +3,9 @@ import json { Json }
 import ./padding { Padding }
 import ./tariff { Divisor, Dollars, Price, Tariff }
 
-pub type ParcelLimit = Int where 1 <= it <= 6, "Enter a whole number from 1 to 6."
+pub const max_parcels = 6
+
+pub type ParcelLimit = Int where 1 <= it <= max_parcels, "Enter a whole number from 1 to 6."
 pub type ParcelCost = Dollars where 0.00 <= it <= 99.99, "Enter a cost from 0 to 99.99."
 
 pub data Settings {
