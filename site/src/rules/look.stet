@@ -11,6 +11,8 @@ import ./split { Split }
 // Every limit that allows a split.
 const limits = List.filled_by(max_parcels - 1, i => ParcelLimit(i + 2))
 
+const work_per_step = 20_000
+
 pub type Look { hunts: List<Hunt>, memo: Memo = Memo() }
 
 pub fn Look.new(job: Job, bar: Rank?) -> Look {
@@ -18,7 +20,7 @@ pub fn Look.new(job: Job, bar: Rank?) -> Look {
   Look { hunts: jobs.map(each => Hunt(each, bar)) }
 }
 
-pub fn Look.is_for(self, job: Job) -> Bool { @hunts.any(each => each.job == job) }
+pub fn Look.is_for(self, job: Job) -> Bool { @hunts.any(each => each.referee.job == job) }
 pub fn Look.is_done(self) -> Bool { @hunts.all(each => each.is_done()) }
 
 spec fn Look.is_no_worse_than(self, before: Look) -> Bool {
@@ -26,11 +28,19 @@ spec fn Look.is_no_worse_than(self, before: Look) -> Bool {
     and (every i in 0..@hunts.size { @hunts[i].is_no_worse_than(before.hunts[i]) })
 }
 
+// Makes a few moves, so that the page can be used between steps. How many changes no answer.
 pub fn Look.step(edit self) {
   claim @is_no_worse_than(old self)
 
-  at = @hunts.find_where(each => not each.is_done()) else return
-  @hunts[at].step(edit @memo)
+  edit current = @hunts[@hunts.find_where(each => not each.is_done()) else return]
+  work_before = @memo.fresh_work
+  var overhead = 0
+  while @memo.fresh_work - work_before + overhead < work_per_step and not current.is_done() {
+    current.advance(edit @memo)
+
+    // Even a move whose tries are all remembered takes a little.
+    overhead += current.referee.job.items.size
+  }
 
   // It's large, and a harder search makes other tries.
   if @is_done() { @memo = Memo() }
@@ -40,17 +50,17 @@ pub fn Look.step(edit self) {
 pub fn Look.best_within(self, limit: ParcelLimit) -> Split? {
   claim if result is some(chosen) {
     any each in @hunts {
-      each.best is some(found) and found.limited_to(limit) == chosen
+      each.referee.best is some(found) and found.limited_to(limit) == chosen
     }
   }
 
   claim every each in @hunts {
-    if each.best is some(found) and found.parcels.size <= limit {
+    if each.referee.best is some(found) and found.parcels.size <= limit {
       result is some(chosen) and chosen.rank() <= found.rank()
     }
   }
 
-  @hunts.filter_map(each => each.best?.limited_to(limit)).min_by(found => found.rank())
+  @hunts.filter_map(each => each.referee.best?.limited_to(limit)).min_by(found => found.rank())
 }
 
 // A harder search is only for the center's own limit, and goes on from the split that's shown.
@@ -58,14 +68,14 @@ pub fn Look.go_further(edit self, limit: ParcelLimit) {
   claim @is_no_worse_than(old self)
 
   if not @is_done() { return }
-  at = @hunts.find_where(each => each.job.most_parcels == limit) else return
+  at = @hunts.find_where(each => each.referee.job.most_parcels == limit) else return
   shown = @best_within(limit)
   @hunts[at].go_further(shown)
 }
 
 // Whether a harder search could find more.
 pub fn Look.has_doubts(self, limit: ParcelLimit) -> Bool {
-  @hunts.any(each => each.job.most_parcels == limit and each.has_doubts())
+  @hunts.any(each => each.referee.job.most_parcels == limit and each.has_doubts())
 }
 
 // The look begins the same at any setting, and a step is told nothing else. So it ends the same.

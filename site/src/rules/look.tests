@@ -46,13 +46,13 @@ fn finish(edit look: Look) {
   while not look.is_done() { look.step() }
 }
 
-fn first_look(job: Job) -> Look {
+fn finished_look(job: Job) -> Look {
   var look = Look(job, rank_alone(job.items, job))
   finish(edit look)
   look
 }
 
-fn split_found(job: Job) -> Split? { first_look(job).best_within(job.most_parcels) }
+fn split_found(job: Job) -> Split? { finished_look(job).best_within(job.most_parcels) }
 
 fn rank_found(job: Job) -> Rank? {
   if split_found(job) is some(best) { best.rank() } else { rank_alone(job.items, job) }
@@ -182,12 +182,12 @@ test "no other Most parcels gets a better recommendation that this one would all
   }
 }
 
-// This hunt shares its tries with no other, and remembers none from one step to the next.
+// This hunt shares its tries with no other, and remembers none from one move to the next.
 fn hunted_alone(job: Job) -> Hunt {
   var alone = Hunt(job, rank_alone(job.items, job))
   while not alone.is_done() {
     var nothing = Memo()
-    alone.step(edit nothing)
+    alone.advance(edit nothing)
   }
 
   alone
@@ -197,10 +197,10 @@ test "each hunt of a look finds just what it would by itself" {
   set_time_limit(120s)
   seed = each(0..12)
   settings = Settings { per_parcel: 0.50, extra_parcel: 0.00, padding: Padding(seed % 3 * 10) }
-  look = first_look(job_of(some_groceries(seed, Size(5 + seed)), settings: settings))
+  look = finished_look(job_of(some_groceries(seed, Size(5 + seed)), settings: settings))
 
   expect not look.hunts.is_empty()
-  for shared in look.hunts { expect shared == hunted_alone(shared.job) }
+  for shared in look.hunts { expect shared == hunted_alone(shared.referee.job) }
 }
 
 fn parcels_found(job: Job) -> List<(Text, Int, Int)> {
@@ -224,7 +224,7 @@ test "an order that needs every parcel allowed gets them, and with one fewer get
 }
 
 fn ranks_by_round(job: Job, rounds: Size) -> List<Rank?> {
-  var look = first_look(job)
+  var look = finished_look(job)
   var ranks: List<Rank?> = [look.best_within(job.most_parcels)?.rank()]
   for _ in 0..rounds {
     look.go_further(job.most_parcels)
@@ -253,10 +253,10 @@ test "a harder search goes on from the split that's shown, though another limit'
     (:paper_towels, 7), (:spaghetti, 5), (:baguette, 8), (:candles, 7), (:milk, 6),
   ]
   items = lines.flat_map(((product, count)) => List.filled(count, product.item()))
-  var look = first_look(job_of(items).limited_to(2))
-  expect look.hunts[0].best?.cents() == 4390 and look.best_within(2)?.cents() == 2995
+  var look = finished_look(job_of(items).limited_to(2))
+  expect look.hunts[0].referee.best?.cents() == 4390 and look.best_within(2)?.cents() == 2995
   look.go_further(2)
-  expect look.hunts[0].best?.cents() == 2995
+  expect look.hunts[0].referee.best?.cents() == 2995
   expect look.hunts.map(each => each.is_done()) == [false, true, true, true, true]
 }
 
