@@ -129,7 +129,7 @@ try {
   const { targetId } = await send("Target.createTarget", { url });
   ({ sessionId } = await send("Target.attachToTarget", { targetId, flatten: true }));
   await until(is_idle);
-  await expect_same_when_hidden("The first look at sixty items", fifty_nine, more_flour);
+  await expect_same_when_hidden("The look for a split of sixty items", fifty_nine, more_flour);
   await expect_same_when_hidden("Search harder for a split", [cola], search_harder);
   await expect_same_when_hidden("Search harder for single cartons", [eggs], search_harder);
 } finally {

@@ -1,5 +1,5 @@
 // The hunt for a larger order, which has too many sharings to judge them all. It makes some deals,
-// moves each line, and then shares two of the best split's parcels afresh for as long as that helps.
+// moves each line, and then shares two parcels of the best split afresh while that helps.
 import ./attempts { filling_work }
 import ./dealing { deal }
 import ./job { Job }

@@ -104,7 +104,7 @@ pub fn Referee.consider(edit self, loads: [Load]) {
   proposed = Split.checked(@job, loads) else return
   if not @is_beaten_by(proposed.rank()) { return }
 
-  // Its neighbors share some of its parcels, which the usual tries might not pack.
+  // Its neighbors share some of its parcels, which the planned tries might not pack.
   for load in loads { @remember(load) }
   @bar = proposed.rank()
   @best = proposed

@@ -100,27 +100,27 @@ pub fn Survey.has_subject_of(self, other: Survey) -> Bool {
 }
 
 // What a harder search has found counts only while the items, cartons and padding are the same.
-pub fn best_known(first_look: Survey, closer_look: Survey?) -> Survey {
-  claim result.items == first_look.items and result.cartons() == first_look.cartons()
-  claim result.padding == first_look.padding
-  claim result == first_look or closer_look == result
-  claim if closer_look is some(closer) {
-    if closer.items == first_look.items
-        and closer.padding == first_look.padding
-        and closer.cartons() == first_look.cartons() {
-      result == closer
+pub fn best_known(first: Survey, harder: Survey?) -> Survey {
+  claim result.items == first.items and result.cartons() == first.cartons()
+  claim result.padding == first.padding
+  claim result == first or harder == result
+  claim if harder is some(other) {
+    if other.items == first.items
+        and other.padding == first.padding
+        and other.cartons() == first.cartons() {
+      result == other
     }
   }
 
   // A packing that was found for an earlier order is never shown, unless it suits this one too.
   claim every finding in result.findings {
     if finding.verdict is :packed(found) {
-      keeps_rules(first_look.items, finding.carton.inside, first_look.padding, found.blocks)
+      keeps_rules(first.items, finding.carton.inside, first.padding, found.blocks)
     }
   }
 
-  if closer_look is some(closer) and closer.has_subject_of(first_look) { return closer }
-  first_look
+  if harder is some(other) and other.has_subject_of(first) { return other }
+  first
 }
 
 // A packer is never told that a carton is too small when the order could be packed in it.

@@ -6,7 +6,8 @@ import ../rules/packing
 import ../rules/pricing { figures_for }
 import ../rules/survey { Finding }
 import ../state/depot
-import ../state/results
+import ../state/singles
+import ../state/viewing
 import ./doubts { Doubts }
 import ./glyph { CartonGlyph }
 import ./units
@@ -25,24 +26,24 @@ data Row {
 Row is fields.Fields
 
 fn row_for(finding: Finding) -> Row {
-  items = results.survey.items
+  items = singles.survey.items
   outcome = wording.outcome_of(finding.verdict)
   figures = figures_for(items, finding.carton, depot.tariff)
   Row {
     name: finding.carton.name,
     inside: finding.carton.inside,
     outcome,
-    reason: wording.reason_for(finding, items, results.survey.padding),
+    reason: wording.reason_for(finding, items, singles.survey.padding),
     cents: if outcome is :fits | :not_found { figures.cents() } else { none },
     empty: if outcome == :fits { figures.empty } else { none },
   }
 }
 
 // Until a header is clicked, the offers and then the cartons in doubt come first, in their ranking.
-live ranking = results.offers.map(offer => offer.carton.name)
-  + results.prospects.map(prospect => prospect.carton.name)
+live ranking = singles.offers.map(offer => offer.carton.name)
+  + singles.prospects.map(prospect => prospect.carton.name)
 
-live rows = results.survey.findings.map(row_for)
+live rows = singles.survey.findings.map(row_for)
   .sorted_by(row => (Int(row.outcome), @ranking.find(row.name) else 0))
 
 pub view Catalog() {
@@ -56,7 +57,7 @@ pub view Catalog() {
 
   <section class="catalog panel">
     <h2>"Every stocked carton"</h2>
-    if not results.are_doubts_first { <Doubts/> }
+    if not doubts.come_first { <Doubts/> }
     <data_table.Table table={@table} cards={false} label="Every stocked carton">
       view cell(row, field) { <Cell row={row} field={field}/> }
     </data_table.Table>
@@ -70,7 +71,7 @@ pub view Catalog() {
 }
 
 fn show(carton_name: Text) {
-  results.open(carton_name)
+  viewing.open(carton_name)
   Window.scroll_to("finalists")
 }
 

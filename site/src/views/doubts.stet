@@ -1,25 +1,34 @@
 // The cartons that are neither offered nor ruled out, and the way to look further, for a split too.
 import icons { Icon }
+import ../rules/choice { doubt_to_name }
 import ../rules/split { Split }
 import ../rules/standings { Prospect }
-import ../state/results
+import ../state/depot
+import ../state/harder
+import ../state/singles
+import ../state/splits
 import ./units
 
-pub view Doubts() {
-  if results.prospects.is_empty() and not results.is_split_in_doubt { return }
+live contender =
+  doubt_to_name(singles.survey, depot.settings, splits.recommended, splits.is_looking)
 
-  <div class="doubts" class.promising={results.contender is not none}>
-    <p role="status" aria-busy={results.search_harder.running}>{message(results.prospects)}</p>
-    if results.search_harder.running {
-      <progress aria-label="Searching" value={results.progress}></progress>
+// They go with the finalists, unless a single carton leads and none in doubt could beat it.
+pub live come_first =
+  @contender is not none or splits.recommended is not none or singles.offers.is_empty()
+
+pub view Doubts() {
+  if singles.prospects.is_empty() and not splits.is_in_doubt { return }
+
+  <div class="doubts" class.promising={@contender is not none}>
+    <p role="status" aria-busy={harder.search.running}>{message(singles.prospects)}</p>
+    if harder.search.running {
+      <progress aria-label="Searching" value={harder.progress}></progress>
     }
     <button
       class="small"
-      on.click={
-        if results.search_harder.running { results.stop_search() } else { results.search_harder() }
-      }
+      on.click={if harder.search.running { harder.stop() } else { harder.search() }}
     >
-      if results.search_harder.running {
+      if harder.search.running {
         "Stop"
       } else {
         <Icon name={icons.search}/>"Search harder"
@@ -30,22 +39,23 @@ pub view Doubts() {
 
 fn message(prospects: [Prospect]) -> Text {
   if prospects.is_empty() {
-    return "A harder search may find a {if results.split is none { "" } else { "better " }}split."
+    sought = if splits.recommended is none { "a split" } else { "a better split" }
+    return "A harder search may find {sought}."
   }
 
-  hope = results.contender else {
+  hope = @contender else {
     count = prospects.size.with_noun("carton", "cartons")
-    if results.is_looking { return "No packing was found for {count} that may fit." }
+    if splits.is_looking { return "No packing was found for {count} that may fit." }
     return "No packing was found for {count} that may fit, but couldn't rank first."
   }
 
   failure = "{hope.tries.with_commas()} tries found no packing"
-  if results.split is some(split) {
+  if splits.recommended is some(split) {
     return "The {hope.carton.name} would {gain_on(split, hope)}, but {failure}."
   }
 
   best =
-    results.offers.first() else return "The {hope.carton.name} may be big enough, but {failure}."
+    singles.offers.first() else return "The {hope.carton.name} may be big enough, but {failure}."
   saved = best.figures.cents() - hope.figures.cents()
   gain = if saved > 0 { "cost {units.money(saved)} less" } else { "be a closer fit" }
   "The {hope.carton.name} would {gain}, but {failure}."

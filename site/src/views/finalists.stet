@@ -4,7 +4,9 @@ import ../rules/pricing { Offer }
 import ../rules/split { Split }
 import ../state/depot
 import ../state/desk
-import ../state/results
+import ../state/singles
+import ../state/splits
+import ../state/viewing
 import ./doubts { Doubts }
 import ./glyph { CartonGlyph }
 import ./guide { guide_to }
@@ -15,12 +17,12 @@ import ./units
 import ./wording
 
 pub view Finalists() {
-  live has_offer = results.split is not none or not results.offers.is_empty()
+  live has_offer = splits.recommended is not none or not singles.offers.is_empty()
 
   <section
     id="finalists"
     class="finalists panel"
-    class.has-split={results.split is not none}
+    class.has-split={splits.recommended is not none}
     aria-label="Best cartons"
   >
     <header>
@@ -29,28 +31,28 @@ pub view Finalists() {
         <h2>{title}</h2>
         <p class="saving">{detail}</p>
       </hgroup>
-      <p class="looking" class.shown={results.is_looking} role="status">
-        if results.is_looking { <span class="spinner"></span>"Still looking for a split…" }
+      <p class="looking" class.shown={splits.is_looking} role="status">
+        if splits.is_looking { <span class="spinner"></span>"Still looking for a split…" }
       </p>
     </header>
-    if results.are_doubts_first { <Doubts/> }
+    if doubts.come_first { <Doubts/> }
     if @has_offer {
       <tabs.Tabs
         id="finalist"
         class="cards"
         aria-label="Finalists"
-        items={results.finalists}
-        selected={results.open_finalist}
-        on.select={results.open_tab(value)}
+        items={viewing.finalists}
+        selected={viewing.open_finalist}
+        on.select={viewing.open_tab(value)}
       >
         view label(finalist) {
           if finalist is :single(rank) { <Card rank={rank}/> } else { <SplitCard/> }
         }
       </tabs.Tabs>
       <tabs.Panel id="finalist">
-        if results.open_finalist is :single(rank) {
-          if results.offers.get(rank) is some(open) { <PackingSheet offer={open}/> }
-        } else if results.split is some(split) {
+        if viewing.open_finalist is :single(rank) {
+          if singles.offers.get(rank) is some(open) { <PackingSheet offer={open}/> }
+        } else if splits.recommended is some(split) {
           <Parcels split={split}/>
         }
       </tabs.Panel>
@@ -60,21 +62,21 @@ pub view Finalists() {
 
 // A heading, and the line under it.
 fn headline() -> (Text, Text) {
-  if results.split is some(split) {
+  if splits.recommended is some(split) {
     title = "Use {split.parcels.size} cartons: {wording.cartons_of(split)}"
-    return (title, total_and_saving(split, results.offers))
+    return (title, total_and_saving(split, singles.offers))
   }
 
-  if results.offers.first() is some(best) {
-    return ("Use the {best.carton.name} carton", saving(results.offers))
+  if singles.offers.first() is some(best) {
+    return ("Use the {best.carton.name} carton", saving(singles.offers))
   }
 
-  if results.impasse is some(reason) {
-    return ("This order can't be sent", wording.why_unsendable(reason, results.job))
+  if splits.impasse is some(reason) {
+    return ("This order can't be sent", wording.why_unsendable(reason, splits.job))
   }
 
   if depot.settings.most_parcels == 1 { return ("No carton to offer", advice()) }
-  if results.is_looking {
+  if splits.is_looking {
     return ("No single carton to offer", "A split may take this order.")
   }
 
@@ -92,7 +94,7 @@ fn total_and_saving(split: Split, offers: [Offer]) -> Text {
 }
 
 fn advice() -> Str {
-  if results.prospects.is_empty() {
+  if singles.prospects.is_empty() {
     "Every stocked carton is too small or too weak for this order. Split it, or stock a bigger one."
   } else {
     "No packing was found in any stocked carton. Search harder, or split the order."
@@ -120,7 +122,7 @@ fn saving(offers: [Offer]) -> Text {
 }
 
 view SplitCard() {
-  split = results.split else return
+  split = splits.recommended else return
 
   <span class="shipment">
     for i, parcel in split.parcels key i {
@@ -137,20 +139,20 @@ view SplitCard() {
 }
 
 view Card(rank: Size) {
-  offer = results.offers.get(rank) else return
-  extra = offer.figures.cents() - results.offers[0].figures.cents()
+  offer = singles.offers.get(rank) else return
+  extra = offer.figures.cents() - singles.offers[0].figures.cents()
   room = offer.carton.inside
   layers = guide_to(offer.packing, desk.order)
 
   <span class="finalist">
-    <span class="rank" class.first={rank == 0 and results.split is none}>"{rank + 1}"</span>
+    <span class="rank" class.first={rank == 0 and splits.recommended is none}>"{rank + 1}"</span>
     <CartonGlyph size={room}/>
     <span class="identity"><b>{offer.carton.name}</b><small>{units.sides(room)}</small></span>
     <span class="price">
       <b>{units.money(offer.figures.cents())}</b>
       <small>
         if rank == 0 {
-          if results.split is none { "Cheapest" } else { "Best single" }
+          if splits.recommended is none { "Cheapest" } else { "Best single" }
         } else if extra == 0 {
           "Same charge"
         } else {
