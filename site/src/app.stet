@@ -6,7 +6,7 @@ import ./state/desk
 import ./views/catalog { Catalog }
 import ./views/finalists { Finalists }
 import ./views/limits { Refusals }
-import ./views/notice { Notice }
+import ./views/no_results { NoResults }
 import ./views/order_panel { OrderPanel }
 import ./views/stockroom { Stockroom }
 
@@ -38,13 +38,13 @@ view Page() {
           </p>
         }
         if desk.order.lines.is_empty() {
-          <Notice title="Nothing to pack yet">
+          <NoResults title="Nothing to pack yet">
             "Pick a made-up order, or add items to your own."
-          </Notice>
+          </NoResults>
         } else if not depot.cartons.any(carton => carton.is_stocked) {
-          <Notice title="No cartons are in stock">
+          <NoResults title="No cartons are in stock">
             "Switch some on under “Cartons and rates”."
-          </Notice>
+          </NoResults>
         } else {
           <Finalists/>
           <Catalog/>

@@ -2,9 +2,10 @@
 import fields
 import json { Json }
 
+pub const min_side = 1
 pub const max_side = 2000
 
-pub type Side = Int where 1 <= it <= max_side
+pub type Side = Int where min_side <= it <= max_side
 pub type Offset = Int where 0 <= it <= max_side
 
 pub data Dimensions { length: Side, width: Side, height: Side }

@@ -2,9 +2,10 @@
 import json { Json }
 import ./geometry { Dimensions }
 
+pub const min_grams = 1
 pub const max_grams = 50_000
 
-pub type Grams = Int where 1 <= it <= max_grams, "Enter a whole number of grams, from 1 to 50000."
+pub type Grams = Int where min_grams <= it <= max_grams
 
 pub data Item {
   name: Text,

@@ -6,7 +6,9 @@ import ./item { Item }
 // The search runs at every change, and has to keep up.
 pub const max_items = 60
 
-pub type Quantity = Int where 1 <= it <= max_items, "Enter a whole number from 1 to 60."
+pub const min_quantity = 1
+
+pub type Quantity = Int where min_quantity <= it <= max_items
 
 pub data Line { item: Item, quantity: Quantity }
 pub Line is Json

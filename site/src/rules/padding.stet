@@ -3,7 +3,10 @@ import ./geometry { Block, Dimensions }
 import ./item { Item }
 
 // In millimeters.
-pub type Padding = Int where 0 <= it <= 50
+pub const min_padding = 0
+pub const max_padding = 50
+
+pub type Padding = Int where min_padding <= it <= max_padding
 
 // The rule, for `blocks[i]` as the place of `items[i]`.
 pub spec fn is_padded(items: [Item], room: Dimensions, padding: Padding, blocks: [Block]) -> Bool {

@@ -1,12 +1,14 @@
 // The six numbers that are set under "Cartons and rates", as they're saved.
 import json { Json }
 import ./padding { Padding }
-import ./tariff { Divisor, Dollars, Price, Tariff }
+import ./tariff { Divisor, Dollars, Price, Tariff, min_price }
 
+pub const min_parcels = 1
 pub const max_parcels = 6
+pub const max_parcel_cost: Dollars = 99.99
 
-pub type ParcelLimit = Int where 1 <= it <= max_parcels, "Enter a whole number from 1 to 6."
-pub type ParcelCost = Dollars where 0.00 <= it <= 99.99, "Enter a cost from 0 to 99.99."
+pub type ParcelLimit = Int where min_parcels <= it <= max_parcels
+pub type ParcelCost = Dollars where min_price <= it <= max_parcel_cost
 
 pub data Settings {
   // The carrier's rates, which alone decide a charge.

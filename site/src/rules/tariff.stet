@@ -4,8 +4,14 @@
 pub const step_grams = 500
 
 pub type Dollars = Decimal(2)
-pub type Price = Dollars where 0.00 <= it <= 999.99, "Enter a price from 0 to 999.99."
-pub type Divisor = Int where 1000 <= it <= 20_000, "Enter a whole number from 1000 to 20000."
+
+pub const min_price: Dollars = 0.00
+pub const max_price: Dollars = 999.99
+pub const min_divisor = 1000
+pub const max_divisor = 20_000
+
+pub type Price = Dollars where min_price <= it <= max_price
+pub type Divisor = Int where min_divisor <= it <= max_divisor
 
 // `divisor` is the cubic centimeters that count as one kilogram, which is also the cubic
 // millimeters to a gram.

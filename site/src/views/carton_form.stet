@@ -5,7 +5,7 @@ import ../rules/carton { Carton }
 import ../rules/item { Grams }
 import ../rules/stock { max_cartons }
 import ../state/depot
-import ./limits { NumberField, Refusals }
+import ./limits { NumberInput, Refusals }
 import ./size_fields { SizeEntry, SizeFields }
 
 pub view CartonForm(on.close) {
@@ -51,12 +51,8 @@ pub view CartonForm(on.close) {
       <p class="muted">"Measure it on the inside, with the lid at the top."</p>
       <SizeFields size={edit @inside}/>
       <div class="fields">
-        <label>
-          {NumberField.carton_grams.label} <input inputmode="numeric" required value={edit @grams}/>
-        </label>
-        <label>
-          {NumberField.max_load.label} <input inputmode="numeric" required value={edit @max_load}/>
-        </label>
+        <NumberInput field={:carton_grams} required value={edit @grams}/>
+        <NumberInput field={:max_load} required value={edit @max_load}/>
       </div>
       <Refusals/>
       if @problem is some(message) { <p class="alert danger" role="alert">{message}</p> }

@@ -4,7 +4,7 @@ import widgets/dialog
 import ../rules/item { Grams, Item }
 import ../rules/order { Line, Quantity }
 import ../state/desk
-import ./limits { NumberField, Refusals }
+import ./limits { NumberInput, Refusals }
 import ./size_fields { SizeEntry, SizeFields }
 import ./wording
 
@@ -62,12 +62,8 @@ pub view ItemForm(original: Line?, on.close) {
       </label>
       <SizeFields size={edit @size}/>
       <div class="fields">
-        <label>
-          {NumberField.item_grams.label} <input inputmode="numeric" required value={edit @grams}/>
-        </label>
-        <label>
-          {NumberField.quantity.label} <input inputmode="numeric" required value={edit @quantity}/>
-        </label>
+        <NumberInput field={:item_grams} required value={edit @grams}/>
+        <NumberInput field={:quantity} required value={edit @quantity}/>
       </div>
       <label>
         <input type="checkbox" aria-label="Upright" checked={edit @is_upright}/>

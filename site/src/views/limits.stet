@@ -1,24 +1,46 @@
-// The fields that take a number, and what a person is told when one is refused.
+// The fields that take a number, and what a person is told when one is refused. The limits
+// themselves are beside their types, in the rules.
 import notices { Notice, Notices }
+import ../rules/geometry { max_side, min_side }
+import ../rules/item { max_grams, min_grams }
+import ../rules/order { max_items, min_quantity }
+import ../rules/padding { max_padding, min_padding }
+import ../rules/settings { max_parcel_cost, max_parcels, min_parcels }
+import ../rules/tariff { Dollars, max_divisor, max_price, min_divisor, min_price }
+import ./units
 
-const side_limits = "0.1 to 200 cm, to the millimeter"
-const weight_limits = "a whole number from 1 to 50000"
-const price_limits = "$0 to $999.99, to the cent"
+type Limits = whole(Int, Int) | millimeters(Int, Int) | money(Dollars, Dollars)
 
-pub table NumberField | label: Str                    | limits: Str {
-  length              | "Length (cm)"                 | side_limits
-  width               | "Width (cm)"                  | side_limits
-  height              | "Height (cm)"                 | side_limits
-  item_grams          | "Weight of one (g)"           | weight_limits
-  quantity            | "Quantity"                    | "a whole number from 1 to 60"
-  carton_grams        | "Weight when empty (g)"       | weight_limits
-  max_load            | "Most it carries (g)"         | weight_limits
-  per_parcel          | "Per parcel ($)"              | price_limits
-  per_step            | "Per 0.5 kg ($)"              | price_limits
-  divisor             | "cm³ per kg"                  | "a whole number from 1000 to 20000"
-  most_parcels        | "Most parcels"                | "a whole number from 1 to 6"
-  extra_parcel        | "Cost of an extra parcel ($)" | "$0 to $99.99, to the cent"
-  padding             | "Padding (cm)"                | "0 to 5 cm, to the millimeter"
+pub table NumberField | label: Str                    | limits: Limits {
+  length              | "Length (cm)"                 | :millimeters(min_side, max_side)
+  width               | "Width (cm)"                  | :millimeters(min_side, max_side)
+  height              | "Height (cm)"                 | :millimeters(min_side, max_side)
+  item_grams          | "Weight of one (g)"           | :whole(min_grams, max_grams)
+  quantity            | "Quantity"                    | :whole(min_quantity, max_items)
+  carton_grams        | "Weight when empty (g)"       | :whole(min_grams, max_grams)
+  max_load            | "Most it carries (g)"         | :whole(min_grams, max_grams)
+  per_parcel          | "Per parcel ($)"              | :money(min_price, max_price)
+  per_step            | "Per 0.5 kg ($)"              | :money(min_price, max_price)
+  divisor             | "cm³ per kg"                  | :whole(min_divisor, max_divisor)
+  most_parcels        | "Most parcels"                | :whole(min_parcels, max_parcels)
+  extra_parcel        | "Cost of an extra parcel ($)" | :money(min_price, max_parcel_cost)
+  padding             | "Padding (cm)"                | :millimeters(min_padding, max_padding)
+}
+
+fn Limits.in_words(self) -> Text {
+  match self {
+    :whole(low, high) => "a whole number from {low} to {high}"
+    :millimeters(low, high) => "{units.decimal(low, 1)} to {units.length(high)}, to the millimeter"
+    :money(low, high) =>
+      "${units.decimal(low.units, 2)} to ${units.decimal(high.units, 2)}, to the cent"
+  }
+}
+
+// The type of the `value` that it's given is what refuses a number.
+pub view NumberInput(field: NumberField, ...input) {
+  mode = if field.limits is :whole(_, _) { "numeric" } else { "decimal" }
+
+  <label>{field.label} <input inputmode={mode} .../></label>
 }
 
 // A notice about a field begins with its label.
@@ -33,7 +55,7 @@ pub view Refusals(is_floating: Bool = false) {
     view show(notice) {
       if field_of(notice) is some(field) {
         <p class="alert danger">
-          <span>"{notice.text} It takes {field.limits}."</span>
+          <span>"{notice.text} It takes {field.limits.in_words()}."</span>
           <notices.Buttons notice={notice}/>
         </p>
       }

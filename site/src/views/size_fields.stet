@@ -1,7 +1,7 @@
 // Fields for three sides, which people give in centimeters.
 import ../rules/geometry { Dimensions, Side }
 import ./centimeters { Centimeters }
-import ./limits { NumberField }
+import ./limits { NumberInput }
 
 pub type SideEntry = Centimeters where Side.of(it.millimeters) is not none
 
@@ -32,14 +32,8 @@ pub fn SizeEntry.dimensions(self) -> Dimensions? {
 
 pub view SizeFields(edit size: SizeEntry) {
   <div class="fields">
-    <label>
-      {NumberField.length.label} <input inputmode="decimal" required value={edit @size.length}/>
-    </label>
-    <label>
-      {NumberField.width.label} <input inputmode="decimal" required value={edit @size.width}/>
-    </label>
-    <label>
-      {NumberField.height.label} <input inputmode="decimal" required value={edit @size.height}/>
-    </label>
+    <NumberInput field={:length} required value={edit @size.length}/>
+    <NumberInput field={:width} required value={edit @size.width}/>
+    <NumberInput field={:height} required value={edit @size.height}/>
   </div>
 }

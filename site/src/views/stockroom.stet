@@ -7,7 +7,7 @@ import ../state/depot
 import ./carton_form { CartonForm }
 import ./centimeters { Centimeters }
 import ./glyph { CartonGlyph }
-import ./limits { NumberField, Refusals }
+import ./limits { NumberInput, Refusals }
 import ./units
 
 pub view Stockroom(on.close) {
@@ -63,30 +63,21 @@ view Rates() {
   <section>
     <h3>"The carrier's rates"</h3>
     <div class="fields">
-      <label>
-        {NumberField.per_parcel.label}
-        <input
-          inputmode="decimal"
-          value={depot.settings.per_parcel}
-          on.change={depot.set_per_parcel(value)}
-        />
-      </label>
-      <label>
-        {NumberField.per_step.label}
-        <input
-          inputmode="decimal"
-          value={depot.settings.per_step}
-          on.change={depot.set_per_step(value)}
-        />
-      </label>
-      <label>
-        {NumberField.divisor.label}
-        <input
-          inputmode="numeric"
-          value={depot.settings.divisor}
-          on.change={depot.set_divisor(value)}
-        />
-      </label>
+      <NumberInput
+        field={:per_parcel}
+        value={depot.settings.per_parcel}
+        on.change={depot.set_per_parcel(value)}
+      />
+      <NumberInput
+        field={:per_step}
+        value={depot.settings.per_step}
+        on.change={depot.set_per_step(value)}
+      />
+      <NumberInput
+        field={:divisor}
+        value={depot.settings.divisor}
+        on.change={depot.set_divisor(value)}
+      />
     </div>
     <p class="muted">
       "A parcel is billed for its weight or its bulk, whichever is more. Every "
@@ -99,22 +90,16 @@ view Splitting() {
   <section>
     <h3>"Splitting an order"</h3>
     <div class="fields">
-      <label>
-        {NumberField.most_parcels.label}
-        <input
-          inputmode="numeric"
-          value={depot.settings.most_parcels}
-          on.change={depot.set_most_parcels(value)}
-        />
-      </label>
-      <label>
-        {NumberField.extra_parcel.label}
-        <input
-          inputmode="decimal"
-          value={depot.settings.extra_parcel}
-          on.change={depot.set_extra_parcel(value)}
-        />
-      </label>
+      <NumberInput
+        field={:most_parcels}
+        value={depot.settings.most_parcels}
+        on.change={depot.set_most_parcels(value)}
+      />
+      <NumberInput
+        field={:extra_parcel}
+        value={depot.settings.extra_parcel}
+        on.change={depot.set_extra_parcel(value)}
+      />
     </div>
     <p class="muted">
       "The cost stands for the packer's time. It counts in choosing, but is in no charge or saving."
@@ -128,14 +113,11 @@ view Fragile() {
   <section>
     <h3>"Fragile items"</h3>
     <div class="fields">
-      <label>
-        {NumberField.padding.label}
-        <input
-          inputmode="decimal"
-          value={PaddingEntry(Centimeters { millimeters: depot.settings.padding })}
-          on.change={depot.set_padding(Padding(value.millimeters))}
-        />
-      </label>
+      <NumberInput
+        field={:padding}
+        value={PaddingEntry(Centimeters { millimeters: depot.settings.padding })}
+        on.change={depot.set_padding(Padding(value.millimeters))}
+      />
     </div>
     <p class="muted">
       "A fragile item is kept this far from the walls, and from the items beside it."

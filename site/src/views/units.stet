@@ -4,7 +4,7 @@ import ../rules/geometry { Dimensions }
 const liter = 1_000_000
 
 // `scaled` is a whole number of tenths, hundredths or thousandths. Zeros at the end are dropped.
-fn decimal(scaled: Int, places: Size) -> Text {
+pub fn decimal(scaled: Int, places: Size) -> Text {
   one = 10.pow(places)
   if scaled % one == 0 { return (scaled / one).with_commas() }
   if scaled % 10 == 0 { return decimal(scaled / 10, places - 1) }
