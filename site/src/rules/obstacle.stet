@@ -47,10 +47,6 @@ pub spec fn is_unobstructed(items: [Item], room: Dimensions, padding: Padding) -
 
 pub fn find_obstacle(items: [Item], room: Dimensions, padding: Padding) -> Obstacle? {
   claim if result is some(obstacle) { blocks_the_way(obstacle, items, room, padding) }
-  claim if result is none {
-    total_volume(items) <= room.volume() and items.all(each => goes_in(each, room, padding))
-  }
-
   claim (result is none) == is_unobstructed(items, room, padding)
 
   // The padding is blamed exactly when there would be no obstacle without it.

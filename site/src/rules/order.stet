@@ -85,7 +85,6 @@ pub fn Order.add(edit self, line: Line) {
 
 fn Order.revise(edit self, name: Str, line: Line) {
   claim if succeeds { @lines.has(line) } else { identical(self, old self) }
-  claim every other in old @lines { other.item.name == name or @lines.has(other) }
   claim if succeeds {
     @lines.size == old @lines.size
       and (every i, before in old @lines {

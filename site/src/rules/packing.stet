@@ -136,8 +136,8 @@ pub proof fn nothing_hard_is_near_fragile(
   claim every j, other in packing.blocks { j == i or not fills(other, x + dx, y + dy, z) }
 }
 
-// At 0, or with nothing fragile, the rule for padding refuses no packing that was allowed before
-// it.
+// At 0, or with nothing fragile, the rule for padding asks only that the items are inside the
+// carton and don't overlap.
 pub proof fn padding_asks_nothing_more(
   items: [Item],
   room: Dimensions,
