@@ -205,6 +205,24 @@ test "every number field says what it takes when it refuses, and takes just that
   }
 }
 
+// The page's words and its types share their limits, so these are written out to hold both.
+test "each field's refusal gives the limits that README.md does" {
+  (place, field, limits) = each(
+    (Place.item_form, "Height (cm)", "0.1 to 200 cm, to the millimeter"),
+    (:item_form, "Weight of one (g)", "a whole number from 1 to 50000"),
+    (:item_form, "Quantity", "a whole number from 1 to 60"),
+    (:carton_form, "Most it carries (g)", "a whole number from 1 to 50000"),
+    (:rates, "Per parcel ($)", "$0 to $999.99, to the cent"),
+    (:rates, "Per 0.5 kg ($)", "$0 to $999.99, to the cent"),
+    (:rates, "cm³ per kg", "a whole number from 1000 to 20000"),
+    (:rates, "Most parcels", "a whole number from 1 to 6"),
+    (:rates, "Cost of an extra parcel ($)", "$0 to $99.99, to the cent"),
+    (:rates, "Padding (cm)", "0 to 5 cm, to the millimeter"),
+  )
+  expect answer_to(place, field, "many")
+    .starts_with("{field}: This isn't valid. It takes {limits}.")
+}
+
 test "a number that's refused can be put right, and nothing else that was typed is lost" {
   tab = open_with(cake_on_books())
   tab.click("Change Book")

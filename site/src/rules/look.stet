@@ -11,6 +11,7 @@ import ./split { Split }
 // Every limit that allows a split.
 const limits = List.filled_by(max_parcels - 1, i => ParcelLimit(i + 2))
 
+// This only paces the look. A hunt makes the same moves however they're divided among steps.
 const work_per_step = 20_000
 
 pub type Look { hunts: List<Hunt>, memo: Memo = Memo() }
@@ -28,7 +29,7 @@ spec fn Look.is_no_worse_than(self, before: Look) -> Bool {
     and (every i in 0..@hunts.size { @hunts[i].is_no_worse_than(before.hunts[i]) })
 }
 
-// Makes a few moves, so that the page can be used between steps. How many changes no answer.
+// Makes a few moves of one hunt, so that the page can be used between steps.
 pub fn Look.step(edit self) {
   claim @is_no_worse_than(old self)
 
@@ -42,7 +43,7 @@ pub fn Look.step(edit self) {
     overhead += current.referee.job.items.size
   }
 
-  // It's large, and a harder search makes other tries.
+  // The memo is large, and a harder search makes other tries.
   if @is_done() { @memo = Memo() }
 }
 

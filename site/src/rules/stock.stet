@@ -16,6 +16,7 @@ pub type Stock { pub readonly cartons: List<Carton>, pub settings: Settings }
     every j in 0..i { @cartons[i].name != @cartons[j].name }
   }
 
+// The catalogs that are in people's browsers have the settings under "rates".
 pub Stock is Json { settings as "rates" }
 
 pub fn Stock.empty() -> Stock { Stock { cartons: [], settings: Settings {} } }
