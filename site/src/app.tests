@@ -1,9 +1,21 @@
-// The page as a whole: on a phone, in print and under random use.
-import test_tabs { css }
-import ./pages { line, open_with, trays }
+// The page as a whole: at a first visit, on a phone, in print and under random use.
+import test_tabs { css, open_tab }
+import ./pages { add_grocery, charge_shown, line, open_with, summary, trays, verdict }
 import ./rules/fixtures { box }
 
 with test_tabs
+
+test "README.md's example runs as it's shown" {
+  tab = open_tab("/")
+  tab.click("Clear")
+  add_grocery(tab, "baguette")
+  expect verdict(tab) == "Use the Long carton" and charge_shown(tab) == 8.00
+  add_grocery(tab, "milk")
+  expect verdict(tab) == "Use 2 cartons: Long and Bottle"
+  expect summary(tab) == "It costs $14.65 in all, which is $7.30 less than the Jumbo."
+  expect tab.texts(css(".finalist .identity b, .finalist .price b")) == ["Jumbo", "$21.95"]
+  expect [".picks", ".layer", ".stage"].all(part => tab.count(css(".parcel {part}")) == 2)
+}
 
 test "the page fits a phone, even with the longest name" {
   tab = open_with([line("W".repeat(40), 2, box(100, 100, 100)), trays()])

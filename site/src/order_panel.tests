@@ -1,15 +1,10 @@
 // The order's lines, and Undo.
-import test_tabs { BrowserTab, css, open_tab }
-import ./pages { cake_on_books, line, open_with }
+import test_tabs { css, open_tab }
+import ./pages { add_grocery, cake_on_books, line, open_with }
 import ./rules/fixtures { box }
 import ./rules/samples { Product }
 
 with test_tabs
-
-fn add_grocery(tab: BrowserTab, typed: Str) {
-  tab.type("Add a grocery", typed)
-  tab.press("enter")
-}
 
 test "a made-up order is listed with its sizes, marks and totals" {
   tab = open_tab("/")

@@ -40,6 +40,11 @@ pub fn stock_of(cartons: [Carton], settings: Settings = Settings {}) -> Stock {
   stock
 }
 
+pub fn add_grocery(tab: BrowserTab, typed: Str) {
+  tab.type("Add a grocery", typed)
+  tab.press("enter")
+}
+
 pub fn change_setting(tab: BrowserTab, field: Str, text: Str) {
   tab.click("Cartons and rates")
   tab.type(field, text)
